@@ -1,0 +1,95 @@
+// Handles one connection: it signs the planner in, and then reads requests and sends replies.
+import error
+import net
+import server/auth_throttle
+import server/config
+import server/listener
+import ./protocol
+import ./rejection { Rejection }
+import ./session { Reply, Session }
+
+const max_login_size = 1_024
+const max_line_size = 64 << 10
+const signed_in_idle_timeout = 30m
+
+pub const options: listener.Options = listener.Options {
+  idle_timeout: 30s,
+  request_read_timeout: 2m,
+  shutdown_timeout: 10s,
+  files_per_connection: 0,
+}
+
+pub fn handle_connection(edit connection: listener.Connection, tokens: config.Tokens) {
+  connection.mark_idle()
+  planner = sign_in(edit connection, tokens) catch e {
+    match e {
+      Rejection(rejection) => return send_rejection(edit connection, rejection)
+      listener.EndReason(reason) => fail reason
+    }
+  }
+
+  connection.send("OK planner={planner}\n")
+  connection.idle_timeout = signed_in_idle_timeout
+  var session = Session(planner)
+  loop {
+    connection.mark_idle()  // A shutdown doesn't wait for a connection that is between requests.
+    line = connection.read_line(max_line_size).utf8_lossy()
+    reply = session.run(protocol.parse(line)) catch e {
+      match e {
+        Rejection(rejection) => {
+          send_rejection(edit connection, rejection)
+
+          // The client may be out of step, so its later lines mustn't run as commands.
+          if rejection.code is :unknown { return }
+        }
+        error.Error(failure) => {
+          Log.line("can't save a change: {failure}")
+          connection.send(
+            if failure.had_no_effect() {
+              "ERR busy nothing was saved\n"
+            } else {
+              "ERR unsure the change may have been saved\n"
+            }
+          )
+        }
+      }
+
+      continue
+    }
+
+    send_reply(edit connection, reply)
+  }
+}
+
+// Reads the first line, and returns the name of the planner whose token it holds.
+fn sign_in(edit connection: listener.Connection, tokens: config.Tokens) -> Text {
+  line = connection.read_line(max_login_size).utf8_lossy()
+  ["LOGIN", token] = line.words().list() else fail Rejection(:denied, "begin with LOGIN token")
+  match auth_throttle.verify_token_text(connection.socket, token, tokens) {
+    :valid(planner) => planner
+    :invalid => fail Rejection(:denied, "that token is wrong")
+    :try_later => fail Rejection(:busy, "there have been too many wrong tokens")
+  }
+}
+
+fn send_reply(edit connection: listener.Connection, reply: Reply) {
+  match reply {
+    :ok(text) => connection.send("OK {text}\n")
+    :rows(rows) => {
+      connection.send("ROWS {rows.size}\n")
+      for row in rows { connection.send("{row}\n") }
+    }
+  }
+}
+
+fn send_rejection(edit connection: listener.Connection, rejection: Rejection) {
+  connection.send("ERR {rejection.code.name} {rejection.detail}\n")
+}
+
+pub fn send_goodbye(socket: net.Conn, reason: listener.EndReason) {
+  match reason {
+    :full => _ = Net.write(socket, "ERR busy the server is full\n")
+    :too_long => _ = Net.write(socket, "ERR full that line is too long\n")
+    :draining | :idle | :stopped(_) | :closed | :aborted => {}
+  }
+}
