@@ -1,0 +1,118 @@
+// The items that a network is made of: places, walking links and trips. They refer to each other by
+// name. Each is written as one line, which is the same going in and coming out.
+import ./rejection { Rejection }
+import ./words { Name, Time, time_text }
+
+pub const max_seconds = 24 * 3600
+const max_count = 1_000_000_000
+
+pub type Seconds = Int where 0 <= it <= max_seconds
+pub type Count = Int where 0 <= it <= max_count
+
+// Someone who has already ridden has to be at a stop `transfer` seconds before they board there.
+pub type PlaceKind = stop(transfer: Seconds) | neighborhood(residents: Count, jobs: Count)
+
+pub data Place { name: Name, kind: PlaceKind }
+
+// A link goes one way.
+pub data Walk { from: Name, to: Name, seconds: Seconds }
+
+pub data Call { stop: Name, arrives: Time, departs: Time }
+
+// One run of one vehicle.
+pub data Trip { line: Name, name: Name, calls: List<Call> }
+  where calls.size >= 2 and is_in_time_order(calls)
+
+fn is_in_time_order(calls: [Call]) -> Bool {
+  var latest = 0
+  for call in calls {
+    if not latest <= call.arrives <= call.departs { return false }
+    latest = call.departs
+  }
+
+  true
+}
+
+pub type Item = place(Place) | walk(Walk) | trip(Trip)
+
+// What identifies an item: its kind and one or two names. Places sort first, so that a network's
+// listing can be loaded again in the same order.
+pub type Key = (Text, Text, Text)
+
+pub fn place_key(name: Str) -> Key { ("PLACE", name, "") }
+
+pub fn Item.key(self) -> Key {
+  match self {
+    :place(place) => place_key(place.name)
+    :walk(walk) => ("WALK", walk.from, walk.to)
+    :trip(trip) => ("TRIP", trip.line, trip.name)
+  }
+}
+
+pub fn key_text(key: Key) -> Text { "{key.0} {key.1} {key.2}".trim_end() }
+
+// ## As text
+
+pub fn parse_item(line: [Str]) -> Item {
+  match line {
+    ["STOP", name, transfer] => {
+      kind = PlaceKind.stop(words.number(transfer, "a transfer time", 0, max_seconds))
+      :place(Place { name: words.name(name), kind })
+    }
+    ["NEIGHBORHOOD", name, residents, jobs] => {
+      kind = PlaceKind.neighborhood(
+        words.number(residents, "residents", 0, max_count),
+        words.number(jobs, "jobs", 0, max_count),
+      )
+      :place(Place { name: words.name(name), kind })
+    }
+    ["WALK", from, to, time] => {
+      if from == to { fail Rejection(:bad, "a walk has to lead somewhere else") }
+      seconds = words.number(time, "a walking time", 0, max_seconds)
+      :walk(Walk { from: words.name(from), to: words.name(to), seconds })
+    }
+    ["TRIP", line_name, name, ..] => :trip(parse_trip(line_name, name, line[3..]))
+    ["STOP", ..] => fail Rejection(:bad, "write STOP name transfer-seconds")
+    ["NEIGHBORHOOD", ..] => fail Rejection(:bad, "write NEIGHBORHOOD name residents jobs")
+    ["WALK", ..] => fail Rejection(:bad, "write WALK from to seconds")
+    ["TRIP", ..] => fail Rejection(:bad, "write TRIP line name stop@time stop@time ...")
+    else => fail Rejection(:bad, "that isn't an edit")
+  }
+}
+
+fn parse_trip(line: Str, name: Str, call_words: [Str]) -> Trip {
+  calls = call_words.map(word => parse_call(word))
+  if calls.size < 2 { fail Rejection(:bad, "a trip needs two calls or more") }
+  if not is_in_time_order(calls) { fail Rejection(:bad, "a trip can't go back in time") }
+  Trip { line: words.name(line), name: words.name(name), calls }
+}
+
+fn parse_call(word: Str) -> Call {
+  (stop, some(times)) =
+    word.cut('@') else fail Rejection(:bad, "a call is stop@time or stop@arrival-departure")
+  (arrives, departs) = times.cut('-')
+  Call {
+    stop: words.name(stop),
+    arrives: words.time(arrives),
+    departs: words.time(departs else arrives),
+  }
+}
+
+pub fn Item.line(self) -> Text {
+  match self {
+    :place(Place { name, kind: :stop(transfer) }) => "STOP {name} {transfer}"
+    :place(Place { name, kind: :neighborhood(residents, jobs) }) => {
+      "NEIGHBORHOOD {name} {residents} {jobs}"
+    }
+    :walk(walk) => "WALK {walk.from} {walk.to} {walk.seconds}"
+    :trip(trip) => {
+      var text = "TRIP {trip.line} {trip.name}"
+      for call in trip.calls {
+        text.add(" {call.stop}@{time_text(call.arrives)}")
+        if call.departs != call.arrives { text.add("-{time_text(call.departs)}") }
+      }
+
+      text
+    }
+  }
+}
