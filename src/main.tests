@@ -75,7 +75,7 @@ test "each planner has their own scenarios, which survive a power failure" {
     power_loss()
     start([])
     sign_in("later", "ann")
-    expect send("later", "SCENARIOS") == "ROWS 1\nplan"
+    expect send("later", "SCENARIOS") == "ROWS 1\nplan changes=0"
   })
 }
 
@@ -84,5 +84,56 @@ test "when two connections create the same scenario at once, one succeeds" {
     sign_in("ann-2", "ann")
     replies = simulate(only: [], () => tasks.map(["ann", "ann-2"], it => send(it, "CREATE plan")))
     expect replies.sorted() == ["ERR exists you already have a scenario plan", "OK created"]
+  })
+}
+
+// ## Edits
+
+fn edit_all(connection: Str, scenario: Str, lines: [Str]) {
+  for line in lines {
+    expect send(connection, "EDIT {scenario} {line}").starts_with("OK changes=")
+  }
+}
+
+test "a scenario's items are added, replaced, selected and removed" {
+  with_server(() => {
+    expect send("ann", "CREATE plan") == "OK created"
+    edit_all("ann", "plan", ["STOP b 0", "STOP a 0", "WALK a b 90", "STOP a 60"])
+    for trip in ["1 x", "1 y", "12 x"] { edit_all("ann", "plan", ["TRIP {trip} a@08:00 b@08:05"]) }
+
+    expect send("ann", "LIST plan PLACE") == "ROWS 2\nSTOP a 60\nSTOP b 0"
+    expect send("ann", "LIST plan TRIP 1 y") == "ROWS 1\nTRIP 1 y a@08:00 b@08:05"
+    expect send("ann", "EDIT plan REMOVE TRIP 1") == "OK changes=4"
+    expect send("ann", "EDIT plan REVERT WALK a b") == "OK changes=3"
+    expect send("ann", "CHANGES plan") == "ROWS 3\nSTOP a 60\nSTOP b 0\nTRIP 12 x a@08:00 b@08:05"
+    expect send("ann", "LIST baseline") == "ROWS 0"
+
+    expect send("ann", "DROP plan\nCREATE plan\nLIST plan") == "OK dropped\nOK created\nROWS 0"
+  })
+}
+
+test "an edit that names something that isn't there is refused" {
+  with_server(() => {
+    expect send("ann", "CREATE plan") == "OK created"
+    edit_all("ann", "plan", ["STOP a 0", "NEIGHBORHOOD n 1 1"])
+    expect send("ann", "EDIT plan WALK a b 5") == "ERR missing WALK a b needs a place b"
+    expect send("ann", "EDIT plan TRIP 1 x a@08:00 n@08:05")
+      == "ERR missing TRIP 1 x needs a stop n"
+    expect send("ann", "EDIT plan REMOVE TRIP 1").starts_with("ERR missing")
+    expect send("ann", "EDIT plan REVERT PLACE b").starts_with("ERR missing")
+    expect send("ann", "EDIT baseline STOP a 0") == "ERR bad the baseline isn't a scenario"
+    expect send("ann", "SCENARIOS") == "ROWS 1\nplan changes=2"
+  })
+}
+
+test "another planner can't read or edit a scenario, even with one of the same name" {
+  with_server(() => {
+    expect send("ann", "CREATE plan\nEDIT plan STOP a 0") == "OK created\nOK changes=1"
+    for request in ["LIST plan", "CHANGES plan", "EDIT plan REMOVE PLACE a"] {
+      expect send("bob", request) == "ERR missing you have no scenario plan"
+    }
+
+    expect send("bob", "CREATE plan\nLIST plan\nDROP plan") == "OK created\nROWS 0\nOK dropped"
+    expect send("ann", "LIST plan") == "ROWS 1\nSTOP a 0"
   })
 }

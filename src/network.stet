@@ -51,6 +51,27 @@ pub fn Item.key(self) -> Key {
 
 pub fn key_text(key: Key) -> Text { "{key.0} {key.1} {key.2}".trim_end() }
 
+pub fn Item.call_count(self) -> Size {
+  if self is :trip(trip) { trip.calls.size } else { 0 }
+}
+
+// Fails unless a walk's ends are places, and a trip's calls are at stops.
+pub fn Item.check_places(self, kind_of: fn(Str) -> PlaceKind?) {
+  match self {
+    :place(_) => {}
+    :walk(walk) => for name in [walk.from, walk.to] {
+      if kind_of(name) is none {
+        fail Rejection(:missing, "{key_text(@key())} needs a place {name}")
+      }
+    }
+    :trip(trip) => for call in trip.calls {
+      if kind_of(call.stop) is not some(:stop(_)) {
+        fail Rejection(:missing, "{key_text(@key())} needs a stop {call.stop}")
+      }
+    }
+  }
+}
+
 // ## As text
 
 pub fn parse_item(line: [Str]) -> Item {

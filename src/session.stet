@@ -1,7 +1,10 @@
 // Carries out the requests of one planner's connection.
+import cores
 import server/rules
+import ./edits { Edit }
 import ./protocol { Request }
-import ./state { database, ScenarioId, State }
+import ./rejection { Rejection }
+import ./state { BadEdit, database, ScenarioId, State }
 import ./words { Name }
 
 pub type Reply = ok(Text) | rows(List<Text>)
@@ -23,8 +26,39 @@ pub fn Session.run(edit self, request: Request) -> Reply {
       database.change(rules.no_caller(), (state, _) => state.drop(id))
       :ok("dropped")
     }
-    :scenarios => :rows(database.state().scenarios_of(@planner).map(((name, _)) => "{name}"))
+    :scenarios => {
+      state = database.state()
+      :rows(state.scenarios_of(@planner).map(id => "{id.name} changes={state.change_count(id)}"))
+    }
+    :edit_one(name, next) => @apply(name, [next]) catch BadEdit(bad) { fail bad.rejection }
+    :changes(name) => {
+      id = @scenario_id(name)
+      :rows(read(state => state.change_lines(id)))
+    }
+    :list(:baseline, selection) => {
+      :rows(read(state => state.baseline_items(selection).map(item => item.line())))
+    }
+    :list(:scenario(name), selection) => {
+      id = @scenario_id(name)
+      :rows(read(state => state.scenario_items(id, selection).map(item => item.line())))
+    }
   }
+}
+
+fn Session.apply(self, name: Name, edit_list: [Edit]) -> Reply {
+  id = @scenario_id(name)
+  count = database.change(rules.no_caller(), (state, _) => {
+    state.apply_all(id, edit_list)
+    state.change_count(id)
+  })
+
+  :ok("changes={count}")
+}
+
+// Runs a long read on one snapshot of the state, while other connections are served.
+fn read<T: Copy + Owned>(query: pure fn(State) -> T fails Rejection) -> T {
+  state = database.state()
+  cores.compute(() => query(state.value)) else fail Rejection(:busy, "the server is stopping")
 }
 
 // This is the only place where a request's words become a scenario's id.

@@ -1,23 +1,43 @@
-// What's saved: each planner's scenarios.
+// What's saved: the baseline, and each planner's scenarios. A scenario holds only its changes, and
+// its network is the baseline with those laid on top.
 //
 // The tables are private to this module, and every key of a scenario begins with its planner's
 // name, so a request can only reach the scenarios of the planner who made it.
+//
+// The methods that edit are run on a draft, which is discarded if they fail.
 import server/saved_state
 import server/store
+import ./edits { Edit, Selection }
+import ./network { Item, Key, PlaceKind }
 import ./rejection { Rejection }
 import ./words { Name }
 
-const max_scenarios_per_planner = 100
+// A planner's quotas, for all of their scenarios together.
+const max_scenarios = 100
+const max_changes = 1_000_000
+const max_calls = 4_000_000
 
 pub data ScenarioId { planner: Text, name: Name }
 
 type ScenarioKey = (Text, Name)
+type ChangeKey = (Text, Name, Text, Text, Text)
 
 fn ScenarioId.key(self) -> ScenarioKey { (@planner, @name) }
+fn ScenarioId.change_key(self, key: Key) -> ChangeKey { (@planner, @name, key.0, key.1, key.2) }
+fn item_key(key: ChangeKey) -> Key { (key.2, key.3, key.4) }
 
-pub data Scenario {}
+data Published { item: Item }
+data Scenario { calls: Size = 0 }  // how many calls the trips in its changes have
 
-pub type State { scenarios: store.Table<ScenarioKey, Scenario> = store.Table() }
+// The item is none if the scenario removes it.
+data Change { item: Item? }
+
+pub type State {
+  baseline: store.Table<Key, Published> = store.Table(),
+  scenarios: store.Table<ScenarioKey, Scenario> = store.Table(),
+  changes: store.Table<ChangeKey, Change> = store.Table(),
+}
+
 pub State is store.Tables
 
 pub const database = saved_state.Database<State>.new()
@@ -26,21 +46,25 @@ pub State is saved_state.Stored {
   fn rules(_before: State, _after: State, edit _tx: saved_state.Tx) {}
 }
 
-pub fn State.scenario(self, id: ScenarioId) -> Scenario {
+// ## Scenarios
+
+fn State.scenario(self, id: ScenarioId) -> Scenario {
   @scenarios.get(id.key()) else fail Rejection(:missing, "you have no scenario {id.name}")
 }
 
-pub fn State.scenarios_of(self, planner: Str) -> List<(Name, Scenario)> {
-  @scenarios.all().under(planner).map(row => (row.key().1, row.value()))
+pub fn State.scenarios_of(self, planner: Str) -> List<ScenarioId> {
+  @scenarios.all().under(planner).map(row => ScenarioId { planner, name: row.key().1 })
 }
+
+pub fn State.change_count(self, id: ScenarioId) -> Int { @changes.count_under(id.key()) }
 
 pub fn State.create(edit self, id: ScenarioId) {
   if @scenarios.has(id.key()) {
     fail Rejection(:exists, "you already have a scenario {id.name}")
   }
 
-  if @scenarios.count_under(id.planner) >= max_scenarios_per_planner {
-    fail Rejection(:full, "a planner may have {max_scenarios_per_planner} scenarios")
+  if @scenarios.count_under(id.planner) >= max_scenarios {
+    fail Rejection(:full, "a planner may have {max_scenarios} scenarios")
   }
 
   @scenarios.insert(id.key(), Scenario {})
@@ -48,5 +72,125 @@ pub fn State.create(edit self, id: ScenarioId) {
 
 pub fn State.drop(edit self, id: ScenarioId) {
   _ = @scenario(id)
+  for key in @changes_in(id, :everything).keys() { @changes.remove(key) }
   @scenarios.remove(id.key())
+}
+
+// ## Reading a network
+
+pub fn State.baseline_items(self, selection: Selection) -> List<Item> {
+  @published_in(selection).map(row => row.value().item)
+}
+
+// Returns them in the order of their keys.
+pub fn State.scenario_items(self, id: ScenarioId, selection: Selection) -> List<Item> {
+  _ = @scenario(id)
+  var items = List<Item>()
+  for row in @published_in(selection) {
+    if not @changes.has(id.change_key(row.key())) { items.push(row.value().item) }
+  }
+
+  for row in @changes_in(id, selection) {
+    if row.value().item is some(item) { items.push(item) }
+  }
+
+  items.sort_by(item => item.key())
+  items
+}
+
+// Returns the edits that would make this scenario again.
+pub fn State.change_lines(self, id: ScenarioId) -> List<Text> {
+  _ = @scenario(id)
+  @changes_in(id, :everything).map(row => {
+    row.value().item?.line() else "REMOVE {network.key_text(item_key(row.key()))}"
+  })
+}
+
+fn State.scenario_item(self, id: ScenarioId, key: Key) -> Item? {
+  if @changes.get(id.change_key(key)) is some(change) { return change.item }
+  @baseline.get(key)?.item
+}
+
+fn State.published_in(self, selection: Selection) -> store.Iter<Key, Published> {
+  match selection {
+    :everything => @baseline.all()
+    :of_kind(kind) => @baseline.all().under(kind)
+    :under(kind, first) => @baseline.all().under((kind, first))
+    :one(kind, first, second) => @baseline.all().under((kind, first, second))
+  }
+}
+
+fn State.changes_in(self, id: ScenarioId, selection: Selection) -> store.Iter<ChangeKey, Change> {
+  ScenarioId { planner, name } = id
+  match selection {
+    :everything => @changes.all().under((planner, name))
+    :of_kind(kind) => @changes.all().under((planner, name, kind))
+    :under(kind, first) => @changes.all().under((planner, name, kind, first))
+    :one(kind, first, second) => @changes.all().under((planner, name, kind, first, second))
+  }
+}
+
+// ## Editing a scenario
+
+// Where a list of edits went wrong.
+pub data BadEdit { index: Size, rejection: Rejection }
+
+pub fn State.apply_all(edit self, id: ScenarioId, edit_list: [Edit]) {
+  scenario = @scenario(id)
+  planner_calls = @scenarios.all().under(id.planner).values().sum(each => each.calls)
+  var usage = Usage { calls: scenario.calls, other_calls: planner_calls - scenario.calls }
+  for index, next in edit_list {
+    @apply(id, next, edit usage) catch rejection { fail BadEdit { index, rejection } }
+  }
+
+  @scenarios.put(id.key(), Scenario { calls: usage.calls })
+}
+
+// The calls in the scenario that's being edited, and in its planner's others.
+data Usage { calls: Size, other_calls: Size }
+
+fn State.apply(edit self, id: ScenarioId, next: Edit, edit usage: Usage) {
+  match next {
+    :put(item) => {
+      item.check_places(name => @place_kind(id, name))
+      @set(id, item.key(), item, edit usage)
+    }
+    :remove(selection) => {
+      items = @scenario_items(id, selection)
+      if items.is_empty() {
+        fail Rejection(:missing, "there's nothing like that to remove")
+      }
+
+      for item in items { @set(id, item.key(), none, edit usage) }
+    }
+    :revert(selection) => {
+      keys = @changes_in(id, selection).keys()
+      if keys.is_empty() { fail Rejection(:missing, "there's no such change to revert") }
+      for key in keys { @forget(key, edit usage) }
+    }
+  }
+}
+
+fn State.place_kind(self, id: ScenarioId, name: Str) -> PlaceKind? {
+  :place(place) = try @scenario_item(id, network.place_key(name)) else return none
+  place.kind
+}
+
+fn State.set(edit self, id: ScenarioId, key: Key, take item: Item?, edit usage: Usage) {
+  @forget(id.change_key(key), edit usage)
+  if item == @baseline.get(key)?.item { return }
+
+  usage.calls += item?.call_count() else 0
+  if usage.calls + usage.other_calls > max_calls
+      or @changes.count_under(id.planner) >= max_changes {
+    fail Rejection(:full, "your scenarios may hold {max_changes} changes and {max_calls} calls")
+  }
+
+  @changes.put(id.change_key(key), Change { item })
+}
+
+fn State.forget(edit self, key: ChangeKey, edit usage: Usage) {
+  change = @changes.get(key) else return
+  usage.calls -= change.item?.call_count() else 0
+  @changes.remove(key)
 }
