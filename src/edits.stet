@@ -1,7 +1,7 @@
 // The edits that a planner can make to a scenario.
-import ./network { Item }
+import ./network { Call, Item, Trip }
 import ./rejection { Rejection }
-import ./words { Name }
+import ./words { Name, Time }
 
 // The items whose keys begin in a certain way, such as all trips, one line's trips or one trip.
 pub type Selection =
@@ -10,8 +10,12 @@ pub type Selection =
   | under(kind: Text, first: Name)
   | one(kind: Text, first: Name, second: Name)
 
+// A trip that's repeated every `headway` seconds, for as long as it starts by `last_start`.
+pub data Service { first: Trip, headway: Int, last_start: Time } where headway > 0
+
 pub type Edit =
   | put(Item)  // Adds the item, or replaces the one that has its key.
+  | put_service(Service)
   | remove(Selection)
   | revert(Selection)  // Goes back to what the baseline has.
 
@@ -19,6 +23,26 @@ pub fn parse(line: [Str]) -> Edit {
   match line {
     ["REMOVE", _, ..] => :remove(parse_selection(line[1..]))
     ["REVERT", _, ..] => :revert(parse_selection(line[1..]))
+    ["SERVICE", line_name, name, "EVERY", headway, "UNTIL", last_start, ..] => {
+      first = network.parse_trip(line_name, name, line[7..])
+      service = Service {
+        first,
+        headway: words.number(headway, "a headway", 1, network.max_seconds),
+        last_start: words.time(last_start),
+      }
+
+      if service.last_start < first.calls[0].departs {
+        fail Rejection(:bad, "a service can't end before it starts")
+      }
+
+      :put_service(service)
+    }
+    ["SERVICE", ..] => {
+      fail Rejection(
+        :bad,
+        "write SERVICE line name EVERY seconds UNTIL time stop@time stop@time ...",
+      )
+    }
     else => :put(network.parse_item(line))
   }
 }
@@ -31,4 +55,24 @@ pub fn parse_selection(line: [Str]) -> Selection {
     ["TRIP" | "WALK", first, second] => :one(line[0], words.name(first), words.name(second))
     else => fail Rejection(:bad, "select PLACE [name], TRIP [line [name]] or WALK [from [to]]")
   }
+}
+
+// Passes on each of the service's trips, named for when it starts, as in east-06:10. They're made
+// one at a time, since a short line can ask for more of them than a planner may have.
+pub fn Service.for_each_trip(self, use_trip: fn(Trip) fails Rejection) {
+  first_start = @first.calls[0].departs
+  var start: Int = first_start
+  while start <= @last_start {
+    delay = start - first_start
+    calls = @first.calls.map(call => {
+      Call { ..call, arrives: later(call.arrives, delay), departs: later(call.departs, delay) }
+    })
+
+    use_trip(Trip { ..@first, name: words.name("{@first.name}-{words.time_text(start)}"), calls })
+    start += @headway
+  }
+}
+
+fn later(at: Time, delay: Int) -> Time {
+  Time.of(at + delay) else fail Rejection(:bad, "a service's trips have to end before 48:00")
 }

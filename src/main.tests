@@ -1,6 +1,6 @@
 // These tests run the real main on a simulated network, disk and clock.
 import tasks
-import server/scenarios { checkpoint, power_loss, send_sigterm, start, write_bytes }
+import server/scenarios { checkpoint, close, power_loss, send_sigterm, start, write_bytes }
 
 with scenarios
 
@@ -135,5 +135,59 @@ test "another planner can't read or edit a scenario, even with one of the same n
 
     expect send("bob", "CREATE plan\nLIST plan\nDROP plan") == "OK created\nROWS 0\nOK dropped"
     expect send("ann", "LIST plan") == "ROWS 1\nSTOP a 0"
+  })
+}
+
+// ## Loading
+
+fn load(connection: Str, scenario: Str, lines: Str) -> Text {
+  send(connection, "LOAD {scenario}\n{lines}\nEND")
+}
+
+test "a LOAD applies its edits in order, and a SERVICE makes a trip for each headway" {
+  with_server(() => {
+    expect send("ann", "CREATE plan") == "OK created"
+    lines = """
+      # The east line
+      STOP a 0
+      STOP b 0
+
+      SERVICE 1 east EVERY 600 UNTIL 06:20 a@05:59-06:00 b@06:04
+      REMOVE TRIP 1 east-06:10
+      """
+    expect load("ann", "plan", lines) == "OK changes=4"
+    expect send("ann", "LIST plan TRIP") == """
+      ROWS 2
+      TRIP 1 east-06:00 a@05:59-06:00 b@06:04
+      TRIP 1 east-06:20 a@06:19-06:20 b@06:24
+      """
+  })
+}
+
+test "a LOAD with a bad line names it and changes nothing, and the connection goes on" {
+  with_server(() => {
+    expect send("ann", "CREATE plan") == "OK created"
+    for (line, reply) in [
+      ("DROP plan", "ERR bad line 3: that isn't an edit"),
+      ("WALK a b 1", "ERR missing line 3: WALK a b needs a place b"),
+      ("SERVICE 1 x EVERY 0 UNTIL 09:00 a@08:00 a@08:05", "ERR bad line 3: a headway must be"),
+      ("SERVICE 1 x EVERY 60 UNTIL 07:59 a@08:00 a@08:05", "ERR bad line 3: a service can't end"),
+      ("SERVICE 1 x EVERY 60 UNTIL 47:55 a@47:50 a@47:55", "ERR bad line 3: a service's trips"),
+    ] {
+      expect load("ann", "plan", "STOP a 0\n\n{line}\nSTOP c 0").starts_with(reply)
+      expect send("ann", "SCENARIOS") == "ROWS 1\nplan changes=0"
+    }
+
+    expect load("ann", "plan", "STOP a 0{"\n".repeat(50_000)}").starts_with("ERR full a LOAD may")
+    expect load("ann", "plan", "STOP a 0{"\n".repeat(49_999)}") == "OK changes=1"
+  })
+}
+
+test "a LOAD that's cut off before END changes nothing" {
+  with_server(() => {
+    sign_in("cut", "ann")
+    expect send("cut", "CREATE plan\nLOAD plan\nSTOP a 0") == "OK created"
+    close("cut")
+    expect send("ann", "LIST plan") == "ROWS 0"
   })
 }

@@ -101,7 +101,7 @@ pub fn parse_item(line: [Str]) -> Item {
   }
 }
 
-fn parse_trip(line: Str, name: Str, call_words: [Str]) -> Trip {
+pub fn parse_trip(line: Str, name: Str, call_words: [Str]) -> Trip {
   calls = call_words.map(word => parse_call(word))
   if calls.size < 2 { fail Rejection(:bad, "a trip needs two calls or more") }
   if not is_in_time_order(calls) { fail Rejection(:bad, "a trip can't go back in time") }

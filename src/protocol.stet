@@ -1,7 +1,13 @@
-// Parses a line into a request.
+// Parses requests.
 import ./edits { Edit, Selection }
 import ./rejection { Rejection }
 import ./words { Name }
+
+const max_load_lines = 50_000
+const max_load_bytes = 16 << 20
+
+// A LOAD's edits, and the line after LOAD that each was on.
+pub data Batch { edits: List<Edit> = [], line_numbers: List<Size> = [] }
 
 pub type Source = baseline | scenario(Name)
 
@@ -10,16 +16,19 @@ pub type Request =
   | drop(scenario: Name)
   | scenarios
   | edit_one(scenario: Name, Edit)
+  | load(scenario: Name, Batch)
   | changes(scenario: Name)
   | list(Source, Selection)
 
-pub fn parse(text: Str) -> Request {
+// A LOAD goes on for more lines, which it gets from `next_line`.
+pub fn parse<E>(text: Str, next_line: fn() -> Text fails E) -> Request {
   line = text.words().list()
   match line {
     ["CREATE", name] => :create(scenario(name))
     ["DROP", name] => :drop(scenario(name))
     ["SCENARIOS"] => :scenarios
     ["EDIT", name, _, ..] => :edit_one(scenario(name), edits.parse(line[2..]))
+    ["LOAD", name] => :load(scenario(name), read_batch(next_line))
     ["CHANGES", name] => :changes(scenario(name))
     ["LIST", "baseline", ..] => :list(:baseline, edits.parse_selection(line[2..]))
     ["LIST", name, ..] => :list(:scenario(scenario(name)), edits.parse_selection(line[2..]))
@@ -33,6 +42,7 @@ table usage(command: Str) -> Str? {
   "DROP"      => "DROP scenario"
   "SCENARIOS" => "SCENARIOS"
   "EDIT"      => "EDIT scenario edit"
+  "LOAD"      => "LOAD scenario, then edits, then END"
   "CHANGES"   => "CHANGES scenario"
   "LIST"      => "LIST baseline|scenario [selection]"
   else        => none
@@ -41,4 +51,33 @@ table usage(command: Str) -> Str? {
 fn scenario(word: Str) -> Name {
   if word == "baseline" { fail Rejection(:bad, "the baseline isn't a scenario") }
   words.name(word)
+}
+
+// Reads up to END even after a bad line, so that the rest aren't taken for commands.
+fn read_batch<E>(next_line: fn() -> Text fails E) -> Batch {
+  var batch = Batch {}, line_number = 0, bytes = 0, problem: Rejection? = none
+  loop {
+    text = next_line()
+    line = text.words().list()
+    if line is ["END"] { break }
+    if problem is not none { continue }
+
+    line_number += 1
+    bytes += text.size
+    if line_number > max_load_lines or bytes > max_load_bytes {
+      problem =
+        Rejection(:full, "a LOAD may have {max_load_lines} lines and {max_load_bytes} bytes")
+    } else if line is [first, ..] and not first.starts_with("#") {
+      next = edits.parse(line) catch rejection {
+        problem = rejection.at_line(line_number)
+        continue
+      }
+
+      batch.edits.push(next)
+      batch.line_numbers.push(line_number)
+    }
+  }
+
+  if problem is some(rejection) { fail rejection }
+  batch
 }

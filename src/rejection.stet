@@ -12,3 +12,7 @@ pub type Code =
 pub data Rejection { code: Code, detail: Text }
 
 pub fn Rejection.new(code: Code, detail: Str) -> Rejection { Rejection { code, detail } }
+
+pub fn Rejection.at_line(self, line_number: Int) -> Rejection {
+  Rejection(@code, "line {line_number}: {@detail}")
+}

@@ -31,6 +31,9 @@ pub fn Session.run(edit self, request: Request) -> Reply {
       :rows(state.scenarios_of(@planner).map(id => "{id.name} changes={state.change_count(id)}"))
     }
     :edit_one(name, next) => @apply(name, [next]) catch BadEdit(bad) { fail bad.rejection }
+    :load(name, batch) => @apply(name, batch.edits) catch BadEdit(bad) {
+      fail bad.rejection.at_line(batch.line_numbers[bad.index])
+    }
     :changes(name) => {
       id = @scenario_id(name)
       :rows(read(state => state.change_lines(id)))

@@ -151,10 +151,8 @@ data Usage { calls: Size, other_calls: Size }
 
 fn State.apply(edit self, id: ScenarioId, next: Edit, edit usage: Usage) {
   match next {
-    :put(item) => {
-      item.check_places(name => @place_kind(id, name))
-      @set(id, item.key(), item, edit usage)
-    }
+    :put(item) => @put(id, item, edit usage)
+    :put_service(service) => service.for_each_trip(trip => @put(id, :trip(trip), edit usage))
     :remove(selection) => {
       items = @scenario_items(id, selection)
       if items.is_empty() {
@@ -169,6 +167,11 @@ fn State.apply(edit self, id: ScenarioId, next: Edit, edit usage: Usage) {
       for key in keys { @forget(key, edit usage) }
     }
   }
+}
+
+fn State.put(edit self, id: ScenarioId, item: Item, edit usage: Usage) {
+  item.check_places(name => @place_kind(id, name))
+  @set(id, item.key(), item, edit usage)
 }
 
 fn State.place_kind(self, id: ScenarioId, name: Str) -> PlaceKind? {

@@ -33,9 +33,12 @@ pub fn handle_connection(edit connection: listener.Connection, tokens: config.To
   var session = Session(planner)
   loop {
     connection.mark_idle()  // A shutdown doesn't wait for a connection that is between requests.
-    line = connection.read_line(max_line_size).utf8_lossy()
-    reply = session.run(protocol.parse(line)) catch e {
+    line = read_line(edit connection)
+    if line.is_blank() { continue }
+
+    reply = session.run(protocol.parse(line, () => read_line(edit connection))) catch e {
       match e {
+        listener.EndReason(reason) => fail reason
         Rejection(rejection) => {
           send_rejection(edit connection, rejection)
 
@@ -59,6 +62,10 @@ pub fn handle_connection(edit connection: listener.Connection, tokens: config.To
 
     send_reply(edit connection, reply)
   }
+}
+
+fn read_line(edit connection: listener.Connection) -> Text {
+  connection.read_line(max_line_size).utf8_lossy()
 }
 
 // Reads the first line, and returns the name of the planner whose token it holds.
