@@ -17,13 +17,18 @@ data Options is cli.Cli {
   listen: net.Address,  // where planners connect
 }
 
+// A commit is one change, and may hold a whole network of the largest size.
+const store_options: saved_state.Options = saved_state.Options { max_change_bytes: 1 << 30 }
+
 // The exit code is 2 for a bad setting, 3 if the data is in use, 4 if it's damaged, and 1 for any
 // other failure.
 fn main() {
   system.private_file_modes()  // so that this machine's other users can't read the scenarios
   Options { listen: address } = cli.read<Options>("transit")
   tokens = config.tokens_from_env("TOKENS")
-  with saved_state.Store = database.open() { database.upkeep().run(() => serve(address, tokens)) }
+  with saved_state.Store = database.open(store_options) {
+    database.upkeep().run(() => serve(address, tokens))
+  }
 }
 
 fn serve(address: net.Address, tokens: config.Tokens) {

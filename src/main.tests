@@ -191,3 +191,97 @@ test "a LOAD that's cut off before END changes nothing" {
     expect send("ann", "LIST plan") == "ROWS 0"
   })
 }
+
+// ## Commits
+
+// Makes a scenario of these edits.
+fn draft(connection: Str, scenario: Str, lines: Str) {
+  expect send(connection, "CREATE {scenario}") == "OK created"
+  expect load(connection, scenario, lines).starts_with("OK changes=")
+}
+
+// Commits these edits as baseline 1.
+fn publish(lines: Str) {
+  draft("ann", "first", lines)
+  expect send("ann", "COMMIT first 0") == "OK baseline=1"
+}
+
+test "a scenario doesn't touch the baseline until it's committed" {
+  with_server(() => {
+    publish("STOP a 0\nSTOP b 0\nWALK a b 5\nWALK b a 5")
+    draft("ann", "plan", "REMOVE WALK a\nSTOP b 9\nSTOP a 0\nTRIP 1 x a@08:00 b@08:05")
+    expect send("ann", "CHANGES plan")
+      == "ROWS 3\nSTOP b 9\nTRIP 1 x a@08:00 b@08:05\nREMOVE WALK a b"
+    expect send("bob", "LIST baseline") == "ROWS 4\nSTOP a 0\nSTOP b 0\nWALK a b 5\nWALK b a 5"
+    expect send("bob", "COMMIT plan 1") == "ERR missing you have no scenario plan"
+
+    planned = send("ann", "LIST plan")
+    expect planned == "ROWS 4\nSTOP a 0\nSTOP b 9\nTRIP 1 x a@08:00 b@08:05\nWALK b a 5"
+    expect send("ann", "COMMIT plan 1\nSCENARIOS") == "OK baseline=2\nROWS 0"
+    expect send("bob", "LIST baseline") == planned
+    expect send("bob", "STATUS") == "OK baseline=2 places=2 trips=1 walks=1"
+  })
+}
+
+test "a commit doesn't undo another planner's, unless the edit is made again" {
+  with_server(() => {
+    publish("STOP a 0\nSTOP b 0\nSTOP c 0\nSTOP d 0")
+    draft("ann", "plan", "STOP a 1\nREMOVE PLACE b\nSTOP c 3\nSTOP d 1\nSTOP e 1\nSTOP f 1")
+    draft("bob", "plan", "STOP a 2\nSTOP b 2\nSTOP c 3\nREMOVE PLACE d\nSTOP e 2\nSTOP g 2")
+    expect send("bob", "COMMIT plan 1") == "OK baseline=2"
+
+    expect send("ann", "COMMIT plan 1") == "ERR stale the baseline is now 2"
+    expect send("ann", "COMMIT plan 2") == "ERR conflict PLACE a was committed after you changed it"
+    expect send("ann", "CONFLICTS plan") == "ROWS 4\nPLACE a\nPLACE b\nPLACE d\nPLACE e"
+
+    edit_all("ann", "plan", ["STOP a 1", "REMOVE PLACE b", "REVERT PLACE d", "REVERT PLACE e"])
+    expect send("ann", "COMMIT plan 2") == "OK baseline=3"
+    expect send("ann", "LIST baseline")
+      == "ROWS 5\nSTOP a 1\nSTOP c 3\nSTOP e 2\nSTOP f 1\nSTOP g 2"
+  })
+}
+
+test "a commit can't leave a trip without its stop, whoever removed it" {
+  with_server(() => {
+    publish("STOP a 0\nSTOP b 0")
+    draft("ann", "plan", "TRIP 1 x a@08:00 b@08:05")
+    draft("bob", "plan", each("REMOVE PLACE b", "NEIGHBORHOOD b 1 1"))
+    (first, second) = each(("ann", "bob"), ("bob", "ann"))
+    expect send(first, "COMMIT plan 1") == "OK baseline=2"
+    expect send(second, "COMMIT plan 2") == "ERR missing TRIP 1 x needs a stop b"
+  })
+}
+
+test "when two planners commit at once, one succeeds and the other keeps their scenario" {
+  with_server(() => {
+    planners = ["ann", "bob"]
+    for planner in planners { draft(planner, "plan", "STOP {planner} 0") }
+    replies = simulate(only: [], () => tasks.map(planners, it => send(it, "COMMIT plan 0")))
+    expect replies.sorted() == ["ERR stale the baseline is now 1", "OK baseline=1"]
+
+    winner = if replies[0].starts_with("OK") { 0 } else { 1 }
+    expect send("ann", "LIST baseline") == "ROWS 1\nSTOP {planners[winner]} 0"
+    expect send(planners[1 - winner], "LIST plan") == "ROWS 2\nSTOP ann 0\nSTOP bob 0"
+  })
+}
+
+// This runs many times, with a crash, a power loss or a bad disk at each write and sync in turn.
+test "whatever fails, a commit happens whole or not at all, and a confirmed one is kept" {
+  with_server(() => {
+    publish("STOP a 0\nSTOP b 0")
+    draft("ann", "plan", "REMOVE PLACE a\nSTOP c 0")
+    reply = simulate(() => send("ann", "COMMIT plan 1"))
+
+    sign_in("later", "ann")
+    seen = send("later", "LIST baseline\nSCENARIOS")
+    was_saved = seen == "ROWS 2\nSTOP b 0\nSTOP c 0\nROWS 0"
+    was_dropped = seen == "ROWS 2\nSTOP a 0\nSTOP b 0\nROWS 1\nplan changes=2"
+    if reply.starts_with("OK") {
+      expect was_saved
+    } else if reply.starts_with("ERR busy") {
+      expect was_dropped
+    } else {
+      expect was_saved or was_dropped
+    }
+  })
+}

@@ -6,6 +6,11 @@ import ./words { Name, Time, time_text }
 pub const max_seconds = 24 * 3600
 const max_count = 1_000_000_000
 
+// The largest network that can be compared or committed.
+const max_places = 100_000
+const max_items = 500_000
+const max_calls = 2_000_000
+
 pub type Seconds = Int where 0 <= it <= max_seconds
 pub type Count = Int where 0 <= it <= max_count
 
@@ -70,6 +75,23 @@ pub fn Item.check_places(self, kind_of: fn(Str) -> PlaceKind?) {
       }
     }
   }
+}
+
+// Fails unless these items are a whole network. Each was checked when it was added, but a place
+// that it names may have been removed since.
+pub fn check_whole(items: [Item]) {
+  var kinds = Map<Text, PlaceKind>()
+  for item in items {
+    if item is :place(place) { kinds[place.name] = place.kind }
+  }
+
+  calls = items.sum(item => item.call_count())
+  if kinds.size > max_places or items.size > max_items or calls > max_calls {
+    limits = "{max_places} places, {max_items} items and {max_calls} calls"
+    fail Rejection(:full, "a network may have {limits}")
+  }
+
+  for item in items { item.check_places(name => kinds.get(name)) }
 }
 
 // ## As text

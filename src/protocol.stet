@@ -18,6 +18,9 @@ pub type Request =
   | edit_one(scenario: Name, Edit)
   | load(scenario: Name, Batch)
   | changes(scenario: Name)
+  | conflicts(scenario: Name)
+  | commit(scenario: Name, seen_version: Int)
+  | status
   | list(Source, Selection)
 
 // A LOAD goes on for more lines, which it gets from `next_line`.
@@ -30,6 +33,11 @@ pub fn parse<E>(text: Str, next_line: fn() -> Text fails E) -> Request {
     ["EDIT", name, _, ..] => :edit_one(scenario(name), edits.parse(line[2..]))
     ["LOAD", name] => :load(scenario(name), read_batch(next_line))
     ["CHANGES", name] => :changes(scenario(name))
+    ["CONFLICTS", name] => :conflicts(scenario(name))
+    ["COMMIT", name, version] => {
+      :commit(scenario(name), words.number(version, "a version", 0, Int.max_value()))
+    }
+    ["STATUS"] => :status
     ["LIST", "baseline", ..] => :list(:baseline, edits.parse_selection(line[2..]))
     ["LIST", name, ..] => :list(:scenario(scenario(name)), edits.parse_selection(line[2..]))
     [command, ..] if usage(command) is some(form) => fail Rejection(:bad, "write {form}")
@@ -44,6 +52,9 @@ table usage(command: Str) -> Str? {
   "EDIT"      => "EDIT scenario edit"
   "LOAD"      => "LOAD scenario, then edits, then END"
   "CHANGES"   => "CHANGES scenario"
+  "CONFLICTS" => "CONFLICTS scenario"
+  "COMMIT"    => "COMMIT scenario baseline-version"
+  "STATUS"    => "STATUS"
   "LIST"      => "LIST baseline|scenario [selection]"
   else        => none
 }

@@ -2,6 +2,7 @@
 import cores
 import server/rules
 import ./edits { Edit }
+import ./network { Item }
 import ./protocol { Request }
 import ./rejection { Rejection }
 import ./state { BadEdit, database, ScenarioId, State }
@@ -38,12 +39,30 @@ pub fn Session.run(edit self, request: Request) -> Reply {
       id = @scenario_id(name)
       :rows(read(state => state.change_lines(id)))
     }
-    :list(:baseline, selection) => {
-      :rows(read(state => state.baseline_items(selection).map(item => item.line())))
+    :conflicts(name) => {
+      id = @scenario_id(name)
+      :rows(read(state => state.conflicts(id).map(key => network.key_text(key))))
     }
+    :commit(name, seen_version) => {
+      id = @scenario_id(name)
+      version = database.change(rules.no_caller(), (state, _) => {
+        state.commit(id, seen_version)
+        state.version
+      })
+
+      :ok("baseline={version}")
+    }
+    :status => {
+      state = database.state()
+      places = state.baseline_count("PLACE")
+      trips = state.baseline_count("TRIP")
+      walks = state.baseline_count("WALK")
+      :ok("baseline={state.version} places={places} trips={trips} walks={walks}")
+    }
+    :list(:baseline, selection) => :rows(read(state => listing(state.baseline_items(selection))))
     :list(:scenario(name), selection) => {
       id = @scenario_id(name)
-      :rows(read(state => state.scenario_items(id, selection).map(item => item.line())))
+      :rows(read(state => listing(state.scenario_items(id, selection))))
     }
   }
 }
@@ -56,6 +75,11 @@ fn Session.apply(self, name: Name, edit_list: [Edit]) -> Reply {
   })
 
   :ok("changes={count}")
+}
+
+fn listing(take items: List<Item>) -> List<Text> {
+  items.sort_by(item => item.key())
+  items.map(item => item.line())
 }
 
 // Runs a long read on one snapshot of the state, while other connections are served.

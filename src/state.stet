@@ -26,13 +26,17 @@ fn ScenarioId.key(self) -> ScenarioKey { (@planner, @name) }
 fn ScenarioId.change_key(self, key: Key) -> ChangeKey { (@planner, @name, key.0, key.1, key.2) }
 fn item_key(key: ChangeKey) -> Key { (key.2, key.3, key.4) }
 
-data Published { item: Item }
+// The version is that of the commit which last wrote the item.
+data Published { item: Item, version: Size }
+
 data Scenario { calls: Size = 0 }  // how many calls the trips in its changes have
 
-// The item is none if the scenario removes it.
-data Change { item: Item? }
+// `item` is none if the scenario removes it. `replaces` is the version that the baseline's item had
+// when the change was made, or none if it had no such item.
+data Change { item: Item?, replaces: Size? }
 
 pub type State {
+  pub readonly version: Size = 0,  // how many commits there have been
   baseline: store.Table<Key, Published> = store.Table(),
   scenarios: store.Table<ScenarioKey, Scenario> = store.Table(),
   changes: store.Table<ChangeKey, Change> = store.Table(),
@@ -43,7 +47,21 @@ pub State is store.Tables
 pub const database = saved_state.Database<State>.new()
 
 pub State is saved_state.Stored {
-  fn rules(_before: State, _after: State, edit _tx: saved_state.Tx) {}
+  // This runs after every change, and nothing is saved if a rule is broken.
+  fn rules(before: State, after: State, edit tx: saved_state.Tx) {
+    is_commit = after.version == before.version + 1
+    tx.guard_rule(
+      "the version goes up by one at most",
+      is_commit or after.version == before.version,
+    )
+
+    is_stamped = after.baseline.all_changes(before.baseline, (key, _, row) => {
+      is_commit
+        and (row is not some(new) or (new.version == after.version and new.item.key() == key))
+    })
+
+    tx.guard_rule("only a commit changes the baseline, and it stamps what it writes", is_stamped)
+  }
 }
 
 // ## Scenarios
@@ -78,11 +96,12 @@ pub fn State.drop(edit self, id: ScenarioId) {
 
 // ## Reading a network
 
+pub fn State.baseline_count(self, kind: Str) -> Int { @baseline.count_under(kind) }
+
 pub fn State.baseline_items(self, selection: Selection) -> List<Item> {
   @published_in(selection).map(row => row.value().item)
 }
 
-// Returns them in the order of their keys.
 pub fn State.scenario_items(self, id: ScenarioId, selection: Selection) -> List<Item> {
   _ = @scenario(id)
   var items = List<Item>()
@@ -94,7 +113,6 @@ pub fn State.scenario_items(self, id: ScenarioId, selection: Selection) -> List<
     if row.value().item is some(item) { items.push(item) }
   }
 
-  items.sort_by(item => item.key())
   items
 }
 
@@ -154,12 +172,14 @@ fn State.apply(edit self, id: ScenarioId, next: Edit, edit usage: Usage) {
     :put(item) => @put(id, item, edit usage)
     :put_service(service) => service.for_each_trip(trip => @put(id, :trip(trip), edit usage))
     :remove(selection) => {
-      items = @scenario_items(id, selection)
-      if items.is_empty() {
+      // This includes what's removed already, since removing it again settles a conflict.
+      changed = @changes_in(id, selection).map(row => item_key(row.key()))
+      keys = @published_in(selection).keys() + changed
+      if keys.is_empty() {
         fail Rejection(:missing, "there's nothing like that to remove")
       }
 
-      for item in items { @set(id, item.key(), none, edit usage) }
+      for key in keys { @set(id, key, none, edit usage) }
     }
     :revert(selection) => {
       keys = @changes_in(id, selection).keys()
@@ -181,7 +201,8 @@ fn State.place_kind(self, id: ScenarioId, name: Str) -> PlaceKind? {
 
 fn State.set(edit self, id: ScenarioId, key: Key, take item: Item?, edit usage: Usage) {
   @forget(id.change_key(key), edit usage)
-  if item == @baseline.get(key)?.item { return }
+  published = @baseline.get(key)
+  if item == published?.item { return }
 
   usage.calls += item?.call_count() else 0
   if usage.calls + usage.other_calls > max_calls
@@ -189,11 +210,51 @@ fn State.set(edit self, id: ScenarioId, key: Key, take item: Item?, edit usage: 
     fail Rejection(:full, "your scenarios may hold {max_changes} changes and {max_calls} calls")
   }
 
-  @changes.put(id.change_key(key), Change { item })
+  @changes.put(id.change_key(key), Change { item, replaces: published?.version })
 }
 
 fn State.forget(edit self, key: ChangeKey, edit usage: Usage) {
   change = @changes.get(key) else return
   usage.calls -= change.item?.call_count() else 0
   @changes.remove(key)
+}
+
+// ## Committing
+
+// Returns the keys of the items that were committed after this scenario changed them.
+pub fn State.conflicts(self, id: ScenarioId) -> List<Key> {
+  _ = @scenario(id)
+  var keys = List<Key>()
+  for row in @changes_in(id, :everything) {
+    key = item_key(row.key())
+    if is_conflict(row.value(), @baseline.get(key)) { keys.push(key) }
+  }
+
+  keys
+}
+
+fn is_conflict(change: Change, published: Published?) -> Bool {
+  change.replaces != published?.version and change.item != published?.item
+}
+
+// Makes the scenario's network the baseline, and drops the scenario. `seen_version` is the baseline
+// that the planner means to replace.
+pub fn State.commit(edit self, id: ScenarioId, seen_version: Int) {
+  _ = @scenario(id)
+  if seen_version != @version { fail Rejection(:stale, "the baseline is now {@version}") }
+  if @conflicts(id).first() is some(key) {
+    fail Rejection(:conflict, "{network.key_text(key)} was committed after you changed it")
+  }
+
+  network.check_whole(@scenario_items(id, :everything))
+
+  @version += 1
+  for (key, change) in @changes_in(id, :everything).to_list() {
+    match change.item {
+      some(item) => @baseline.put(item_key(key), Published { item, version: @version })
+      none => @baseline.remove(item_key(key))
+    }
+  }
+
+  @drop(id)
 }
