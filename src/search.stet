@@ -1,0 +1,106 @@
+// Finds the earliest arrival at every place, in rounds. Round 0 only walks. Each later round boards
+// one more vehicle, at the places that the round before reached sooner than ever, and then walks
+// on.
+//
+// It follows single trips and doesn't group them into routes, so an express may overtake a local.
+// It's still quick, because over all the rounds each departure is looked at once at most, and each
+// stretch of a trip is ridden once at most.
+import ./timetable { Departure, Timetable }
+import ./words { Time }
+
+pub data Query { origin: Size, start: Time, deadline: Time, max_rides: Size }
+  where start <= deadline
+
+// An arrival at a place that was the earliest yet when it was found.
+data Label { place: Size, time: Time }
+
+// `arrivals` has a time for each place, which is just past the deadline if it can't be reached.
+pub type Reach { pub readonly query: Query, pub readonly arrivals: List<Int> }
+
+pub fn Reach.has(self, place: Size) -> Bool { @arrivals[place] <= @query.deadline }
+
+pub fn run(timetable: Timetable, query: Query) -> Reach {
+  too_late = query.deadline + 1
+  var search = Search {
+    arrivals: List.filled(timetable.places.size, too_late),
+    ready_at: List.filled(timetable.places.size, too_late),
+    boarded_at: timetable.runs.map(run => run.halts.size),
+  }
+
+  search.arrive(Label { place: query.origin, time: query.start })
+  var frontier = search.walk_on(timetable)
+  for rides in 0..query.max_rides {
+    for id in frontier { search.board(timetable, id, has_ridden: rides > 0) }
+    frontier = search.walk_on(timetable)
+  }
+
+  Reach { query, arrivals: take search.arrivals }
+}
+
+type Search {
+  arrivals: List<Int>,     // the earliest time yet at each place
+  ready_at: List<Int>,     // at each place, the departures from this time on have been boarded
+  boarded_at: List<Size>,  // the first halt of each run at which it has been boarded
+  labels: List<Label> = [],
+  to_walk: Heap<Waiting> = Heap(),  // the labels whose links haven't been walked
+}
+
+data Waiting { time: Time, label: Size }
+
+fn is_sooner(a: Waiting, b: Waiting) -> Bool { a.time < b.time }
+
+fn Search.arrive(edit self, label: Label) {
+  @arrivals[label.place] = label.time
+  @to_walk.push(Waiting { time: label.time, label: @labels.size }, is_sooner)
+  @labels.push(label)
+}
+
+// Walks from this round's arrivals, earliest first. Returns those that weren't beaten.
+fn Search.walk_on(edit self, timetable: Timetable) -> List<Size> {
+  var frontier = List<Size>()
+  while @to_walk.pop(is_sooner) is some(next) {
+    from = @labels[next.label]
+    if from.time > @arrivals[from.place] { continue }
+
+    frontier.push(next.label)
+    for link in timetable.links[from.place] {
+      time = from.time + link.seconds
+      if time < @arrivals[link.to] { @arrive(Label { place: link.to, time }) }
+    }
+  }
+
+  frontier
+}
+
+// Rides each departure that this label is in time for, and that no earlier round was.
+fn Search.board(edit self, timetable: Timetable, id: Size, has_ridden: Bool) {
+  from = @labels[id]
+  ready = from.time + (if has_ridden { timetable.transfer_time(from.place) } else { 0 })
+  ready_before = @ready_at[from.place]
+  if ready >= ready_before { return }
+
+  departures = timetable.departures[from.place]
+  for at in departures.partition_point(departure => departure.time < ready)..departures.size {
+    departure = departures[at]
+    if departure.time >= ready_before { break }
+    @ride(timetable, departure)
+  }
+
+  @ready_at[from.place] = ready
+}
+
+// Rides as far as the halt where the run was boarded before, since the rest has been ridden.
+fn Search.ride(edit self, timetable: Timetable, departure: Departure) {
+  boarded_before = @boarded_at[departure.run]
+  if departure.halt >= boarded_before { return }
+
+  halts = timetable.runs[departure.run].halts
+  for at in departure.halt + 1..min(boarded_before + 1, halts.size) {
+    halt = halts[at]
+    if halt.arrives < @arrivals[halt.place] {
+      @arrive(Label { place: halt.place, time: halt.arrives })
+    }
+  }
+
+  @boarded_at[departure.run] = departure.halt
+}
