@@ -1,7 +1,8 @@
 // Random networks, and a slow, plain model of travel on them. The model is written from README.md's
-// rules. It reads only the items, and calls nothing that the server does.
+// rules. It reads only the items, and calls nothing of the server's but its parsers.
 import random
 import ./network { Call, Item, Place, Trip, Walk }
+import ./words
 
 pub const stops: List<Text> = ["s0", "s1", "s2", "s3", "s4", "s5"]
 pub const neighborhoods: List<Text> = ["n0", "n1", "n2", "n3"]
@@ -98,4 +99,49 @@ fn transfer_time(items: [Item], stop: Str) -> Int {
 
 pub fn earliest(found: [Position], place: Str) -> Int? {
   found.filter(position => position.place == place).map(position => position.time).min()
+}
+
+// Follows a journey's lines as a traveler would. Returns where that ends, or none if a line can't
+// be done as it's stated.
+pub fn follow(items: [Item], origin: Str, start: Int, lines: [Text]) -> Position? {
+  var at = Position { place: origin, time: start, rides: 0 }, may_board = true
+  for line in lines {
+    parts = line.words().list()
+    starts = words.time(parts[1]) catch _ { return none }
+    ends = words.time(parts[2]) catch _ { return none }
+    if starts != at.time or parts[3] != at.place { return none }
+
+    match parts {
+      ["WAIT", _, _, _] if starts < ends => {}
+      ["TRANSFER", _, _, _] if ends - starts == transfer_time(items, at.place) => may_board = true
+      ["WALK", _, _, from, to] if has_walk(items, from, to, ends - starts) => {
+        at.place = to
+        may_board = at.rides == 0
+      }
+      ["RIDE", _, _, from, to, line_name, name] if may_board => {
+        :trip(trip) = try items.first_where(
+          it => it is :trip(t) and t.line == line_name and t.name == name
+        ) else return none
+        on = try trip.calls.find_where(call => call.stop == from and call.departs == starts)
+        if not trip.calls[on + 1..].any(call => call.stop == to and call.arrives == ends) {
+          return none
+        }
+
+        at.place = to
+        at.rides += 1
+        may_board = false
+      }
+      else => return none
+    }
+
+    at.time = ends
+  }
+
+  at
+}
+
+fn has_walk(items: [Item], from: Str, to: Str, seconds: Int) -> Bool {
+  items.any(
+    it => it is :walk(walk) and walk.from == from and walk.to == to and walk.seconds == seconds
+  )
 }

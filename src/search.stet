@@ -5,19 +5,56 @@
 // It follows single trips and doesn't group them into routes, so an express may overtake a local.
 // It's still quick, because over all the rounds each departure is looked at once at most, and each
 // stretch of a trip is ridden once at most.
+import ./journey { Journey, Leg }
 import ./timetable { Departure, Timetable }
 import ./words { Time }
 
 pub data Query { origin: Size, start: Time, deadline: Time, max_rides: Size }
   where start <= deadline
 
-// An arrival at a place that was the earliest yet when it was found.
-data Label { place: Size, time: Time }
+// An arrival at a place that was the earliest yet when it was found. A label is never changed, so a
+// later round can't alter the journey that leads to it.
+data Label { place: Size, time: Time, step: Step }
+
+// How a label was reached from the label `previous`.
+type Step = start | walk(previous: Size) | ride(previous: Size, run: Size, departs: Time)
 
 // `arrivals` has a time for each place, which is just past the deadline if it can't be reached.
-pub type Reach { pub readonly query: Query, pub readonly arrivals: List<Int> }
+pub type Reach { pub readonly query: Query, pub readonly arrivals: List<Int>, labels: List<Label> }
 
 pub fn Reach.has(self, place: Size) -> Bool { @arrivals[place] <= @query.deadline }
+
+// Returns a journey that arrives as early as any can.
+pub fn Reach.journey_to(self, timetable: Timetable, place: Size) -> Journey? {
+  var id = try @labels.find_last_where(label => label.place == place), legs = List<Leg>()
+  loop {
+    to = @labels[id]
+    match to.step {
+      :start => break
+      :walk(previous) => {
+        from = @labels[previous]
+        legs.push(Leg {
+          from: from.place,
+          to: to.place,
+          starts: from.time,
+          ends: to.time,
+          means: :foot,
+        })
+
+        id = previous
+      }
+      :ride(previous, run_number, starts) => {
+        means =
+          journey.Means.vehicle(timetable.runs[run_number].line, timetable.runs[run_number].name)
+        legs.push(Leg { from: @labels[previous].place, to: to.place, starts, ends: to.time, means })
+        id = previous
+      }
+    }
+  }
+
+  legs.reverse()
+  Journey { origin: @query.origin, start: @query.start, legs }
+}
 
 pub fn run(timetable: Timetable, query: Query) -> Reach {
   too_late = query.deadline + 1
@@ -27,14 +64,14 @@ pub fn run(timetable: Timetable, query: Query) -> Reach {
     boarded_at: timetable.runs.map(run => run.halts.size),
   }
 
-  search.arrive(Label { place: query.origin, time: query.start })
+  search.arrive(Label { place: query.origin, time: query.start, step: :start })
   var frontier = search.walk_on(timetable)
   for rides in 0..query.max_rides {
     for id in frontier { search.board(timetable, id, has_ridden: rides > 0) }
     frontier = search.walk_on(timetable)
   }
 
-  Reach { query, arrivals: take search.arrivals }
+  Reach { query, arrivals: take search.arrivals, labels: take search.labels }
 }
 
 type Search {
@@ -65,7 +102,9 @@ fn Search.walk_on(edit self, timetable: Timetable) -> List<Size> {
     frontier.push(next.label)
     for link in timetable.links[from.place] {
       time = from.time + link.seconds
-      if time < @arrivals[link.to] { @arrive(Label { place: link.to, time }) }
+      if time < @arrivals[link.to] {
+        @arrive(Label { place: link.to, time, step: :walk(next.label) })
+      }
     }
   }
 
@@ -83,14 +122,14 @@ fn Search.board(edit self, timetable: Timetable, id: Size, has_ridden: Bool) {
   for at in departures.partition_point(departure => departure.time < ready)..departures.size {
     departure = departures[at]
     if departure.time >= ready_before { break }
-    @ride(timetable, departure)
+    @ride(timetable, id, departure)
   }
 
   @ready_at[from.place] = ready
 }
 
 // Rides as far as the halt where the run was boarded before, since the rest has been ridden.
-fn Search.ride(edit self, timetable: Timetable, departure: Departure) {
+fn Search.ride(edit self, timetable: Timetable, id: Size, departure: Departure) {
   boarded_before = @boarded_at[departure.run]
   if departure.halt >= boarded_before { return }
 
@@ -98,7 +137,8 @@ fn Search.ride(edit self, timetable: Timetable, departure: Departure) {
   for at in departure.halt + 1..min(boarded_before + 1, halts.size) {
     halt = halts[at]
     if halt.arrives < @arrivals[halt.place] {
-      @arrive(Label { place: halt.place, time: halt.arrives })
+      step = Step.ride(id, departure.run, departure.time)
+      @arrive(Label { place: halt.place, time: halt.arrives, step })
     }
   }
 
