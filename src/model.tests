@@ -145,3 +145,11 @@ fn has_walk(items: [Item], from: Str, to: Str, seconds: Int) -> Bool {
     it => it is :walk(walk) and walk.from == from and walk.to == to and walk.seconds == seconds
   )
 }
+
+pub fn jobs_reached(items: [Item], found: [Position]) -> Int {
+  visited = Set.of(found.map(position => position.place))
+  items.sum(item => match item {
+    :place(Place { name, kind: :neighborhood(_, jobs) }) if visited.has(name) => jobs
+    else => 0
+  })
+}
