@@ -285,3 +285,109 @@ test "whatever fails, a commit happens whole or not at all, and a confirmed one 
     }
   })
 }
+
+// ## Comparisons
+
+// Line 1 takes north to the center. South has no service.
+const town = """
+  NEIGHBORHOOD center 100 9000
+  NEIGHBORHOOD north 2000 10
+  NEIGHBORHOOD south 3000 20
+  NEIGHBORHOOD farm 5 1
+  STOP n 60
+  STOP s 60
+  STOP c 60
+  WALK north n 120
+  WALK south s 300
+  WALK c center 60
+  SERVICE 1 in EVERY 600 UNTIL 09:00 n@07:05 c@07:25
+  """
+
+const reroute = "REMOVE TRIP 1\nSERVICE 1 in EVERY 1200 UNTIL 09:00 s@07:05 c@07:25"
+const study = "FROM 07:00 TO 07:20 EVERY 600 WITHIN 1800 RIDES 2"
+
+const center_row = "center residents=100 before=9000.00 after=9000.00 change=0.00"
+const farm_row = "farm residents=5 before=1.00 after=1.00 change=0.00"
+const north_row = "north residents=2000 before=9010.00 after=10.00 change=-9000.00"
+const south_row = "south residents=3000 before=20.00 after=6020.00 change=6000.00"
+
+// Runs a scene in which ann has rerouted line 1, and has cursor 1 on the result.
+fn with_reroute(scene: fn()) {
+  with_server(() => {
+    publish(town)
+    draft("ann", "plan", reroute)
+    expect send("ann", "COMPARE plan {study}")
+      == "OK cursor=1 baseline=1 departures=3 neighborhoods=4 gaining=1 losing=1 "
+        + "residents_gaining=3000 residents_losing=2000"
+    scene()
+  })
+}
+
+test "a cursor pages through who gains or loses most" {
+  with_reroute(() => {
+    expect send("ann", "NEXT 1 1") == "ROWS 1\n1 {south_row}"
+    expect send("ann", "NEXT 1 9") == "ROWS 3\n2 {center_row}\n3 {farm_row}\n4 {north_row}"
+    expect send("ann", "NEXT 1 9") == "ROWS 0"
+    expect send("ann", "REWIND 1 losses") == "OK rewound"
+    expect send("ann", "NEXT 1 2") == "ROWS 2\n1 {north_row}\n2 {center_row}"
+  })
+}
+
+test "a cursor isn't moved by edits and commits that happen while it's read" {
+  with_reroute(() => {
+    draft("bob", "plan", "REMOVE TRIP\nNEIGHBORHOOD farm 5 77777")
+    sign_in("ann-2", "ann")
+    (pages, _, _) = simulate(
+      only: [],
+      () => tasks.all(
+        () => List.filled_by(2, _ => send("ann", "NEXT 1 2")),
+        () => { expect send("bob", "COMMIT plan 1") == "OK baseline=2" },
+        () => { expect send("ann-2", "DROP plan") == "OK dropped" },
+      ),
+    )
+    expect pages == ["ROWS 2\n1 {south_row}\n2 {center_row}", "ROWS 2\n3 {farm_row}\n4 {north_row}"]
+  })
+}
+
+test "a comparison that races with a commit sees all of it or none" {
+  with_reroute(() => {
+    draft("bob", "plan", "NEIGHBORHOOD center 100 0")
+    (reply, _) = simulate(
+      only: [],
+      () => tasks.all(
+        () => send("ann", "COMPARE plan {study}"),
+        () => send("bob", "COMMIT plan 1"),
+      ),
+    )
+    expect reply.contains("baseline=1 departures=3 neighborhoods=4 gaining=1 losing=1")
+      or reply.contains("baseline=2 departures=3 neighborhoods=4 gaining=0 losing=0")
+  })
+}
+
+test "a neighborhood that's added or removed has no access where it's missing" {
+  with_reroute(() => {
+    draft("bob", "plan", "REMOVE PLACE farm\nNEIGHBORHOOD isle 7 3")
+    expect send("bob", "COMPARE plan {study}").ends_with("residents_gaining=7 residents_losing=5")
+    page = send("bob", "NEXT 1 9").lines().map(line => "{line}")
+    expect page[1] == "1 isle residents=7 before=0.00 after=3.00 change=3.00"
+    expect page[5] == "5 farm residents=5 before=1.00 after=0.00 change=-1.00"
+  })
+}
+
+test "cursors are private and limited, and a broken network can't be compared" {
+  with_reroute(() => {
+    expect send("bob", "NEXT 1 1") == "ERR missing this connection has no cursor 1"
+    expect send("bob", "COMPARE plan {study}") == "ERR missing you have no scenario plan"
+
+    for n in 2..=4 {
+      expect send("ann", "COMPARE plan {study}").starts_with("OK cursor={n} ")
+    }
+
+    expect send("ann", "COMPARE plan {study}").starts_with("ERR full")
+    expect send("ann", "CLOSE 1\nCLOSE 1")
+      == "OK closed\nERR missing this connection has no cursor 1"
+
+    edit_all("ann", "plan", ["REMOVE PLACE north"])
+    expect send("ann", "COMPARE plan {study}") == "ERR missing WALK north n needs a place north"
+  })
+}

@@ -1,8 +1,11 @@
 // Parses requests.
+import ./access { Study }
+import ./cursor { Order }
 import ./edits { Edit, Selection }
 import ./rejection { Rejection }
 import ./words { Name }
 
+const max_page_size = 100_000
 const max_load_lines = 50_000
 const max_load_bytes = 16 << 20
 
@@ -22,6 +25,10 @@ pub type Request =
   | commit(scenario: Name, seen_version: Int)
   | status
   | list(Source, Selection)
+  | compare(scenario: Name, Study)
+  | next(cursor: Size, count: Size)
+  | rewind(cursor: Size, Order)
+  | close(cursor: Size)
 
 // A LOAD goes on for more lines, which it gets from `next_line`.
 pub fn parse<E>(text: Str, next_line: fn() -> Text fails E) -> Request {
@@ -40,6 +47,10 @@ pub fn parse<E>(text: Str, next_line: fn() -> Text fails E) -> Request {
     ["STATUS"] => :status
     ["LIST", "baseline", ..] => :list(:baseline, edits.parse_selection(line[2..]))
     ["LIST", name, ..] => :list(:scenario(scenario(name)), edits.parse_selection(line[2..]))
+    ["COMPARE", name, ..] => :compare(scenario(name), access.parse_study(line[2..]))
+    ["NEXT", id, count] => :next(cursor_id(id), words.number(count, "a count", 1, max_page_size))
+    ["REWIND", id, word] if Order.from_name(word) is some(order) => :rewind(cursor_id(id), order)
+    ["CLOSE", id] => :close(cursor_id(id))
     [command, ..] if usage(command) is some(form) => fail Rejection(:bad, "write {form}")
     else => fail Rejection(:unknown, "that isn't a command")
   }
@@ -56,6 +67,10 @@ table usage(command: Str) -> Str? {
   "COMMIT"    => "COMMIT scenario baseline-version"
   "STATUS"    => "STATUS"
   "LIST"      => "LIST baseline|scenario [selection]"
+  "COMPARE"   => "COMPARE scenario FROM time TO time EVERY seconds WITHIN seconds RIDES n"
+  "NEXT"      => "NEXT cursor count"
+  "REWIND"    => "REWIND cursor gains|losses"
+  "CLOSE"     => "CLOSE cursor"
   else        => none
 }
 
@@ -63,6 +78,8 @@ fn scenario(word: Str) -> Name {
   if word == "baseline" { fail Rejection(:bad, "the baseline isn't a scenario") }
   words.name(word)
 }
+
+fn cursor_id(word: Str) -> Size { words.number(word, "a cursor", 1, Size.largest()) }
 
 // Reads up to END even after a bad line, so that the rest aren't taken for commands.
 fn read_batch<E>(next_line: fn() -> Text fails E) -> Batch {

@@ -1,6 +1,8 @@
 // Carries out the requests of one planner's connection.
 import cores
 import server/rules
+import ./access { Study }
+import ./comparison { Comparison, Networks }
 import ./edits { Edit }
 import ./network { Item }
 import ./protocol { Request }
@@ -8,9 +10,12 @@ import ./rejection { Rejection }
 import ./state { BadEdit, database, ScenarioId, State }
 import ./words { Name }
 
+const max_cursors = 4
+
 pub type Reply = ok(Text) | rows(List<Text>)
 
-pub type Session { planner: Text }
+// Cursors belong to the connection, and their numbers aren't used again.
+pub type Session { planner: Text, cursors: Map<Size, Comparison> = Map(), last_cursor: Size = 0 }
 
 pub fn Session.new(planner: Str) -> Session { Session { planner } }
 
@@ -64,7 +69,40 @@ pub fn Session.run(edit self, request: Request) -> Reply {
       id = @scenario_id(name)
       :rows(read(state => listing(state.scenario_items(id, selection))))
     }
+    :compare(name, study) => @compare(@scenario_id(name), study)
+    :next(id, count) => :rows(@cursor(id).next_page(count))
+    :rewind(id, order) => {
+      @cursor(id).rewind(order)
+      :ok("rewound")
+    }
+    :close(id) => {
+      _ = @cursor(id)
+      @cursors.swap_remove(id)
+      :ok("closed")
+    }
   }
+}
+
+fn Session.compare(edit self, id: ScenarioId, study: Study) -> Reply {
+  if @cursors.size >= max_cursors {
+    fail Rejection(:full, "a connection may have {max_cursors} cursors, so close one")
+  }
+
+  networks = read(state => Networks {
+    version: state.version,
+    scenario: study.timetable(state.scenario_items(id, :everything)),
+    baseline: study.timetable(state.baseline_items(:everything)),
+  })
+
+  compared = Comparison(study, networks)
+  @last_cursor += 1
+  summary = "cursor={@last_cursor} {compared.summary()}"
+  @cursors[@last_cursor] = compared
+  :ok(summary)
+}
+
+fn Session.cursor(self, id: Size) -> edit Comparison fails Rejection {
+  @cursors.get(id) else fail Rejection(:missing, "this connection has no cursor {id}")
 }
 
 fn Session.apply(self, name: Name, edit_list: [Edit]) -> Reply {

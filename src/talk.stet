@@ -36,6 +36,8 @@ pub fn handle_connection(edit connection: listener.Connection, tokens: config.To
     line = read_line(edit connection)
     if line.is_blank() { continue }
 
+    connection.flush()  // This request may take a while, and earlier replies shouldn't wait for it.
+
     reply = session.run(protocol.parse(line, () => read_line(edit connection))) catch e {
       match e {
         listener.EndReason(reason) => fail reason
