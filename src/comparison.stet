@@ -12,7 +12,7 @@ const time_limit = 10m
 
 pub data Networks { version: Size, baseline: Timetable, scenario: Timetable }
 
-pub type Comparison { study: Study, networks: Networks, cursor: Cursor }
+pub type Comparison { pub readonly study: Study, pub readonly networks: Networks, cursor: Cursor }
 
 // A neighborhood that's in only one of the networks has no access in the other.
 pub fn Comparison.new(study: Study, take networks: Networks) -> Comparison {

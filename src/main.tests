@@ -391,3 +391,42 @@ test "cursors are private and limited, and a broken network can't be compared" {
     expect send("ann", "COMPARE plan {study}") == "ERR missing WALK north n needs a place north"
   })
 }
+
+// ## Journeys
+
+const from_south = """
+  WALK 07:00 07:05 south s
+  RIDE 07:05 07:25 s c 1 in-07:05
+  WALK 07:25 07:26 c center
+  """
+
+const from_north = """
+  WALK 07:00 07:02 north n
+  WAIT 07:02 07:05 n
+  RIDE 07:05 07:25 n c 1 in-07:05
+  WALK 07:25 07:26 c center
+  """
+
+test "a cursor shows a journey that's gained or lost, even after the baseline has moved on" {
+  with_reroute(() => {
+    draft("bob", "plan", "REMOVE TRIP")
+    expect send("bob", "COMMIT plan 1") == "OK baseline=2"
+
+    expect send("ann", "EXAMPLES 1 south") == "ROWS 4\nGAINED center jobs=9000\n{from_south}"
+    expect send("ann", "EXAMPLES 1 north") == "ROWS 5\nLOST center jobs=9000\n{from_north}"
+    expect send("ann", "EXAMPLES 1 farm") == "ROWS 0"
+    expect send("ann", "EXAMPLES 1 n") == "ERR missing there's no neighborhood n"
+  })
+}
+
+test "a cursor finds a journey between two places in either network" {
+  with_reroute(() => {
+    expect send("ann", "JOURNEY 1 baseline north center 07:00") == "ROWS 4\n{from_north}"
+    expect send("ann", "JOURNEY 1 scenario south center 07:00") == "ROWS 3\n{from_south}"
+    expect send("ann", "JOURNEY 1 scenario south south 07:00") == "ROWS 0"
+    expect send("ann", "JOURNEY 1 scenario south center 07:00:01").starts_with("ERR unreachable")
+    expect send("ann", "JOURNEY 1 scenario south center 07:21")
+      == "ERR bad leave from 07:00 to 07:20"
+    expect send("ann", "JOURNEY 1 scenario south moon 07:00") == "ERR missing there's no place moon"
+  })
+}

@@ -3,7 +3,7 @@ import ./access { Study }
 import ./cursor { Order }
 import ./edits { Edit, Selection }
 import ./rejection { Rejection }
-import ./words { Name }
+import ./words { Name, Time }
 
 const max_page_size = 100_000
 const max_load_lines = 50_000
@@ -13,6 +13,8 @@ const max_load_bytes = 16 << 20
 pub data Batch { edits: List<Edit> = [], line_numbers: List<Size> = [] }
 
 pub type Source = baseline | scenario(Name)
+
+pub type Side = baseline | scenario
 
 pub type Request =
   | create(scenario: Name)
@@ -28,6 +30,8 @@ pub type Request =
   | compare(scenario: Name, Study)
   | next(cursor: Size, count: Size)
   | rewind(cursor: Size, Order)
+  | examples(cursor: Size, neighborhood: Name)
+  | journey(cursor: Size, Side, from: Name, to: Name, start: Time)
   | close(cursor: Size)
 
 // A LOAD goes on for more lines, which it gets from `next_line`.
@@ -50,6 +54,10 @@ pub fn parse<E>(text: Str, next_line: fn() -> Text fails E) -> Request {
     ["COMPARE", name, ..] => :compare(scenario(name), access.parse_study(line[2..]))
     ["NEXT", id, count] => :next(cursor_id(id), words.number(count, "a count", 1, max_page_size))
     ["REWIND", id, word] if Order.from_name(word) is some(order) => :rewind(cursor_id(id), order)
+    ["EXAMPLES", id, name] => :examples(cursor_id(id), words.name(name))
+    ["JOURNEY", id, word, from, to, start] if Side.from_name(word) is some(side) => {
+      :journey(cursor_id(id), side, words.name(from), words.name(to), words.time(start))
+    }
     ["CLOSE", id] => :close(cursor_id(id))
     [command, ..] if usage(command) is some(form) => fail Rejection(:bad, "write {form}")
     else => fail Rejection(:unknown, "that isn't a command")
@@ -70,6 +78,8 @@ table usage(command: Str) -> Str? {
   "COMPARE"   => "COMPARE scenario FROM time TO time EVERY seconds WITHIN seconds RIDES n"
   "NEXT"      => "NEXT cursor count"
   "REWIND"    => "REWIND cursor gains|losses"
+  "EXAMPLES"  => "EXAMPLES cursor neighborhood"
+  "JOURNEY"   => "JOURNEY cursor baseline|scenario from to time"
   "CLOSE"     => "CLOSE cursor"
   else        => none
 }

@@ -1,15 +1,16 @@
 // Why a request was refused. A refused request changes nothing.
 
 pub type Code =
-  | unknown   // There's no such command.
-  | denied    // The connection hasn't signed in, or its token is wrong.
-  | bad       // An argument is missing, malformed or out of range.
-  | missing   // The request names something that isn't there.
-  | exists    // The planner already has a scenario of that name.
-  | stale     // Someone has committed since the baseline that the request names.
-  | conflict  // Someone has committed a change to an item since the scenario changed it.
-  | full      // The request would go over a limit.
-  | busy      // The server can't do it now, so try again later.
+  | unknown      // There's no such command.
+  | denied       // The connection hasn't signed in, or its token is wrong.
+  | bad          // An argument is missing, malformed or out of range.
+  | missing      // The request names something that isn't there.
+  | exists       // The planner already has a scenario of that name.
+  | stale        // Someone has committed since the baseline that the request names.
+  | conflict     // Someone has committed a change to an item since the scenario changed it.
+  | unreachable  // No journey gets there within the limits of the study.
+  | full         // The request would go over a limit.
+  | busy         // The server can't do it now, so try again later.
 
 pub data Rejection { code: Code, detail: Text }
 

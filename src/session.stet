@@ -4,6 +4,7 @@ import server/rules
 import ./access { Study }
 import ./comparison { Comparison, Networks }
 import ./edits { Edit }
+import ./examples
 import ./network { Item }
 import ./protocol { Request }
 import ./rejection { Rejection }
@@ -75,6 +76,20 @@ pub fn Session.run(edit self, request: Request) -> Reply {
       @cursor(id).rewind(order)
       :ok("rewound")
     }
+    :examples(id, name) => {
+      compared = @cursor(id)
+      :rows(compute(() => examples.for_neighborhood(compared.networks, compared.study, name)))
+    }
+    :journey(id, side, from, to, start) => {
+      compared = @cursor(id)
+      timetable = if side is :baseline {
+        compared.networks.baseline
+      } else {
+        compared.networks.scenario
+      }
+
+      :rows(compute(() => examples.between(timetable, compared.study, from, to, start)))
+    }
     :close(id) => {
       _ = @cursor(id)
       @cursors.swap_remove(id)
@@ -120,10 +135,15 @@ fn listing(take items: List<Item>) -> List<Text> {
   items.map(item => item.line())
 }
 
-// Runs a long read on one snapshot of the state, while other connections are served.
+// Runs a long read on one snapshot of the state.
 fn read<T: Copy + Owned>(query: pure fn(State) -> T fails Rejection) -> T {
   state = database.state()
-  cores.compute(() => query(state.value)) else fail Rejection(:busy, "the server is stopping")
+  compute(() => query(state.value))
+}
+
+// Runs long work while other connections are served.
+fn compute<T: Copy + Owned>(work: pure fn() -> T fails Rejection) -> T {
+  cores.compute(work) else fail Rejection(:busy, "the server is stopping")
 }
 
 // This is the only place where a request's words become a scenario's id.

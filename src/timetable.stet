@@ -74,6 +74,10 @@ fn departures_by_place(runs: [Run], place_count: Size) -> List<List<Departure>> 
 
 pub fn Timetable.find(self, name: Str) -> Size? { @places.find_where(place => place.name == name) }
 
+pub fn Timetable.find_neighborhood(self, name: Str) -> Size? {
+  @places.find_where(place => place.name == name and place.kind is :neighborhood(_, _))
+}
+
 pub fn Timetable.transfer_time(self, place: Size) -> Seconds {
   if @places[place].kind is :stop(transfer) { transfer } else { 0 }
 }
