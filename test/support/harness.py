@@ -1,0 +1,100 @@
+"""Starts the built server, talks to it, and makes up networks of any size."""
+import contextlib
+import os
+import socket
+import subprocess
+import time
+
+PORT = int(os.environ["PORT"])
+PLANNERS = ["ann", "bob"]
+
+
+@contextlib.contextmanager
+def server():
+    """Runs the server on ./data, and kills it at the end if it's still running."""
+    tokens = ",".join(f"{name}:token-of-planner-{name}" for name in PLANNERS)
+    process = subprocess.Popen(
+        [os.environ["PROGRAM"], "--listen", f"127.0.0.1:{PORT}"],
+        env={**os.environ, "TOKENS": tokens, "DATA": "data"},
+        stdout=subprocess.PIPE,
+    )
+    try:
+        with timed("start"):
+            assert process.stdout.readline().startswith(b"listening"), "the server didn't start"
+        yield process
+    finally:
+        process.kill()
+        process.wait()
+
+
+@contextlib.contextmanager
+def timed(label):
+    start = time.monotonic()
+    yield
+    print(f"{time.monotonic() - start:7.2f} s  {label}", flush=True)
+
+
+class Client:
+    def __init__(self, planner):
+        self.socket = socket.create_connection(("127.0.0.1", PORT), timeout=600)
+        self.file = self.socket.makefile("r")
+        self.ok(f"LOGIN token-of-planner-{planner}")
+
+    def send(self, request):
+        self.socket.sendall(request.encode() + b"\n")
+
+    def receive(self):
+        return self.file.readline().rstrip("\n")
+
+    def ask(self, request):
+        self.send(request)
+        return self.receive()
+
+    def ok(self, request):
+        reply = self.ask(request)
+        assert reply.startswith("OK "), f"{request[:80]!r} gave {reply!r}"
+        return reply
+
+    def rows(self, request):
+        reply = self.ask(request)
+        assert reply.startswith("ROWS "), f"{request!r} gave {reply!r}"
+        return [self.receive() for _ in range(int(reply[5:]))]
+
+    def load(self, scenario, lines, batch=10_000):
+        for at in range(0, len(lines), batch):
+            self.ok("\n".join([f"LOAD {scenario}", *lines[at : at + batch], "END"]))
+
+
+def clock(seconds):
+    return f"{seconds // 3600:02}:{seconds // 60 % 60:02}:{seconds % 60:02}"
+
+
+def fields(line):
+    return dict(word.split("=") for word in line.split() if "=" in word)
+
+
+def city(side, spacing, headway):
+    """A square grid of stops, with a neighborhood at every `spacing`th one in each direction.
+
+    Every second row and column has a line, which runs both ways from 05:00 to 22:00.
+    """
+    cells = [(x, y) for x in range(side) for y in range(side)]
+    lines = [f"STOP s{x}-{y} 60" for x, y in cells]
+    for x, y in cells:
+        for to_x, to_y in [(x + 1, y), (x - 1, y), (x, y + 1), (x, y - 1)]:
+            if 0 <= to_x < side and 0 <= to_y < side:
+                lines.append(f"WALK s{x}-{y} s{to_x}-{to_y} {240 + (x * 7 + y * 13) % 120}")
+        if x % spacing == 0 and y % spacing == 0:
+            lines.append(f"NEIGHBORHOOD n{x}-{y} {500 + x * y} {100 + (x * 31 + y * 17) % 900}")
+            lines += [f"WALK n{x}-{y} s{x}-{y} 120", f"WALK s{x}-{y} n{x}-{y} 120"]
+
+    for at in range(0, side, 2):
+        for line, stops in [
+            (f"row{at}", [f"s{i}-{at}" for i in range(side)]),
+            (f"column{at}", [f"s{at}-{i}" for i in range(side)]),
+        ]:
+            first = 5 * 3600 + at * 37 % headway
+            for name, path in [("out", stops), ("back", stops[::-1])]:
+                calls = " ".join(f"{stop}@{clock(first + 70 * i)}" for i, stop in enumerate(path))
+                lines.append(f"SERVICE {line} {name} EVERY {headway} UNTIL 22:00 {calls}")
+    return lines
