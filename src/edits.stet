@@ -59,7 +59,7 @@ pub fn parse_selection(line: [Str]) -> Selection {
 
 // Passes on each of the service's trips, named for when it starts, as in east-06:10. They're made
 // one at a time, since a short line can ask for more of them than a planner may have.
-pub fn Service.for_each_trip(self, use_trip: fn(Trip) fails Rejection) {
+pub fn Service.for_each_trip(self, use_trip: fn(Item) fails Rejection) {
   first_start = @first.calls[0].departs
   var start: Int = first_start
   while start <= @last_start {
@@ -68,7 +68,8 @@ pub fn Service.for_each_trip(self, use_trip: fn(Trip) fails Rejection) {
       Call { ..call, arrives: later(call.arrives, delay), departs: later(call.departs, delay) }
     })
 
-    use_trip(Trip { ..@first, name: words.name("{@first.name}-{words.time_text(start)}"), calls })
+    name = words.name("{@first.name}-{words.time_text(start)}")
+    use_trip(:trip(Trip { line: @first.line, name, calls }))
     start += @headway
   }
 }

@@ -170,6 +170,10 @@ test "a LOAD with a bad line names it and changes nothing, and the connection go
     for (line, reply) in [
       ("DROP plan", "ERR bad line 3: that isn't an edit"),
       ("WALK a b 1", "ERR missing line 3: WALK a b needs a place b"),
+      (
+        "SERVICE 1 x EVERY 9 UNTIL 09:00 a@08:00 b@08:05",
+        "ERR missing line 3: TRIP 1 x needs a stop",
+      ),
       ("SERVICE 1 x EVERY 0 UNTIL 09:00 a@08:00 a@08:05", "ERR bad line 3: a headway must be"),
       ("SERVICE 1 x EVERY 60 UNTIL 07:59 a@08:00 a@08:05", "ERR bad line 3: a service can't end"),
       ("SERVICE 1 x EVERY 60 UNTIL 47:55 a@47:50 a@47:55", "ERR bad line 3: a service's trips"),

@@ -155,22 +155,29 @@ pub data BadEdit { index: Size, rejection: Rejection }
 
 pub fn State.apply_all(edit self, id: ScenarioId, edit_list: [Edit]) {
   scenario = @scenario(id)
-  planner_calls = @scenarios.all().under(id.planner).values().sum(each => each.calls)
-  var usage = Usage { calls: scenario.calls, other_calls: planner_calls - scenario.calls }
+  calls_before = @scenarios.all().under(id.planner).values().sum(each => each.calls)
+  var usage = Usage { changes: @changes.count_under(id.planner), calls: calls_before }
   for index, next in edit_list {
     @apply(id, next, edit usage) catch rejection { fail BadEdit { index, rejection } }
   }
 
-  @scenarios.put(id.key(), Scenario { calls: usage.calls })
+  @scenarios.put(id.key(), Scenario { calls: scenario.calls + usage.calls - calls_before })
 }
 
-// The calls in the scenario that's being edited, and in its planner's others.
-data Usage { calls: Size, other_calls: Size }
+// What all of a planner's scenarios hold. It's kept up to date during a list of edits, since
+// counting the rows again for each one is slow.
+data Usage { changes: Size, calls: Size }
 
 fn State.apply(edit self, id: ScenarioId, next: Edit, edit usage: Usage) {
   match next {
-    :put(item) => @put(id, item, edit usage)
-    :put_service(service) => service.for_each_trip(trip => @put(id, :trip(trip), edit usage))
+    :put(item) => {
+      @check_places(id, item)
+      @set(id, item.key(), item, edit usage)
+    }
+    :put_service(service) => {
+      @check_places(id, :trip(service.first))
+      service.for_each_trip(item => @set(id, item.key(), item, edit usage))
+    }
     :remove(selection) => {
       // This includes what's removed already, since removing it again settles a conflict.
       changed = @changes_in(id, selection).map(row => item_key(row.key()))
@@ -189,9 +196,8 @@ fn State.apply(edit self, id: ScenarioId, next: Edit, edit usage: Usage) {
   }
 }
 
-fn State.put(edit self, id: ScenarioId, item: Item, edit usage: Usage) {
+fn State.check_places(self, id: ScenarioId, item: Item) {
   item.check_places(name => @place_kind(id, name))
-  @set(id, item.key(), item, edit usage)
 }
 
 fn State.place_kind(self, id: ScenarioId, name: Str) -> PlaceKind? {
@@ -204,9 +210,9 @@ fn State.set(edit self, id: ScenarioId, key: Key, take item: Item?, edit usage: 
   published = @baseline.get(key)
   if item == published?.item { return }
 
+  usage.changes += 1
   usage.calls += item?.call_count() else 0
-  if usage.calls + usage.other_calls > max_calls
-      or @changes.count_under(id.planner) >= max_changes {
+  if usage.changes > max_changes or usage.calls > max_calls {
     fail Rejection(:full, "your scenarios may hold {max_changes} changes and {max_calls} calls")
   }
 
@@ -215,6 +221,7 @@ fn State.set(edit self, id: ScenarioId, key: Key, take item: Item?, edit usage: 
 
 fn State.forget(edit self, key: ChangeKey, edit usage: Usage) {
   change = @changes.get(key) else return
+  usage.changes -= 1
   usage.calls -= change.item?.call_count() else 0
   @changes.remove(key)
 }

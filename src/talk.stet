@@ -1,6 +1,7 @@
 // Handles one connection: it signs the planner in, and then reads requests and sends replies.
 import error
 import net
+import tasks
 import server/auth_throttle
 import server/config
 import server/listener
@@ -17,6 +18,7 @@ pub const options: listener.Options = listener.Options {
   request_read_timeout: 2m,
   shutdown_timeout: 10s,
   files_per_connection: 0,
+  limits: tasks.Limits { cpu: :per_slice(30s) },  // The largest commit takes several seconds.
 }
 
 pub fn handle_connection(edit connection: listener.Connection, tokens: config.Tokens) {
