@@ -83,7 +83,7 @@ fn consider(
   jobs = access.jobs_at(timetable, place)
   if best.get(outcome) is some(earlier) and earlier.jobs >= jobs { return }
 
-  journey = reach.journey_to(timetable, place) else panic("a place that's reached has a journey")
+  journey = reach.journey_to(place) else panic("a place that's reached has a journey")
   best[outcome] = Example { jobs, journey, destination: timetable.places[place].name }
 }
 
@@ -96,7 +96,7 @@ pub fn between(timetable: Timetable, study: Study, from: Str, to: Str, start: Ti
 
   origin = timetable.find(from) else fail Rejection(:missing, "there's no place {from}")
   destination = timetable.find(to) else fail Rejection(:missing, "there's no place {to}")
-  journey = search.run(timetable, study.query(origin, start)).journey_to(timetable, destination)
+  journey = search.run(timetable, study.query(origin, start)).journey_to(destination)
     else fail Rejection(:unreachable, "no journey is within the study's limits")
   journey.lines(timetable)
 }

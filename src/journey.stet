@@ -1,5 +1,5 @@
-// A journey, and how it's told to a planner.
-import ./timetable { Timetable }
+// A journey, the rules for which ones can be made, and how one is told to a planner.
+import ./timetable { Run, Timetable }
 import ./words { Name, Time, time_text }
 
 pub type Means = foot | vehicle(line: Name, trip: Name)
@@ -7,6 +7,66 @@ pub type Means = foot | vehicle(line: Name, trip: Name)
 pub data Leg { from: Size, to: Size, starts: Time, ends: Time, means: Means }
 
 pub data Journey { origin: Size, start: Time, legs: List<Leg> }
+
+// ## The rules of travel
+// The search is proved against these, and never runs them.
+
+pub spec fn end_place(origin: Int, legs: [Leg]) -> Int {
+  if legs.last() is some(leg) { leg.to } else { origin }
+}
+
+pub spec fn end_time(start: Int, legs: [Leg]) -> Int {
+  if legs.last() is some(leg) { leg.ends } else { start }
+}
+
+pub spec fn ride_count(legs: [Leg]) -> Int { legs.count(leg => leg.means is not :foot) }
+
+// Whether someone who is at `origin` at `start` can take these legs, one after another.
+pub spec fn can_be_made(timetable: Timetable, origin: Int, start: Int, legs: [Leg]) -> Bool {
+  leg = legs.last() else return true
+  earlier = legs[..legs.size - 1]
+  can_be_made(timetable, origin, start, earlier)
+    and leg.from == end_place(origin, earlier)
+    and can_take(timetable, end_time(start, earlier), ride_count(earlier), leg)
+}
+
+// Whether someone who got to where a leg begins at `time`, after that many rides, can take it.
+pub spec fn can_take(timetable: Timetable, time: Int, rides: Int, leg: Leg) -> Bool {
+  if leg.means is :foot {
+    leg.starts == time and is_link(timetable, leg.from, leg.to, leg.ends - leg.starts)
+  } else {
+    ready_time(timetable, leg.from, time, rides) <= leg.starts
+      and any run in timetable.runs { is_on_run(run, leg) }
+  }
+}
+
+pub spec fn is_link(timetable: Timetable, from: Size, to: Size, seconds: Int) -> Bool {
+  from < timetable.links.size
+    and any link in timetable.links[from] { link.to == to and link.seconds == seconds }
+}
+
+// The first vehicle can be boarded at once, and a later one only after the stop's transfer time.
+pub spec fn ready_time(timetable: Timetable, place: Int, time: Int, rides: Int) -> Int {
+  if rides > 0
+      and 0 <= place < timetable.places.size
+      and timetable.places[place].kind is :stop(transfer) {
+    time + transfer
+  } else {
+    time
+  }
+}
+
+pub spec fn is_on_run(run: Run, leg: Leg) -> Bool {
+  leg.means == :vehicle(run.line, run.name) and any on in 0..run.halts.size {
+    run.halts[on].place == leg.from
+      and run.halts[on].departs == leg.starts
+      and any off in on + 1..run.halts.size {
+        run.halts[off].place == leg.to and run.halts[off].arrives == leg.ends
+      }
+  }
+}
+
+// ## As text
 
 // Returns a line for each walk, transfer, wait and ride. Each starts when the one before it ends.
 pub fn Journey.lines(self, timetable: Timetable) -> List<Text> {

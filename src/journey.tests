@@ -30,8 +30,7 @@ const commute = """
 test "a journey states each walk, wait, transfer and ride" {
   query = Query { origin: 0, start: 8 * 3600, deadline: 9 * 3600, max_rides: 2 }
   timetable = Timetable(model.items_of(town), query.start, query.deadline)
-  expect search.run(timetable, query).journey_to(timetable, 1)?.lines(timetable).join("\n")
-    == commute
+  expect search.run(timetable, query).journey_to(1)?.lines(timetable).join("\n") == commute
 }
 
 test "the model refuses a journey with a line missing, or on a network that's a little different" {
@@ -62,7 +61,7 @@ test "every place that's reached has a journey that can be made as it's stated" 
     timetable = Timetable(items, query.start, query.deadline)
     reach = search.run(timetable, query)
     for number, place in timetable.places {
-      found = reach.journey_to(timetable, number)
+      found = reach.journey_to(number)
       expect (found is not none) == reach.has(number)
       lines = found?.lines(timetable) else continue
       expect model.follow(items, timetable.places[origin].name, start, lines) is some(end)

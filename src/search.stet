@@ -5,140 +5,245 @@
 // It follows single trips and doesn't group them into routes, so an express may overtake a local.
 // It's still quick, because over all the rounds each departure is looked at once at most, and each
 // stretch of a trip is ridden once at most.
-import ./journey { Journey, Leg }
-import ./timetable { Departure, Timetable }
+part proofs/search
+
+import ./journey {
+  can_be_made, can_take, end_place, end_time, Journey, Leg, Means, ready_time, ride_count,
+}
+import ./timetable { Departure, is_departure, Timetable }
 import ./words { Time }
 
 pub data Query { origin: Size, start: Time, deadline: Time, max_rides: Size }
   where start <= deadline
 
+// Whether these legs are a journey to `place` that can be made, and that's within the query's
+// limits.
+pub spec fn is_journey_to(timetable: Timetable, query: Query, place: Int, legs: [Leg]) -> Bool {
+  can_be_made(timetable, query.origin, query.start, legs)
+    and end_place(query.origin, legs) == place
+    and end_time(query.start, legs) <= query.deadline
+    and ride_count(legs) <= query.max_rides
+}
+
 // An arrival at a place that was the earliest yet when it was found. A label is never changed, so a
 // later round can't alter the journey that leads to it.
-data Label { place: Size, time: Time, step: Step }
+data Label { place: Size, time: Time, rides: Size, step: Step }
 
 // How a label was reached from the label `previous`.
 type Step = start | walk(previous: Size) | ride(previous: Size, run: Size, departs: Time)
 
+// ## The result
+
 // `arrivals` has a time for each place, which is just past the deadline if it can't be reached.
-pub type Reach { pub readonly query: Query, pub readonly arrivals: List<Int>, labels: List<Label> }
+pub type Reach {
+  pub readonly timetable: read Timetable,
+  pub readonly query: Query,
+  pub readonly arrivals: List<Int>,
+  best: List<Size>,  // the label of each place that's reached
+  labels: List<Label>,
+}
+  claim @arrivals.size == @timetable.places.size
+  claim are_linked(@timetable, @query, @labels)
+  claim are_labeled(@query, @arrivals, @best, @labels)
 
 pub fn Reach.has(self, place: Size) -> Bool { @arrivals[place] <= @query.deadline }
 
-// Returns a journey that arrives as early as any can.
-pub fn Reach.journey_to(self, timetable: Timetable, place: Size) -> Journey? {
-  var id = try @labels.find_last_where(label => label.place == place), legs = List<Leg>()
-  loop {
-    to = @labels[id]
-    match to.step {
-      :start => break
-      :walk(previous) => {
-        from = @labels[previous]
-        legs.push(Leg {
-          from: from.place,
-          to: to.place,
-          starts: from.time,
-          ends: to.time,
-          means: :foot,
-        })
+pub fn Reach.journey_to(self, place: Size) -> Journey? {
+  claim (result is not none) == @has(place)
 
-        id = previous
-      }
-      :ride(previous, run_number, starts) => {
-        means =
-          journey.Means.vehicle(timetable.runs[run_number].line, timetable.runs[run_number].name)
-        legs.push(Leg { from: @labels[previous].place, to: to.place, starts, ends: to.time, means })
-        id = previous
+  // **Journeys.** Every journey that's reported can be made, and it arrives when the search said.
+  claim if result is some(found) {
+    found.origin == @query.origin
+      and found.start == @query.start
+      and is_journey_to(@timetable, @query, place, found.legs)
+      and end_time(found.start, found.legs) == @arrivals[place]
+  }
+
+  if not @has(place) { return none }
+
+  var id = @best[place], legs = List<Leg>()
+  proof path_can_be_made(@timetable, @query, @labels, id)
+  loop {
+    invariant id < @labels.size
+    invariant path(@timetable, @labels, @best[place])
+      == path(@timetable, @labels, id) + legs.reversed()
+
+    to = @labels[id]
+    (previous, starts, means) = match to.step {
+      :start => break
+      :walk(from) => (from, @labels[from].time, Means.foot)
+      :ride(from, run_number, departs) => {
+        ridden = @timetable.runs[run_number]
+        (from, departs, Means.vehicle(ridden.line, ridden.name))
       }
     }
+
+    legs.push(Leg { from: @labels[previous].place, to: to.place, starts, ends: to.time, means })
+    id = previous
   }
 
-  legs.reverse()
-  Journey { origin: @query.origin, start: @query.start, legs }
+  Journey { origin: @query.origin, start: @query.start, legs: legs.reversed() }
 }
 
+// ## Searching
+
 pub fn run(timetable: Timetable, query: Query) -> Reach {
+  require query.origin < timetable.places.size
+
+  claim identical(result.timetable, timetable) and result.query == query
+
   too_late = query.deadline + 1
   var search = Search {
+    timetable,
+    query,
     arrivals: List.filled(timetable.places.size, too_late),
+    best: List.filled(timetable.places.size, 0),
     ready_at: List.filled(timetable.places.size, too_late),
-    boarded_at: timetable.runs.map(run => run.halts.size),
+    boarded_at: timetable.runs.map(each => each.halts.size),
   }
 
-  search.arrive(Label { place: query.origin, time: query.start, step: :start })
-  var frontier = search.walk_on(timetable)
-  for rides in 0..query.max_rides {
-    for id in frontier { search.board(timetable, id, has_ridden: rides > 0) }
-    frontier = search.walk_on(timetable)
+  search.arrive(Label { place: query.origin, time: query.start, rides: 0, step: :start })
+  var frontier = search.walk_on()
+  while search.round < query.max_rides {
+    invariant identical(search.timetable, timetable) and search.query == query
+    invariant every place in frontier { search.has(place) }
+
+    search.board_all(frontier)
+    frontier = search.walk_on()
   }
 
-  Reach { query, arrivals: take search.arrivals, labels: take search.labels }
+  Search { arrivals, best, labels, .. } = take search
+  Reach { timetable, query, arrivals, best, labels }
 }
 
 type Search {
+  timetable: read Timetable,
+  query: Query,
+  round: Size = 0,
   arrivals: List<Int>,     // the earliest time yet at each place
+  best: List<Size>,        // the label for that time
   ready_at: List<Int>,     // at each place, the departures from this time on have been boarded
   boarded_at: List<Size>,  // the first halt of each run at which it has been boarded
   labels: List<Label> = [],
-  to_walk: Heap<Waiting> = Heap(),  // the labels whose links haven't been walked
+  to_walk: Heap<Waiting> = Heap(),  // the arrivals whose links haven't been walked
 }
+  claim @arrivals.size == @timetable.places.size and @round <= @query.max_rides
+  claim are_linked(@timetable, @query, @labels)
+  claim are_labeled(@query, @arrivals, @best, @labels)
+  claim every label in @labels { label.rides <= @round }
+  claim every waiting in @to_walk.items() { waiting.time <= @query.deadline }
 
-data Waiting { time: Time, label: Size }
+data Waiting { time: Time, place: Size }
 
 fn is_sooner(a: Waiting, b: Waiting) -> Bool { a.time < b.time }
 
 fn Search.arrive(edit self, label: Label) {
+  proved require label.place < @arrivals.size and label.time < @arrivals[label.place]
+  proved require label.rides <= @round and follows(@timetable, @query, @labels, @labels.size, label)
+  claim @advances(old self)
+
   @arrivals[label.place] = label.time
-  @to_walk.push(Waiting { time: label.time, label: @labels.size }, is_sooner)
+  @best[label.place] = @labels.size
   @labels.push(label)
+  @to_walk.push(Waiting { time: label.time, place: label.place }, is_sooner)
 }
 
-// Walks from this round's arrivals, earliest first. Returns those that weren't beaten.
-fn Search.walk_on(edit self, timetable: Timetable) -> List<Size> {
-  var frontier = List<Size>()
-  while @to_walk.pop(is_sooner) is some(next) {
-    from = @labels[next.label]
-    if from.time > @arrivals[from.place] { continue }
+// Walks from this round's arrivals, earliest first. Returns the places that the round improved.
+fn Search.walk_on(edit self) -> List<Size> {
+  claim @advances(old self)
+  claim every place in result { @has(place) }
 
-    frontier.push(next.label)
-    for link in timetable.links[from.place] {
-      time = from.time + link.seconds
-      if time < @arrivals[link.to] {
-        @arrive(Label { place: link.to, time, step: :walk(next.label) })
-      }
-    }
+  var frontier = List<Size>()
+  loop {
+    invariant @advances(old self)
+    invariant every place in frontier { @has(place) }
+
+    next = @to_walk.pop(is_sooner) else break
+    if next.time != @arrivals[next.place] { continue }  // It has been beaten since.
+
+    frontier.push(next.place)
+    @walk_from(next.place)
   }
 
   frontier
 }
 
-// Rides each departure that this label is in time for, and that no earlier round was.
-fn Search.board(edit self, timetable: Timetable, id: Size, has_ridden: Bool) {
+fn Search.walk_from(edit self, place: Size) {
+  proved require @has(place)
+  claim @advances(old self)
+
+  id = @best[place]
   from = @labels[id]
-  ready = from.time + (if has_ridden { timetable.transfer_time(from.place) } else { 0 })
+  timetable = @timetable
+  for link in timetable.links[place] {
+    invariant @advances(old self)
+
+    time = from.time + link.seconds
+    if time < @arrivals[link.to] {
+      @arrive(Label { place: link.to, time, rides: from.rides, step: :walk(id) })
+    }
+  }
+}
+
+// Begins the next round.
+fn Search.board_all(edit self, frontier: [Size]) {
+  proved require @round < @query.max_rides and every place in frontier { @has(place) }
+  claim identical(@timetable, old @timetable) and @query == old @query
+
+  // The labels are picked first, since a ride in this round mustn't lead to another.
+  ids = frontier.map(place => @best[place])
+  @round += 1
+  spec at_first = self
+  for id in ids {
+    invariant @advances(at_first)
+
+    @board(id)
+  }
+}
+
+// Rides each departure that this label is in time for, and that no earlier round was.
+fn Search.board(edit self, id: Size) {
+  proved require id < @labels.size and @labels[id].rides < @round
+  claim @advances(old self)
+
+  from = @labels[id]
+  timetable = @timetable
+  ready = from.time + (if from.rides > 0 { timetable.transfer_time(from.place) } else { 0 })
   ready_before = @ready_at[from.place]
   if ready >= ready_before { return }
 
   departures = timetable.departures[from.place]
-  for at in departures.partition_point(departure => departure.time < ready)..departures.size {
+  first = departures.partition_point(departure => departure.time < ready)
+  for at in first..departures.size {
+    invariant @advances(old self)
+
     departure = departures[at]
     if departure.time >= ready_before { break }
-    @ride(timetable, id, departure)
+    @ride(id, departure)
   }
 
   @ready_at[from.place] = ready
 }
 
 // Rides as far as the halt where the run was boarded before, since the rest has been ridden.
-fn Search.ride(edit self, timetable: Timetable, id: Size, departure: Departure) {
+fn Search.ride(edit self, id: Size, departure: Departure) {
+  proved require id < @labels.size and @labels[id].rides < @round
+  proved require can_catch(@timetable, @labels[id], departure)
+  claim @advances(old self)
+
   boarded_before = @boarded_at[departure.run]
   if departure.halt >= boarded_before { return }
 
+  rides = @labels[id].rides + 1
+  step = Step.ride(id, departure.run, departure.time)
+  timetable = @timetable
   halts = timetable.runs[departure.run].halts
   for at in departure.halt + 1..min(boarded_before + 1, halts.size) {
+    invariant @advances(old self)
+
     halt = halts[at]
     if halt.arrives < @arrivals[halt.place] {
-      step = Step.ride(id, departure.run, departure.time)
-      @arrive(Label { place: halt.place, time: halt.arrives, step })
+      @arrive(Label { place: halt.place, time: halt.arrives, rides, step })
     }
   }
 
