@@ -10,7 +10,7 @@ part proofs/search
 import ./journey {
   can_be_made, can_take, end_place, end_time, Journey, Leg, Means, ready_time, ride_count,
 }
-import ./timetable { Departure, is_departure, Timetable }
+import ./timetable { Departure, is_departure, later_halts_are_later, Timetable }
 import ./words { Time }
 
 pub data Query { origin: Size, start: Time, deadline: Time, max_rides: Size }
@@ -45,6 +45,19 @@ pub type Reach {
   claim @arrivals.size == @timetable.places.size
   claim are_linked(@timetable, @query, @labels)
   claim are_labeled(@query, @arrivals, @best, @labels)
+
+  // **Nothing is missed.** No journey within the limits arrives anywhere sooner.
+  claim is_earliest(@timetable, @query, @arrivals)
+
+pub spec fn is_earliest(timetable: Timetable, query: Query, arrivals: [Int]) -> Bool {
+  every place in 0..arrivals.size {
+    every legs: List<Leg> {
+      if is_journey_to(timetable, query, place, legs) {
+        arrivals[place] <= end_time(query.start, legs)
+      }
+    }
+  }
+}
 
 pub fn Reach.has(self, place: Size) -> Bool { @arrivals[place] <= @query.deadline }
 
@@ -107,10 +120,17 @@ pub fn run(timetable: Timetable, query: Query) -> Reach {
   while search.round < query.max_rides {
     invariant identical(search.timetable, timetable) and search.query == query
     invariant every place in frontier { search.has(place) }
+    invariant search.arrivals[query.origin] <= query.start
+    invariant search.is_walked_out(frontier)
+    invariant are_ready(timetable, query, search.ready_at, search.round)
 
+    spec before = search
     search.board_all(frontier)
     frontier = search.walk_on()
+    proof round_gets_ready(before, search.ready_at)
   }
+
+  proof last_round_is_earliest(search)
 
   Search { arrivals, best, labels, .. } = take search
   Reach { timetable, query, arrivals, best, labels }
@@ -130,6 +150,8 @@ type Search {
   claim @arrivals.size == @timetable.places.size and @round <= @query.max_rides
   claim are_linked(@timetable, @query, @labels)
   claim are_labeled(@query, @arrivals, @best, @labels)
+  claim are_boarded(@timetable, @query, @ready_at, @boarded_at)
+  claim are_ridden(@timetable, @boarded_at, @arrivals)
   claim every label in @labels { label.rides <= @round }
   claim every waiting in @to_walk.items() { waiting.time <= @query.deadline }
 
@@ -140,7 +162,8 @@ fn is_sooner(a: Waiting, b: Waiting) -> Bool { a.time < b.time }
 fn Search.arrive(edit self, label: Label) {
   proved require label.place < @arrivals.size and label.time < @arrivals[label.place]
   proved require label.rides <= @round and follows(@timetable, @query, @labels, @labels.size, label)
-  claim @advances(old self)
+  claim @advances(old self) and @keeps_pending(old self)
+  claim @arrivals[label.place] == label.time
 
   @arrivals[label.place] = label.time
   @best[label.place] = @labels.size
@@ -150,13 +173,16 @@ fn Search.arrive(edit self, label: Label) {
 
 // Walks from this round's arrivals, earliest first. Returns the places that the round improved.
 fn Search.walk_on(edit self) -> List<Size> {
+  proved require @is_tidy([])
   claim @advances(old self)
   claim every place in result { @has(place) }
+  claim @is_walked_out(result)
 
   var frontier = List<Size>()
   loop {
     invariant @advances(old self)
     invariant every place in frontier { @has(place) }
+    invariant @is_tidy(frontier)
 
     next = @to_walk.pop(is_sooner) else break
     if next.time != @arrivals[next.place] { continue }  // It has been beaten since.
@@ -170,13 +196,17 @@ fn Search.walk_on(edit self) -> List<Size> {
 
 fn Search.walk_from(edit self, place: Size) {
   proved require @has(place)
-  claim @advances(old self)
+  claim @advances(old self) and @keeps_pending(old self)
+  claim @is_walked(place, old @arrivals[place])
 
   id = @best[place]
   from = @labels[id]
   timetable = @timetable
-  for link in timetable.links[place] {
-    invariant @advances(old self)
+  for at, link in timetable.links[place] {
+    invariant @advances(old self) and @keeps_pending(old self)
+    invariant every done in timetable.links[place][..at] {
+      @arrivals[done.to] <= from.time + done.seconds
+    }
 
     time = from.time + link.seconds
     if time < @arrivals[link.to] {
@@ -188,14 +218,19 @@ fn Search.walk_from(edit self, place: Size) {
 // Begins the next round.
 fn Search.board_all(edit self, frontier: [Size]) {
   proved require @round < @query.max_rides and every place in frontier { @has(place) }
-  claim identical(@timetable, old @timetable) and @query == old @query
+  proved require @is_walked_out(frontier)
+  claim identical(@timetable, old @timetable) and @query == old @query and @round == old @round + 1
+  claim is_lower(@arrivals, old @arrivals) and is_lower(@ready_at, old @ready_at)
+  claim (old self).is_ready_in(@ready_at)
+  claim @is_tidy([])
 
   // The labels are picked first, since a ride in this round mustn't lead to another.
   ids = frontier.map(place => @best[place])
   @round += 1
   spec at_first = self
-  for id in ids {
-    invariant @advances(at_first)
+  for at, id in ids {
+    invariant @advances(at_first) and @keeps_pending(at_first)
+    invariant every i in 0..at { (old self).is_ready(frontier[i], @ready_at) }
 
     @board(id)
   }
@@ -204,7 +239,9 @@ fn Search.board_all(edit self, frontier: [Size]) {
 // Rides each departure that this label is in time for, and that no earlier round was.
 fn Search.board(edit self, id: Size) {
   proved require id < @labels.size and @labels[id].rides < @round
-  claim @advances(old self)
+  claim @advances(old self) and @keeps_pending(old self)
+  claim @ready_at[@labels[id].place]
+    <= ready_time(@timetable, @labels[id].place, @labels[id].time, @labels[id].rides)
 
   from = @labels[id]
   timetable = @timetable
@@ -215,7 +252,8 @@ fn Search.board(edit self, id: Size) {
   departures = timetable.departures[from.place]
   first = departures.partition_point(departure => departure.time < ready)
   for at in first..departures.size {
-    invariant @advances(old self)
+    invariant @advances(old self) and @keeps_pending(old self)
+    invariant every i in first..at { @boarded_at[departures[i].run] <= departures[i].halt }
 
     departure = departures[at]
     if departure.time >= ready_before { break }
@@ -229,7 +267,8 @@ fn Search.board(edit self, id: Size) {
 fn Search.ride(edit self, id: Size, departure: Departure) {
   proved require id < @labels.size and @labels[id].rides < @round
   proved require can_catch(@timetable, @labels[id], departure)
-  claim @advances(old self)
+  claim @advances(old self) and @keeps_pending(old self)
+  claim @boarded_at[departure.run] <= departure.halt
 
   boarded_before = @boarded_at[departure.run]
   if departure.halt >= boarded_before { return }
@@ -239,7 +278,8 @@ fn Search.ride(edit self, id: Size, departure: Departure) {
   timetable = @timetable
   halts = timetable.runs[departure.run].halts
   for at in departure.halt + 1..min(boarded_before + 1, halts.size) {
-    invariant @advances(old self)
+    invariant @advances(old self) and @keeps_pending(old self)
+    invariant every i in departure.halt + 1..at { @arrivals[halts[i].place] <= halts[i].arrives }
 
     halt = halts[at]
     if halt.arrives < @arrivals[halt.place] {
