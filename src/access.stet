@@ -1,4 +1,5 @@
 // Measures access, which is how many jobs a neighborhood's residents can reach.
+import ./journey { can_be_made, can_reach, Leg, only_adds_runs }
 import ./network { Count, Item, Seconds }
 import ./rejection { Rejection }
 import ./search { Query, Reach }
@@ -50,10 +51,26 @@ pub fn jobs_at(timetable: Timetable, place: Size) -> Count {
 }
 
 // This goes through the places and not the arrivals, so a place that many routes reach counts once.
-pub fn jobs_reached(timetable: Timetable, reach: Reach) -> Int {
+fn jobs_reached(reach: Reach) -> Int {
+  spec query = reach.query
+  claim result
+    == jobs_within(reach.timetable, query.origin, query.start, query.deadline, query.max_rides)
+
+  // Nobody reaches more jobs than the region has.
+  claim 0
+    <= result
+    <= range_list(0, reach.timetable.places.size).sum(place => jobs_of(reach.timetable, place))
+
   var jobs = 0
-  for place in 0..timetable.places.size {
-    if reach.has(place) { jobs += jobs_at(timetable, place) }
+  for place in 0..reach.timetable.places.size {
+    invariant jobs == range_list(0, place).sum(
+      done => counted_jobs(
+        reach.timetable, query.origin, query.start, query.deadline, query.max_rides, done,
+      )
+    )
+    invariant 0 <= jobs <= range_list(0, place).sum(done => jobs_of(reach.timetable, done))
+
+    if reach.has(place) { jobs += jobs_at(reach.timetable, place) }
   }
 
   jobs
@@ -62,9 +79,14 @@ pub fn jobs_reached(timetable: Timetable, reach: Reach) -> Int {
 // Adds up the jobs that are reached at each departure time. Planners are shown the mean, but the
 // total is exact, so it's what is compared.
 pub fn total(timetable: Timetable, study: Study, origin: Size) -> Int {
+  // **Jobs count once.** At each departure time, a place's jobs count if any journey reaches it.
+  claim result == exact_total(timetable, study, origin, (study.last - study.first) / study.step + 1)
+
   var jobs = 0
   for number in 0..study.departure_count() {
-    jobs += jobs_reached(timetable, search.run(timetable, study.query(origin, study.start(number))))
+    invariant jobs == exact_total(timetable, study, origin, number)
+
+    jobs += jobs_reached(search.run(timetable, study.query(origin, study.start(number))))
   }
 
   jobs
@@ -75,4 +97,108 @@ pub fn Study.mean_text(self, jobs: Int) -> Text {
   count = @departure_count()
   hundredths = (200 * jobs.abs() + count) / (2 * count)
   "{if jobs < 0 { "-" } else { "" }}{hundredths / 100}.{(hundredths % 100).zero_pad(2)}"
+}
+
+// ## What access means
+// These say it in terms of the rules of travel, with no search.
+
+pub spec fn jobs_of(timetable: Timetable, place: Int) -> Int {
+  if 0 <= place < timetable.places.size and timetable.places[place].kind is :neighborhood(_, jobs) {
+    jobs
+  } else {
+    0
+  }
+}
+
+pub spec fn counted_jobs(
+  timetable: Timetable,
+  origin: Int,
+  start: Int,
+  deadline: Int,
+  rides: Int,
+  place: Int,
+) -> Int {
+  if can_reach(timetable, origin, start, deadline, rides, place) {
+    jobs_of(timetable, place)
+  } else {
+    0
+  }
+}
+
+pub spec fn jobs_within(
+  timetable: Timetable,
+  origin: Int,
+  start: Int,
+  deadline: Int,
+  rides: Int,
+) -> Int {
+  range_list(0, timetable.places.size)
+    .sum(place => counted_jobs(timetable, origin, start, deadline, rides, place))
+}
+
+// Returns the total over a study's first `count` departure times.
+pub spec fn exact_total(timetable: Timetable, study: Study, origin: Int, count: Int) -> Int {
+  if count <= 0 { return 0 }
+  start = study.first + (count - 1) * study.step
+  exact_total(timetable, study, origin, count - 1)
+    + jobs_within(timetable, origin, start, start + study.budget, study.rides)
+}
+
+// **Adding trips.** Nobody's access is reduced, whatever the study.
+pub proof fn more_trips_never_hurt(
+  before: Timetable,
+  after: Timetable,
+  study: Study,
+  origin: Size,
+) {
+  require only_adds_runs(before, after), origin < before.places.size
+
+  claim if total(before, study, origin) returns jobs_before {
+    if total(after, study, origin) returns jobs_after { jobs_before <= jobs_after }
+  }
+
+  total_never_falls(before, after, study, origin, (study.last - study.first) / study.step + 1)
+}
+
+proof fn total_never_falls(
+  before: Timetable,
+  after: Timetable,
+  study: Study,
+  origin: Int,
+  count: Int,
+) {
+  require only_adds_runs(before, after)
+  decreases count
+
+  claim exact_total(before, study, origin, count) <= exact_total(after, study, origin, count)
+
+  if count <= 0 { return }
+  total_never_falls(before, after, study, origin, count - 1)
+  start = study.first + (count - 1) * study.step
+  jobs_never_fall(before, after, origin, start, start + study.budget, study.rides)
+}
+
+proof fn jobs_never_fall(
+  before: Timetable,
+  after: Timetable,
+  origin: Int,
+  start: Int,
+  deadline: Int,
+  rides: Int,
+) {
+  require only_adds_runs(before, after)
+
+  claim jobs_within(before, origin, start, deadline, rides)
+    <= jobs_within(after, origin, start, deadline, rides)
+
+  prove every legs: List<Leg> {
+    if can_be_made(before, origin, start, legs) { can_be_made(after, origin, start, legs) }
+  } by {
+    journey.can_still_be_made(before, after, origin, start, legs)
+  }
+
+  prove every place in 0..before.places.size {
+    counted_jobs(before, origin, start, deadline, rides, place)
+      <= counted_jobs(after, origin, start, deadline, rides, place)
+  }
 }

@@ -66,6 +66,47 @@ pub spec fn is_on_run(run: Run, leg: Leg) -> Bool {
   }
 }
 
+// Whether a journey gets to `place` by `deadline`, on `max_rides` vehicles at most.
+pub spec fn can_reach(
+  timetable: Timetable,
+  origin: Int,
+  start: Int,
+  deadline: Int,
+  max_rides: Int,
+  place: Int,
+) -> Bool {
+  any legs: List<Leg> {
+    can_be_made(timetable, origin, start, legs)
+      and end_place(origin, legs) == place
+      and end_time(start, legs) <= deadline
+      and ride_count(legs) <= max_rides
+  }
+}
+
+// Whether `after` has the same places and links as `before`, and all of its runs, in any order.
+pub spec fn only_adds_runs(before: Timetable, after: Timetable) -> Bool {
+  after.places == before.places
+    and after.links == before.links
+    and every run in before.runs { after.runs.has(run) }
+}
+
+pub proof fn can_still_be_made(
+  before: Timetable,
+  after: Timetable,
+  origin: Int,
+  start: Int,
+  legs: [Leg],
+) {
+  require only_adds_runs(before, after)
+  decreases legs.size
+
+  claim if can_be_made(before, origin, start, legs) { can_be_made(after, origin, start, legs) }
+
+  if legs.size > 0 {
+    can_still_be_made(before, after, origin, start, legs[..legs.size - 1])
+  }
+}
+
 // ## As text
 
 // Returns a line for each walk, transfer, wait and ride. Each starts when the one before it ends.

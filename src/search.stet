@@ -8,7 +8,8 @@
 part proofs/search
 
 import ./journey {
-  can_be_made, can_take, end_place, end_time, Journey, Leg, Means, ready_time, ride_count,
+  can_be_made, can_reach, can_take, end_place, end_time, Journey, Leg, Means, ready_time,
+  ride_count,
 }
 import ./timetable { Departure, is_departure, later_halts_are_later, Timetable }
 import ./words { Time }
@@ -59,7 +60,17 @@ pub spec fn is_earliest(timetable: Timetable, query: Query, arrivals: [Int]) -> 
   }
 }
 
-pub fn Reach.has(self, place: Size) -> Bool { @arrivals[place] <= @query.deadline }
+pub fn Reach.has(self, place: Size) -> Bool {
+  claim result
+    == can_reach(@timetable, @query.origin, @query.start, @query.deadline, @query.max_rides, place)
+
+  is_reached = @arrivals[place] <= @query.deadline
+  if is_reached {
+    proof label_is_reachable(@timetable, @query, @labels, @best[place])
+  }
+
+  is_reached
+}
 
 pub fn Reach.journey_to(self, place: Size) -> Journey? {
   claim (result is not none) == @has(place)

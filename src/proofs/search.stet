@@ -69,6 +69,7 @@ spec fn can_catch(timetable: Timetable, from: Label, departure: Departure) -> Bo
 
 spec fn path(timetable: Timetable, labels: [Label], id: Size) -> [Leg] {
   decreases id
+  claim result.size <= id
 
   if id >= labels.size { return [] }
   (previous, leg) = leg_to(timetable, labels, id, labels[id]) else return []
@@ -88,6 +89,23 @@ proof fn path_can_be_made(timetable: Timetable, query: Query, labels: [Label], i
   if leg_to(timetable, labels, id, labels[id]) is some((previous, _)) {
     path_can_be_made(timetable, query, labels, previous)
   }
+}
+
+proof fn label_is_reachable(timetable: Timetable, query: Query, labels: List<Label>, id: Size) {
+  require are_linked(timetable, query, labels), id < labels.size, labels[id].time <= query.deadline
+
+  claim can_reach(
+    timetable,
+    query.origin,
+    query.start,
+    query.deadline,
+    query.max_rides,
+    labels[id].place,
+  )
+
+  path_can_be_made(timetable, query, labels, id)
+  legs: List<Leg> = path(timetable, labels, id)
+  prove is_journey_to(timetable, query, labels[id].place, legs)
 }
 
 // ## What each step of a search keeps true
