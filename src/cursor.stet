@@ -15,6 +15,14 @@ pub type Cursor { pub readonly rows: List<Row>, pub readonly position: Size = 0 
   where position <= rows.size
 
 pub fn Cursor.new(take rows: List<Row>, order: Order) -> Cursor {
+  // **Ranking.** No row is lost or repeated, and they're in the order that was asked for.
+  claim is_permutation(result.rows, old rows) and result.position == 0
+  claim every i in 1..result.rows.size {
+    above = result.rows[i - 1].after - result.rows[i - 1].before
+    below = result.rows[i].after - result.rows[i].before
+    if order is :gains { above >= below } else { above <= below }
+  }
+
   rows.sort_by(row => row.name[..])
   rows.sort_by(row => if order is :gains { -row.change() } else { row.change() })
   Cursor { rows }
@@ -22,6 +30,10 @@ pub fn Cursor.new(take rows: List<Row>, order: Order) -> Cursor {
 
 // Returns the next `count` rows, or all that are left.
 pub fn Cursor.next(edit self, count: Size) -> List<Row> {
+  // **Paging.** Each page begins where the last one ended, and is short only at the end.
+  claim @rows == old @rows and @position == min(old @position + count, @rows.size)
+  claim result == @rows[old @position..@position]
+
   page = copy @rows[@position..].first_items(count)
   @position += page.size
   page

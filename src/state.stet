@@ -76,7 +76,27 @@ pub fn State.scenarios_of(self, planner: Str) -> List<ScenarioId> {
 
 pub fn State.change_count(self, id: ScenarioId) -> Int { @changes.count_under(id.key()) }
 
+// **Privacy.** Whether the baseline, and every scenario but this one, are just as they were.
+pub spec fn State.only_changed(self, before: State, id: ScenarioId) -> Bool {
+  @version == before.version and identical(@baseline, before.baseline) and @kept_others(before, id)
+}
+
+pub spec fn State.kept_others(self, before: State, id: ScenarioId) -> Bool {
+  (every key: ScenarioKey {
+    is_of(id, key.0, key.1) or identical(@scenarios.row(key), before.scenarios.row(key))
+  })
+    and every key: ChangeKey {
+      is_of(id, key.0, key.1) or identical(@changes.row(key), before.changes.row(key))
+    }
+}
+
+spec fn is_of(id: ScenarioId, planner: Text, name: Name) -> Bool {
+  id.planner == planner and id.name == name
+}
+
 pub fn State.create(edit self, id: ScenarioId) {
+  claim @only_changed(old self, id)
+
   if @scenarios.has(id.key()) {
     fail Rejection(:exists, "you already have a scenario {id.name}")
   }
@@ -89,8 +109,10 @@ pub fn State.create(edit self, id: ScenarioId) {
 }
 
 pub fn State.drop(edit self, id: ScenarioId) {
+  claim @only_changed(old self, id)
+
   _ = @scenario(id)
-  for key in @changes_in(id, :everything).keys() { @changes.remove(key) }
+  for key in @changed_keys(id, :everything) { @changes.remove(id.change_key(key)) }
   @scenarios.remove(id.key())
 }
 
@@ -129,6 +151,10 @@ fn State.scenario_item(self, id: ScenarioId, key: Key) -> Item? {
   @baseline.get(key)?.item
 }
 
+fn State.changed_keys(self, id: ScenarioId, selection: Selection) -> List<Key> {
+  @changes_in(id, selection).map(row => item_key(row.key()))
+}
+
 fn State.published_in(self, selection: Selection) -> store.Iter<Key, Published> {
   match selection {
     :everything => @baseline.all()
@@ -154,6 +180,8 @@ fn State.changes_in(self, id: ScenarioId, selection: Selection) -> store.Iter<Ch
 pub data BadEdit { index: Size, rejection: Rejection }
 
 pub fn State.apply_all(edit self, id: ScenarioId, edit_list: [Edit]) {
+  claim @only_changed(old self, id)
+
   scenario = @scenario(id)
   calls_before = @scenarios.all().under(id.planner).values().sum(each => each.calls)
   var usage = Usage { changes: @changes.count_under(id.planner), calls: calls_before }
@@ -169,6 +197,8 @@ pub fn State.apply_all(edit self, id: ScenarioId, edit_list: [Edit]) {
 data Usage { changes: Size, calls: Size }
 
 fn State.apply(edit self, id: ScenarioId, next: Edit, edit usage: Usage) {
+  claim @only_changed(old self, id)
+
   match next {
     :put(item) => {
       @check_places(id, item)
@@ -180,8 +210,7 @@ fn State.apply(edit self, id: ScenarioId, next: Edit, edit usage: Usage) {
     }
     :remove(selection) => {
       // This includes what's removed already, since removing it again settles a conflict.
-      changed = @changes_in(id, selection).map(row => item_key(row.key()))
-      keys = @published_in(selection).keys() + changed
+      keys = @published_in(selection).keys() + @changed_keys(id, selection)
       if keys.is_empty() {
         fail Rejection(:missing, "there's nothing like that to remove")
       }
@@ -189,9 +218,9 @@ fn State.apply(edit self, id: ScenarioId, next: Edit, edit usage: Usage) {
       for key in keys { @set(id, key, none, edit usage) }
     }
     :revert(selection) => {
-      keys = @changes_in(id, selection).keys()
+      keys = @changed_keys(id, selection)
       if keys.is_empty() { fail Rejection(:missing, "there's no such change to revert") }
-      for key in keys { @forget(key, edit usage) }
+      for key in keys { @forget(id, key, edit usage) }
     }
   }
 }
@@ -206,7 +235,9 @@ fn State.place_kind(self, id: ScenarioId, name: Str) -> PlaceKind? {
 }
 
 fn State.set(edit self, id: ScenarioId, key: Key, take item: Item?, edit usage: Usage) {
-  @forget(id.change_key(key), edit usage)
+  claim @only_changed(old self, id)
+
+  @forget(id, key, edit usage)
   published = @baseline.get(key)
   if item == published?.item { return }
 
@@ -219,11 +250,13 @@ fn State.set(edit self, id: ScenarioId, key: Key, take item: Item?, edit usage: 
   @changes.put(id.change_key(key), Change { item, replaces: published?.version })
 }
 
-fn State.forget(edit self, key: ChangeKey, edit usage: Usage) {
-  change = @changes.get(key) else return
+fn State.forget(edit self, id: ScenarioId, key: Key, edit usage: Usage) {
+  claim @only_changed(old self, id)
+
+  change = @changes.get(id.change_key(key)) else return
   usage.changes -= 1
   usage.calls -= change.item?.call_count() else 0
-  @changes.remove(key)
+  @changes.remove(id.change_key(key))
 }
 
 // ## Committing
@@ -247,6 +280,13 @@ fn is_conflict(change: Change, published: Published?) -> Bool {
 // Makes the scenario's network the baseline, and drops the scenario. `seen_version` is the baseline
 // that the planner means to replace.
 pub fn State.commit(edit self, id: ScenarioId, seen_version: Int) {
+  claim @kept_others(old self, id)
+
+  // Nobody replaces a baseline other than the one that they name.
+  claim if succeeds {
+    old @version == seen_version and @version == seen_version + 1
+  }
+
   _ = @scenario(id)
   if seen_version != @version { fail Rejection(:stale, "the baseline is now {@version}") }
   if @conflicts(id).first() is some(key) {
