@@ -63,13 +63,6 @@ fn jobs_reached(reach: Reach) -> Int {
 
   var jobs = 0
   for place in 0..reach.timetable.places.size {
-    invariant jobs == range_list(0, place).sum(
-      done => counted_jobs(
-        reach.timetable, query.origin, query.start, query.deadline, query.max_rides, done,
-      )
-    )
-    invariant 0 <= jobs <= range_list(0, place).sum(done => jobs_of(reach.timetable, done))
-
     if reach.has(place) { jobs += jobs_at(reach.timetable, place) }
   }
 
@@ -84,8 +77,6 @@ pub fn total(timetable: Timetable, study: Study, origin: Size) -> Int {
 
   var jobs = 0
   for number in 0..study.departure_count() {
-    invariant jobs == exact_total(timetable, study, origin, number)
-
     jobs += jobs_reached(search.run(timetable, study.query(origin, study.start(number))))
   }
 
@@ -195,10 +186,5 @@ proof fn jobs_never_fall(
     if can_be_made(before, origin, start, legs) { can_be_made(after, origin, start, legs) }
   } by {
     journey.can_still_be_made(before, after, origin, start, legs)
-  }
-
-  prove every place in 0..before.places.size {
-    counted_jobs(before, origin, start, deadline, rides, place)
-      <= counted_jobs(after, origin, start, deadline, rides, place)
   }
 }

@@ -88,7 +88,6 @@ pub fn Reach.journey_to(self, place: Size) -> Journey? {
   var id = @best[place], legs = List<Leg>()
   proof path_can_be_made(@timetable, @query, @labels, id)
   loop {
-    invariant id < @labels.size
     invariant path(@timetable, @labels, @best[place])
       == path(@timetable, @labels, id) + legs.reversed()
 
@@ -129,11 +128,10 @@ pub fn run(timetable: Timetable, query: Query) -> Reach {
   search.arrive(Label { place: query.origin, time: query.start, rides: 0, step: :start })
   var frontier = search.walk_on()
   while search.round < query.max_rides {
-    invariant identical(search.timetable, timetable) and search.query == query
-    invariant every place in frontier { search.has(place) }
-    invariant search.arrivals[query.origin] <= query.start
+    // Every place that's reached has been walked from, and every journey of fewer rides than this
+    // round's has had its chance to board.
     invariant search.is_walked_out(frontier)
-    invariant are_ready(timetable, query, search.ready_at, search.round)
+      and are_ready(timetable, query, search.ready_at, search.round)
 
     spec before = search
     search.board_all(frontier)
@@ -191,8 +189,6 @@ fn Search.walk_on(edit self) -> List<Size> {
 
   var frontier = List<Size>()
   loop {
-    invariant @advances(old self)
-    invariant every place in frontier { @has(place) }
     invariant @is_tidy(frontier)
 
     next = @to_walk.pop(is_sooner) else break
@@ -213,11 +209,8 @@ fn Search.walk_from(edit self, place: Size) {
   id = @best[place]
   from = @labels[id]
   timetable = @timetable
-  for at, link in timetable.links[place] {
+  for link in timetable.links[place] {
     invariant @advances(old self) and @keeps_pending(old self)
-    invariant every done in timetable.links[place][..at] {
-      @arrivals[done.to] <= from.time + done.seconds
-    }
 
     time = from.time + link.seconds
     if time < @arrivals[link.to] {
@@ -263,7 +256,6 @@ fn Search.board(edit self, id: Size) {
   departures = timetable.departures[from.place]
   first = departures.partition_point(departure => departure.time < ready)
   for at in first..departures.size {
-    invariant @advances(old self) and @keeps_pending(old self)
     invariant every i in first..at { @boarded_at[departures[i].run] <= departures[i].halt }
 
     departure = departures[at]
@@ -289,9 +281,6 @@ fn Search.ride(edit self, id: Size, departure: Departure) {
   timetable = @timetable
   halts = timetable.runs[departure.run].halts
   for at in departure.halt + 1..min(boarded_before + 1, halts.size) {
-    invariant @advances(old self) and @keeps_pending(old self)
-    invariant every i in departure.halt + 1..at { @arrivals[halts[i].place] <= halts[i].arrives }
-
     halt = halts[at]
     if halt.arrives < @arrivals[halt.place] {
       @arrive(Label { place: halt.place, time: halt.arrives, rides, step })

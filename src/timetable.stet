@@ -83,15 +83,6 @@ pub fn Timetable.new(items: [Item], start: Time, end: Time) -> Timetable {
 
   var links = List.filled(places.size, List<Link>()), runs = List<Run>()
   for item in items {
-    invariant links.size == places.size
-    invariant every leaving in links {
-      every link in leaving { link.to < places.size }
-    }
-
-    invariant every run in runs {
-      every halt in run.halts { halt.place < places.size }
-    }
-
     match item {
       :place(_) => {}
       :walk(walk) => {
@@ -129,7 +120,6 @@ fn departures_by_place(runs: [Run], place_count: Size) -> List<List<Departure>> 
 
   var departures = List.filled(place_count, List<Departure>())
   for run_number, run in runs {
-    invariant departures.size == place_count
     invariant every place, board in departures {
       every it in board { is_departure(runs, place, it) }
     }
@@ -139,17 +129,6 @@ fn departures_by_place(runs: [Run], place_count: Size) -> List<List<Departure>> 
     }
 
     for halt_number, halt in run.halts {
-      invariant departures.size == place_count
-      invariant every place, board in departures {
-        every it in board { is_departure(runs, place, it) }
-      }
-
-      invariant every done in 0..run_number {
-        is_listed(departures, runs, done, runs[done].halts.size)
-      }
-
-      invariant is_listed(departures, runs, run_number, halt_number)
-
       departures[halt.place].push(Departure {
         time: halt.departs,
         run: run_number,

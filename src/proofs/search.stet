@@ -104,6 +104,8 @@ proof fn label_is_reachable(timetable: Timetable, query: Query, labels: List<Lab
   )
 
   path_can_be_made(timetable, query, labels, id)
+
+  // The label's own path is the journey.
   legs: List<Leg> = path(timetable, labels, id)
   prove is_journey_to(timetable, query, labels[id].place, legs)
 }
@@ -252,13 +254,6 @@ proof fn ride_is_no_sooner(search: Search, number: Size, leg: Leg) {
   claim if search.ready_at[leg.from] <= leg.starts <= search.query.deadline {
     search.arrivals[leg.to] <= leg.ends
   }
-
-  ridden = search.timetable.runs[number]
-  prove every on in 0..ridden.halts.size {
-    every off in on + 1..ridden.halts.size { ridden.halts[on].departs <= ridden.halts[off].arrives }
-  } by {
-    later_halts_are_later(ridden, on, off)
-  }
 }
 
 // After a round, no journey of that many rides arrives sooner. This goes by the journey's last leg.
@@ -277,7 +272,6 @@ proof fn journey_is_no_sooner(search: Search, legs: List<Leg>) {
     journey_is_no_sooner(search, earlier)
   } else if search.timetable.runs.find_where(each => journey.is_on_run(each, leg)) is some(number) {
     ride_is_no_sooner(search, number, leg)
-    prove is_ready_after(search.timetable, search.query, search.ready_at, earlier)
   }
 }
 
