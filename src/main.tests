@@ -368,6 +368,19 @@ test "a comparison that races with a commit sees all of it or none" {
   })
 }
 
+test "comparisons that are asked for at once each get their own answer" {
+  with_reroute(() => {
+    draft("bob", "plan", "REMOVE TRIP")
+    for i in 0..6 {
+      sign_in("client-{i}", if i % 2 == 0 { "ann" } else { "bob" })
+    }
+
+    replies =
+      simulate(only: [], () => tasks.map_index(6, i => send("client-{i}", "COMPARE plan {study}")))
+    for i, reply in replies { expect reply.contains(" gaining={1 - i % 2} losing=1 ") }
+  })
+}
+
 test "a neighborhood that's added or removed has no access where it's missing" {
   with_reroute(() => {
     draft("bob", "plan", "REMOVE PLACE farm\nNEIGHBORHOOD isle 7 3")

@@ -1,6 +1,7 @@
 // Carries out the requests of one planner's connection.
 import cores
 import server/rules
+import server/slots
 import ./access { Study }
 import ./comparison { Comparison, Networks }
 import ./edits { Edit }
@@ -12,6 +13,8 @@ import ./state { BadEdit, database, ScenarioId, State }
 import ./words { Name }
 
 const max_cursors = 4
+const max_running = 4
+const max_wait = 10m
 
 pub type Reply = ok(Text) | rows(List<Text>)
 
@@ -103,17 +106,28 @@ fn Session.compare(edit self, id: ScenarioId, study: Study) -> Reply {
     fail Rejection(:full, "a connection may have {max_cursors} cursors, so close one")
   }
 
-  networks = read(state => Networks {
-    version: state.version,
-    scenario: study.timetable(state.scenario_items(id, :everything)),
-    baseline: study.timetable(state.baseline_items(:everything)),
-  })
-
-  compared = Comparison(study, networks)
+  compared = in_turn(@planner, () => Comparison(study, networks_of(id, study)))
   @last_cursor += 1
   summary = "cursor={@last_cursor} {compared.summary()}"
   @cursors[@last_cursor] = compared
   :ok(summary)
+}
+
+fn networks_of(id: ScenarioId, study: Study) -> Networks {
+  read(state => Networks {
+    version: state.version,
+    scenario: study.timetable(state.scenario_items(id, :everything)),
+    baseline: study.timetable(state.baseline_items(:everything)),
+  })
+}
+
+// A comparison uses every core and copies both networks, so many at once would all run out of time
+// or memory. They wait their turn, and each planner has one running at most.
+fn in_turn(planner: Str, compare: fn() -> Comparison fails Rejection) -> Comparison {
+  busy = Rejection(:busy, "too many comparisons are waiting")
+  slots.run_when_free("comparisons of {planner}", () => 1, max_wait, () => {
+    slots.run_when_free("comparisons", () => max_running, max_wait, compare) else fail busy
+  }) else fail busy
 }
 
 fn Session.cursor(self, id: Size) -> edit Comparison fails Rejection {

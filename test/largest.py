@@ -39,6 +39,9 @@ with server() as process:
     ann.ok("CREATE all")
     with timed("load"):
         ann.load("all", lines, batch=5_000)
+    comments = "\n".join(["#" * 65_536] * 256)
+    ann.ok(f"LOAD all\n{comments}\nEND")
+    refused(ann, f"LOAD all\n{comments}\n#\nEND", "ERR full a LOAD may have")
     with timed("list the changes"):
         assert len(ann.rows("CHANGES all")) == len(lines)
     with timed("commit"):
