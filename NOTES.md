@@ -23,3 +23,28 @@ SPEC.md is a short brief. These are the choices that its owner is likeliest to w
    being told. What the server has confirmed survives a crash.
 6. Paging through a cursor shows me every neighborhood once, in order, whatever is edited or
    committed meanwhile.
+
+## Other rules
+- There's one service day, with no calendar. A journey has to end before 48:00.
+- The connection is closed after a failed `LOGIN`, a line that isn't a command or one that's too long.
+  It's also closed after 30 seconds of silence before `LOGIN` or 30 minutes after it, or if one
+  request takes over 2 minutes to arrive. Blank lines after `LOGIN` are ignored.
+- No scenario may be called `baseline`. A stop and a neighborhood can't share a name, so one replaces
+  the other.
+- A walk or a trip can only be added after its places. A place can be removed while it's in use, but
+  the scenario then can't be compared or committed until that's mended.
+- An edit that leaves an item as the baseline has it isn't kept, so the scenario follows any later
+  commit of that item.
+- `REMOVE` covers the items that are there at the time. A trip that someone later commits on the same
+  line stays.
+- `SERVICE` replaces only the trips of the same names. To change a headway, remove the old ones first.
+- Two planners who make the very same change aren't in conflict. A scenario that's in conflict can
+  still be compared, with its own edits winning.
+- A cursor ranks by exact totals, with ties by name. The means that it shows are each rounded to two
+  decimals, so `change` may be 0.01 away from `after` less `before`.
+- A neighborhood that's in only one of the two networks has no access in the other. Its residents are
+  the scenario's count, or the baseline's if the scenario removes it.
+- Each example goes to the destination with the most jobs that's gained, lost or kept at some
+  departure time, and leaves at the earliest such time. A change in a count of jobs has no example.
+- Each planner has one comparison running at a time, and the server has four. Others wait up to 10
+  minutes for each of those turns. One keeps running even if its client disconnects.

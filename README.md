@@ -1,3 +1,109 @@
 # Transit Access Scenario Server
 A timetable server where planners privately change bus and rail service, and then page through which
-neighborhoods gain or lose access to jobs.
+neighborhoods gain or lose access to jobs. It speaks lines of text over TCP.
+
+## Running it
+
+    stet build
+    TOKENS=ann:token-of-planner-ann DATA=data tmp/main --listen 127.0.0.1:7000
+
+`TOKENS` lists the planners as `name:token,name:token`. Use long random tokens. There's no TLS, so
+put a tunnel in front if planners connect from other machines.
+
+sample/reroute.txt loads a small town, moves its bus line from the north to the south, and commits
+that. To send it from bash, and print the replies for two seconds:
+
+    exec 3<>/dev/tcp/127.0.0.1/7000; cat sample/reroute.txt >&3; timeout 2 cat <&3
+
+The replies to its `COMPARE`, `NEXT` and `EXAMPLES` are:
+
+    OK cursor=1 baseline=1 departures=3 neighborhoods=3 gaining=1 losing=1 residents_gaining=3000 residents_losing=2000
+    ROWS 3
+    1 south residents=3000 before=20.00 after=6020.00 change=6000.00
+    2 center residents=100 before=9000.00 after=9000.00 change=0.00
+    3 north residents=2000 before=9010.00 after=10.00 change=-9000.00
+    ROWS 5
+    LOST center jobs=9000
+    WALK 07:00 07:02 north n
+    WAIT 07:02 07:05 n
+    RIDE 07:05 07:25 n c 1 in-07:05
+    WALK 07:25 07:26 c center
+
+## The protocol
+A request is a line of words. Its reply is `OK …`, or `ROWS n` followed by n lines, or
+`ERR code explanation`. A refused request changes nothing, and src/rejection.stet lists the codes.
+After `ERR unsure`, or no reply, a write may or may not have been saved.
+
+| Request | What it does |
+|-|-|
+| `LOGIN token` | Signs in. It has to be the first line |
+| `STATUS` | Gives the baseline's version and size. It starts empty, as version 0 |
+| `CREATE scenario`, `DROP scenario`, `SCENARIOS` | Makes, removes and lists your scenarios |
+| `EDIT scenario edit` | Makes one edit |
+| `LOAD scenario`, then an edit on each line, then `END` | Makes all of the edits or none. `#` begins a comment line |
+| `LIST baseline\|scenario [selection]` | Lists a network's items, as edits that can be loaded again |
+| `CHANGES scenario` | Lists what the scenario changes |
+| `COMPARE scenario FROM time TO time EVERY seconds WITHIN seconds RIDES n` | Measures access in the baseline and the scenario, and opens a cursor with the largest gain first |
+| `NEXT cursor count` | Gives the next neighborhoods, or `ROWS 0` at the end |
+| `REWIND cursor gains\|losses` | Starts again, with the largest gain or loss first |
+| `EXAMPLES cursor neighborhood` | Shows a journey that's `GAINED`, one that's `LOST` and one that's `KEPT`, where there is one |
+| `JOURNEY cursor baseline\|scenario from to time` | Shows the earliest way between two places, leaving from `FROM` to `TO`. Here `scenario` is the word itself |
+| `CLOSE cursor` | Frees a cursor. So does the end of its connection |
+| `COMMIT scenario version` | Makes the scenario the new baseline, and drops it. `version` has to be the current one |
+| `CONFLICTS scenario` | Lists the items that someone committed after you changed them. To settle one, `REVERT` it or make your edit again |
+
+| Edit | What it does |
+|-|-|
+| `STOP name transfer-seconds` | Adds or replaces a stop |
+| `NEIGHBORHOOD name residents jobs` | The same for a neighborhood. Stops and neighborhoods are *places* |
+| `WALK from to seconds` | The same for a one-way link between two places |
+| `TRIP line name stop@time stop@arrival-departure …` | The same for one run of a vehicle |
+| `SERVICE line name EVERY seconds UNTIL time stop@time …` | Repeats a trip, and names each for its start, as in `in-07:05` |
+| `REMOVE selection`, `REVERT selection` | Takes items out, or goes back to the baseline's |
+
+A selection is `PLACE [name]`, `TRIP [line [name]]` or `WALK [from [to]]`, so `REMOVE TRIP 12` cancels
+all of line 12. A name is up to 64 letters, digits or `_-.:/`. A time is `HH:MM` or `HH:MM:SS`, and
+goes on past midnight as far as `47:59:59`.
+
+## How access is measured
+A journey is any series of walks and rides that takes at most `WITHIN` seconds, waits included, and
+boards at most `RIDES` vehicles. The first vehicle can be boarded on the second that you reach its
+stop. For each later one you have to be there by the stop's transfer time, even if you walked.
+
+A neighborhood's access is the jobs in all the neighborhoods that it can reach, its own included,
+averaged over the departure times.
+
+## Limits and speed
+- A network may have 100,000 places, 500,000 items and 2,000,000 calls at stops.
+- A planner may have 100 scenarios, holding 1,000,000 changes and 4,000,000 calls in all.
+- A line may have 64 KiB, and a `LOAD` 50,000 lines and 16 MiB.
+- A comparison may have 180 departure times and 20 rides, and run for 10 minutes. A connection may
+  have 4 cursors. If open cursors fill the server's memory, the largest connections are reset.
+
+On four cores, comparing 900 neighborhoods at 6 departure times, over 3,600 stops and 12,000 trips,
+takes about a second. Committing the largest network holds up other writes for about 5 seconds, and
+working with it takes about 2 GB.
+
+## What's proved
+These hold for every timetable, which is a network once its places have been numbered. The rules of
+travel that they refer to are in src/journey.stet.
+- Each journey that the search returns can be made: every walk is a link, every ride is part of a
+  trip, and there's time for every transfer. It keeps to the limits on time and rides.
+- The search misses nothing. No such journey arrives anywhere sooner than it says.
+- At each departure time, a neighborhood's jobs count once if any journey reaches it, and otherwise
+  not at all.
+- If a timetable has the same places and links as another, and all of its trips, nobody has less
+  access in it.
+
+And of the rest:
+- Creating, editing or dropping a scenario leaves the baseline and every other scenario as they were.
+  A commit leaves other scenarios' changes alone, and succeeds only on the version that it names.
+- A cursor holds the rows that it was given, in order of their change, and each page begins where
+  the last one ended.
+
+It's checked on every write that only a commit changes the baseline.
+
+The rest is only tested. That includes turning named items into a timetable, writing a journey as
+lines with its waits and transfers, and choosing examples, which are all compared with a slow model on
+random networks. It also includes signing in, that a planner reads only their own scenarios, pairing
+and averaging the totals, what a commit writes, conflicts, and that confirmed writes survive a crash.
