@@ -245,6 +245,29 @@ test "a commit doesn't undo another planner's, unless the edit is made again" {
   })
 }
 
+test "an item that's committed and then removed stays in conflict, even after a power failure" {
+  with_server(() => {
+    publish("STOP n 0\nSTOP s 0")
+    draft("ann", "plan", "WALK n s 60")
+    draft("bob", "add", "WALK n s 90")
+    expect send("bob", "COMMIT add 1") == "OK baseline=2"
+    expect send("ann", "CONFLICTS plan") == "ROWS 1\nWALK n s"
+
+    draft("bob", "cut", "REMOVE WALK n s")
+    expect send("bob", "COMMIT cut 2") == "OK baseline=3"
+    power_loss()
+    start([])
+    sign_in("later", "ann")
+    expect send("later", "CONFLICTS plan") == "ROWS 1\nWALK n s"
+    expect send("later", "COMMIT plan 3")
+      == "ERR conflict WALK n s was committed after you changed it"
+
+    edit_all("later", "plan", ["WALK n s 60"])
+    expect send("later", "COMMIT plan 3") == "OK baseline=4"
+    expect send("later", "LIST baseline WALK") == "ROWS 1\nWALK n s 60"
+  })
+}
+
 test "a commit can't leave a trip without its stop, whoever removed it" {
   with_server(() => {
     publish("STOP a 0\nSTOP b 0")

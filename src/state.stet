@@ -31,8 +31,8 @@ data Published { item: Item, version: Size }
 
 data Scenario { calls: Size = 0 }  // how many calls the trips in its changes have
 
-// `item` is none if the scenario removes it. `replaces` is the version that the baseline's item had
-// when the change was made, or none if it had no such item.
+// `item` is none if the scenario removes it. `replaces` is what `last_commit` gave for the item
+// when the change was made.
 data Change { item: Item?, replaces: Size? }
 
 pub type State {
@@ -40,6 +40,10 @@ pub type State {
   baseline: store.Table<Key, Published> = store.Table(),
   scenarios: store.Table<ScenarioKey, Scenario> = store.Table(),
   changes: store.Table<ChangeKey, Change> = store.Table(),
+
+  // The commit that last removed each item. Without it, an item that was added and then removed
+  // would look as if nobody had touched it.
+  removals: store.Table<Key, Size> = store.Table(),
 }
 
 pub State is store.Tables
@@ -61,6 +65,12 @@ pub State is saved_state.Stored {
     })
 
     tx.guard_rule("only a commit changes the baseline, and it stamps what it writes", is_stamped)
+
+    is_recorded = after.removals.all_changes(before.removals, (_, _, row) => {
+      is_commit and (row is not some(version) or version == after.version)
+    })
+
+    tx.guard_rule("only a commit records a removal", is_recorded)
   }
 }
 
@@ -238,8 +248,7 @@ fn State.set(edit self, id: ScenarioId, key: Key, take item: Item?, edit usage: 
   claim @only_changed(old self, id)
 
   @forget(id, key, edit usage)
-  published = @baseline.get(key)
-  if item == published?.item { return }
+  if item == @baseline.get(key)?.item { return }
 
   usage.changes += 1
   usage.calls += item?.call_count() else 0
@@ -247,7 +256,7 @@ fn State.set(edit self, id: ScenarioId, key: Key, take item: Item?, edit usage: 
     fail Rejection(:full, "your scenarios may hold {max_changes} changes and {max_calls} calls")
   }
 
-  @changes.put(id.change_key(key), Change { item, replaces: published?.version })
+  @changes.put(id.change_key(key), Change { item, replaces: @last_commit(key) })
 }
 
 fn State.forget(edit self, id: ScenarioId, key: Key, edit usage: Usage) {
@@ -267,14 +276,19 @@ pub fn State.conflicts(self, id: ScenarioId) -> List<Key> {
   var keys = List<Key>()
   for row in @changes_in(id, :everything) {
     key = item_key(row.key())
-    if is_conflict(row.value(), @baseline.get(key)) { keys.push(key) }
+    if @is_conflict(key, row.value()) { keys.push(key) }
   }
 
   keys
 }
 
-fn is_conflict(change: Change, published: Published?) -> Bool {
-  change.replaces != published?.version and change.item != published?.item
+fn State.is_conflict(self, key: Key, change: Change) -> Bool {
+  change.replaces != @last_commit(key) and change.item != @baseline.get(key)?.item
+}
+
+// Returns the version of the commit that last wrote or removed an item.
+fn State.last_commit(self, key: Key) -> Size? {
+  @baseline.read(key, published => published.version) else @removals.get(key)
 }
 
 // Makes the scenario's network the baseline, and drops the scenario. `seen_version` is the baseline
@@ -299,7 +313,10 @@ pub fn State.commit(edit self, id: ScenarioId, seen_version: Int) {
   for (key, change) in @changes_in(id, :everything).to_list() {
     match change.item {
       some(item) => @baseline.put(item_key(key), Published { item, version: @version })
-      none => @baseline.remove(item_key(key))
+      none => {
+        @baseline.remove(item_key(key))
+        @removals.put(item_key(key), @version)
+      }
     }
   }
 
