@@ -321,4 +321,18 @@ pub fn State.commit(edit self, id: ScenarioId, seen_version: Int) {
   }
 
   @drop(id)
+  @sweep_removals()
+}
+
+// A removal only matters to the scenarios that have changed its item, so the others needn't be
+// kept. Waiting until they're the majority spreads the cost of reading every change over many
+// removals.
+fn State.sweep_removals(edit self) {
+  if @removals.size() <= 2 * @changes.size() { return }
+
+  var changed = Set<Key>()
+  for row in @changes.all() { changed.add(item_key(row.key())) }
+  for key in @removals.all().keys() {
+    if not changed.has(key) { @removals.remove(key) }
+  }
 }
