@@ -1,6 +1,6 @@
 // These tests run the real main on a simulated network, disk and clock.
 import tasks
-import server/scenarios { checkpoint, close, power_loss, send_sigterm, start, write_bytes }
+import server/scenarios { checkpoint, close, power_loss, send_sigterm, start, wait, write_bytes }
 
 with scenarios
 
@@ -51,6 +51,33 @@ test "a malformed request is explained, and a line that isn't a command ends the
 test "a line that's too long ends the connection" {
   with_server(() => {
     expect send("ann", "CREATE {"a".repeat(66_000)}") == "ERR full that line is too long"
+  })
+}
+
+fn is_closed(connection: Str) -> Bool { write_bytes(connection, "", 100ms).is_closed() }
+
+test "a connection may be silent for 30 seconds before LOGIN, and for 30 minutes after it" {
+  with_server(() => {
+    expect not is_closed("eve")
+    wait(29s)
+    expect not is_closed("eve")
+    wait(2s)
+    expect is_closed("eve")
+
+    expect send("ann", "SCENARIOS") == "ROWS 0"
+    wait(29m + 55s, jumps: 5)
+    expect not is_closed("ann")
+    wait(10s)
+    expect is_closed("ann")
+  })
+}
+
+test "a request has 2 minutes to arrive, even if the client is never silent for long" {
+  with_server(() => {
+    expect send("ann", "CREATE plan\n\nLOAD plan") == "OK created"
+    for _ in 0..5 { expect not write_bytes("ann", "STOP a 0\n", 23s).is_closed() }
+
+    expect write_bytes("ann", "STOP a 0\n", 10s).is_closed()
   })
 }
 
@@ -224,6 +251,20 @@ test "a scenario doesn't touch the baseline until it's committed" {
     expect send("ann", "COMMIT plan 1\nSCENARIOS") == "OK baseline=2\nROWS 0"
     expect send("bob", "LIST baseline") == planned
     expect send("bob", "STATUS") == "OK baseline=2 places=2 trips=1 walks=1"
+  })
+}
+
+test "naming one trip or link of the baseline leaves the others that begin the same way" {
+  with_server(() => {
+    trips = ["1 x", "1 xy", "1 y", "12 x"].map(it => "TRIP {it} a@08:00 b@08:05")
+    publish("STOP a 0\nSTOP b 0\nSTOP c 0\nWALK a b 5\nWALK a c 5\n{trips.join("\n")}")
+    expect send("bob", "LIST baseline TRIP 1 x") == "ROWS 1\n{trips[0]}"
+
+    draft("ann", "plan", "REMOVE TRIP 1 x\nREMOVE WALK a b")
+    expect send("ann", "CHANGES plan") == "ROWS 2\nREMOVE TRIP 1 x\nREMOVE WALK a b"
+    expect send("ann", "LIST plan TRIP") == "ROWS 3\n{trips[1..].join("\n")}"
+    expect send("ann", "LIST plan WALK") == "ROWS 1\nWALK a c 5"
+    expect send("ann", "EDIT plan REMOVE TRIP 1 z").starts_with("ERR missing")
   })
 }
 
@@ -411,6 +452,15 @@ test "a neighborhood that's added or removed has no access where it's missing" {
     page = send("bob", "NEXT 1 9").lines().map(line => "{line}")
     expect page[1] == "1 isle residents=7 before=0.00 after=3.00 change=3.00"
     expect page[5] == "5 farm residents=5 before=1.00 after=0.00 change=-1.00"
+  })
+}
+
+test "a row and the summary have the scenario's count of residents" {
+  with_reroute(() => {
+    edit_all("ann", "plan", ["NEIGHBORHOOD south 4500 20", "NEIGHBORHOOD north 0 10"])
+    expect send("ann", "COMPARE plan {study}")
+      .ends_with("gaining=1 losing=1 residents_gaining=4500 residents_losing=0")
+    expect send("ann", "NEXT 2 1") == "ROWS 1\n1 {south_row.replace("=3000", "=4500")}"
   })
 }
 

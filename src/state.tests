@@ -27,3 +27,46 @@ test "removals don't pile up, but those that a scenario has to be told of are ke
   state.publish("STOP last 0")
   expect state.removals.size() == 0
 }
+
+// ## Quotas
+
+const three_calls = "TRIP 1 x a@08:00 b@08:05 a@08:10"
+
+// Returns a state in which ann has this trip, and room for no more calls.
+fn with_full_quota() -> State {
+  var state = State {}
+  state.publish("STOP a 0\nSTOP b 0")
+  state.scenarios.put(("ann", "large"), Scenario { calls: 4_000_000 - 3 })
+  state.create(ann)
+  state.load(ann, three_calls)
+  state
+}
+
+test "a planner's quota of calls covers all of their scenarios, and nobody else's" {
+  var state = with_full_quota()
+  state.publish("TRIP 2 x a@08:00 b@08:05")
+  expect state.load(ann, "TRIP 3 x a@08:00 b@08:05") fails BadEdit {
+    rejection: Rejection { code: :full, .. },
+    ..,
+  }
+}
+
+test "a trip's calls are given back however it leaves a scenario" {
+  var state = with_full_quota()
+  match each("remove", "revert", "drop", "commit") {
+    "remove" => state.load(ann, "REMOVE TRIP 1 x")
+    "revert" => state.load(ann, "REVERT TRIP")
+    "drop" => state.drop(ann)
+    else => state.commit(ann, 1)
+  }
+
+  other = ScenarioId { planner: "ann", name: "other" }
+  state.create(other)
+  expect state.load(other, three_calls.replace("1 x", "2 x")) succeeds
+}
+
+test "a trip that's replaced counts once" {
+  var state = with_full_quota()
+  expect state.load(ann, "{three_calls}:01\n{three_calls}:02") succeeds
+  expect state.load(ann, "{three_calls} b@08:15") fails BadEdit { .. }
+}
