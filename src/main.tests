@@ -1,6 +1,8 @@
 // These tests run the real main on a simulated network, disk and clock.
+import random
 import tasks
 import server/scenarios { checkpoint, close, power_loss, send_sigterm, start, wait, write_bytes }
+import ./planning { Model }
 
 with scenarios
 
@@ -350,6 +352,38 @@ test "whatever fails, a commit happens whole or not at all, and a confirmed one 
       expect was_dropped
     } else {
       expect was_saved or was_dropped
+    }
+  })
+}
+
+// Sends the requests together, and expects the model's reply to each.
+fn expect_as_model(edit model: Model, planner: Str, requests: [Text]) {
+  replies = send(planner, requests.join("\n")).lines().map(line => {
+    if line.words().list() is ["ERR", code, ..] { "ERR {code}" } else { "{line}" }
+  })
+
+  expect replies.join("\n") == requests.map(request => model.answer(planner, request)).join("\n")
+}
+
+test "planners who edit and commit in any order get the model's replies" (seed: u32) {
+  with_server(() => {
+    var rng = random.new(seed), model = Model()
+    expect_as_model(edit model, "ann", [
+      "CREATE p",
+      "LOAD p\nSTOP a 0\nSTOP ab 0\nEND",
+      "COMMIT p 0",
+    ])
+    for _ in 0..150 {
+      planner = ["ann", "bob"][rng.below(2)]
+      scenario = planning.scenario_names[rng.below(2)]
+      var requests = List.filled_by(2, _ => planning.random_private_write(edit rng, scenario))
+
+      // Bob commits more often, so that ann's changes wait through several of his commits.
+      if rng.below(if planner == "bob" { 2 } else { 8 }) == 0 {
+        requests.push("COMMIT {scenario} {model.version() + rng.below(8) / 7}")
+      }
+
+      expect_as_model(edit model, planner, requests + planning.reads(edit rng, scenario))
     }
   })
 }
