@@ -1,5 +1,5 @@
 // The edits that a planner can make to a scenario.
-import ./network { Call, Item, Trip }
+import ./network { Call, Item, Key, Trip }
 import ./rejection { Rejection }
 import ./words { Name, Time }
 
@@ -9,6 +9,15 @@ pub type Selection =
   | of_kind(kind: Text)
   | under(kind: Text, first: Name)
   | one(kind: Text, first: Name, second: Name)
+
+pub spec fn Selection.covers(self, key: Key) -> Bool {
+  match self {
+    :everything => true
+    :of_kind(kind) => key.0 == kind
+    :under(kind, first) => key.0 == kind and key.1 == first
+    :one(kind, first, second) => key.0 == kind and key.1 == first and key.2 == second
+  }
+}
 
 // A trip that's repeated every `headway` seconds, for as long as it starts by `last_start`.
 pub data Service { first: Trip, headway: Int, last_start: Time } where headway > 0

@@ -5,6 +5,8 @@
 // name, so a request can only reach the scenarios of the planner who made it.
 //
 // The methods that edit are run on a draft, which is discarded if they fail.
+part proofs/state
+
 import server/saved_state
 import server/store
 import ./edits { Edit, Selection }
@@ -71,6 +73,10 @@ pub State is saved_state.Stored {
     })
 
     tx.guard_rule("only a commit records a removal", is_recorded)
+
+    if not tx.skips_proof {
+      proved require if before.is_valid() { after.is_valid() }
+    }
   }
 }
 
@@ -106,6 +112,7 @@ spec fn is_of(id: ScenarioId, planner: Text, name: Name) -> Bool {
 
 pub fn State.create(edit self, id: ScenarioId) {
   claim @only_changed(old self, id)
+  claim if (old self).is_valid() { @is_valid() }
 
   if @scenarios.has(id.key()) {
     fail Rejection(:exists, "you already have a scenario {id.name}")
@@ -120,6 +127,7 @@ pub fn State.create(edit self, id: ScenarioId) {
 
 pub fn State.drop(edit self, id: ScenarioId) {
   claim @only_changed(old self, id)
+  claim if (old self).is_valid() { @is_valid() }
 
   _ = @scenario(id)
   for key in @changed_keys(id, :everything) { @changes.remove(id.change_key(key)) }
@@ -131,17 +139,67 @@ pub fn State.drop(edit self, id: ScenarioId) {
 pub fn State.baseline_count(self, kind: Str) -> Int { @baseline.count_under(kind) }
 
 pub fn State.baseline_items(self, selection: Selection) -> List<Item> {
-  @published_in(selection).map(row => row.value().item)
+  claim if @is_valid() {
+    result.all_distinct(item => item.key()) and every item: Item {
+      result.has(item) == (selection.covers(item.key()) and @in_baseline(item.key()) == item)
+    }
+  }
+
+  var items = List<Item>()
+  for row in @published_in(selection) {
+    invariant if @is_valid() {
+      items.all_distinct(item => item.key()) and every item: Item {
+        items.has(item)
+          == (selection.covers(item.key())
+            and @in_baseline(item.key()) == item
+            and not _rest.rows_left().has(item.key()))
+      }
+    }
+
+    items.push(row.value().item)
+  }
+
+  items
 }
 
 pub fn State.scenario_items(self, id: ScenarioId, selection: Selection) -> List<Item> {
+  claim succeeds == (@scenarios.row((id.planner, id.name)) is not none)
+
+  // **A scenario's network** is the baseline with its changes on top, and has each item once.
+  claim if succeeds and @is_valid() {
+    result.all_distinct(item => item.key()) and every item: Item {
+      result.has(item) == (selection.covers(item.key()) and @in_scenario(id, item.key()) == item)
+    }
+  }
+
   _ = @scenario(id)
   var items = List<Item>()
   for row in @published_in(selection) {
+    invariant if @is_valid() {
+      items.all_distinct(item => item.key()) and every item: Item {
+        key = item.key()
+        items.has(item)
+          == (selection.covers(key)
+            and @in_scenario(id, key) == item
+            and @change_at(id, key) is none
+            and not _rest.rows_left().has(key))
+      }
+    }
+
     if not @changes.has(id.change_key(row.key())) { items.push(row.value().item) }
   }
 
   for row in @changes_in(id, selection) {
+    invariant if @is_valid() {
+      items.all_distinct(item => item.key()) and every item: Item {
+        key = item.key()
+        items.has(item)
+          == (selection.covers(key)
+            and @in_scenario(id, key) == item
+            and not _rest.rows_left().has(id.change_key(key)))
+      }
+    }
+
     if row.value().item is some(item) { items.push(item) }
   }
 
@@ -162,10 +220,21 @@ fn State.scenario_item(self, id: ScenarioId, key: Key) -> Item? {
 }
 
 fn State.changed_keys(self, id: ScenarioId, selection: Selection) -> List<Key> {
-  @changes_in(id, selection).map(row => item_key(row.key()))
+  claim every key: Key {
+    result.has(key) == (selection.covers(key) and @change_at(id, key) is not none)
+  }
+
+  @changes_in(id, selection).keys().map(key => item_key(key))
 }
 
 fn State.published_in(self, selection: Selection) -> store.Iter<Key, Published> {
+  claim is_whole_walk(result) and every key: Key {
+    identical(
+      result.plan.rows.get(key),
+      if selection.covers(key) { @baseline.row(key) } else { none },
+    )
+  }
+
   match selection {
     :everything => @baseline.all()
     :of_kind(kind) => @baseline.all().under(kind)
@@ -175,6 +244,11 @@ fn State.published_in(self, selection: Selection) -> store.Iter<Key, Published> 
 }
 
 fn State.changes_in(self, id: ScenarioId, selection: Selection) -> store.Iter<ChangeKey, Change> {
+  claim is_whole_walk(result) and every key: ChangeKey {
+    is_wanted = is_of(id, key.0, key.1) and selection.covers((key.2, key.3, key.4))
+    identical(result.plan.rows.get(key), if is_wanted { @changes.row(key) } else { none })
+  }
+
   ScenarioId { planner, name } = id
   match selection {
     :everything => @changes.all().under((planner, name))
@@ -191,6 +265,7 @@ pub data BadEdit { index: Size, rejection: Rejection }
 
 pub fn State.apply_all(edit self, id: ScenarioId, edit_list: [Edit]) {
   claim @only_changed(old self, id)
+  claim if (old self).is_valid() { @is_valid() }
 
   scenario = @scenario(id)
   calls_before = @scenarios.all().under(id.planner).values().sum(each => each.calls)
@@ -208,6 +283,7 @@ data Usage { changes: Size, calls: Size }
 
 fn State.apply(edit self, id: ScenarioId, next: Edit, edit usage: Usage) {
   claim @only_changed(old self, id)
+  claim if (old self).is_valid() { @is_valid() }
 
   match next {
     :put(item) => {
@@ -245,7 +321,9 @@ fn State.place_kind(self, id: ScenarioId, name: Str) -> PlaceKind? {
 }
 
 fn State.set(edit self, id: ScenarioId, key: Key, take item: Item?, edit usage: Usage) {
+  proved require item is not some(new) or new.key() == key
   claim @only_changed(old self, id)
+  claim if (old self).is_valid() { @is_valid() }
 
   @forget(id, key, edit usage)
   if item == @baseline.get(key)?.item { return }
@@ -261,6 +339,7 @@ fn State.set(edit self, id: ScenarioId, key: Key, take item: Item?, edit usage: 
 
 fn State.forget(edit self, id: ScenarioId, key: Key, edit usage: Usage) {
   claim @only_changed(old self, id)
+  claim if (old self).is_valid() { @is_valid() }
 
   change = @changes.get(id.change_key(key)) else return
   usage.changes -= 1
@@ -295,6 +374,7 @@ fn State.last_commit(self, key: Key) -> Size? {
 // that the planner means to replace.
 pub fn State.commit(edit self, id: ScenarioId, seen_version: Int) {
   claim @kept_others(old self, id)
+  claim if (old self).is_valid() { @is_valid() }
 
   // Nobody replaces a baseline other than the one that they name.
   claim if succeeds {
@@ -311,6 +391,8 @@ pub fn State.commit(edit self, id: ScenarioId, seen_version: Int) {
 
   @version += 1
   for (key, change) in @changes_in(id, :everything).to_list() {
+    invariant if (old self).is_valid() { @is_valid() }
+
     match change.item {
       some(item) => @baseline.put(item_key(key), Published { item, version: @version })
       none => {
@@ -328,6 +410,11 @@ pub fn State.commit(edit self, id: ScenarioId, seen_version: Int) {
 // kept. Waiting until they're the majority spreads the cost of reading every change over many
 // removals.
 fn State.sweep_removals(edit self) {
+  claim identical(self, State { ..old self, removals: @removals })
+  claim every key: Key {
+    @removals.row(key) is none or @removals.row(key) == (old @removals).row(key)
+  }
+
   if @removals.size() <= 2 * @changes.size() { return }
 
   var changed = Set<Key>()
