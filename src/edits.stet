@@ -10,15 +10,6 @@ pub type Selection =
   | under(kind: Text, first: Name)
   | one(kind: Text, first: Name, second: Name)
 
-pub spec fn Selection.covers(self, key: Key) -> Bool {
-  match self {
-    :everything => true
-    :of_kind(kind) => key.0 == kind
-    :under(kind, first) => key.0 == kind and key.1 == first
-    :one(kind, first, second) => key.0 == kind and key.1 == first and key.2 == second
-  }
-}
-
 // A trip that's repeated every `headway` seconds, for as long as it starts by `last_start`.
 pub data Service { first: Trip, headway: Int, last_start: Time } where headway > 0
 
@@ -66,23 +57,83 @@ pub fn parse_selection(line: [Str]) -> Selection {
   }
 }
 
-// Passes on each of the service's trips, named for when it starts, as in east-06:10. They're made
-// one at a time, since a short line can ask for more of them than a planner may have.
-pub fn Service.for_each_trip(self, use_trip: fn(Item) fails Rejection) {
-  first_start = @first.calls[0].departs
-  var start: Int = first_start
-  while start <= @last_start {
-    delay = start - first_start
-    calls = @first.calls.map(call => {
-      Call { ..call, arrives: later(call.arrives, delay), departs: later(call.departs, delay) }
-    })
+pub fn Service.trip_count(self) -> Size {
+  claim result == @count()
+  claim every number: Size { (number < result) == (@start(number) <= @last_start) }
 
-    name = words.name("{@first.name}-{words.time_text(start)}")
-    use_trip(:trip(Trip { line: @first.line, name, calls }))
-    start += @headway
-  }
+  first_start = @first.calls[0].departs
+  if @last_start < first_start { 0 } else { (@last_start - first_start) / @headway + 1 }
+}
+
+// Returns one of the service's trips, named for when it starts, as in east-06:10. They're made one
+// at a time, since a short line can ask for more of them than a planner may have.
+pub fn Service.trip(self, number: Size) -> Trip {
+  claim if succeeds { @is_trip(number, result) }
+
+  delay = number * @headway
+  calls = @first.calls.map(call => {
+    Call { ..call, arrives: later(call.arrives, delay), departs: later(call.departs, delay) }
+  })
+
+  name = words.name("{@first.name}-{words.time_text(calls[0].departs)}")
+  Trip { line: @first.line, name, calls }
 }
 
 fn later(at: Time, delay: Int) -> Time {
   Time.of(at + delay) else fail Rejection(:bad, "a service's trips have to end before 48:00")
+}
+
+// ## What an edit means
+// The state's methods are proved against these, and never run them.
+
+pub spec fn Selection.covers(self, key: Key) -> Bool {
+  match self {
+    :everything => true
+    :of_kind(kind) => key.0 == kind
+    :under(kind, first) => key.0 == kind and key.1 == first
+    :one(kind, first, second) => key.0 == kind and key.1 == first and key.2 == second
+  }
+}
+
+pub spec fn Edit.touches(self, key: Key) -> Bool {
+  match self {
+    :put(item) => key == item.key()
+    :put_service(service) => any number in 0..service.count() { service.is_key(number, key) }
+    :remove(selection) | :revert(selection) => selection.covers(key)
+  }
+}
+
+// Whether `after` is what the edit leaves of an item that it touches.
+pub spec fn Edit.leaves(self, in_baseline: Item?, after: Item?) -> Bool {
+  match self {
+    :put(item) => after == item
+    :put_service(service) => {
+      after is some(:trip(trip))
+        and any number in 0..service.count() { service.is_trip(number, trip) }
+    }
+    :remove(_) => after is none
+    :revert(_) => after == in_baseline
+  }
+}
+
+pub spec fn Service.start(self, number: Int) -> Int { @first.calls[0].departs + number * @headway }
+
+pub spec fn Service.count(self) -> Int {
+  if @last_start < @start(0) { 0 } else { (@last_start - @start(0)) / @headway + 1 }
+}
+
+pub spec fn Service.is_key(self, number: Int, key: Key) -> Bool {
+  key.0 == "TRIP"
+    and key.1 == @first.line
+    and key.2.bytes == @first.name.bytes + ['-'] + words.clock(@start(number))
+}
+
+pub spec fn Service.is_trip(self, number: Int, trip: Trip) -> Bool {
+  @is_key(number, ("TRIP", trip.line, trip.name))
+    and trip.calls.size == @first.calls.size
+    and every i, call in @first.calls {
+      trip.calls[i].stop == call.stop
+        and trip.calls[i].arrives == call.arrives + number * @headway
+        and trip.calls[i].departs == call.departs + number * @headway
+    }
 }

@@ -94,7 +94,10 @@ pub fn State.change_count(self, id: ScenarioId) -> Int { @changes.count_under(id
 
 // **Privacy.** Whether the baseline, and every scenario but this one, are just as they were.
 pub spec fn State.only_changed(self, before: State, id: ScenarioId) -> Bool {
-  @version == before.version and identical(@baseline, before.baseline) and @kept_others(before, id)
+  @version == before.version
+    and identical(@baseline, before.baseline)
+    and identical(@removals, before.removals)
+    and @kept_others(before, id)
 }
 
 pub spec fn State.kept_others(self, before: State, id: ScenarioId) -> Bool {
@@ -267,10 +270,28 @@ pub fn State.apply_all(edit self, id: ScenarioId, edit_list: [Edit]) {
   claim @only_changed(old self, id)
   claim if (old self).is_valid() { @is_valid() }
 
+  // **Edits.** Each item ends up as the last edit that touches it leaves it. The rest aren't
+  // changed.
+  claim if succeeds {
+    every key: Key {
+      match last_edit(edit_list, edit_list.size, key) {
+        some(last) => @is_left_by(id, key, last)
+        none => @keeps_change(old self, id, key)
+      }
+    }
+  }
+
   scenario = @scenario(id)
   calls_before = @scenarios.all().under(id.planner).values().sum(each => each.calls)
   var usage = Usage { changes: @changes.count_under(id.planner), calls: calls_before }
   for index, next in edit_list {
+    invariant every key: Key {
+      match last_edit(edit_list, index, key) {
+        some(last) => @is_left_by(id, key, last)
+        none => @keeps_change(old self, id, key)
+      }
+    }
+
     @apply(id, next, edit usage) catch rejection { fail BadEdit { index, rejection } }
   }
 
@@ -284,6 +305,11 @@ data Usage { changes: Size, calls: Size }
 fn State.apply(edit self, id: ScenarioId, next: Edit, edit usage: Usage) {
   claim @only_changed(old self, id)
   claim if (old self).is_valid() { @is_valid() }
+  claim if succeeds {
+    every key: Key {
+      if next.touches(key) { @is_left_by(id, key, next) } else { @keeps_change(old self, id, key) }
+    }
+  }
 
   match next {
     :put(item) => {
@@ -292,7 +318,18 @@ fn State.apply(edit self, id: ScenarioId, next: Edit, edit usage: Usage) {
     }
     :put_service(service) => {
       @check_places(id, :trip(service.first))
-      service.for_each_trip(item => @set(id, item.key(), item, edit usage))
+      for number in 0..service.trip_count() {
+        invariant every key: Key {
+          if any done in 0..number { service.is_key(done, key) } {
+            @is_left_by(id, key, next)
+          } else {
+            @keeps_change(old self, id, key)
+          }
+        }
+
+        item = Item.trip(service.trip(number))
+        @set(id, item.key(), item, edit usage)
+      }
     }
     :remove(selection) => {
       // This includes what's removed already, since removing it again settles a conflict.
@@ -301,12 +338,32 @@ fn State.apply(edit self, id: ScenarioId, next: Edit, edit usage: Usage) {
         fail Rejection(:missing, "there's nothing like that to remove")
       }
 
-      for key in keys { @set(id, key, none, edit usage) }
+      for done, key in keys {
+        invariant every it: Key {
+          if keys[..done].has(it) {
+            @is_left_by(id, it, next)
+          } else {
+            @keeps_change(old self, id, it)
+          }
+        }
+
+        @set(id, key, none, edit usage)
+      }
     }
     :revert(selection) => {
       keys = @changed_keys(id, selection)
       if keys.is_empty() { fail Rejection(:missing, "there's no such change to revert") }
-      for key in keys { @forget(id, key, edit usage) }
+      for done, key in keys {
+        invariant every it: Key {
+          if keys[..done].has(it) {
+            @change_at(id, it) is none
+          } else {
+            @keeps_change(old self, id, it)
+          }
+        }
+
+        @forget(id, key, edit usage)
+      }
     }
   }
 }
@@ -324,6 +381,8 @@ fn State.set(edit self, id: ScenarioId, key: Key, take item: Item?, edit usage: 
   proved require item is not some(new) or new.key() == key
   claim @only_changed(old self, id)
   claim if (old self).is_valid() { @is_valid() }
+  claim if succeeds { @in_scenario(id, key) == old item and @is_fresh(id, key) }
+  claim every other: Key { other == key or @keeps_change(old self, id, other) }
 
   @forget(id, key, edit usage)
   if item == @baseline.get(key)?.item { return }
@@ -340,6 +399,8 @@ fn State.set(edit self, id: ScenarioId, key: Key, take item: Item?, edit usage: 
 fn State.forget(edit self, id: ScenarioId, key: Key, edit usage: Usage) {
   claim @only_changed(old self, id)
   claim if (old self).is_valid() { @is_valid() }
+  claim @change_at(id, key) is none
+  claim every other: Key { other == key or @keeps_change(old self, id, other) }
 
   change = @changes.get(id.change_key(key)) else return
   usage.changes -= 1
@@ -367,6 +428,8 @@ fn State.is_conflict(self, key: Key, change: Change) -> Bool {
 
 // Returns the version of the commit that last wrote or removed an item.
 fn State.last_commit(self, key: Key) -> Size? {
+  claim result == @committed_at(key)
+
   @baseline.read(key, published => published.version) else @removals.get(key)
 }
 

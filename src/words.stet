@@ -57,8 +57,15 @@ fn two_digits(digits: Str) -> Int? {
 
 // Seconds are left out when they're 0.
 pub fn time_text(at: Time) -> Text {
+  claim result.bytes == clock(at)
+
   text = "{(at / 3600).zero_pad(2)}:{(at / 60 % 60).zero_pad(2)}"
   if at % 60 == 0 { text } else { "{text}:{(at % 60).zero_pad(2)}" }
+}
+
+pub spec fn clock(at: Int) -> [u8] {
+  to_the_minute = zero_padded(at / 3600, 2) + [':'] + zero_padded(at / 60 % 60, 2)
+  if at % 60 == 0 { to_the_minute } else { to_the_minute + [':'] + zero_padded(at % 60, 2) }
 }
 
 expect time("25:01:02") == 90_062 and time_text(time("08:05:00")) == "08:05"

@@ -33,6 +33,47 @@ pub spec fn State.is_valid(self) -> Bool {
 
 pub proof fn new_state_is_valid() { claim State {}.is_valid() }
 
+// ## Edits
+
+// The version of the commit that last wrote or removed an item.
+spec fn State.committed_at(self, key: Key) -> Size? {
+  if @baseline.row(key) is some(row) { row.version } else { @removals.row(key) }
+}
+
+// Whether someone has committed an item since this scenario changed it.
+pub spec fn State.is_overtaken(self, id: ScenarioId, key: Key) -> Bool {
+  @change_at(id, key) is some(change) and change.replaces != @committed_at(key)
+}
+
+// Whether a scenario has an item as an edit leaves it. That settles any conflict, and isn't kept as
+// a change if the baseline has the same.
+pub spec fn State.is_left_by(self, id: ScenarioId, key: Key, last: Edit) -> Bool {
+  last.leaves(@in_baseline(key), @in_scenario(id, key)) and @is_fresh(id, key)
+}
+
+spec fn State.is_fresh(self, id: ScenarioId, key: Key) -> Bool {
+  not @is_overtaken(id, key)
+    and (@change_at(id, key) is not some(change) or change.item != @in_baseline(key))
+}
+
+pub spec fn State.keeps_change(self, before: State, id: ScenarioId, key: Key) -> Bool {
+  identical(@change_at(id, key), before.change_at(id, key))
+}
+
+// Returns the last of the first `count` edits that touches an item.
+pub spec fn last_edit(edit_list: [Edit], count: Int, key: Key) -> Edit? {
+  decreases count
+
+  if not 0 < count <= edit_list.size { return none }
+  if edit_list[count - 1].touches(key) {
+    edit_list[count - 1]
+  } else {
+    last_edit(edit_list, count - 1, key)
+  }
+}
+
+// ## Walks
+
 // Whether a walk is still to give each of its plan's rows, once.
 spec fn is_whole_walk<K: store.SavedKey, V: Copy + Owned>(walk: store.Iter<K, V>) -> Bool {
   not walk.has_started
