@@ -281,6 +281,12 @@ pub fn State.apply_all(edit self, id: ScenarioId, edit_list: [Edit]) {
     }
   }
 
+  // **Quotas.** A scenario is charged for the calls that it gains, and gets back those that it
+  // loses.
+  claim if succeeds {
+    @has_added_calls(old self, @calls_charged(id) - (old self).calls_charged(id))
+  }
+
   scenario = @scenario(id)
   calls_before = @scenarios.all().under(id.planner).values().sum(each => each.calls)
   var usage = Usage { changes: @changes.count_under(id.planner), calls: calls_before }
@@ -310,6 +316,8 @@ fn State.apply(edit self, id: ScenarioId, next: Edit, edit usage: Usage) {
       if next.touches(key) { @is_left_by(id, key, next) } else { @keeps_change(old self, id, key) }
     }
   }
+
+  claim if succeeds { @has_added(old self, usage, old usage) }
 
   match next {
     :put(item) => {
@@ -383,6 +391,7 @@ fn State.set(edit self, id: ScenarioId, key: Key, take item: Item?, edit usage: 
   claim if (old self).is_valid() { @is_valid() }
   claim if succeeds { @in_scenario(id, key) == old item and @is_fresh(id, key) }
   claim every other: Key { other == key or @keeps_change(old self, id, other) }
+  claim if succeeds { @has_added(old self, usage, old usage) }
 
   @forget(id, key, edit usage)
   if item == @baseline.get(key)?.item { return }
@@ -401,6 +410,7 @@ fn State.forget(edit self, id: ScenarioId, key: Key, edit usage: Usage) {
   claim if (old self).is_valid() { @is_valid() }
   claim @change_at(id, key) is none
   claim every other: Key { other == key or @keeps_change(old self, id, other) }
+  claim @has_added(old self, usage, old usage)
 
   change = @changes.get(id.change_key(key)) else return
   usage.changes -= 1

@@ -72,6 +72,27 @@ pub spec fn last_edit(edit_list: [Edit], count: Int, key: Key) -> Edit? {
   }
 }
 
+// ## Quotas
+
+spec fn calls_in(change: Change) -> Int {
+  if change.item is some(:trip(trip)) { trip.calls.size } else { 0 }
+}
+
+pub spec fn State.calls_charged(self, id: ScenarioId) -> Int {
+  @scenarios.row((id.planner, id.name))?.calls else 0
+}
+
+// Whether a count of calls has gone up or down by just as many as the changes hold.
+pub spec fn State.has_added_calls(self, before: State, calls: Int) -> Bool {
+  @changes.sum_change(before.changes, calls_in) == calls
+}
+
+spec fn State.has_added(self, before: State, usage: Usage, usage_before: Usage) -> Bool {
+  @has_added_calls(before, usage.calls - usage_before.calls)
+    and @changes.count_in(:all) - before.changes.count_in(:all)
+      == usage.changes - usage_before.changes
+}
+
 // ## Walks
 
 // Whether a walk is still to give each of its plan's rows, once.
