@@ -80,8 +80,23 @@ pub fn Item.check_places(self, kind_of: fn(Str) -> PlaceKind?) {
 // Fails unless these items are a whole network. Each was checked when it was added, but a place
 // that it names may have been removed since.
 pub fn check_whole(items: [Item]) {
+  claim if succeeds { is_whole(items) }
+  claim if items.all_distinct(item => item.key()) { succeeds == can_be_used(items) }
+
   var kinds = Map<Text, PlaceKind>()
-  for item in items {
+  for at, item in items {
+    invariant every name, kind in kinds {
+      any it in items[..at] {
+        it is :place(place) and place.name == name and place.kind == kind
+      }
+    }
+
+    invariant if items.all_distinct(it => it.key()) {
+      kinds.size == items[..at].count(it => it is :place(_)) and every it in items[..at] {
+        it is not :place(place) or kinds.get(place.name) == place.kind
+      }
+    }
+
     if item is :place(place) { kinds[place.name] = place.kind }
   }
 
@@ -92,6 +107,34 @@ pub fn check_whole(items: [Item]) {
   }
 
   for item in items { item.check_places(name => kinds.get(name)) }
+}
+
+pub spec fn has_place(items: [Item], name: Name) -> Bool {
+  any item in items { item is :place(place) and place.name == name }
+}
+
+pub spec fn has_stop(items: [Item], name: Name) -> Bool {
+  any item in items {
+    item is :place(place) and place.name == name and place.kind is :stop(_)
+  }
+}
+
+pub spec fn is_whole(items: [Item]) -> Bool {
+  every item in items {
+    match item {
+      :place(_) => true
+      :walk(walk) => has_place(items, walk.from) and has_place(items, walk.to)
+      :trip(trip) => every call in trip.calls { has_stop(items, call.stop) }
+    }
+  }
+}
+
+// The limits are README.md's, so that a slip in the constants can't change this too.
+pub spec fn can_be_used(items: [Item]) -> Bool {
+  is_whole(items)
+    and items.count(item => item is :place(_)) <= 100_000
+    and items.size <= 500_000
+    and items.sum(item => item.call_count()) <= 2_000_000
 }
 
 // ## As text

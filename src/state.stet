@@ -116,6 +116,8 @@ spec fn is_of(id: ScenarioId, planner: Text, name: Name) -> Bool {
 pub fn State.create(edit self, id: ScenarioId) {
   claim @only_changed(old self, id)
   claim if (old self).is_valid() { @is_valid() }
+  claim if succeeds { @has_scenario(id) and not (old self).has_scenario(id) }
+  claim identical(@changes, old @changes)
 
   if @scenarios.has(id.key()) {
     fail Rejection(:exists, "you already have a scenario {id.name}")
@@ -131,6 +133,10 @@ pub fn State.create(edit self, id: ScenarioId) {
 pub fn State.drop(edit self, id: ScenarioId) {
   claim @only_changed(old self, id)
   claim if (old self).is_valid() { @is_valid() }
+  claim succeeds == (old self).has_scenario(id)
+  claim if succeeds {
+    not @has_scenario(id) and every key: Key { not @changes_item(id, key) }
+  }
 
   _ = @scenario(id)
   for key in @changed_keys(id, :everything) { @changes.remove(id.change_key(key)) }
@@ -166,7 +172,7 @@ pub fn State.baseline_items(self, selection: Selection) -> List<Item> {
 }
 
 pub fn State.scenario_items(self, id: ScenarioId, selection: Selection) -> List<Item> {
-  claim succeeds == (@scenarios.row((id.planner, id.name)) is not none)
+  claim succeeds == @has_scenario(id)
 
   // **A scenario's network** is the baseline with its changes on top, and has each item once.
   claim if succeeds and @is_valid() {
@@ -422,9 +428,18 @@ fn State.forget(edit self, id: ScenarioId, key: Key, edit usage: Usage) {
 
 // Returns the keys of the items that were committed after this scenario changed them.
 pub fn State.conflicts(self, id: ScenarioId) -> List<Key> {
+  claim succeeds == @has_scenario(id)
+  claim if succeeds {
+    every key: Key { result.has(key) == @is_in_conflict(id, key) }
+  }
+
   _ = @scenario(id)
   var keys = List<Key>()
   for row in @changes_in(id, :everything) {
+    invariant every it: Key {
+      keys.has(it) == (@is_in_conflict(id, it) and not _rest.rows_left().has(id.change_key(it)))
+    }
+
     key = item_key(row.key())
     if @is_conflict(key, row.value()) { keys.push(key) }
   }
@@ -454,6 +469,48 @@ pub fn State.commit(edit self, id: ScenarioId, seen_version: Int) {
     old @version == seen_version and @version == seen_version + 1
   }
 
+  // **Commits.** The scenario's network becomes the baseline, and the scenario is gone.
+  claim if succeeds {
+    every key: Key { @in_baseline(key) == (old self).in_scenario(id, key) }
+  }
+
+  claim if succeeds {
+    not @has_scenario(id) and every key: Key { not @changes_item(id, key) }
+  }
+
+  // **Nobody's commit is undone unnoticed.** An item that was committed after this scenario changed
+  // it stays as it is. Another scenario's change is overtaken if this commit has its item, and
+  // stays so.
+  claim if succeeds {
+    every key: Key {
+      if (old self).is_overtaken(id, key) { @in_baseline(key) == (old self).in_baseline(key) }
+    }
+  }
+
+  claim if succeeds and (old self).is_valid() {
+    every other: ScenarioId {
+      every key: Key {
+        if @changes_item(other, key) {
+          @is_overtaken(other, key)
+            == ((old self).is_overtaken(other, key) or (old self).changes_item(id, key))
+        }
+      }
+    }
+  }
+
+  // It's refused just when it's stale, in conflict or not a whole network, and then changes
+  // nothing.
+  claim if (old self).scenario_items(id, :everything) returns items {
+    if (old self).is_valid() {
+      succeeds
+        == (seen_version == old @version
+          and network.can_be_used(items)
+          and every key: Key { not (old self).is_in_conflict(id, key) })
+    }
+  }
+
+  claim if fails { identical(self, old self) }
+
   _ = @scenario(id)
   if seen_version != @version { fail Rejection(:stale, "the baseline is now {@version}") }
   if @conflicts(id).first() is some(key) {
@@ -463,8 +520,12 @@ pub fn State.commit(edit self, id: ScenarioId, seen_version: Int) {
   network.check_whole(@scenario_items(id, :everything))
 
   @version += 1
-  for (key, change) in @changes_in(id, :everything).to_list() {
+  changed = @changes_in(id, :everything).to_list()
+  for done, (key, change) in changed {
     invariant if (old self).is_valid() { @is_valid() }
+    invariant every it: Key {
+      @has_written(old self, id, it, any i in 0..done { changed[i].0 == id.change_key(it) })
+    }
 
     match change.item {
       some(item) => @baseline.put(item_key(key), Published { item, version: @version })
@@ -488,10 +549,23 @@ fn State.sweep_removals(edit self) {
     @removals.row(key) is none or @removals.row(key) == (old @removals).row(key)
   }
 
+  claim every key: ChangeKey {
+    if @changes.row(key) is not none {
+      @removals.row(item_key(key)) == (old @removals).row(item_key(key))
+    }
+  }
+
   if @removals.size() <= 2 * @changes.size() { return }
 
   var changed = Set<Key>()
-  for row in @changes.all() { changed.add(item_key(row.key())) }
+  for row in @changes.all() {
+    invariant every key: ChangeKey {
+      @changes.row(key) is none or _rest.rows_left().has(key) or changed.has(item_key(key))
+    }
+
+    changed.add(item_key(row.key()))
+  }
+
   for key in @removals.all().keys() {
     if not changed.has(key) { @removals.remove(key) }
   }

@@ -3,6 +3,10 @@ part of state
 
 // ## Networks
 
+pub spec fn State.changes_item(self, id: ScenarioId, key: Key) -> Bool {
+  @change_at(id, key) is not none
+}
+
 spec fn State.change_at(self, id: ScenarioId, key: Key) -> Change? {
   @changes.row((id.planner, id.name, key.0, key.1, key.2))
 }
@@ -12,6 +16,10 @@ pub spec fn State.in_baseline(self, key: Key) -> Item? { @baseline.row(key)?.ite
 // A scenario's network is the baseline with its changes on top.
 pub spec fn State.in_scenario(self, id: ScenarioId, key: Key) -> Item? {
   if @change_at(id, key) is some(change) { change.item } else { @in_baseline(key) }
+}
+
+pub spec fn State.has_scenario(self, id: ScenarioId) -> Bool {
+  @scenarios.row((id.planner, id.name)) is not none
 }
 
 // Whether every item is stored under its own key, and no row names a commit that's still to come.
@@ -69,6 +77,22 @@ pub spec fn last_edit(edit_list: [Edit], count: Int, key: Key) -> Edit? {
     edit_list[count - 1]
   } else {
     last_edit(edit_list, count - 1, key)
+  }
+}
+
+// ## Commits
+
+pub spec fn State.is_in_conflict(self, id: ScenarioId, key: Key) -> Bool {
+  @is_overtaken(id, key) and @in_scenario(id, key) != @in_baseline(key)
+}
+
+// Whether a commit of `id` has written an item if `is_done`, and has otherwise left it alone.
+spec fn State.has_written(self, before: State, id: ScenarioId, key: Key, is_done: Bool) -> Bool {
+  if is_done {
+    @in_baseline(key) == before.in_scenario(id, key) and @committed_at(key) == @version
+  } else {
+    identical(@baseline.row(key), before.baseline.row(key))
+      and @removals.row(key) == before.removals.row(key)
   }
 }
 
