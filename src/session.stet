@@ -6,7 +6,7 @@ import ./access { Study }
 import ./comparison { Comparison, Networks }
 import ./edits { Edit }
 import ./examples
-import ./network { Item }
+import ./network { Item, Key }
 import ./protocol { Request }
 import ./rejection { Rejection }
 import ./state { BadEdit, database, ScenarioId, State }
@@ -46,7 +46,7 @@ pub fn Session.run(edit self, request: Request) -> Reply {
     }
     :changes(name) => {
       id = @scenario_id(name)
-      :rows(read(state => state.change_lines(id)))
+      :rows(read(state => state.changed_items(id).map(((key, item)) => change_line(key, item))))
     }
     :conflicts(name) => {
       id = @scenario_id(name)
@@ -143,6 +143,9 @@ fn Session.apply(self, name: Name, edit_list: [Edit]) -> Reply {
 
   :ok("changes={count}")
 }
+
+// Returns the edit that would make a change again.
+fn change_line(key: Key, item: Item?) -> Text { item?.line() else "REMOVE {network.key_text(key)}" }
 
 fn listing(take items: List<Item>) -> List<Text> {
   items.sort_by(item => item.key())

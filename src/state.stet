@@ -5,7 +5,7 @@
 // name, so a request can only reach the scenarios of the planner who made it.
 //
 // The methods that edit are run on a draft, which is discarded if they fail.
-part proofs/state
+part proofs/privacy, proofs/state
 
 import server/saved_state
 import server/store
@@ -83,11 +83,20 @@ pub State is saved_state.Stored {
 // ## Scenarios
 
 fn State.scenario(self, id: ScenarioId) -> Scenario {
-  @scenarios.get(id.key()) else fail Rejection(:missing, "you have no scenario {id.name}")
+  @scenarios.get(id.key()) else fail no_such_scenario(id)
+}
+
+fn no_such_scenario(id: ScenarioId) -> Rejection {
+  Rejection(:missing, "you have no scenario {id.name}")
 }
 
 pub fn State.scenarios_of(self, planner: Str) -> List<ScenarioId> {
-  @scenarios.all().under(planner).map(row => ScenarioId { planner, name: row.key().1 })
+  claim result.strictly_sorted((a, b) => a.name < b.name)
+  claim every id: ScenarioId {
+    result.has(id) == (id.planner == planner and @has_scenario(id))
+  }
+
+  @scenarios.all().under(planner).keys().map(key => ScenarioId { planner, name: key.1 })
 }
 
 pub fn State.change_count(self, id: ScenarioId) -> Int { @changes.count_under(id.key()) }
@@ -173,6 +182,7 @@ pub fn State.baseline_items(self, selection: Selection) -> List<Item> {
 
 pub fn State.scenario_items(self, id: ScenarioId, selection: Selection) -> List<Item> {
   claim succeeds == @has_scenario(id)
+  claim if fails Rejection(rejection) { rejection == no_such_scenario(id) }
 
   // **A scenario's network** is the baseline with its changes on top, and has each item once.
   claim if succeeds and @is_valid() {
@@ -181,9 +191,21 @@ pub fn State.scenario_items(self, id: ScenarioId, selection: Selection) -> List<
     }
   }
 
+  claim if succeeds and @is_valid() {
+    result.strictly_sorted((a, b) => @lists_before(id, a.key(), b.key()))
+  }
+
   _ = @scenario(id)
   var items = List<Item>()
   for row in @published_in(selection) {
+    invariant if @is_valid() {
+      items.strictly_sorted((a, b) => @lists_before(id, a.key(), b.key())) and every item in items {
+        every left: Key {
+          if _rest.rows_left().has(left) { item.key() < left }
+        }
+      }
+    }
+
     invariant if @is_valid() {
       items.all_distinct(item => item.key()) and every item: Item {
         key = item.key()
@@ -200,6 +222,16 @@ pub fn State.scenario_items(self, id: ScenarioId, selection: Selection) -> List<
 
   for row in @changes_in(id, selection) {
     invariant if @is_valid() {
+      items.strictly_sorted((a, b) => @lists_before(id, a.key(), b.key())) and every item in items {
+        every left: ChangeKey {
+          if _rest.rows_left().has(left) {
+            not @changes_item(id, item.key()) or id.change_key(item.key()) < left
+          }
+        }
+      }
+    }
+
+    invariant if @is_valid() {
       items.all_distinct(item => item.key()) and every item: Item {
         key = item.key()
         items.has(item)
@@ -215,12 +247,36 @@ pub fn State.scenario_items(self, id: ScenarioId, selection: Selection) -> List<
   items
 }
 
-// Returns the edits that would make this scenario again.
-pub fn State.change_lines(self, id: ScenarioId) -> List<Text> {
+// Returns each item that the scenario changes, which is none if it's removed.
+pub fn State.changed_items(self, id: ScenarioId) -> List<(Key, Item?)> {
+  claim succeeds == @has_scenario(id)
+  claim if succeeds {
+    result.strictly_sorted((a, b) => a.0 < b.0) and every change: (Key, Item?) {
+      result.has(change) == (@changes_item(id, change.0) and @in_scenario(id, change.0) == change.1)
+    }
+  }
+
   _ = @scenario(id)
-  @changes_in(id, :everything).map(row => {
-    row.value().item?.line() else "REMOVE {network.key_text(item_key(row.key()))}"
-  })
+  var changed = List<(Key, Item?)>()
+  for row in @changes_in(id, :everything) {
+    invariant changed.strictly_sorted((a, b) => a.0 < b.0)
+    invariant every it in changed {
+      every left: ChangeKey {
+        if _rest.rows_left().has(left) { id.change_key(it.0) < left }
+      }
+    }
+
+    invariant every change: (Key, Item?) {
+      changed.has(change)
+        == (@changes_item(id, change.0)
+          and @in_scenario(id, change.0) == change.1
+          and not _rest.rows_left().has(id.change_key(change.0)))
+    }
+
+    changed.push((item_key(row.key()), row.value().item))
+  }
+
+  changed
 }
 
 fn State.scenario_item(self, id: ScenarioId, key: Key) -> Item? {
@@ -229,6 +285,7 @@ fn State.scenario_item(self, id: ScenarioId, key: Key) -> Item? {
 }
 
 fn State.changed_keys(self, id: ScenarioId, selection: Selection) -> List<Key> {
+  claim result.strictly_sorted((a, b) => a < b)
   claim every key: Key {
     result.has(key) == (selection.covers(key) and @change_at(id, key) is not none)
   }
@@ -429,6 +486,7 @@ fn State.forget(edit self, id: ScenarioId, key: Key, edit usage: Usage) {
 // Returns the keys of the items that were committed after this scenario changed them.
 pub fn State.conflicts(self, id: ScenarioId) -> List<Key> {
   claim succeeds == @has_scenario(id)
+  claim if succeeds { result.strictly_sorted((a, b) => a < b) }
   claim if succeeds {
     every key: Key { result.has(key) == @is_in_conflict(id, key) }
   }
@@ -436,6 +494,13 @@ pub fn State.conflicts(self, id: ScenarioId) -> List<Key> {
   _ = @scenario(id)
   var keys = List<Key>()
   for row in @changes_in(id, :everything) {
+    invariant every it in keys {
+      every left: ChangeKey {
+        if _rest.rows_left().has(left) { id.change_key(it) < left }
+      }
+    }
+
+    invariant keys.strictly_sorted((a, b) => a < b)
     invariant every it: Key {
       keys.has(it) == (@is_in_conflict(id, it) and not _rest.rows_left().has(id.change_key(it)))
     }

@@ -84,15 +84,23 @@ with server() as process:
         ann.ok("CREATE empty")
         assert ann.ok("LOAD empty\nREMOVE TRIP\nREMOVE WALK\nREMOVE PLACE\nEND") == "OK changes=500000"
         refused(ann, "EDIT empty STOP extra 0", "ERR full your scenarios may hold")
+
+    # A quota that planners shared would tell each how much the others have.
+    bob = Client("bob")
+    bob.ok("CREATE own")
+    bob.ok("EDIT own STOP extra 0")
+
     with timed("conflicts"):
         assert ann.rows("CONFLICTS empty") == []
     with timed("drop"):
         ann.ok("DROP empty")
+    ann.ok("EDIT bare STOP extra 0")
 
     with timed("fill a planner's quota of scenarios"):
         for n in range(99):
             ann.ok(f"CREATE s{n}")
         refused(ann, "CREATE another", "ERR full a planner may have")
+    bob.ok("CREATE another")
 
     with open(f"/proc/{process.pid}/status") as status:
         print(*[line for line in status if line.startswith("VmHWM")], end="")

@@ -22,6 +22,11 @@ pub spec fn State.has_scenario(self, id: ScenarioId) -> Bool {
   @scenarios.row((id.planner, id.name)) is not none
 }
 
+// A scenario's items come in order of their keys, with those that it changes last.
+pub spec fn State.lists_before(self, id: ScenarioId, a: Key, b: Key) -> Bool {
+  if @changes_item(id, a) == @changes_item(id, b) { a < b } else { @changes_item(id, b) }
+}
+
 // Whether every item is stored under its own key, and no row names a commit that's still to come.
 // `State.rules` proves that every write keeps this true.
 pub spec fn State.is_valid(self) -> Bool {
