@@ -1,6 +1,6 @@
 // A network arranged for searching. Its places are numbered, and each has the links and the
 // departures that leave it.
-import ./network { Item, Place, Seconds }
+import ./network { Item, Place, Seconds, Trip, Walk }
 import ./words { Name, Time }
 
 pub data Link { to: Size, seconds: Seconds }
@@ -70,11 +70,15 @@ pub spec fn is_by_time(board: [Departure]) -> Bool {
 // Leaves out the trips that aren't under way at any time from `start` to `end`. Fails unless the
 // items are a whole network.
 pub fn Timetable.new(items: [Item], start: Time, end: Time) -> Timetable {
+  claim if items.all_distinct(item => item.key()) { succeeds == network.can_be_used(items) }
+  claim if succeeds and items.all_distinct(item => item.key()) { result.is_of(items, start, end) }
+
   network.check_whole(items)
 
   var places = List<Place>(), numbers = Map<Text, Size>()
-  for item in items {
-    invariant every _, number in numbers { number < places.size }
+  for at, item in items {
+    invariant places == places_in(items[..at])
+    invariant every name, number in numbers { number < places.size and places[number].name == name }
 
     :place(place) = item else continue
     numbers[place.name] = places.size
@@ -82,7 +86,10 @@ pub fn Timetable.new(items: [Item], start: Time, end: Time) -> Timetable {
   }
 
   var links = List.filled(places.size, List<Link>()), runs = List<Run>()
-  for item in items {
+  for at, item in items {
+    invariant are_links_of(places, links, items[..at])
+    invariant are_runs_of(places, runs, items[..at], start, end)
+
     match item {
       :place(_) => {}
       :walk(walk) => {
@@ -102,8 +109,88 @@ pub fn Timetable.new(items: [Item], start: Time, end: Time) -> Timetable {
     }
   }
 
+  proof if items.all_distinct(item => item.key()) { places_have_own_names(items) }
   departures = departures_by_place(runs, places.size)
   Timetable { places, links, runs, departures }
+}
+
+// Whether this has the items' places, each under one number, with just their links, and just their
+// trips that are under way from `start` to `end`.
+pub spec fn Timetable.is_of(self, items: [Item], start: Int, end: Int) -> Bool {
+  @places == places_in(items)
+    and @places.all_distinct(place => place.name)
+    and are_links_of(@places, @links, items)
+    and are_runs_of(@places, @runs, items, start, end)
+}
+
+pub spec fn places_in(items: [Item]) -> [Place] {
+  claim every place: Place { result.has(place) == items.has(:place(place)) }
+
+  last = items.last() else return []
+  earlier = places_in(items[..items.size - 1])
+  if last is :place(place) { earlier + [place] } else { earlier }
+}
+
+proof fn places_have_own_names(items: [Item]) {
+  require items.all_distinct(item => item.key())
+  decreases items.size
+
+  claim places_in(items).all_distinct(place => place.name)
+
+  if items.size > 0 { places_have_own_names(items[..items.size - 1]) }
+}
+
+pub spec fn is_named(places: [Place], number: Int, name: Name) -> Bool {
+  0 <= number < places.size and places[number].name == name
+}
+
+pub spec fn is_link_of(places: [Place], from: Int, link: Link, walk: Walk) -> Bool {
+  is_named(places, from, walk.from)
+    and is_named(places, link.to, walk.to)
+    and link.seconds == walk.seconds
+}
+
+pub spec fn are_links_of(places: [Place], links: [List<Link>], items: [Item]) -> Bool {
+  (every from, leaving in links {
+    every link in leaving {
+      any item in items { item is :walk(walk) and is_link_of(places, from, link, walk) }
+    }
+  })
+    and every item in items {
+      if item is :walk(walk) {
+        any from, leaving in links {
+          any link in leaving { is_link_of(places, from, link, walk) }
+        }
+      }
+    }
+}
+
+pub spec fn is_run_of(places: [Place], run: Run, trip: Trip) -> Bool {
+  run.line == trip.line
+    and run.name == trip.name
+    and run.halts.size == trip.calls.size
+    and every i in 0..trip.calls.size {
+      is_named(places, run.halts[i].place, trip.calls[i].stop)
+        and run.halts[i].arrives == trip.calls[i].arrives
+        and run.halts[i].departs == trip.calls[i].departs
+    }
+}
+
+pub spec fn is_under_way(trip: Trip, start: Int, end: Int) -> Bool {
+  trip.calls[0].departs <= end and start <= trip.calls[trip.calls.size - 1].arrives
+}
+
+pub spec fn are_runs_of(places: [Place], runs: [Run], items: [Item], start: Int, end: Int) -> Bool {
+  (every run in runs {
+    any item in items {
+      item is :trip(trip) and is_under_way(trip, start, end) and is_run_of(places, run, trip)
+    }
+  })
+    and every item in items {
+      if item is :trip(trip) and is_under_way(trip, start, end) {
+        any run in runs { is_run_of(places, run, trip) }
+      }
+    }
 }
 
 fn departures_by_place(runs: [Run], place_count: Size) -> List<List<Departure>> {
