@@ -4,7 +4,8 @@ import ./network { Count, Item, Seconds }
 import ./rejection { Rejection }
 import ./search { Query, Reach }
 import ./timetable { Timetable }
-import ./words { Time }
+import ./travel { Errand }
+import ./words { Name, Time }
 
 const max_departures = 180
 const max_rides = 20
@@ -43,7 +44,17 @@ pub fn Study.query(self, origin: Size, start: Time) -> Query {
 
 // Returns a timetable of all that the study's journeys could use.
 pub fn Study.timetable(self, items: [Item]) -> Timetable {
+  claim if succeeds and items.all_distinct(item => item.key()) { @has_timetable(items, result) }
+
   Timetable(items, @first, @last + @budget)
+}
+
+pub spec fn Study.has_timetable(self, items: [Item], timetable: Timetable) -> Bool {
+  timetable.is_of(items, @first, @last + @budget)
+}
+
+pub spec fn Study.errand(self, from: Name, to: Name, start: Int) -> Errand {
+  Errand { from, to, start, deadline: start + @budget, max_rides: @rides }
 }
 
 pub fn jobs_at(timetable: Timetable, place: Size) -> Count {

@@ -1,22 +1,66 @@
 // Picks the journeys that show why a neighborhood's access changed.
 import ./access { Study }
 import ./comparison { Networks }
-import ./journey { Journey }
-import ./network { Count }
+import ./journey { name_of }
+import ./network { Count, Item }
 import ./rejection { Rejection }
 import ./search { Reach }
 import ./timetable { Timetable }
+import ./travel { does_errand, Step }
 import ./words { Name, Time, time_text }
 
 // What the scenario does to a destination, at one departure time.
 type Outcome = gained | lost | kept
 
-data Example { jobs: Count, journey: Journey, destination: Name }
+data Example { jobs: Count, destination: Name, start: Time, steps: List<Step> }
 
-// For each outcome, shows the journey to the destination with the most jobs. Ties go to the
-// earliest departure, and then by name. A lost journey is the baseline's, and the others are the
-// scenario's.
-pub fn for_neighborhood(networks: Networks, study: Study, name: Str) -> List<Text> {
+// Whether these steps can be followed as they're stated, within the study's limits, in the network
+// that the timetable was made from.
+pub spec fn is_true_journey(
+  timetable: Timetable,
+  study: Study,
+  from: Name,
+  to: Name,
+  start: Int,
+  steps: [Step],
+) -> Bool {
+  every items: List<Item> {
+    if study.has_timetable(items, timetable) {
+      does_errand(items, study.errand(from, to, start), steps)
+    }
+  }
+}
+
+pub fn for_neighborhood(networks: Networks, study: Study, name: Name) -> List<Text> {
+  best = pick(networks, study, name)
+  var lines = List<Text>()
+  for outcome in Outcome.all {
+    example = best.get(outcome) else continue
+    lines.push("{outcome.name.upper_ascii()} {example.destination} jobs={example.jobs}")
+    for step in example.steps { lines.push(step.line()) }
+  }
+
+  lines
+}
+
+// A lost journey is the baseline's, and the others are the scenario's.
+spec fn are_true(
+  networks: Networks,
+  study: Study,
+  from: Name,
+  best: Map<Outcome, Example>,
+) -> Bool {
+  every outcome, example in best {
+    timetable = if outcome is :lost { networks.baseline } else { networks.scenario }
+    is_true_journey(timetable, study, from, example.destination, example.start, example.steps)
+  }
+}
+
+// For each outcome, finds the journey to the destination with the most jobs. Ties go to the
+// earliest departure, and then by name.
+fn pick(networks: Networks, study: Study, name: Name) -> Map<Outcome, Example> {
+  claim if succeeds { are_true(networks, study, name, result) }
+
   before_origin = networks.baseline.find_neighborhood(name)
   after_origin = networks.scenario.find_neighborhood(name)
   if before_origin is none and after_origin is none {
@@ -25,6 +69,8 @@ pub fn for_neighborhood(networks: Networks, study: Study, name: Str) -> List<Tex
 
   var best = Map<Outcome, Example>()
   for number in 0..study.departure_count() {
+    invariant are_true(networks, study, name, best)
+
     start = study.start(number)
     before = before_origin.map(origin => search.run(networks.baseline, study.query(origin, start)))
     after = after_origin.map(origin => search.run(networks.scenario, study.query(origin, start)))
@@ -32,27 +78,18 @@ pub fn for_neighborhood(networks: Networks, study: Study, name: Str) -> List<Tex
     reached_after = destinations(networks.scenario, after)
     if before is some(reach) {
       lost = reached_before.filter((to, _) => not reached_after.has(to))
-      consider(edit best, :lost, networks.baseline, reach, lost.values())
+      consider(edit best, :lost, study, reach, lost.values())
     }
 
     if after is some(reach) {
       gained = reached_after.filter((to, _) => not reached_before.has(to))
       kept = reached_after.filter((to, _) => reached_before.has(to))
-      consider(edit best, :gained, networks.scenario, reach, gained.values())
-      consider(edit best, :kept, networks.scenario, reach, kept.values())
+      consider(edit best, :gained, study, reach, gained.values())
+      consider(edit best, :kept, study, reach, kept.values())
     }
   }
 
-  var lines = List<Text>()
-  for outcome in Outcome.all {
-    example = best.get(outcome) else continue
-    lines.push("{outcome.name.upper_ascii()} {example.destination} jobs={example.jobs}")
-    lines.append(
-      example.journey.lines(if outcome is :lost { networks.baseline } else { networks.scenario })
-    )
-  }
-
-  lines
+  best
 }
 
 // Returns the other neighborhoods with jobs that were reached. They go by name, since the two
@@ -74,21 +111,91 @@ fn destinations(timetable: Timetable, searched: Reach?) -> Map<Name, Size> {
 fn consider(
   edit best: Map<Outcome, Example>,
   outcome: Outcome,
-  timetable: Timetable,
+  study: Study,
   reach: Reach,
   places: [Size],
 ) {
+  proved require is_for(study, reach)
+  claim every key, example in best {
+    (old best).get(key) == example
+      or (key == outcome
+        and is_true_journey(
+          reach.timetable,
+          study,
+          name_of(reach.timetable, reach.query.origin),
+          example.destination,
+          example.start,
+          example.steps,
+        ))
+  }
+
+  timetable = reach.timetable
   place =
     places.min_by(it => (-access.jobs_at(timetable, it), timetable.places[it].name[..])) else return
   jobs = access.jobs_at(timetable, place)
   if best.get(outcome) is some(earlier) and earlier.jobs >= jobs { return }
 
-  journey = reach.journey_to(place) else panic("a place that's reached has a journey")
-  best[outcome] = Example { jobs, journey, destination: timetable.places[place].name }
+  steps = steps_to(study, reach, place) else panic("a place that's reached has a journey")
+  best[outcome] = Example {
+    jobs,
+    destination: timetable.places[place].name,
+    start: reach.query.start,
+    steps,
+  }
+}
+
+spec fn is_for(study: Study, reach: Reach) -> Bool {
+  reach.query.deadline == reach.query.start + study.budget and reach.query.max_rides == study.rides
+}
+
+fn steps_to(study: Study, reach: Reach, place: Size) -> List<Step>? {
+  proved require is_for(study, reach)
+  spec timetable = reach.timetable
+  spec query = reach.query
+  claim (result is not none) == reach.has(place)
+  claim if result is some(steps) {
+    is_true_journey(
+      timetable,
+      study,
+      name_of(timetable, query.origin),
+      name_of(timetable, place),
+      query.start,
+      steps,
+    )
+  }
+
+  found = try reach.journey_to(place)
+  steps = found.steps(reach.timetable)
+  prove every items: List<Item> {
+    if study.has_timetable(items, timetable) {
+      travel.follow(items, name_of(timetable, query.origin), query.start, steps)
+        == journey.traveler_after(timetable, query.origin, query.start, found.legs)
+    }
+  } by {
+    journey.steps_can_be_followed(
+      timetable,
+      items,
+      study.first,
+      study.last + study.budget,
+      query.origin,
+      query.start,
+      found.legs,
+    )
+  }
+
+  steps
 }
 
 // Shows a journey between any two places that arrives as early as any can.
-pub fn between(timetable: Timetable, study: Study, from: Str, to: Str, start: Time) -> List<Text> {
+pub fn between(
+  timetable: Timetable,
+  study: Study,
+  from: Name,
+  to: Name,
+  start: Time,
+) -> List<Step> {
+  claim if succeeds { is_true_journey(timetable, study, from, to, start, result) }
+
   // The timetable has only the trips that the study could use.
   if not study.first <= start <= study.last {
     fail Rejection(:bad, "leave from {time_text(study.first)} to {time_text(study.last)}")
@@ -96,7 +203,6 @@ pub fn between(timetable: Timetable, study: Study, from: Str, to: Str, start: Ti
 
   origin = timetable.find(from) else fail Rejection(:missing, "there's no place {from}")
   destination = timetable.find(to) else fail Rejection(:missing, "there's no place {to}")
-  journey = search.run(timetable, study.query(origin, start)).journey_to(destination)
+  steps_to(study, search.run(timetable, study.query(origin, start)), destination)
     else fail Rejection(:unreachable, "no journey is within the study's limits")
-  journey.lines(timetable)
 }

@@ -1,6 +1,10 @@
 // A journey, the rules for which ones can be made, and how one is told to a planner.
+part proofs/journey
+
+import ./network { Item }
 import ./timetable { Run, Timetable }
-import ./words { Name, Time, time_text }
+import ./travel { follow, Step, take_step, Traveler }
+import ./words { Name, Time }
 
 pub type Means = foot | vehicle(line: Name, trip: Name)
 
@@ -107,25 +111,34 @@ pub proof fn can_still_be_made(
   }
 }
 
-// ## As text
+// ## As steps
 
-// Returns a line for each walk, transfer, wait and ride. Each starts when the one before it ends.
-pub fn Journey.lines(self, timetable: Timetable) -> List<Text> {
-  var lines = List<Text>(), now = @start, has_ridden = false
-  for leg in @legs {
+// Returns each walk, transfer, wait and ride. Each starts when the one before it ends.
+pub fn Journey.steps(self, timetable: Timetable) -> List<Step> {
+  claim result == steps_of(timetable, @start, @legs)
+
+  var steps = List<Step>(), now = @start, has_ridden = false
+  for done, leg in @legs {
+    invariant steps == steps_of(timetable, @start, @legs[..done])
+    invariant now == end_time(@start, @legs[..done])
+      and has_ridden == (ride_count(@legs[..done]) > 0)
+
     from = timetable.places[leg.from].name
     to = timetable.places[leg.to].name
     match leg.means {
-      :foot => lines.push("WALK {span(leg.starts, leg.ends)} {from} {to}")
+      :foot => steps.push(Step { starts: leg.starts, ends: leg.ends, from, action: :walk(to) })
       :vehicle(line, trip) => {
         if has_ridden {
           ready = now + timetable.transfer_time(leg.from)
-          lines.push("TRANSFER {span(now, ready)} {from}")
+          steps.push(Step { starts: now, ends: ready, from, action: :transfer })
           now = ready
         }
 
-        if now < leg.starts { lines.push("WAIT {span(now, leg.starts)} {from}") }
-        lines.push("RIDE {span(leg.starts, leg.ends)} {from} {to} {line} {trip}")
+        if now < leg.starts {
+          steps.push(Step { starts: now, ends: leg.starts, from, action: :wait })
+        }
+
+        steps.push(Step { starts: leg.starts, ends: leg.ends, from, action: :ride(to, line, trip) })
         has_ridden = true
       }
     }
@@ -133,7 +146,5 @@ pub fn Journey.lines(self, timetable: Timetable) -> List<Text> {
     now = leg.ends
   }
 
-  lines
+  steps
 }
-
-fn span(starts: Time, ends: Time) -> Text { "{time_text(starts)} {time_text(ends)}" }

@@ -27,6 +27,10 @@ const commute = """
   WALK 08:40 08:41 d work
   """
 
+fn Journey.lines(self, timetable: Timetable) -> List<Text> {
+  @steps(timetable).map(step => step.line())
+}
+
 test "a journey states each walk, wait, transfer and ride" {
   query = Query { origin: 0, start: 8 * 3600, deadline: 9 * 3600, max_rides: 2 }
   timetable = Timetable(model.items_of(town), query.start, query.deadline)

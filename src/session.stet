@@ -91,7 +91,8 @@ pub fn Session.run(edit self, request: Request) -> Reply {
         compared.networks.scenario
       }
 
-      :rows(compute(() => examples.between(timetable, compared.study, from, to, start)))
+      steps = compute(() => examples.between(timetable, compared.study, from, to, start))
+      :rows(steps.map(step => step.line()))
     }
     :close(id) => {
       _ = @cursor(id)

@@ -117,7 +117,8 @@ pub fn Timetable.new(items: [Item], start: Time, end: Time) -> Timetable {
 // Whether this has the items' places, each under one number, with just their links, and just their
 // trips that are under way from `start` to `end`.
 pub spec fn Timetable.is_of(self, items: [Item], start: Int, end: Int) -> Bool {
-  @places == places_in(items)
+  network.is_whole(items)
+    and @places == places_in(items)
     and @places.all_distinct(place => place.name)
     and are_links_of(@places, @links, items)
     and are_runs_of(@places, @runs, items, start, end)
