@@ -1,5 +1,5 @@
 // Measures access, which is how many jobs a neighborhood's residents can reach.
-import ./journey { can_be_made, can_reach, Leg, only_adds_runs }
+import ./journey { can_be_made, can_reach, only_adds_runs, Route }
 import ./network { Count, Item, Seconds }
 import ./rejection { Rejection }
 import ./search { Query, Reach }
@@ -193,9 +193,10 @@ proof fn jobs_never_fall(
   claim jobs_within(before, origin, start, deadline, rides)
     <= jobs_within(after, origin, start, deadline, rides)
 
-  prove every legs: List<Leg> {
+  prove every route: Route {
+    legs = route.legs
     if can_be_made(before, origin, start, legs) { can_be_made(after, origin, start, legs) }
   } by {
-    journey.can_still_be_made(before, after, origin, start, legs)
+    journey.can_still_be_made(before, after, origin, start, route.legs)
   }
 }

@@ -6,7 +6,7 @@ import ./network { Count, Item }
 import ./rejection { Rejection }
 import ./search { Reach }
 import ./timetable { Timetable }
-import ./travel { does_errand, Step }
+import ./travel { can_be_done, does_errand, Step }
 import ./words { Name, Time, time_text }
 
 // What the scenario does to a destination, at one departure time.
@@ -196,6 +196,15 @@ pub fn between(
 ) -> List<Step> {
   claim if succeeds { is_true_journey(timetable, study, from, to, start, result) }
 
+  // Nobody is told that there's no journey when the network has one.
+  claim if fails Rejection(rejection) and rejection.code is :unreachable {
+    every items: List<Item> {
+      if study.has_timetable(items, timetable) {
+        not can_be_done(items, study.errand(from, to, start))
+      }
+    }
+  }
+
   // The timetable has only the trips that the study could use.
   if not study.first <= start <= study.last {
     fail Rejection(:bad, "leave from {time_text(study.first)} to {time_text(study.last)}")
@@ -203,6 +212,25 @@ pub fn between(
 
   origin = timetable.find(from) else fail Rejection(:missing, "there's no place {from}")
   destination = timetable.find(to) else fail Rejection(:missing, "there's no place {to}")
+  prove every items: List<Item> {
+    if study.has_timetable(items, timetable) {
+      journey.can_reach(timetable, origin, start, start + study.budget, study.rides, destination)
+        == can_be_done(items, study.errand(from, to, start))
+    }
+  } by {
+    journey.reaches_the_same(
+      timetable,
+      items,
+      study.first,
+      study.last + study.budget,
+      origin,
+      start,
+      start + study.budget,
+      study.rides,
+      destination,
+    )
+  }
+
   steps_to(study, search.run(timetable, study.query(origin, start)), destination)
     else fail Rejection(:unreachable, "no journey is within the study's limits")
 }

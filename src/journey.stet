@@ -2,8 +2,8 @@
 part proofs/journey
 
 import ./network { Item }
-import ./timetable { Run, Timetable }
-import ./travel { follow, Step, take_step, Traveler }
+import ./timetable { is_named, is_run_of, is_under_way, Run, Timetable }
+import ./travel { can_be_done, does_errand, Errand, follow, Plan, Step, take_step, Traveler }
 import ./words { Name, Time }
 
 pub type Means = foot | vehicle(line: Name, trip: Name)
@@ -14,6 +14,9 @@ pub data Journey { origin: Size, start: Time, legs: List<Leg> }
 
 // ## The rules of travel
 // The search is proved against these, and never runs them.
+
+// Any number of legs. A List has a limit, which would leave journeys out of "every" and "any".
+pub spec data Route { legs: List<Leg> }
 
 pub spec fn end_place(origin: Int, legs: [Leg]) -> Int {
   if legs.last() is some(leg) { leg.to } else { origin }
@@ -79,7 +82,8 @@ pub spec fn can_reach(
   max_rides: Int,
   place: Int,
 ) -> Bool {
-  any legs: List<Leg> {
+  any route: Route {
+    legs = route.legs
     can_be_made(timetable, origin, start, legs)
       and end_place(origin, legs) == place
       and end_time(start, legs) <= deadline

@@ -29,6 +29,13 @@ pub data Trip { line: Name, name: Name, calls: List<Call> }
   where calls.size >= 2 and is_in_time_order(calls)
 
 fn is_in_time_order(calls: [Call]) -> Bool {
+  claim if result {
+    every i in 0..calls.size {
+      calls[i].arrives <= calls[i].departs
+        and every j in i + 1..calls.size { calls[i].departs <= calls[j].arrives }
+    }
+  }
+
   var latest = 0
   for call in calls {
     if not latest <= call.arrives <= call.departs { return false }

@@ -9,7 +9,7 @@ part proofs/search
 
 import ./journey {
   can_be_made, can_reach, can_take, end_place, end_time, Journey, Leg, Means, ready_time,
-  ride_count,
+  ride_count, Route,
 }
 import ./timetable { Departure, is_departure, later_halts_are_later, Timetable }
 import ./words { Time }
@@ -52,7 +52,8 @@ pub type Reach {
 
 pub spec fn is_earliest(timetable: Timetable, query: Query, arrivals: [Int]) -> Bool {
   every place in 0..arrivals.size {
-    every legs: List<Leg> {
+    every route: Route {
+      legs = route.legs
       if is_journey_to(timetable, query, place, legs) {
         arrivals[place] <= end_time(query.start, legs)
       }

@@ -97,3 +97,10 @@ pub spec fn does_errand(items: [Item], errand: Errand, steps: [Step]) -> Bool {
     and end.time <= errand.deadline
     and end.rides <= errand.max_rides
 }
+
+// Any number of steps.
+pub spec data Plan { steps: List<Step> }
+
+pub spec fn can_be_done(items: [Item], errand: Errand) -> Bool {
+  any plan: Plan { does_errand(items, errand, plan.steps) }
+}

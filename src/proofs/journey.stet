@@ -1,10 +1,12 @@
-// Why a journey on a timetable is one on the items that it was made from. Nothing here is built
+// Why a timetable has the same journeys as the items that it was made from. Nothing here is built
 // into the program.
 part of journey
 
 pub spec fn name_of(timetable: Timetable, place: Int) -> Name {
   if 0 <= place < timetable.places.size { timetable.places[place].name } else { "nowhere" }
 }
+
+// ## A timetable's journey can be followed on the items
 
 // Returns the steps for someone who got to where a leg begins at `time`, after that many rides.
 spec fn steps_for(timetable: Timetable, time: Time, rides: Int, leg: Leg) -> [Step] {
@@ -150,4 +152,199 @@ pub proof fn steps_can_be_followed(
     ride_count(earlier),
     leg,
   )
+}
+
+// ## The timetable leaves no journey out
+
+spec fn number_of(timetable: Timetable, name: Name) -> Size {
+  timetable.places.find_where(place => place.name == name) else 0
+}
+
+// Returns the leg for a walk or a ride, for someone who is ready for it at `time`. A walk starts at
+// once, so the legs may be ahead of the steps.
+spec fn leg_for(timetable: Timetable, time: Time, step: Step) -> Leg? {
+  from = number_of(timetable, step.from)
+  match step.action {
+    :walk(to) => {
+      ends: Time = (time + step.ends - step.starts).clamp(0, words.last_time)
+      Leg { from, to: number_of(timetable, to), starts: time, ends, means: :foot }
+    }
+    :ride(to, line, trip) => {
+      Leg {
+        from,
+        to: number_of(timetable, to),
+        starts: step.starts,
+        ends: step.ends,
+        means: :vehicle(line, trip),
+      }
+    }
+    :transfer | :wait => none
+  }
+}
+
+spec fn with_step(timetable: Timetable, start: Time, legs: [Leg], step: Step) -> [Leg] {
+  if leg_for(timetable, legs.last()?.ends else start, step) is some(leg) {
+    legs + [leg]
+  } else {
+    legs
+  }
+}
+
+spec fn legs_of(timetable: Timetable, start: Time, steps: [Step]) -> [Leg] {
+  decreases steps.size
+
+  step = steps.last() else return []
+  with_step(timetable, start, legs_of(timetable, start, steps[..steps.size - 1]), step)
+}
+
+// Whether these legs can be made, and leave someone as well placed as this traveler.
+spec fn keeps_up(
+  timetable: Timetable,
+  origin: Int,
+  start: Int,
+  legs: [Leg],
+  traveler: Traveler,
+) -> Bool {
+  (place, time) = (end_place(origin, legs), end_time(start, legs))
+  can_be_made(timetable, origin, start, legs)
+    and is_named(timetable.places, place, traveler.place)
+    and ride_count(legs) == traveler.rides
+    and start <= time <= traveler.time
+    and (not traveler.may_board
+      or ready_time(timetable, place, time, traveler.rides) <= traveler.time)
+}
+
+proof fn ride_is_on_run(
+  timetable: Timetable,
+  items: [Item],
+  first: Int,
+  last: Int,
+  time: Time,
+  step: Step,
+) {
+  require timetable.is_of(items, first, last) and travel.has_ride(items, step)
+  require first <= step.starts and step.ends <= last
+
+  claim leg_for(timetable, time, step) is some(leg)
+    and any run in timetable.runs { is_on_run(run, leg) }
+  claim step.action is :ride(to, _, _) and is_named(timetable.places, number_of(timetable, to), to)
+
+  leg = leg_for(timetable, time, step) else return
+  some(:trip(trip)) =
+    items.first_where(item => item is :trip(it) and travel.is_on_trip(it, step)) else return
+  prove is_under_way(trip, first, last)
+  run = timetable.runs.first_where(it => is_run_of(timetable.places, it, trip)) else return
+  prove is_on_run(run, leg)
+}
+
+proof fn leg_keeps_up(
+  timetable: Timetable,
+  items: [Item],
+  first: Int,
+  last: Int,
+  origin: Int,
+  start: Time,
+  legs: [Leg],
+  before: Traveler,
+  step: Step,
+) {
+  require timetable.is_of(items, first, last) and first <= start and step.ends <= last
+  require keeps_up(timetable, origin, start, legs, before)
+
+  claim if take_step(items, before, step) is some(after) {
+    keeps_up(timetable, origin, start, with_step(timetable, start, legs, step), after)
+  }
+
+  if take_step(items, before, step) is none { return }
+  prove number_of(timetable, step.from) == end_place(origin, legs)
+  if step.action is :ride(_, _, _) {
+    ride_is_on_run(timetable, items, first, last, legs.last()?.ends else start, step)
+  }
+}
+
+proof fn legs_keep_up(
+  timetable: Timetable,
+  items: [Item],
+  first: Int,
+  last: Int,
+  origin: Size,
+  start: Time,
+  steps: [Step],
+) {
+  require timetable.is_of(items, first, last) and origin < timetable.places.size and first <= start
+  decreases steps.size
+
+  claim if follow(items, name_of(timetable, origin), start, steps) is some(end)
+      and end.time <= last {
+    keeps_up(timetable, origin, start, legs_of(timetable, start, steps), end)
+  }
+
+  step = steps.last() else return
+  earlier = steps[..steps.size - 1]
+  legs_keep_up(timetable, items, first, last, origin, start, earlier)
+  before = follow(items, name_of(timetable, origin), start, earlier) else return
+  if before.time <= step.ends <= last {
+    leg_keeps_up(
+      timetable,
+      items,
+      first,
+      last,
+      origin,
+      start,
+      legs_of(timetable, start, earlier),
+      before,
+      step,
+    )
+  }
+}
+
+// **Within its window, a timetable reaches just the places that its items do.**
+pub proof fn reaches_the_same(
+  timetable: Timetable,
+  items: [Item],
+  first: Int,
+  last: Int,
+  origin: Size,
+  start: Time,
+  deadline: Int,
+  max_rides: Int,
+  place: Size,
+) {
+  require timetable.is_of(items, first, last) and first <= start and deadline <= last
+  require origin < timetable.places.size and place < timetable.places.size
+
+  spec errand = Errand {
+    from: name_of(timetable, origin),
+    to: name_of(timetable, place),
+    start,
+    deadline,
+    max_rides,
+  }
+
+  claim can_reach(timetable, origin, start, deadline, max_rides, place)
+    == can_be_done(items, errand)
+
+  prove every plan: Plan {
+    if does_errand(items, errand, plan.steps) {
+      can_reach(timetable, origin, start, deadline, max_rides, place)
+    }
+  } by {
+    legs_keep_up(timetable, items, first, last, origin, start, plan.steps)
+    route = Route { legs: legs_of(timetable, start, plan.steps) }
+    prove can_be_made(timetable, origin, start, route.legs)
+      and end_place(origin, route.legs) == place
+  }
+
+  prove every route: Route {
+    if can_be_made(timetable, origin, start, route.legs)
+        and end_place(origin, route.legs) == place
+        and end_time(start, route.legs) <= deadline
+        and ride_count(route.legs) <= max_rides {
+      can_be_done(items, errand)
+    }
+  } by {
+    steps_can_be_followed(timetable, items, first, last, origin, start, route.legs)
+    plan = Plan { steps: steps_of(timetable, start, route.legs) }
+    prove does_errand(items, errand, plan.steps)
+  }
 }

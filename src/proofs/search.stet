@@ -106,8 +106,8 @@ proof fn label_is_reachable(timetable: Timetable, query: Query, labels: List<Lab
   path_can_be_made(timetable, query, labels, id)
 
   // The label's own path is the journey.
-  legs: List<Leg> = path(timetable, labels, id)
-  prove is_journey_to(timetable, query, labels[id].place, legs)
+  route = Route { legs: path(timetable, labels, id) }
+  prove is_journey_to(timetable, query, labels[id].place, route.legs)
 }
 
 // ## What each step of a search keeps true
@@ -230,7 +230,8 @@ spec fn is_ready_after(timetable: Timetable, query: Query, ready_at: [Int], legs
 // Whether `ready_at` covers every departure that a journey of fewer than `round` rides could go on
 // by.
 spec fn are_ready(timetable: Timetable, query: Query, ready_at: [Int], round: Int) -> Bool {
-  every legs: List<Leg> {
+  every route: Route {
+    legs = route.legs
     if is_in_time(timetable, query, legs) and ride_count(legs) < round {
       is_ready_after(timetable, query, ready_at, legs)
     }
@@ -257,7 +258,7 @@ proof fn ride_is_no_sooner(search: Search, number: Size, leg: Leg) {
 }
 
 // After a round, no journey of that many rides arrives sooner. This goes by the journey's last leg.
-proof fn journey_is_no_sooner(search: Search, legs: List<Leg>) {
+proof fn journey_is_no_sooner(search: Search, legs: [Leg]) {
   require search.has_ended_round()
   require is_in_time(search.timetable, search.query, legs) and ride_count(legs) <= search.round
   decreases legs.size
@@ -267,7 +268,7 @@ proof fn journey_is_no_sooner(search: Search, legs: List<Leg>) {
     and search.arrivals[place] <= end_time(search.query.start, legs)
 
   leg = legs.last() else return
-  earlier: List<Leg> = legs[..legs.size - 1]
+  earlier = legs[..legs.size - 1]
   if leg.means is :foot {
     journey_is_no_sooner(search, earlier)
   } else if search.timetable.runs.find_where(each => journey.is_on_run(each, leg)) is some(number) {
@@ -282,12 +283,13 @@ proof fn round_gets_ready(search: Search, ready_at: [Int]) {
 
   claim are_ready(search.timetable, search.query, ready_at, search.round + 1)
 
-  prove every legs: List<Leg> {
+  prove every route: Route {
+    legs = route.legs
     if is_in_time(search.timetable, search.query, legs) and ride_count(legs) <= search.round {
       is_ready_after(search.timetable, search.query, ready_at, legs)
     }
   } by {
-    journey_is_no_sooner(search, legs)
+    journey_is_no_sooner(search, route.legs)
   }
 }
 
@@ -296,13 +298,14 @@ proof fn last_round_is_earliest(search: Search) {
 
   claim is_earliest(search.timetable, search.query, search.arrivals)
 
-  prove every legs: List<Leg> {
+  prove every route: Route {
+    legs = route.legs
     if is_in_time(search.timetable, search.query, legs) and ride_count(legs) <= search.round {
       place = end_place(search.query.origin, legs)
       0 <= place < search.arrivals.size
         and search.arrivals[place] <= end_time(search.query.start, legs)
     }
   } by {
-    journey_is_no_sooner(search, legs)
+    journey_is_no_sooner(search, route.legs)
   }
 }
