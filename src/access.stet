@@ -1,10 +1,10 @@
 // Measures access, which is how many jobs a neighborhood's residents can reach.
 import ./journey { can_be_made, can_reach, only_adds_runs, Route }
-import ./network { Count, Item, Seconds }
+import ./network { Count, Item, Place, Seconds }
 import ./rejection { Rejection }
 import ./search { Query, Reach }
-import ./timetable { Timetable }
-import ./travel { Errand }
+import ./timetable { places_in, Timetable }
+import ./travel { can_be_done, Errand }
 import ./words { Name, Time }
 
 const max_departures = 180
@@ -144,6 +144,75 @@ pub spec fn exact_total(timetable: Timetable, study: Study, origin: Int, count: 
   start = study.first + (count - 1) * study.step
   exact_total(timetable, study, origin, count - 1)
     + jobs_within(timetable, origin, start, start + study.budget, study.rides)
+}
+
+// The same in terms of a network's items, with no timetable either. Each neighborhood is one term
+// of the sum, and counts if there are steps that lead to it.
+pub spec fn access_of(items: [Item], study: Study, from: Name, count: Int) -> Int {
+  if count <= 0 { return 0 }
+  start = study.first + (count - 1) * study.step
+  access_of(items, study, from, count - 1)
+    + places_in(items).sum(place => jobs_counted(items, study, from, start, place))
+}
+
+pub spec fn jobs_counted(items: [Item], study: Study, from: Name, start: Int, to: Place) -> Int {
+  if to.kind is :neighborhood(_, jobs) and can_be_done(items, study.errand(from, to.name, start)) {
+    jobs
+  } else {
+    0
+  }
+}
+
+// **Jobs count once,** in the network that the planner wrote.
+pub proof fn total_is_the_networks(
+  timetable: Timetable,
+  items: [Item],
+  study: Study,
+  origin: Size,
+  count: Int,
+) {
+  require study.has_timetable(items, timetable) and origin < timetable.places.size
+  require count <= (study.last - study.first) / study.step + 1
+  decreases count
+
+  claim exact_total(timetable, study, origin, count)
+    == access_of(items, study, timetable.places[origin].name, count)
+
+  if count <= 0 { return }
+  total_is_the_networks(timetable, items, study, origin, count - 1)
+  jobs_are_the_networks(timetable, items, study, origin, study.first + (count - 1) * study.step)
+}
+
+proof fn jobs_are_the_networks(
+  timetable: Timetable,
+  items: [Item],
+  study: Study,
+  origin: Size,
+  start: Time,
+) {
+  require study.has_timetable(items, timetable) and origin < timetable.places.size
+  require study.first <= start <= study.last
+
+  spec from = timetable.places[origin].name
+  claim jobs_within(timetable, origin, start, start + study.budget, study.rides)
+    == timetable.places.sum(place => jobs_counted(items, study, from, start, place))
+
+  prove every place in 0..timetable.places.size {
+    counted_jobs(timetable, origin, start, start + study.budget, study.rides, place)
+      == jobs_counted(items, study, from, start, timetable.places[place])
+  } by {
+    journey.reaches_the_same(
+      timetable,
+      items,
+      study.first,
+      study.last + study.budget,
+      origin,
+      start,
+      start + study.budget,
+      study.rides,
+      place,
+    )
+  }
 }
 
 // **Adding trips.** Nobody's access is reduced, whatever the study.

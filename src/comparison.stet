@@ -14,31 +14,88 @@ pub data Networks { version: Size, baseline: Timetable, scenario: Timetable }
 
 pub type Comparison { pub readonly study: Study, pub readonly networks: Networks, cursor: Cursor }
 
-// A neighborhood that's in only one of the networks has no access in the other.
 pub fn Comparison.new(study: Study, take networks: Networks) -> Comparison {
-  var rows = Map<Name, Row>()
-  tasks.limit_waits(time_limit, () => {
-    for score in scores(networks.baseline, study) {
-      rows[score.name] = Row {
-        name: score.name,
-        residents: score.residents,
-        before: score.jobs,
-        after: 0,
-      }
-    }
+  claim if succeeds {
+    result.study == study and identical(result.networks, old networks)
+  }
 
-    for score in scores(networks.scenario, study) {
-      before = rows.get(score.name)?.before else 0
-      rows[score.name] = Row {
-        name: score.name,
-        residents: score.residents,
-        before,
-        after: score.jobs,
-      }
-    }
+  claim if succeeds { result.has_true_rows() and result.is_rewound() }
+
+  (before, after) = tasks.limit_waits(time_limit, () => {
+    (scores(networks.baseline, study), scores(networks.scenario, study))
   })
 
-  Comparison { study, networks, cursor: Cursor(rows.values(), :gains) }
+  Comparison { study, networks, cursor: Cursor(paired(before, after), :gains) }
+}
+
+spec fn Comparison.is_rewound(self) -> Bool { @cursor.position == 0 }
+
+// **Rows.** Each neighborhood of either network has one row, with its own residents and access.
+pub spec fn Comparison.has_true_rows(self) -> Bool {
+  any before: List<Score> {
+    any after: List<Score> {
+      are_scores(@networks.baseline, @study, before)
+        and are_scores(@networks.scenario, @study, after)
+        and are_paired(before, after, @cursor.rows)
+    }
+  }
+}
+
+// A neighborhood that's in only one of the networks has no access in the other.
+fn paired(before: [Score], after: [Score]) -> List<Row> {
+  claim are_paired(before, after, result)
+
+  var rows = Map<Name, Row>()
+  for done, Score { name, residents, jobs } in before {
+    invariant (every key, row in rows { row.name == key })
+      and are_paired(before[..done], [], rows.values())
+
+    rows[name] = Row { name, residents, before: jobs, after: 0 }
+  }
+
+  for done, Score { name, residents, jobs } in after {
+    invariant (every key, row in rows { row.name == key })
+      and are_paired(before, after[..done], rows.values())
+
+    rows[name] = Row { name, residents, before: rows.get(name)?.before else 0, after: jobs }
+  }
+
+  rows.values()
+}
+
+spec fn score_of(found: [Score], name: Name) -> Score? {
+  found.last_where(score => score.name == name)
+}
+
+spec fn are_paired(before: [Score], after: [Score], rows: [Row]) -> Bool {
+  rows.all_distinct(row => row.name)
+    and (every score in before + after {
+      any row in rows { row.name == score.name }
+    })
+    and every row in rows {
+      (was, now) = (score_of(before, row.name), score_of(after, row.name))
+      row.residents == (now else was)?.residents
+        and row.before == (was?.jobs else 0)
+        and row.after == (now?.jobs else 0)
+    }
+}
+
+spec fn are_scores(timetable: Timetable, study: Study, found: [Score]) -> Bool {
+  (every score in found {
+    any number in 0..timetable.places.size { is_score(timetable, study, number, score) }
+  })
+    and every place in timetable.places {
+      place.kind is :stop(_) or any score in found { score.name == place.name }
+    }
+}
+
+spec fn is_score(timetable: Timetable, study: Study, number: Int, score: Score) -> Bool {
+  0 <= number < timetable.places.size
+    and timetable.places[number].name == score.name
+    and timetable.places[number].kind is :neighborhood(residents, _)
+    and score.residents == residents
+    and score.jobs
+      == access.exact_total(timetable, study, number, (study.last - study.first) / study.step + 1)
 }
 
 data Score { name: Name, residents: Count, jobs: Size }
@@ -46,8 +103,18 @@ data Score { name: Name, residents: Count, jobs: Size }
 // Each neighborhood is searched from on a helper thread, so that other connections are still
 // served.
 fn scores(timetable: Timetable, study: Study) -> List<Score> {
+  claim if succeeds { are_scores(timetable, study, result) }
+
   var origins = List<(Size, Count)>()
   for number, place in timetable.places {
+    invariant every (origin, count) in origins {
+      origin < number and timetable.places[origin].kind is :neighborhood(it, _) and it == count
+    }
+
+    invariant every i in 0..number {
+      timetable.places[i].kind is :stop(_) or any it in origins { it.0 == i }
+    }
+
     if place.kind is :neighborhood(residents, _) { origins.push((number, residents)) }
   }
 
@@ -81,4 +148,8 @@ pub fn Comparison.next_page(edit self, count: Size) -> List<Text> {
   lines
 }
 
-pub fn Comparison.rewind(edit self, order: Order) { @cursor = Cursor(@cursor.rows, order) }
+pub fn Comparison.rewind(edit self, order: Order) {
+  claim is_permutation(@cursor.rows, old @cursor.rows) and @is_rewound()
+
+  @cursor = Cursor(@cursor.rows, order)
+}

@@ -23,6 +23,11 @@ pub fn Cursor.new(take rows: List<Row>, order: Order) -> Cursor {
     if order is :gains { above >= below } else { above <= below }
   }
 
+  claim every i in 1..result.rows.size {
+    (above, below) = (result.rows[i - 1], result.rows[i])
+    above.after - above.before != below.after - below.before or above.name <= below.name
+  }
+
   rows.sort_by(row => row.name[..])
   rows.sort_by(row => if order is :gains { -row.change() } else { row.change() })
   Cursor { rows }
