@@ -231,7 +231,7 @@ pub proof fn more_trips_never_hurt(
   total_never_falls(before, after, study, origin, (study.last - study.first) / study.step + 1)
 }
 
-proof fn total_never_falls(
+pub proof fn total_never_falls(
   before: Timetable,
   after: Timetable,
   study: Study,

@@ -1,16 +1,35 @@
 // Compares a scenario with the baseline, as they both were at one moment.
+part proofs/adding_trips
+
 import cores
 import tasks
 import ./access { Study }
 import ./cursor { Cursor, Order, Row }
-import ./network { Count }
+import ./edits { Edit }
+import ./journey { only_adds_runs }
+import ./network { Count, Item, Key, Place, Trip }
 import ./rejection { Rejection }
-import ./timetable { Timetable }
+import ./state { ScenarioId, State }
+import ./timetable { is_run_of, is_under_way, places_in, Run, Timetable }
 import ./words { Name }
 
 const time_limit = 10m
 
 pub data Networks { version: Size, baseline: Timetable, scenario: Timetable }
+
+pub fn Networks.new(state: State, id: ScenarioId, study: Study) -> Networks {
+  claim if succeeds and state.is_valid() {
+    result.version == state.version
+      and study.has_timetable(state.baseline_items(:everything), result.baseline)
+      and study.has_timetable(state.scenario_items(id, :everything), result.scenario)
+  }
+
+  Networks {
+    version: state.version,
+    scenario: study.timetable(state.scenario_items(id, :everything)),
+    baseline: study.timetable(state.baseline_items(:everything)),
+  }
+}
 
 pub type Comparison { pub readonly study: Study, pub readonly networks: Networks, cursor: Cursor }
 

@@ -91,10 +91,12 @@ pub spec fn can_reach(
   }
 }
 
-// Whether `after` has the same places and links as `before`, and all of its runs, in any order.
+// Whether `after` has the same places as `before`, and all of its links and runs, in any order.
 pub spec fn only_adds_runs(before: Timetable, after: Timetable) -> Bool {
   after.places == before.places
-    and after.links == before.links
+    and (every from, leaving in before.links {
+      every link in leaving { after.links[from].has(link) }
+    })
     and every run in before.runs { after.runs.has(run) }
 }
 

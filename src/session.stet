@@ -107,19 +107,11 @@ fn Session.compare(edit self, id: ScenarioId, study: Study) -> Reply {
     fail Rejection(:full, "a connection may have {max_cursors} cursors, so close one")
   }
 
-  compared = in_turn(@planner, () => Comparison(study, networks_of(id, study)))
+  compared = in_turn(@planner, () => Comparison(study, read(state => Networks(state, id, study))))
   @last_cursor += 1
   summary = "cursor={@last_cursor} {compared.summary()}"
   @cursors[@last_cursor] = compared
   :ok(summary)
-}
-
-fn networks_of(id: ScenarioId, study: Study) -> Networks {
-  read(state => Networks {
-    version: state.version,
-    scenario: study.timetable(state.scenario_items(id, :everything)),
-    baseline: study.timetable(state.baseline_items(:everything)),
-  })
 }
 
 // A comparison uses every core and copies both networks, so many at once would all run out of time

@@ -163,8 +163,18 @@ pub fn State.baseline_items(self, selection: Selection) -> List<Item> {
     }
   }
 
+  claim if @is_valid() { result.strictly_sorted((a, b) => a.key() < b.key()) }
+
   var items = List<Item>()
   for row in @published_in(selection) {
+    invariant if @is_valid() {
+      items.strictly_sorted((a, b) => a.key() < b.key()) and every item in items {
+        every left: Key {
+          if _rest.rows_left().has(left) { item.key() < left }
+        }
+      }
+    }
+
     invariant if @is_valid() {
       items.all_distinct(item => item.key()) and every item: Item {
         items.has(item)
