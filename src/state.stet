@@ -510,7 +510,6 @@ pub fn State.conflicts(self, id: ScenarioId) -> List<Key> {
       }
     }
 
-    invariant keys.strictly_sorted((a, b) => a < b)
     invariant every it: Key {
       keys.has(it) == (@is_in_conflict(id, it) and not _rest.rows_left().has(id.change_key(it)))
     }

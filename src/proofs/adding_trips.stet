@@ -104,6 +104,7 @@ proof fn same_places(before: [Item], after: [Item], is_before: fn(Name, Name) ->
 
   claim places_in(before) == places_in(after)
 
+  // Both lists are in the same order, so having the same places makes them equal.
   places_keep_order(before, is_before)
   places_keep_order(after, is_before)
   same_members_sorted(places_in(before), places_in(after), (a, b) => is_before(a.name, b.name))
@@ -140,6 +141,4 @@ proof fn runs_agree(places: [Place], a: Run, b: Run, trip: Trip) {
   require is_run_of(places, a, trip) and is_run_of(places, b, trip)
 
   claim a == b
-
-  prove every i in 0..a.halts.size { a.halts[i] == b.halts[i] }
 }

@@ -232,6 +232,8 @@ proof fn ride_is_on_run(
   leg = leg_for(timetable, time, step) else return
   some(:trip(trip)) =
     items.first_where(item => item is :trip(it) and travel.is_on_trip(it, step)) else return
+
+  // The ride is inside the window, so its trip wasn't left out.
   prove is_under_way(trip, first, last)
   run = timetable.runs.first_where(it => is_run_of(timetable.places, it, trip)) else return
   prove is_on_run(run, leg)
@@ -330,6 +332,8 @@ pub proof fn reaches_the_same(
     }
   } by {
     legs_keep_up(timetable, items, first, last, origin, start, plan.steps)
+
+    // The plan's walks and rides are the journey.
     route = Route { legs: legs_of(timetable, start, plan.steps) }
     prove can_be_made(timetable, origin, start, route.legs)
       and end_place(origin, route.legs) == place
@@ -344,6 +348,8 @@ pub proof fn reaches_the_same(
     }
   } by {
     steps_can_be_followed(timetable, items, first, last, origin, start, route.legs)
+
+    // The steps that a planner would be shown are the plan.
     plan = Plan { steps: steps_of(timetable, start, route.legs) }
     prove does_errand(items, errand, plan.steps)
   }
