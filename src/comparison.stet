@@ -156,6 +156,10 @@ pub fn Comparison.summary(self) -> Text {
 }
 
 pub fn Comparison.next_page(edit self, count: Size) -> List<Text> {
+  claim @cursor.rows == old @cursor.rows
+  claim @cursor.position == min(old @cursor.position + count, @cursor.rows.size)
+  claim result.size == @cursor.position - old @cursor.position
+
   first_rank = @cursor.position + 1
   var lines = List<Text>()
   for offset, row in @cursor.next(count) {

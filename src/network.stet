@@ -61,6 +61,16 @@ pub fn Item.key(self) -> Key {
   }
 }
 
+// The state's claims go by `key`, so this says what it has to tell apart.
+pub proof fn only_namesakes_share_a_key(a: Item, b: Item) {
+  claim (a.key() == b.key()) == match (a, b) {
+    (:place(x), :place(y)) => x.name == y.name
+    (:walk(x), :walk(y)) => x.from == y.from and x.to == y.to
+    (:trip(x), :trip(y)) => x.line == y.line and x.name == y.name
+    else => false
+  }
+}
+
 pub fn key_text(key: Key) -> Text { "{key.0} {key.1} {key.2}".trim_end() }
 
 pub fn Item.call_count(self) -> Size {
