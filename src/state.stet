@@ -595,41 +595,54 @@ pub fn State.commit(edit self, id: ScenarioId, seen_version: Int) {
 
   @version += 1
   changed = @changes_in(id, :everything).to_list()
+  var removed = List<Key>()
   for done, (key, change) in changed {
     invariant if (old self).is_valid() { @is_valid() }
     invariant every it: Key {
-      @has_written(old self, id, it, any i in 0..done { changed[i].0 == id.change_key(it) })
+      is_done = any i in 0..done { changed[i].0 == id.change_key(it) }
+      @has_written(old self, id, it, is_done)
+        and removed.has(it) == (is_done and @in_baseline(it) is none)
     }
 
     match change.item {
       some(item) => @baseline.put(item_key(key), Published { item, version: @version })
       none => {
         @baseline.remove(item_key(key))
-        @removals.put(item_key(key), @version)
+        removed.push(item_key(key))
       }
     }
   }
 
   @drop(id)
-  @sweep_removals()
+  @record_removals(removed)
 }
 
 // A removal only matters to the scenarios that have changed its item, so the others needn't be
 // kept. Waiting until they're the majority spreads the cost of reading every change over many
 // removals.
-fn State.sweep_removals(edit self) {
+fn State.record_removals(edit self, removed: [Key]) {
   claim identical(self, State { ..old self, removals: @removals })
   claim every key: Key {
-    @removals.row(key) is none or @removals.row(key) == (old @removals).row(key)
+    @removals.row(key) is not some(version)
+      or version == @version
+      or version == (old @removals).row(key)
   }
 
   claim every key: ChangeKey {
     if @changes.row(key) is not none {
-      @removals.row(item_key(key)) == (old @removals).row(item_key(key))
+      @removals.row(item_key(key))
+        == if removed.has(item_key(key)) {
+          some(@version)
+        } else {
+          (old @removals).row(item_key(key))
+        }
     }
   }
 
-  if @removals.size() <= 2 * @changes.size() { return }
+  if @removals.size() + removed.size <= 2 * @changes.size() {
+    for key in removed { @removals.put(key, @version) }
+    return
+  }
 
   var changed = Set<Key>()
   for row in @changes.all() {
@@ -642,5 +655,10 @@ fn State.sweep_removals(edit self) {
 
   for key in @removals.all().keys() {
     if not changed.has(key) { @removals.remove(key) }
+  }
+
+  // These go in last, since the store is slow to remove many rows that the same change has put.
+  for key in removed {
+    if changed.has(key) { @removals.put(key, @version) }
   }
 }

@@ -94,10 +94,10 @@ pub spec fn State.is_in_conflict(self, id: ScenarioId, key: Key) -> Bool {
 // Whether a commit of `id` has written an item if `is_done`, and has otherwise left it alone.
 spec fn State.has_written(self, before: State, id: ScenarioId, key: Key, is_done: Bool) -> Bool {
   if is_done {
-    @in_baseline(key) == before.in_scenario(id, key) and @committed_at(key) == @version
+    @in_baseline(key) == before.in_scenario(id, key)
+      and (@baseline.row(key) is not some(row) or row.version == @version)
   } else {
     identical(@baseline.row(key), before.baseline.row(key))
-      and @removals.row(key) == before.removals.row(key)
   }
 }
 
