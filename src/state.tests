@@ -28,6 +28,36 @@ test "removals don't pile up, but those that a scenario has to be told of are ke
   expect state.removals.size() == 0
 }
 
+// ## The rules on every write
+// These break each rule on purpose, which no request does.
+
+fn is_allowed(write: fn(edit State)) -> Bool {
+  var before = State {}
+  before.publish("STOP a 0")
+  var after = copy before, tx = saved_state.fake_tx("", Moment.epoch())
+  tx.skip_proof()
+  write(edit after)
+  saved_state.run_rules(before, after, edit tx)
+  tx.broken_rule is none
+}
+
+test "only a commit changes the baseline or records a removal, under its own version" {
+  item = network.parse_item(["STOP", "a", "60"])
+  (step, stamp) = each((0, 1), (0, 2), (1, 1), (1, 2), (2, 3))
+  is_commit = step == 1 and stamp == 2
+  expect is_commit == is_allowed(state => {
+    state.version += step
+    state.baseline.put(item.key(), Published { item, version: stamp })
+  })
+
+  expect is_commit == is_allowed(state => {
+    state.version += step
+    state.removals.put(item.key(), stamp)
+  })
+
+  expect not is_allowed(state => state.baseline.remove(item.key()))
+}
+
 // ## Quotas
 
 const three_calls = "TRIP 1 x a@08:00 b@08:05 a@08:10"
