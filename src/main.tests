@@ -356,6 +356,15 @@ test "whatever fails, a commit happens whole or not at all, and a confirmed one 
   })
 }
 
+fn restart_after_power_loss() {
+  power_loss()
+  start([])
+  for planner in ["ann", "bob"] {
+    close(planner)
+    sign_in(planner, planner)
+  }
+}
+
 // Sends the requests together, and expects the model's reply to each.
 fn expect_as_model(edit model: Model, planner: Str, requests: [Text]) {
   replies = send(planner, requests.join("\n")).lines().map(line => {
@@ -384,6 +393,7 @@ test "planners who edit and commit in any order get the model's replies" (seed: 
       }
 
       expect_as_model(edit model, planner, requests + planning.reads(edit rng, scenario))
+      if rng.below(30) == 0 { restart_after_power_loss() }
     }
   })
 }

@@ -107,3 +107,7 @@ with server() as process:
 
 with server():
     assert Client("bob").ask("STATUS") == STATUS
+    ann = Client("ann")
+    with timed("commit the removal of every item"):
+        ann.ok("COMMIT bare 1")
+    assert ann.ask("STATUS") == "OK baseline=2 places=1 trips=0 walks=0"
