@@ -85,25 +85,58 @@ takes about a second. Committing the largest network holds up other writes for a
 working with it takes about 2 GB.
 
 ## What's proved
-These hold for every timetable, which is a network once its places have been numbered. The rules of
-travel that they refer to are in src/journey.stet.
-- Each journey that the search returns can be made: every walk is a link, every ride is part of a
-  trip, and there's time for every transfer. It keeps to the limits on time and rides.
-- The search misses nothing. No such journey arrives anywhere sooner than it says.
+The proofs begin once a request has been parsed and its planner is known, and they end before the
+reply is put together and sent. They take the store's word for how its tables work, and say nothing
+of time, memory or a request that panics.
+
+**Journeys and access.** The rules of travel are in src/travel.stet, in terms of a network's items.
+- The steps of every journey in `JOURNEY` and `EXAMPLES` can be followed as they're stated: each walk
+  is a link, each ride is part of a trip, each transfer takes its stop's time, and each step begins
+  where and when the last one ended. The journey keeps to the limits on time and rides, and each
+  step's line has its own times and names.
+- `JOURNEY` says `unreachable` only if the network has no such journey.
 - At each departure time, a neighborhood's jobs count once if any journey reaches it, and otherwise
-  not at all.
-- If a timetable has the same places and links as another, and all of its trips, nobody has less
-  access in it.
+  not at all. Leaving out the trips that are outside a study's hours loses no journey.
+- An `EDIT` that adds new trips never reduces anyone's access. If all of a scenario's changes are
+  new trips, no row of its comparison is a loss.
+- A comparison has one row for each neighborhood of either network, with its totals in both and its
+  residents, as NOTES.md gives them.
+- A cursor's rows are in order of their change and then by name. Each page begins where the last one
+  ended, and rewinding loses no row.
 
-And of the rest:
+**Scenarios and commits.**
+- A scenario's network is the baseline with its changes on top. Selecting from it or from the
+  baseline gives each selected item once, and no other.
+- If a list of edits is accepted, each item is as the last edit that names it leaves it, and no other
+  item changes. The scenario's count of calls moves by just what it gained or lost.
+- A commit makes exactly the scenario's network the baseline. It's refused just when there's no such
+  scenario, the version is stale, an item is in conflict, or the network lacks a place or is too large.
+- Once someone commits an item that you've changed, your commit can't alter that item until you edit
+  it again, whatever is committed later. Its conflict is listed unless the baseline agrees with you.
+
+**Privacy.**
 - Creating, editing or dropping a scenario leaves the baseline and every other scenario as they were.
-  A commit leaves other scenarios' changes alone, and succeeds only on the version that it names.
-- A cursor holds the rows that it was given, in order of their change, and each page begins where
-  the last one ended.
+  A commit leaves other scenarios' changes alone.
+- What's read for `STATUS`, `SCENARIOS`, `LIST`, `CHANGES`, `CONFLICTS` and `COMPARE` doesn't depend on
+  another planner's scenarios, and nor does its order, or the refusal of a missing scenario. That
+  covers the reads that src/proofs/privacy.stet lists. It doesn't cover timing, so a planner can tell
+  from a delay or `ERR busy` that others are at work.
 
-It's checked on every write that only a commit changes the baseline.
+Several of these rest on each item being stored under its own key, with no version from the future.
+That's proved of an empty store and of every write, and isn't checked of the data that's loaded.
 
-The rest is only tested. That includes turning named items into a timetable, writing a journey as
-lines with its waits and transfers, and choosing examples, which are all compared with a slow model on
-random networks. It also includes signing in, that a planner reads only their own scenarios, pairing
-and averaging the totals, what a commit writes, conflicts, and that confirmed writes survive a crash.
+## What's checked or only tested
+It's checked on every write that only a commit changes the baseline or records a removal.
+
+The rest is only tested:
+- Random requests get the same replies as from a plain model, with power failures among them. That
+  covers parsing, the text of listings, that valid edits are accepted, and that a refused `LOAD`
+  changes nothing. Fixed cases cover `SERVICE`, and a commit that's hit by a crash or a bad disk.
+- A planner's random requests get the same replies with and without another planner's scenarios. That
+  covers the replies to writes, and that a connection acts as the planner who signed in.
+- Which examples are chosen is compared with a slow model on random networks. That a journey arrives
+  as early as any can is proved once the places are numbered, and tested on the named items.
+- Fixed cases cover signing in, timeouts, quotas, requests that race, which of the two networks
+  `JOURNEY` uses, and a comparison's summary, means and lines.
+
+Nothing tests a comparison's limits of 10 minutes for running and for waiting.
