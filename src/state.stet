@@ -572,8 +572,9 @@ pub fn State.commit(edit self, id: ScenarioId, seen_version: Int) {
     }
   }
 
-  // It's refused just when it's stale, in conflict or not a whole network, and then changes
-  // nothing.
+  // It's refused just when it's missing, stale, in conflict or not a whole network, and then
+  // changes nothing.
+  claim if succeeds { (old self).has_scenario(id) }
   claim if (old self).scenario_items(id, :everything) returns items {
     if (old self).is_valid() {
       succeeds
