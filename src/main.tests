@@ -553,6 +553,29 @@ test "a cursor shows a journey that's gained or lost, even after the baseline ha
   })
 }
 
+test "a destination whose jobs go to or from zero isn't shown as lost or gained" {
+  with_server(() => {
+    publish("""
+      NEIGHBORHOOD home 1 1
+      NEIGHBORHOOD mill 0 900
+      NEIGHBORHOOD site 0 0
+      NEIGHBORHOOD shop 0 5
+      WALK home mill 60
+      WALK home site 60
+      WALK home shop 60
+      """)
+    draft("ann", "plan", "NEIGHBORHOOD mill 0 0\nNEIGHBORHOOD site 0 70\nREMOVE WALK home shop")
+    expect send("ann", "COMPARE plan {study}").starts_with("OK cursor=1 ")
+    expect send("ann", "EXAMPLES 1 home") == """
+      ROWS 4
+      LOST shop jobs=5
+      WALK 07:00 07:01 home shop
+      KEPT site jobs=70
+      WALK 07:00 07:01 home site
+      """
+  })
+}
+
 test "a cursor finds a journey between two places in either network" {
   with_reroute(() => {
     expect send("ann", "JOURNEY 1 baseline north center 07:00") == "ROWS 4\n{from_north}"
