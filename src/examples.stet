@@ -5,7 +5,7 @@ import ./journey { name_of }
 import ./network { Count, Item }
 import ./rejection { Rejection }
 import ./search { Reach }
-import ./timetable { Timetable }
+import ./timetable { is_named, Timetable }
 import ./travel { can_be_done, does_errand, Step }
 import ./words { Name, Time, time_text }
 
@@ -56,10 +56,41 @@ spec fn are_true(
   }
 }
 
+// **Outcomes.** A lost journey has no match in the scenario, a gained one has none in the baseline,
+// and a kept one has.
+spec fn are_rightly_named(
+  networks: Networks,
+  study: Study,
+  from: Name,
+  best: Map<Outcome, Example>,
+) -> Bool {
+  every outcome, example in best {
+    other = if outcome is :lost { networks.scenario } else { networks.baseline }
+    if other.places.all_distinct(place => place.name) {
+      connects(other, study, from, example.destination, example.start) == (outcome is :kept)
+    }
+  }
+}
+
+// Whether both names are neighborhoods, and a journey leads from one to the other.
+spec fn connects(timetable: Timetable, study: Study, from: Name, to: Name, start: Int) -> Bool {
+  any origin in 0..timetable.places.size {
+    is_neighborhood(timetable, origin, from) and any place in 0..timetable.places.size {
+      is_neighborhood(timetable, place, to)
+        and journey.can_reach(timetable, origin, start, start + study.budget, study.rides, place)
+    }
+  }
+}
+
+spec fn is_neighborhood(timetable: Timetable, place: Int, name: Name) -> Bool {
+  is_named(timetable.places, place, name) and timetable.places[place].kind is :neighborhood(_, _)
+}
+
 // For each outcome, finds the journey to the destination with the most jobs. Ties go to the
 // earliest departure, and then by name.
 fn pick(networks: Networks, study: Study, name: Name) -> Map<Outcome, Example> {
   claim if succeeds { are_true(networks, study, name, result) }
+  claim if succeeds { are_rightly_named(networks, study, name, result) }
 
   before_origin = networks.baseline.find_neighborhood(name)
   after_origin = networks.scenario.find_neighborhood(name)
@@ -70,6 +101,7 @@ fn pick(networks: Networks, study: Study, name: Name) -> Map<Outcome, Example> {
   var best = Map<Outcome, Example>()
   for number in 0..study.departure_count() {
     invariant are_true(networks, study, name, best)
+    invariant are_rightly_named(networks, study, name, best)
 
     start = study.start(number)
     before = before_origin.map(origin => search.run(networks.baseline, study.query(origin, start)))
