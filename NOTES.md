@@ -47,6 +47,7 @@ SPEC.md is a short brief. These are the choices that its owner is likeliest to w
 - A neighborhood that's in only one of the two networks has no access in the other. Its residents are
   the scenario's count, or the baseline's if the scenario removes it.
 - Each example goes to the destination with the most jobs that's gained, lost or kept at some
-  departure time, and leaves at the earliest such time. A change in a count of jobs has no example.
+  departure time, and leaves at the earliest such time. A lost one has the baseline's count of jobs,
+  and the others have the scenario's. A change in that count, even to or from 0, has no example.
 - Each planner has one comparison running at a time, and the server has four. Others wait up to 10
   minutes for each of those turns. One keeps running even if its client disconnects.

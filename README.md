@@ -95,6 +95,8 @@ of time, memory or a request that panics.
   where and when the last one ended. The journey keeps to the limits on time and rides, and each
   step's line has its own times and names.
 - `JOURNEY` says `unreachable` only if the network has no such journey.
+- An example is `KEPT` only if both networks have a journey between its two neighborhoods at that
+  time, and `LOST` or `GAINED` only if just the one has.
 - At each departure time, a neighborhood's jobs count once if any journey reaches it, and otherwise
   not at all. Leaving out the trips that are outside a study's hours loses no journey.
 - An `EDIT` that adds new trips never reduces anyone's access. If all of a scenario's changes are

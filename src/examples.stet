@@ -124,17 +124,23 @@ fn pick(networks: Networks, study: Study, name: Name) -> Map<Outcome, Example> {
   best
 }
 
-// Returns the other neighborhoods with jobs that were reached. They go by name, since the two
-// networks number their places differently.
+// Returns the neighborhoods that were reached. They go by name, since the two networks number their
+// places differently.
 fn destinations(timetable: Timetable, searched: Reach?) -> Map<Name, Size> {
+  claim every name, number in result {
+    is_neighborhood(timetable, number, name) and searched is some(reach) and reach.has(number)
+  }
+
+  claim every number, place in timetable.places {
+    if place.kind is :neighborhood(_, _) and searched is some(reach) and reach.has(number) {
+      result.has(place.name)
+    }
+  }
+
   var found = Map<Name, Size>()
   reach = searched else return found
   for number, place in timetable.places {
-    if number != reach.query.origin
-        and reach.has(number)
-        and access.jobs_at(timetable, number) > 0 {
-      found[place.name] = number
-    }
+    if place.kind is :neighborhood(_, _) and reach.has(number) { found[place.name] = number }
   }
 
   found
@@ -151,6 +157,8 @@ fn consider(
   claim every key, example in best {
     (old best).get(key) == example
       or (key == outcome
+        and example.start == reach.query.start
+        and (any place in places { name_of(reach.timetable, place) == example.destination })
         and is_true_journey(
           reach.timetable,
           study,
@@ -162,8 +170,9 @@ fn consider(
   }
 
   timetable = reach.timetable
-  place =
-    places.min_by(it => (-access.jobs_at(timetable, it), timetable.places[it].name[..])) else return
+  workplaces = places.filter(it => it != reach.query.origin and access.jobs_at(timetable, it) > 0)
+  place = workplaces.min_by(it => (-access.jobs_at(timetable, it), timetable.places[it].name[..]))
+    else return
   jobs = access.jobs_at(timetable, place)
   if best.get(outcome) is some(earlier) and earlier.jobs >= jobs { return }
 
