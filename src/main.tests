@@ -216,6 +216,18 @@ test "a LOAD with a bad line names it and changes nothing, and the connection go
   })
 }
 
+test "a LOAD with a bad first line gets one reply, and none of its lines is run as a command" {
+  with_server(() => {
+    expect send("ann", "CREATE plan") == "OK created"
+    (name, reply) = each(
+      ("baseline", "ERR bad the baseline isn't a scenario"),
+      ("my plan", "ERR bad write LOAD scenario, then edits, then END"),
+    )
+    expect load("ann", name, "DROP plan\nSTOP a 0") == reply
+    expect send("ann", "SCENARIOS") == "ROWS 1\nplan changes=0"
+  })
+}
+
 test "a LOAD that's cut off before END changes nothing" {
   with_server(() => {
     sign_in("cut", "ann")
