@@ -29,6 +29,7 @@ SPEC.md is a short brief. These are the choices that its owner is likeliest to w
 - The connection is closed after a failed `LOGIN`, a line that isn't a command or one that's too long.
   It's also closed after 30 seconds of silence before `LOGIN` or 30 minutes after it, or if one
   request takes over 2 minutes to arrive. Blank lines after `LOGIN` are ignored.
+- A `LOAD` gets one reply, after its `END`, even if its first line is wrong.
 - No scenario may be called `baseline`. A stop and a neighborhood can't share a name, so one replaces
   the other.
 - A walk or a trip can only be added after its places. A place can be removed while it's in use, but

@@ -42,7 +42,7 @@ pub fn parse<E>(text: Str, next_line: fn() -> Text fails E) -> Request {
     ["DROP", name] => :drop(scenario(name))
     ["SCENARIOS"] => :scenarios
     ["EDIT", name, _, ..] => :edit_one(scenario(name), edits.parse(line[2..]))
-    ["LOAD", name] => :load(scenario(name), read_batch(next_line))
+    ["LOAD", ..] => parse_load(line, read_body(next_line))
     ["CHANGES", name] => :changes(scenario(name))
     ["CONFLICTS", name] => :conflicts(scenario(name))
     ["COMMIT", name, version] => {
@@ -69,7 +69,6 @@ table usage(command: Str) -> Str? {
   "DROP"      => "DROP scenario"
   "SCENARIOS" => "SCENARIOS"
   "EDIT"      => "EDIT scenario edit"
-  "LOAD"      => "LOAD scenario, then edits, then END"
   "CHANGES"   => "CHANGES scenario"
   "CONFLICTS" => "CONFLICTS scenario"
   "COMMIT"    => "COMMIT scenario baseline-version"
@@ -91,31 +90,38 @@ fn scenario(word: Str) -> Name {
 
 fn cursor_id(word: Str) -> Size { words.number(word, "a cursor", 1, Size.largest()) }
 
-// Reads up to END even after a bad line, so that the rest aren't taken for commands.
-fn read_batch<E>(next_line: fn() -> Text fails E) -> Batch {
-  var batch = Batch {}, line_number = 0, bytes = 0, problem: Rejection? = none
+// Returns the lines before END. It reads that far before anything is refused, so that none of them
+// is taken for a command.
+fn read_body<E>(next_line: fn() -> Text fails E) -> List<Text> {
+  var lines = List<Text>(), bytes = 0, is_too_large = false
   loop {
     text = next_line()
-    line = text.words().list()
-    if line is ["END"] { break }
-    if problem is not none { continue }
+    if text.words().list() is ["END"] { break }
+    if is_too_large { continue }
 
-    line_number += 1
     bytes += text.size
-    if line_number > max_load_lines or bytes > max_load_bytes {
-      problem =
-        Rejection(:full, "a LOAD may have {max_load_lines} lines and {max_load_bytes} bytes")
-    } else if line is [first, ..] and not first.starts_with("#") {
-      next = edits.parse(line) catch rejection {
-        problem = rejection.at_line(line_number)
-        continue
-      }
-
-      batch.edits.push(next)
-      batch.line_numbers.push(line_number)
-    }
+    lines.push(text)
+    is_too_large = lines.size > max_load_lines or bytes > max_load_bytes
   }
 
-  if problem is some(rejection) { fail rejection }
-  batch
+  if is_too_large {
+    fail Rejection(:full, "a LOAD may have {max_load_lines} lines and {max_load_bytes} bytes")
+  }
+
+  lines
+}
+
+fn parse_load(first_line: [Str], body: [Text]) -> Request {
+  [_, word] = first_line else fail Rejection(:bad, "write LOAD scenario, then edits, then END")
+  name = scenario(word)
+  var batch = Batch {}
+  for index, text in body {
+    line = text.words().list()
+    if line.is_empty() or line[0].starts_with("#") { continue }
+
+    batch.edits.push(edits.parse(line) catch rejection { fail rejection.at_line(index + 1) })
+    batch.line_numbers.push(index + 1)
+  }
+
+  :load(name, batch)
 }
