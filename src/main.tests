@@ -216,6 +216,16 @@ test "a LOAD with a bad line names it and changes nothing, and the connection go
   })
 }
 
+test "a SERVICE can't make a trip whose line is too long to load again" {
+  with_server(() => {
+    draft("ann", "plan", "STOP a 0")
+    calls = " a@08:00".repeat(8_000)
+    expect send("ann", "EDIT plan SERVICE 1 x EVERY 30 UNTIL 08:01{calls}")
+      == "ERR full TRIP 1 x-08:00:30 would be too long for a line"
+    expect send("ann", "EDIT plan SERVICE 1 x EVERY 60 UNTIL 08:01{calls}") == "OK changes=3"
+  })
+}
+
 test "a LOAD with a bad first line gets one reply, and none of its lines is run as a command" {
   with_server(() => {
     expect send("ann", "CREATE plan") == "OK created"
