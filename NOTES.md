@@ -39,6 +39,7 @@ SPEC.md is a short brief. These are the choices that its owner is likeliest to w
 - `REMOVE` covers the items that are there at the time. A trip that someone later commits on the same
   line stays.
 - `SERVICE` replaces only the trips of the same names. To change a headway, remove the old ones first.
+  It's refused if a trip's name, with its time, or a trip's line in a listing would be too long.
 - An item is in conflict if anyone has committed it since I changed it, even if later commits left it
   as it was at first, or took it out again.
 - Two planners who make the very same change aren't in conflict. A scenario that's in conflict can

@@ -76,7 +76,14 @@ pub fn Service.trip(self, number: Size) -> Trip {
   })
 
   name = words.name("{@first.name}-{words.time_text(calls[0].departs)}")
-  Trip { line: @first.line, name, calls }
+  trip = Trip { line: @first.line, name, calls }
+
+  // Its times may gain seconds, and its line in a listing has to load again.
+  if Item.trip(trip).line().size > words.max_line_size {
+    fail Rejection(:full, "TRIP {trip.line} {trip.name} would be too long for a line")
+  }
+
+  trip
 }
 
 fn later(at: Time, delay: Int) -> Time {

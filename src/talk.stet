@@ -8,9 +8,9 @@ import server/listener
 import ./protocol
 import ./rejection { Rejection }
 import ./session { Reply, Session }
+import ./words { max_line_size }
 
 const max_login_size = 1_024
-const max_line_size = 64 << 10
 const signed_in_idle_timeout = 30m
 
 pub const options: listener.Options = listener.Options {

@@ -1,6 +1,7 @@
 // Reads the single words that requests are made of.
 import ./rejection { Rejection }
 
+pub const max_line_size = 64 << 10
 const max_name_size = 64
 
 pub type Name = Text where 1 <= it.size <= max_name_size and it.bytes.all(b => is_name_byte(b))
