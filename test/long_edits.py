@@ -19,7 +19,13 @@ def services(arrival):
     ]
 
 
-CHANGE, RESTORE, REMOVE, REVERT = services("00:02"), services("00:01"), ["REMOVE TRIP"], ["REVERT TRIP"]
+# Each way of editing every trip, and how many changes it leaves.
+EDITS = {
+    "change": (services("00:02"), TRIPS),
+    "remove": (["REMOVE TRIP"], TRIPS),
+    "restore": (services("00:01"), 0),
+    "revert": (["REVERT TRIP"], 0),
+}
 
 
 def ticks(process):
@@ -31,24 +37,23 @@ def ticks(process):
 with server() as process:
     ann = Client("ann")
 
-    def cost(edits, reply, after=()):
-        """Loads the edits into a new scenario, which `after` is loaded into first."""
-        ann.ok("CREATE plan")
-        ann.load("plan", after)
+    def cost(edits, changes):
         before = ticks(process)
-        got = ann.ask("\n".join(["LOAD plan", *edits, "END"]))
-        spent = ticks(process) - before
-        assert got.startswith(reply), got
-        ann.ok("DROP plan")
-        return spent
+        reply = ann.ask("\n".join(["LOAD plan", *edits, "END"]))
+        assert reply == f"OK changes={changes}", reply
+        return ticks(process) - before
+
+    def check(label, spent):
+        print(f"{spent / once:5.1f} times the work of one change: {label}", flush=True)
+        assert spent <= 3 * once, label
 
     ann.ok("CREATE first")
-    ann.load("first", ["STOP a 0", "STOP b 0", *RESTORE])
+    ann.load("first", ["STOP a 0", "STOP b 0", *services("00:01")])
     ann.ok("COMMIT first 0")
-    once = cost(CHANGE, f"OK changes={TRIPS}")
+    ann.ok("CREATE plan")
+    once = cost(*EDITS["change"])
 
-    def check(label, spent, limit):
-        print(f"{spent / once:5.1f} times one change of every trip: {label}", flush=True)
-        assert spent <= limit * once, label
-
-    check("reload the timetable", cost(REMOVE + RESTORE, "OK changes=0"), 3)
+    # Each LOAD begins with what the last one left, so some find saved changes and some find none.
+    for second, (edits, changes) in EDITS.items():
+        for first in ["change", "remove"]:
+            check(f"{first} and then {second}", cost(EDITS[first][0] + edits, changes))
