@@ -110,7 +110,8 @@ of time, memory or a request that panics.
 - A scenario's network is the baseline with its changes on top. Selecting from it or from the
   baseline gives each selected item once, and no other.
 - If a list of edits is accepted, each item is as the last edit that names it leaves it, and no other
-  item changes. The scenario's count of calls moves by just what it gained or lost.
+  item changes. The scenario's count of calls moves by just what it gained or lost. If the list is
+  refused, nothing changes.
 - A commit makes exactly the scenario's network the baseline. It's refused just when there's no such
   scenario, the version is stale, an item is in conflict, or the network lacks a place or is too large.
 - Once someone commits an item that you've changed, your commit can't alter that item until you edit
@@ -132,8 +133,8 @@ It's checked on every write that only a commit changes the baseline or records a
 
 The rest is only tested:
 - Random requests get the same replies as from a plain model, with power failures among them. That
-  covers parsing, the text of listings, that valid edits are accepted, and that a refused `LOAD`
-  changes nothing. Fixed cases cover `SERVICE`, and a commit that's hit by a crash or a bad disk.
+  covers parsing, the text of listings, and that valid edits are accepted. Fixed cases cover
+  `SERVICE`, and a commit that's hit by a crash or a bad disk.
 - A planner's random requests get the same replies with and without another planner's scenarios. That
   covers the replies to writes, and that a connection acts as the planner who signed in.
 - Which examples are chosen is compared with a slow model on random networks. That a journey arrives

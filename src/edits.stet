@@ -57,6 +57,27 @@ pub fn parse_selection(line: [Str]) -> Selection {
   }
 }
 
+// A selection's keys are next to each other in order, from this one on.
+pub fn Selection.first_key(self) -> Key {
+  match self {
+    :everything => ("", "", "")
+    :of_kind(kind) => (kind, "", "")
+    :under(kind, first) => (kind, first, "")
+    :one(kind, first, second) => (kind, first, second)
+  }
+}
+
+pub fn Selection.has(self, key: Key) -> Bool {
+  claim result == @covers(key)
+
+  match self {
+    :everything => true
+    :of_kind(kind) => key.0 == kind
+    :under(kind, first) => key.0 == kind and key.1 == first
+    :one(kind, first, second) => key.0 == kind and key.1 == first and key.2 == second
+  }
+}
+
 pub fn Service.trip_count(self) -> Size {
   claim result == @count()
   claim every number: Size { (number < result) == (@start(number) <= @last_start) }

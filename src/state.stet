@@ -7,6 +7,7 @@
 // The methods that edit are run on a draft, which is discarded if they fail.
 part proofs/privacy, proofs/state
 
+import sorted
 import server/saved_state
 import server/store
 import ./edits { Edit, Selection }
@@ -289,11 +290,6 @@ pub fn State.changed_items(self, id: ScenarioId) -> List<(Key, Item?)> {
   changed
 }
 
-fn State.scenario_item(self, id: ScenarioId, key: Key) -> Item? {
-  if @changes.get(id.change_key(key)) is some(change) { return change.item }
-  @baseline.get(key)?.item
-}
-
 fn State.changed_keys(self, id: ScenarioId, selection: Selection) -> List<Key> {
   claim result.strictly_sorted((a, b) => a < b)
   claim every key: Key {
@@ -342,6 +338,7 @@ pub data BadEdit { index: Size, rejection: Rejection }
 pub fn State.apply_all(edit self, id: ScenarioId, edit_list: [Edit]) {
   claim @only_changed(old self, id)
   claim if (old self).is_valid() { @is_valid() }
+  claim if fails { identical(self, old self) }
 
   // **Edits.** Each item ends up as the last edit that touches it leaves it. The rest aren't
   // changed.
@@ -361,134 +358,233 @@ pub fn State.apply_all(edit self, id: ScenarioId, edit_list: [Edit]) {
   }
 
   scenario = @scenario(id)
-  calls_before = @scenarios.all().under(id.planner).values().sum(each => each.calls)
-  var usage = Usage { changes: @changes.count_under(id.planner), calls: calls_before }
+  before = Usage {
+    changes: @changes.count_under(id.planner),
+    calls: @scenarios.all().under(id.planner).values().sum(each => each.calls),
+  }
+
+  var draft = Draft { id, usage: before }
   for index, next in edit_list {
+    invariant draft.id == id and draft.is_sound(self)
+    invariant draft.usage.calls == before.calls + draft.calls_added(self)
     invariant every key: Key {
       match last_edit(edit_list, index, key) {
-        some(last) => @is_left_by(id, key, last)
-        none => @keeps_change(old self, id, key)
+        some(last) => draft.is_left_by(self, key, last)
+        none => not draft.changes.has(key)
       }
     }
 
-    @apply(id, next, edit usage) catch rejection { fail BadEdit { index, rejection } }
+    draft.apply(self, next) catch rejection { fail BadEdit { index, rejection } }
   }
 
-  @scenarios.put(id.key(), Scenario { calls: scenario.calls + usage.calls - calls_before })
+  @save(draft)
+  prove every key: ChangeKey {
+    if is_of(id, key.0, key.1) {
+      identical(@change_at(id, item_key(key)), draft.change_at(old self, item_key(key)))
+    }
+  }
+
+  @scenarios.put(id.key(), Scenario { calls: scenario.calls + draft.usage.calls - before.calls })
 }
 
 // What all of a planner's scenarios hold. It's kept up to date during a list of edits, since
 // counting the rows again for each one is slow.
 data Usage { changes: Size, calls: Size }
 
-fn State.apply(edit self, id: ScenarioId, next: Edit, edit usage: Usage) {
-  claim @only_changed(old self, id)
-  claim if (old self).is_valid() { @is_valid() }
+// What a list of edits has done so far. It's saved at the end, with one write for each item, since
+// the store is very slow to remove many rows that the same change has put.
+type Draft {
+  id: ScenarioId,
+  usage: Usage,
+  changes: sorted.SortedMap<Key, Change?> = sorted.SortedMap.new(),  // none follows the baseline
+}
+  claim @changes.is_valid()
+
+fn State.save(edit self, draft: Draft) {
+  proved require draft.is_sound(self)
+  claim @only_changed(old self, draft.id) and identical(@scenarios, old @scenarios)
+  claim every key: Key {
+    identical(@change_at(draft.id, key), draft.change_at(old self, key))
+  }
+
+  claim @has_added_calls(old self, draft.calls_added(old self))
+
+  for entry in draft.changes.iter() {
+    invariant every key: Key {
+      is_left = any it in _rest.entries() { it.key == key }
+      identical(
+        @change_at(draft.id, key),
+        if is_left { (old self).change_at(draft.id, key) } else { draft.change_at(old self, key) },
+      )
+    }
+
+    invariant if (old self).is_valid() { @is_valid() }
+    invariant _rest.entries().all_distinct(it => it.key)
+    invariant every it in _rest.entries() { identical(draft.changes.get(it.key), some(it.value)) }
+    invariant @has_added_calls(
+      old self,
+      draft.calls_added(old self) - calls_added_by(_rest.entries(), old self, draft.id),
+    )
+
+    match entry.value {
+      some(change) => @changes.put(draft.id.change_key(entry.key), change)
+      none => @changes.remove(draft.id.change_key(entry.key))
+    }
+  }
+}
+
+fn Draft.apply(edit self, state: State, next: Edit) {
+  claim if succeeds { @follows(old self, state) }
   claim if succeeds {
     every key: Key {
-      if next.touches(key) { @is_left_by(id, key, next) } else { @keeps_change(old self, id, key) }
+      if next.touches(key) { @is_left_by(state, key, next) } else { @keeps(old self, key) }
     }
   }
 
-  claim if succeeds { @has_added(old self, usage, old usage) }
-
   match next {
     :put(item) => {
-      @check_places(id, item)
-      @set(id, item.key(), item, edit usage)
+      @check_places(state, item)
+      @set(state, item.key(), item)
     }
     :put_service(service) => {
-      @check_places(id, :trip(service.first))
+      @check_places(state, :trip(service.first))
       for number in 0..service.trip_count() {
-        invariant every key: Key {
+        invariant @follows(old self, state) and every key: Key {
           if any done in 0..number { service.is_key(done, key) } {
-            @is_left_by(id, key, next)
+            @is_left_by(state, key, next)
           } else {
-            @keeps_change(old self, id, key)
+            @keeps(old self, key)
           }
         }
 
         item = Item.trip(service.trip(number))
-        @set(id, item.key(), item, edit usage)
+        @set(state, item.key(), item)
       }
     }
     :remove(selection) => {
       // This includes what's removed already, since removing it again settles a conflict.
-      keys = @published_in(selection).keys() + @changed_keys(id, selection)
-      if keys.is_empty() {
+      published = state.published_in(selection).keys()
+      added = @edited_keys(state, selection).filter(key => not state.baseline.has(key))
+      if published.is_empty() and not @changes_any(state, added) {
         fail Rejection(:missing, "there's nothing like that to remove")
       }
 
+      keys = published + added
       for done, key in keys {
-        invariant every it: Key {
-          if keys[..done].has(it) {
-            @is_left_by(id, it, next)
-          } else {
-            @keeps_change(old self, id, it)
-          }
+        invariant @follows(old self, state) and every it: Key {
+          if keys[..done].has(it) { @is_left_by(state, it, next) } else { @keeps(old self, it) }
         }
 
-        @set(id, key, none, edit usage)
+        @set(state, key, none)
       }
     }
     :revert(selection) => {
-      keys = @changed_keys(id, selection)
-      if keys.is_empty() { fail Rejection(:missing, "there's no such change to revert") }
+      keys = @edited_keys(state, selection)
+      if not @changes_any(state, keys) {
+        fail Rejection(:missing, "there's no such change to revert")
+      }
+
       for done, key in keys {
-        invariant every it: Key {
-          if keys[..done].has(it) {
-            @change_at(id, it) is none
-          } else {
-            @keeps_change(old self, id, it)
-          }
+        invariant @follows(old self, state) and every it: Key {
+          if keys[..done].has(it) { @change_at(state, it) is none } else { @keeps(old self, it) }
         }
 
-        @forget(id, key, edit usage)
+        @put(state, key, none)
       }
     }
   }
 }
 
-fn State.check_places(self, id: ScenarioId, item: Item) {
-  item.check_places(name => @place_kind(id, name))
+fn Draft.change(self, state: State, key: Key) -> Change? {
+  claim identical(result, @change_at(state, key))
+
+  if @changes.get(key) is some(change) { change } else { state.changes.get(@id.change_key(key)) }
 }
 
-fn State.place_kind(self, id: ScenarioId, name: Str) -> PlaceKind? {
-  :place(place) = try @scenario_item(id, network.place_key(name)) else return none
+fn Draft.changes_any(self, state: State, keys: [Key]) -> Bool {
+  keys.any(key => @change(state, key) is not none)
+}
+
+// Returns the selected items that the scenario changed before, or that the draft has touched.
+fn Draft.edited_keys(self, state: State, selection: Selection) -> List<Key> {
+  claim every key: Key {
+    result.has(key)
+      == (selection.covers(key) and (@changes.has(key) or state.changes_item(@id, key)))
+  }
+
+  var keys = state.changed_keys(@id, selection).filter(key => not @changes.has(key))
+  touched = @changes.iter().at_least(selection.first_key())
+  proof touched.is_ascending_when_valid()
+  prove every key: Key { not selection.covers(key) or selection.first_key() <= key }
+  for entry in touched {
+    invariant sorted.is_ascending(_rest.entries())
+    invariant every it in _rest.entries() {
+      selection.first_key() <= it.key and @changes.has(it.key)
+    }
+
+    invariant every key: Key {
+      is_left = any it in _rest.entries() { it.key == key }
+      keys.has(key)
+        == (selection.covers(key)
+          and not is_left
+          and (@changes.has(key) or state.changes_item(@id, key)))
+    }
+
+    if not selection.has(entry.key) { break }
+    keys.push(entry.key)
+  }
+
+  keys
+}
+
+fn Draft.check_places(self, state: State, item: Item) {
+  item.check_places(name => @place_kind(state, name))
+}
+
+fn Draft.place_kind(self, state: State, name: Str) -> PlaceKind? {
+  key = network.place_key(name)
+  item = if @change(state, key) is some(change) {
+    change.item
+  } else {
+    state.baseline.get(key)?.item
+  }
+
+  :place(place) = try item else return none
   place.kind
 }
 
-fn State.set(edit self, id: ScenarioId, key: Key, take item: Item?, edit usage: Usage) {
+fn Draft.set(edit self, state: State, key: Key, take item: Item?) {
   proved require item is not some(new) or new.key() == key
-  claim @only_changed(old self, id)
-  claim if (old self).is_valid() { @is_valid() }
-  claim if succeeds { @in_scenario(id, key) == old item and @is_fresh(id, key) }
-  claim every other: Key { other == key or @keeps_change(old self, id, other) }
-  claim if succeeds { @has_added(old self, usage, old usage) }
+  claim if succeeds { @follows(old self, state) }
+  claim if succeeds { @item_at(state, key) == old item and @is_fresh(state, key) }
+  claim every other: Key { other == key or @keeps(old self, other) }
 
-  @forget(id, key, edit usage)
-  if item == @baseline.get(key)?.item { return }
-
-  usage.changes += 1
-  usage.calls += item?.call_count() else 0
-  if usage.changes > max_changes or usage.calls > max_calls {
-    fail Rejection(:full, "your scenarios may hold {max_changes} changes and {max_calls} calls")
-  }
-
-  @changes.put(id.change_key(key), Change { item, replaces: @last_commit(key) })
+  is_same = state.baseline.read(key, published => item == published.item) else (item is none)
+  @put(state, key, if is_same { none } else { Change { item, replaces: state.last_commit(key) } })
 }
 
-fn State.forget(edit self, id: ScenarioId, key: Key, edit usage: Usage) {
-  claim @only_changed(old self, id)
-  claim if (old self).is_valid() { @is_valid() }
-  claim @change_at(id, key) is none
-  claim every other: Key { other == key or @keeps_change(old self, id, other) }
-  claim @has_added(old self, usage, old usage)
+fn Draft.put(edit self, state: State, key: Key, take change: Change?) {
+  proved require change is not some(new) or state.can_hold(key, new)
+  claim if succeeds {
+    @follows(old self, state) and identical(@changes.get(key), some(old change))
+  }
 
-  change = @changes.get(id.change_key(key)) else return
-  usage.changes -= 1
-  usage.calls -= change.item?.call_count() else 0
-  @changes.remove(id.change_key(key))
+  claim every other: Key { other == key or @keeps(old self, other) }
+
+  if @change(state, key) is some(earlier) {
+    @usage.changes -= 1
+    @usage.calls -= earlier.item?.call_count() else 0
+  }
+
+  if change is some(new) {
+    @usage.changes += 1
+    @usage.calls += new.item?.call_count() else 0
+    if @usage.changes > max_changes or @usage.calls > max_calls {
+      fail Rejection(:full, "your scenarios may hold {max_changes} changes and {max_calls} calls")
+    }
+  }
+
+  _ = @changes.put(key, change)
 }
 
 // ## Committing

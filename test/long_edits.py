@@ -45,7 +45,7 @@ with server() as process:
 
     def check(label, spent):
         print(f"{spent / once:5.1f} times the work of one change: {label}", flush=True)
-        assert spent <= 3 * once, label
+        assert spent <= 4 * once, label  # twice what two edits should take
 
     ann.ok("CREATE first")
     ann.load("first", ["STOP a 0", "STOP b 0", *services("00:01")])

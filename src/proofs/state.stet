@@ -85,6 +85,48 @@ pub spec fn last_edit(edit_list: [Edit], count: Int, key: Key) -> Edit? {
   }
 }
 
+// ## Drafts
+// These say of a draft what those above say of the scenario once it's saved.
+
+spec fn Draft.change_at(self, state: State, key: Key) -> Change? {
+  if @changes.get(key) is some(change) { change } else { state.change_at(@id, key) }
+}
+
+spec fn Draft.item_at(self, state: State, key: Key) -> Item? {
+  if @change_at(state, key) is some(change) { change.item } else { state.in_baseline(key) }
+}
+
+spec fn Draft.is_left_by(self, state: State, key: Key, last: Edit) -> Bool {
+  last.leaves(state.in_baseline(key), @item_at(state, key)) and @is_fresh(state, key)
+}
+
+spec fn Draft.is_fresh(self, state: State, key: Key) -> Bool {
+  @change_at(state, key) is not some(change)
+    or (change.replaces == state.committed_at(key) and change.item != state.in_baseline(key))
+}
+
+spec fn Draft.keeps(self, before: Draft, key: Key) -> Bool {
+  identical(@changes.get(key), before.changes.get(key))
+}
+
+spec fn State.can_hold(self, key: Key, change: Change) -> Bool {
+  (change.item is not some(item) or item.key() == key) and change.replaces == @committed_at(key)
+}
+
+spec fn Draft.is_sound(self, state: State) -> Bool {
+  every key: Key {
+    if @changes.get(key) is some(some(change)) { state.can_hold(key, change) }
+  }
+}
+
+// Whether this is the same scenario's draft, and is still sound and rightly counted.
+spec fn Draft.follows(self, before: Draft, state: State) -> Bool {
+  @id == before.id
+    and (not before.is_sound(state) or @is_sound(state))
+    and @usage.calls - @calls_added(state) == before.usage.calls - before.calls_added(state)
+    and @usage.changes - @changes_added(state) == before.usage.changes - before.changes_added(state)
+}
+
 // ## Commits
 
 pub spec fn State.is_in_conflict(self, id: ScenarioId, key: Key) -> Bool {
@@ -116,10 +158,24 @@ pub spec fn State.has_added_calls(self, before: State, calls: Int) -> Bool {
   @changes.sum_change(before.changes, calls_in) == calls
 }
 
-spec fn State.has_added(self, before: State, usage: Usage, usage_before: Usage) -> Bool {
-  @has_added_calls(before, usage.calls - usage_before.calls)
-    and @changes.count_in(:all) - before.changes.count_in(:all)
-      == usage.changes - usage_before.changes
+spec fn calls_of(change: Change?) -> Int {
+  if change is some(it) { calls_in(it) } else { 0 }
+}
+
+spec fn count_of(change: Change?) -> Int {
+  if change is none { 0 } else { 1 }
+}
+
+spec fn Draft.calls_added(self, state: State) -> Int {
+  calls_added_by(@changes.entries(), state, @id)
+}
+
+spec fn calls_added_by(entries: [sorted.Entry<Key, Change?>], state: State, id: ScenarioId) -> Int {
+  entries.sum(entry => calls_of(entry.value) - calls_of(state.change_at(id, entry.key)))
+}
+
+spec fn Draft.changes_added(self, state: State) -> Int {
+  @changes.entries().sum(entry => count_of(entry.value) - count_of(state.change_at(@id, entry.key)))
 }
 
 // ## Walks
