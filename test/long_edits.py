@@ -10,6 +10,7 @@ sys.path.insert(0, os.path.join(os.path.dirname(os.path.realpath(__file__)), "su
 from harness import Client, clock, server
 
 TRIPS = 250_000
+TOO_MUCH = "ERR full line {}: a LOAD may touch 2000000 items and write 8000000 calls"
 
 
 def services(arrival):
@@ -19,12 +20,12 @@ def services(arrival):
     ]
 
 
-# Each way of editing every trip, and how many changes it leaves.
+# Each way of editing every trip, and its reply.
 EDITS = {
-    "change": (services("00:02"), TRIPS),
-    "remove": (["REMOVE TRIP"], TRIPS),
-    "restore": (services("00:01"), 0),
-    "revert": (["REVERT TRIP"], 0),
+    "change": (services("00:02"), f"OK changes={TRIPS}"),
+    "remove": (["REMOVE TRIP"], f"OK changes={TRIPS}"),
+    "restore": (services("00:01"), "OK changes=0"),
+    "revert": (["REVERT TRIP"], "OK changes=0"),
 }
 
 
@@ -37,10 +38,10 @@ def ticks(process):
 with server() as process:
     ann = Client("ann")
 
-    def cost(edits, changes):
+    def cost(edits, expected):
         before = ticks(process)
         reply = ann.ask("\n".join(["LOAD plan", *edits, "END"]))
-        assert reply == f"OK changes={changes}", reply
+        assert reply == expected, reply
         return ticks(process) - before
 
     def check(label, spent):
@@ -54,6 +55,9 @@ with server() as process:
     once = cost(*EDITS["change"])
 
     # Each LOAD begins with what the last one left, so some find saved changes and some find none.
-    for second, (edits, changes) in EDITS.items():
+    for second, (edits, reply) in EDITS.items():
         for first in ["change", "remove"]:
-            check(f"{first} and then {second}", cost(EDITS[first][0] + edits, changes))
+            check(f"{first} and then {second}", cost(EDITS[first][0] + edits, reply))
+
+    ann.socket.settimeout(120)
+    cost(["REMOVE TRIP"] * 50_000, TOO_MUCH.format(9))
