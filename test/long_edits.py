@@ -10,6 +10,7 @@ sys.path.insert(0, os.path.join(os.path.dirname(os.path.realpath(__file__)), "su
 from harness import Client, clock, server
 
 TRIPS = 250_000
+LONG_TRIPS = f"SERVICE long x EVERY 1 UNTIL {clock(499)}" + " a@00:00" * 2_900  # 500 of them
 TOO_MUCH = "ERR full line {}: a LOAD may touch 2000000 items and write 8000000 calls"
 
 
@@ -44,9 +45,10 @@ with server() as process:
         assert reply == expected, reply
         return ticks(process) - before
 
-    def check(label, spent):
+    def check(label, spent, expected):
+        """Allows twice the work that's expected, in units of changing every trip once."""
         print(f"{spent / once:5.1f} times the work of one change: {label}", flush=True)
-        assert spent <= 4 * once, label  # twice what two edits should take
+        assert spent <= 2 * expected * once, label
 
     ann.ok("CREATE first")
     ann.load("first", ["STOP a 0", "STOP b 0", *services("00:01")])
@@ -57,7 +59,20 @@ with server() as process:
     # Each LOAD begins with what the last one left, so some find saved changes and some find none.
     for second, (edits, reply) in EDITS.items():
         for first in ["change", "remove"]:
-            check(f"{first} and then {second}", cost(EDITS[first][0] + edits, reply))
+            check(f"{first} and then {second}", cost(EDITS[first][0] + edits, reply), 2)
 
+    # However an edit is repeated, it's refused once it has done the work that the limits allow.
     ann.socket.settimeout(120)
-    cost(["REMOVE TRIP"] * 50_000, TOO_MUCH.format(9))
+    for label, edits, last_line in [
+        ("remove", ["REMOVE TRIP"] * 50_000, 9),
+        ("restore", services("00:01") * 25_000, 17),
+        ("revert", ["REMOVE TRIP", *["TRIP 1 y a@00:00 b@00:01", "REVERT TRIP"] * 24_999], 15),
+        ("write long trips", [LONG_TRIPS] * 600, 6),
+    ]:
+        check(f"{label} again and again", cost(edits, TOO_MUCH.format(last_line)), 2_000_000 / TRIPS)
+
+    ann.load("plan", [LONG_TRIPS])
+    ann.ok("COMMIT plan 1")
+    ann.ok("CREATE plan")
+    spent = cost(["REMOVE TRIP long"] * 50_000, TOO_MUCH.format(4_001))
+    check("remove long trips again and again", spent, 2_000_000 / TRIPS)
