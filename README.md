@@ -76,13 +76,14 @@ averaged over the departure times.
 ## Limits and speed
 - A network may have 100,000 places, 500,000 items and 2,000,000 calls at stops.
 - A planner may have 100 scenarios, holding 1,000,000 changes and 4,000,000 calls in all.
-- A line may have 64 KiB, and a `LOAD` 50,000 lines and 16 MiB.
+- A line may have 64 KiB, and a `LOAD` 50,000 lines and 16 MiB. Its edits may touch 2,000,000 items
+  and write 8,000,000 calls, counting repeats. `REMOVE TRIP` touches every trip, for example.
 - A comparison may have 180 departure times and 20 rides, and run for 10 minutes. A connection may
   have 4 cursors. If open cursors fill the server's memory, the largest connections are reset.
 
 On four cores, comparing 900 neighborhoods at 6 departure times, over 3,600 stops and 12,000 trips,
-takes about a second. Committing the largest network holds up other writes for about 5 seconds, and
-working with it takes about 2 GB.
+takes about a second. Writes take turns, so committing the largest network holds up the others for 5 to
+10 seconds, and the largest `LOAD` for about 15. Working with that network takes about 2 GB.
 
 ## What's proved
 The proofs begin once a request has been parsed and its planner is known, and they end before the

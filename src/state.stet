@@ -20,6 +20,11 @@ const max_scenarios = 100
 const max_changes = 1_000_000
 const max_calls = 4_000_000
 
+// Nobody else can write during a list of edits, and a short one can touch every item many times
+// over. These leave room to remove the largest scenario's items and load the largest network.
+const max_touched = 2_000_000
+const max_calls_written = 8_000_000
+
 pub data ScenarioId { planner: Text, name: Name }
 
 type ScenarioKey = (Text, Name)
@@ -397,6 +402,8 @@ type Draft {
   id: ScenarioId,
   usage: Usage,
   changes: sorted.SortedMap<Key, Change?> = sorted.SortedMap.new(),  // none follows the baseline
+  touched: Size = 0,  // An item counts each time that an edit touches it.
+  calls_written: Size = 0,
 }
   claim @changes.is_valid()
 
@@ -559,6 +566,9 @@ fn Draft.set(edit self, state: State, key: Key, take item: Item?) {
   claim if succeeds { @item_at(state, key) == old item and @is_fresh(state, key) }
   claim every other: Key { other == key or @keeps(old self, other) }
 
+  @calls_written += item?.call_count() else 0
+
+  // `read` doesn't copy the baseline's trip, which may be long.
   is_same = state.baseline.read(key, published => item == published.item) else (item is none)
   @put(state, key, if is_same { none } else { Change { item, replaces: state.last_commit(key) } })
 }
@@ -570,6 +580,14 @@ fn Draft.put(edit self, state: State, key: Key, take change: Change?) {
   }
 
   claim every other: Key { other == key or @keeps(old self, other) }
+
+  @touched += 1
+  if @touched > max_touched or @calls_written > max_calls_written {
+    fail Rejection(
+      :full,
+      "a LOAD may touch {max_touched} items and write {max_calls_written} calls",
+    )
+  }
 
   if @change(state, key) is some(earlier) {
     @usage.changes -= 1
