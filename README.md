@@ -142,5 +142,7 @@ The rest is only tested:
   as early as any can is proved once the places are numbered, and tested on the named items.
 - Fixed cases cover signing in, timeouts, quotas, requests that race, which of the two networks
   `JOURNEY` uses, and a comparison's summary, means and lines.
+- The work that a `LOAD` takes, and its limits, are tested on the built program.
 
-Nothing tests a comparison's limits of 10 minutes for running and for waiting.
+A comparison is tested to wait 10 minutes for its turn, and to be refused if it runs out of time.
+That it gets 10 minutes to run has only been tried by hand.
