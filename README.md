@@ -104,8 +104,8 @@ of time, memory or a request that panics.
   new trips, no row of its comparison is a loss.
 - A comparison has one row for each neighborhood of either network, with its totals in both and its
   residents, as NOTES.md gives them.
-- A cursor's rows are in order of their change and then by name. Each page begins where the last one
-  ended, and rewinding loses no row.
+- A cursor's rows are in order of their change, the way that was asked for, and then by name. Each
+  page begins where the last one ended, and rewinding loses no row.
 
 **Scenarios and commits.**
 - A scenario's network is the baseline with its changes on top. Selecting from it or from the

@@ -38,7 +38,7 @@ pub fn Comparison.new(study: Study, take networks: Networks) -> Comparison {
     result.study == study and identical(result.networks, old networks)
   }
 
-  claim if succeeds { result.has_true_rows() and result.is_rewound() }
+  claim if succeeds { result.has_true_rows() and result.is_rewound(:gains) }
 
   (before, after) = tasks.limit_waits(time_limit, () => {
     (scores(networks.baseline, study), scores(networks.scenario, study))
@@ -47,7 +47,9 @@ pub fn Comparison.new(study: Study, take networks: Networks) -> Comparison {
   Comparison { study, networks, cursor: Cursor(paired(before, after), :gains) }
 }
 
-spec fn Comparison.is_rewound(self) -> Bool { @cursor.position == 0 }
+spec fn Comparison.is_rewound(self, order: Order) -> Bool {
+  @cursor.position == 0 and @cursor.is_ranked(order)
+}
 
 // **Rows.** Each neighborhood of either network has one row, with its own residents and access.
 pub spec fn Comparison.has_true_rows(self) -> Bool {
@@ -172,7 +174,7 @@ pub fn Comparison.next_page(edit self, count: Size) -> List<Text> {
 }
 
 pub fn Comparison.rewind(edit self, order: Order) {
-  claim is_permutation(@cursor.rows, old @cursor.rows) and @is_rewound()
+  claim is_permutation(@cursor.rows, old @cursor.rows) and @is_rewound(order)
 
   @cursor = Cursor(@cursor.rows, order)
 }

@@ -17,20 +17,23 @@ pub type Cursor { pub readonly rows: List<Row>, pub readonly position: Size = 0 
 pub fn Cursor.new(take rows: List<Row>, order: Order) -> Cursor {
   // **Ranking.** No row is lost or repeated, and they're in the order that was asked for.
   claim is_permutation(result.rows, old rows) and result.position == 0
-  claim every i in 1..result.rows.size {
-    above = result.rows[i - 1].after - result.rows[i - 1].before
-    below = result.rows[i].after - result.rows[i].before
-    if order is :gains { above >= below } else { above <= below }
-  }
-
-  claim every i in 1..result.rows.size {
-    (above, below) = (result.rows[i - 1], result.rows[i])
-    above.after - above.before != below.after - below.before or above.name <= below.name
-  }
+  claim result.is_ranked(order)
 
   rows.sort_by(row => row.name[..])
   rows.sort_by(row => if order is :gains { -row.change() } else { row.change() })
   Cursor { rows }
+}
+
+pub spec fn Cursor.is_ranked(self, order: Order) -> Bool {
+  (every i in 1..@rows.size {
+    above = @rows[i - 1].after - @rows[i - 1].before
+    below = @rows[i].after - @rows[i].before
+    if order is :gains { above >= below } else { above <= below }
+  })
+    and every i in 1..@rows.size {
+      (above, below) = (@rows[i - 1], @rows[i])
+      above.after - above.before != below.after - below.before or above.name <= below.name
+    }
 }
 
 // Returns the next `count` rows, or all that are left.
