@@ -178,6 +178,10 @@ pub fn random_private_write(edit rng: random.Rng, scenario: Str) -> Text {
     0 => "DROP {scenario}"
     1..=5 => "CREATE {scenario}"
     6..=8 => "LOAD {scenario}\n{random_edit(edit rng)}\n{random_edit(edit rng)}\nEND"
+    9 | 10 => {
+      lines = List.filled_by(3 + rng.below(4), _ => random_edit(edit rng))
+      "LOAD {scenario}\n{lines.join("\n")}\nEND"
+    }
     else => "EDIT {scenario} {random_edit(edit rng)}"
   }
 }
