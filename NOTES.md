@@ -13,6 +13,12 @@ SPEC.md is a short brief. These are the choices that its owner is likeliest to w
    baseline. They don't stay on the old one.
 5. **Who may commit?** Any planner who has a token. There's no approval step, and no way back to an
    earlier baseline except to commit its items again.
+6. **Should a comparison stop when its client disconnects?** It doesn't. A planner who asks for too
+   large a study can't cancel it, and their next one waits for up to 10 minutes.
+7. **Should each planner have a limit on cursors?** Only each connection has. One planner with many
+   connections can fill the memory, and then another's `COMPARE` may have its connection reset.
+8. **May planners tell that others are at work?** They can, from delays, though not what the work is.
+   They share one queue for writes and four turns for comparisons.
 
 ## Rules that must always hold
 1. Every journey that I'm shown can be made with the stated waits, walks and transfers.
