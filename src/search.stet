@@ -211,8 +211,6 @@ fn Search.walk_from(edit self, place: Size) {
   from = @labels[id]
   timetable = @timetable
   for link in timetable.links[place] {
-    invariant @advances(old self) and @keeps_pending(old self)
-
     time = from.time + link.seconds
     if time < @arrivals[link.to] {
       @arrive(Label { place: link.to, time, rides: from.rides, step: :walk(id) })

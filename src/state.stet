@@ -370,6 +370,7 @@ pub fn State.apply_all(edit self, id: ScenarioId, edit_list: [Edit]) {
 
   var draft = Draft { id, usage: before }
   for index, next in edit_list {
+    // This is what `save` needs.
     invariant draft.id == id and draft.is_sound(self)
     invariant draft.usage.calls == before.calls + draft.calls_added(self)
     invariant every key: Key {
@@ -383,6 +384,8 @@ pub fn State.apply_all(edit self, id: ScenarioId, edit_list: [Edit]) {
   }
 
   @save(draft)
+
+  // `save` speaks of items' keys, and `is_valid` of the table's.
   prove every key: ChangeKey {
     if is_of(id, key.0, key.1) {
       identical(@change_at(id, item_key(key)), draft.change_at(old self, item_key(key)))
