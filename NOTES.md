@@ -1,24 +1,7 @@
 # Notes
 
 ## Open questions
-SPEC.md is a short brief. These are the choices that its owner is likeliest to want changed.
-
-1. **How are several departure times combined?** A neighborhood's access is the mean of the jobs it
-   reaches at each one. A median would hide a change that affects under half of them.
-2. **Should the ranking be weighted by residents?** It isn't. Residents are shown in each row, and
-   are added up in a comparison's summary.
-3. **Is there a limit on walking?** Only the time allowed for the whole journey. Links can be walked
-   one after another, even through another neighborhood.
-4. **What happens to my scenario when someone else commits?** My changes then lie on top of the new
-   baseline. They don't stay on the old one.
-5. **Who may commit?** Any planner who has a token. There's no approval step, and no way back to an
-   earlier baseline except to commit its items again.
-6. **Should a comparison stop when its client disconnects?** It doesn't. A planner who asks for too
-   large a study can't cancel it, and their next one waits for up to 10 minutes.
-7. **Should each planner have a limit on cursors?** Only each connection has. One planner with many
-   connections can fill the memory, and then another's `COMPARE` may have its connection reset.
-8. **May planners tell that others are at work?** They can, from delays, though not what the work is.
-   They share one queue for writes and four turns for comparisons.
+There are none.
 
 ## Rules that must always hold
 1. Every journey that I'm shown can be made with the stated waits, walks and transfers.
@@ -29,8 +12,23 @@ SPEC.md is a short brief. These are the choices that its owner is likeliest to w
    being told. What the server has confirmed survives a crash.
 6. Paging through a cursor shows me every neighborhood once, in order, whatever is edited or
    committed meanwhile.
+7. Nobody else can stop my comparison or use up my cursors, and the replies to my `CANCEL` tell me
+   nothing of anyone else's.
+8. Every `COMPARE` ends in one way: with a whole answer and a cursor, or with an error and nothing
+   left behind.
+9. I never have more than 8 cursors, however my requests race, and I'm never refused for one that I
+   no longer have.
 
 ## Other rules
+- A neighborhood's access is the mean of the jobs that it reaches at each departure time.
+- The ranking isn't weighted by residents. They're shown in each row, and added up in the summary.
+- Only the time allowed for the whole journey limits walking. Links can be walked one after another,
+  even through another neighborhood.
+- When someone else commits, my scenario's changes lie on top of the new baseline.
+- Any planner who has a token may commit. There's no approval step, and no way back to an earlier
+  baseline except to commit its items again.
+- Planners may tell from delays that others are at work, though not what the work is. They share one
+  queue for writes and four turns for comparisons.
 - There's one service day, with no calendar. A journey has to end before 48:00.
 - The connection is closed after a failed `LOGIN`, a line that isn't a command or one that's too long.
   It's also closed after 30 seconds of silence before `LOGIN` or 30 minutes after it, or if one
@@ -59,3 +57,11 @@ SPEC.md is a short brief. These are the choices that its owner is likeliest to w
   and the others have the scenario's. A change in that count, even to or from 0, has no example.
 - Each planner has one comparison running at a time, and the server has four. Others wait up to 10
   minutes for each of those turns. One keeps running even if its client disconnects.
+- `CANCEL` stops all of a planner's comparisons that are running or waiting, and nothing else. Within
+  about two seconds their turns and memory are free. Each is counted by one `CANCEL`, is answered by
+  `ERR canceled` and uses up no cursor number. One that finishes first keeps its answer.
+- A planner may have 8 cursors, and a connection 4. A comparison counts as one of the 8 while it's
+  running or waiting, even if its client has gone. It stops counting when it's refused or canceled,
+  and a cursor does when it's closed or its connection ends.
+- A `COMPARE` that would go over either limit is refused at once, before its scenario is looked for.
+  If it would go over both, the refusal names the planner's. No cursor is closed to make room.
