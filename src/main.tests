@@ -548,6 +548,78 @@ test "cursors are private and limited, and a broken network can't be compared" {
   })
 }
 
+// ## A planner's cursors
+
+const short = "COMPARE plan {study}"
+const too_many = "ERR full a planner may have 8 cursors, counting unfinished comparisons"
+
+// Runs a scene in which ann has rerouted line 1, and is signed in on "a" to "d" with no cursors.
+// Bob's scenario is empty.
+fn with_plans(scene: fn()) {
+  with_server(() => {
+    publish(town)
+    draft("ann", "plan", reroute)
+    draft("bob", "plan", "")
+    for connection in ["a", "b", "c", "d"] { sign_in(connection, "ann") }
+    scene()
+  })
+}
+
+fn expect_cursors(connection: Str, numbers: [Int]) {
+  for number in numbers {
+    expect send(connection, short).starts_with("OK cursor={number} ")
+  }
+}
+
+test "a planner has 8 cursors, and gets one back by closing it or hanging up" {
+  with_plans(() => {
+    for connection in ["a", "b"] { expect_cursors(connection, [1, 2, 3, 4]) }
+    expect send("c", short) == too_many
+    expect send("a", short) == too_many
+    expect_cursors("bob", [1])
+
+    expect send("a", "CLOSE 2") == "OK closed"
+    expect send("c", "COMPARE nosuch {study}") == "ERR missing you have no scenario nosuch"
+    expect send("b", short) == "ERR full a connection may have 4 cursors, so close one"
+    expect_cursors("c", [1])
+    expect send("a", short) == too_many
+
+    close("b")
+    wait(100ms)
+    expect_cursors("a", [5])
+    expect send("a", "NEXT 1 1") == "ROWS 1\n1 {south_row}"
+  })
+}
+
+test "cursors stop counting however the server ends their connection" {
+  with_plans(() => {
+    for connection in ["a", "b"] { expect_cursors(connection, [1, 2, 3, 4]) }
+    (last_words, silence) = each<(Text, Duration)>(
+      ("HELLO\n", 0s),
+      ("a".repeat(66_000), 0s),
+      ("LOAD plan\n", 3m),
+      ("", 16m),
+    )
+    wait(15m, jumps: 2)
+    expect send("a", "CLOSE 9").starts_with("ERR missing")
+    for connection in ["c", "d"] { expect send(connection, short) == too_many }
+
+    _ = write_bytes("b", last_words, 1s)
+    wait(silence, jumps: 2)
+    expect_cursors("c", [1, 2, 3, 4])
+    expect send("d", short) == too_many
+  })
+}
+
+test "of twelve comparisons that a planner asks for at once, eight get a cursor" {
+  with_plans(() => {
+    for i in 0..12 { sign_in("client-{i}", "ann") }
+    replies = simulate(only: [], () => tasks.map_index(12, i => send("client-{i}", short)))
+    expect replies.count(reply => reply.starts_with("OK cursor=1 ")) == 8
+    expect replies.count(reply => reply == too_many) == 4
+  })
+}
+
 // ## Journeys
 
 const from_south = """

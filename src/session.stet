@@ -8,6 +8,7 @@ import ./edits { Edit }
 import ./examples
 import ./network { Item, Key }
 import ./protocol { Request }
+import ./quota { Hold }
 import ./rejection { Rejection }
 import ./state { BadEdit, database, ScenarioId, State }
 import ./words { Name }
@@ -18,8 +19,10 @@ const max_wait = 10m
 
 pub type Reply = ok(Text) | rows(List<Text>)
 
+type OpenCursor { compared: Comparison, hold: Hold }
+
 // Cursors belong to the connection, and their numbers aren't used again.
-pub type Session { planner: Text, cursors: Map<Size, Comparison> = Map(), last_cursor: Size = 0 }
+pub type Session { planner: Text, cursors: Map<Size, OpenCursor> = Map(), last_cursor: Size = 0 }
 
 pub fn Session.new(planner: Str) -> Session { Session { planner } }
 
@@ -96,13 +99,14 @@ pub fn Session.run(edit self, request: Request) -> Reply {
     }
     :close(id) => {
       _ = @cursor(id)
-      @cursors.swap_remove(id)
+      _ = @cursors.swap_remove(id)
       :ok("closed")
     }
   }
 }
 
 fn Session.compare(edit self, id: ScenarioId, study: Study) -> Reply {
+  hold = Hold(@planner)
   if @cursors.size >= max_cursors {
     fail Rejection(:full, "a connection may have {max_cursors} cursors, so close one")
   }
@@ -110,7 +114,7 @@ fn Session.compare(edit self, id: ScenarioId, study: Study) -> Reply {
   compared = in_turn(@planner, () => Comparison(study, read(state => Networks(state, id, study))))
   @last_cursor += 1
   summary = "cursor={@last_cursor} {compared.summary()}"
-  @cursors[@last_cursor] = compared
+  @cursors[@last_cursor] = OpenCursor { compared, hold }
   :ok(summary)
 }
 
@@ -124,7 +128,7 @@ fn in_turn(planner: Str, compare: fn() -> Comparison fails Rejection) -> Compari
 }
 
 fn Session.cursor(self, id: Size) -> edit Comparison fails Rejection {
-  @cursors.get(id) else fail Rejection(:missing, "this connection has no cursor {id}")
+  (@cursors.get(id) else fail Rejection(:missing, "this connection has no cursor {id}")).compared
 }
 
 fn Session.apply(self, name: Name, edit_list: [Edit]) -> Reply {
