@@ -620,6 +620,49 @@ test "of twelve comparisons that a planner asks for at once, eight get a cursor"
   })
 }
 
+// ## Canceling
+// Work takes no time here, so session.tests and test/cancel.py have the long comparisons.
+
+test "CANCEL takes no arguments, and stops nothing but comparisons" {
+  with_plans(() => {
+    expect send("a", "CANCEL") == "OK canceled=0"
+    expect send("a", "CANCEL 1") == "ERR bad write CANCEL"
+    expect_cursors("a", [1])
+    expect send("b", "LOAD plan\nSTOP x 0").is_empty()
+    expect send("a", "CANCEL") == "OK canceled=0"
+    expect send("a", "NEXT 1 10")
+      == "ROWS 4\n1 {south_row}\n2 {center_row}\n3 {farm_row}\n4 {north_row}"
+    expect send("b", "END").starts_with("OK changes=")
+  })
+}
+
+test "when comparisons race with CANCELs, each is answered or else counted once" {
+  with_plans(() => {
+    requests: List<(Text, Text)> = [
+      ("a", short),
+      ("b", "COMPARE nosuch {study}"),
+      ("bob", short),
+      ("c", "CANCEL"),
+      ("d", "CANCEL"),
+    ]
+    replies = simulate(only: [], () => tasks.map(requests, it => send(it.0, it.1)))
+    stopped = "ERR canceled you canceled this comparison"
+    has_cursor = replies[0].starts_with("OK cursor=1 ")
+    expect has_cursor or replies[0] == stopped
+    expect replies[1] == "ERR missing you have no scenario nosuch" or replies[1] == stopped
+    expect replies[2].starts_with("OK cursor=1 ")
+    expect replies[3..].sum(
+      reply => reply.trim_prefix("OK canceled=").to_int() else panic("{reply}")
+    ) == replies.count(reply => reply == stopped)
+
+    // No cursor, number or place is left behind.
+    expect send("a", "NEXT 1 1").starts_with(if has_cursor { "ROWS 1" } else { "ERR missing" })
+    expect_cursors("a", if has_cursor { [2, 3, 4][..] } else { [1, 2, 3, 4][..] })
+    expect_cursors("b", [1, 2, 3, 4])
+    expect send("c", short) == too_many
+  })
+}
+
 // ## Journeys
 
 const from_south = """
@@ -696,7 +739,7 @@ fn replies_to_bob(seed: u32, secret: u32?) -> List<Text> {
       if secret is not none {
         writes = List.filled_by(3, _ => planning.random_private_write(edit secret_rng, scenario))
         _ = send("ann", writes.join("\n"))
-        _ = send("ann", "COMPARE {scenario} {study}")
+        _ = send("ann", "COMPARE {scenario} {study}\nCANCEL")
       }
 
       var requests = List.filled_by(2, _ => planning.random_private_write(edit rng, scenario))
@@ -710,6 +753,7 @@ fn replies_to_bob(seed: u32, secret: u32?) -> List<Text> {
       requests += [
         "JOURNEY {cursor} scenario n m 07:00",
         "REWIND {cursor} losses",
+        "CANCEL",
         "CLOSE {cursor}",
       ]
       for request in requests { replies.push(send("bob", request)) }

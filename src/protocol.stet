@@ -28,6 +28,7 @@ pub type Request =
   | status
   | list(Source, Selection)
   | compare(scenario: Name, Study)
+  | cancel
   | next(cursor: Size, count: Size)
   | rewind(cursor: Size, Order)
   | examples(cursor: Size, neighborhood: Name)
@@ -52,6 +53,7 @@ pub fn parse<E>(text: Str, next_line: fn() -> Text fails E) -> Request {
     ["LIST", "baseline", ..] => :list(:baseline, edits.parse_selection(line[2..]))
     ["LIST", name, ..] => :list(:scenario(scenario(name)), edits.parse_selection(line[2..]))
     ["COMPARE", name, ..] => :compare(scenario(name), access.parse_study(line[2..]))
+    ["CANCEL"] => :cancel
     ["NEXT", id, count] => :next(cursor_id(id), words.number(count, "a count", 1, max_page_size))
     ["REWIND", id, word] if Order.from_name(word) is some(order) => :rewind(cursor_id(id), order)
     ["EXAMPLES", id, name] => :examples(cursor_id(id), words.name(name))
@@ -75,6 +77,7 @@ table usage(command: Str) -> Str? {
   "STATUS"    => "STATUS"
   "LIST"      => "LIST baseline|scenario [selection]"
   "COMPARE"   => "COMPARE scenario FROM time TO time EVERY seconds WITHIN seconds RIDES n"
+  "CANCEL"    => "CANCEL"
   "NEXT"      => "NEXT cursor count"
   "REWIND"    => "REWIND cursor gains|losses"
   "EXAMPLES"  => "EXAMPLES cursor neighborhood"

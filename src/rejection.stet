@@ -10,6 +10,7 @@ pub type Code =
   | conflict     // Someone has committed a change to an item since the scenario changed it.
   | unreachable  // No journey gets there within the limits of the study.
   | full         // The request would go over a limit.
+  | canceled     // The planner called the comparison off.
   | busy         // The server can't do it now, so try again later.
 
 pub data Rejection { code: Code, detail: Text }

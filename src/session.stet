@@ -8,7 +8,7 @@ import ./edits { Edit }
 import ./examples
 import ./network { Item, Key }
 import ./protocol { Request }
-import ./quota { Hold }
+import ./quota { Hold, Quotas }
 import ./rejection { Rejection }
 import ./state { BadEdit, database, ScenarioId, State }
 import ./words { Name }
@@ -77,6 +77,7 @@ pub fn Session.run(edit self, request: Request) -> Reply {
       :rows(read(state => listing(state.scenario_items(id, selection))))
     }
     :compare(name, study) => @compare(@scenario_id(name), study)
+    :cancel => :ok("canceled={Quotas.cancel(@planner)}")
     :next(id, count) => :rows(@cursor(id).next_page(count))
     :rewind(id, order) => {
       @cursor(id).rewind(order)
@@ -111,7 +112,10 @@ fn Session.compare(edit self, id: ScenarioId, study: Study) -> Reply {
     fail Rejection(:full, "a connection may have {max_cursors} cursors, so close one")
   }
 
-  compared = in_turn(@planner, () => Comparison(study, read(state => Networks(state, id, study))))
+  compared = hold.unless_canceled(() => {
+    in_turn(id.planner, () => Comparison(study, read(state => Networks(state, id, study))))
+  })
+
   @last_cursor += 1
   summary = "cursor={@last_cursor} {compared.summary()}"
   @cursors[@last_cursor] = OpenCursor { compared, hold }

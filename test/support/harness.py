@@ -34,6 +34,19 @@ def timed(label):
     print(f"{time.monotonic() - start:7.2f} s  {label}", flush=True)
 
 
+def assert_idle(process):
+    """Checks that the server uses next to no processor time for half a second."""
+
+    def seconds():
+        with open(f"/proc/{process.pid}/stat") as stat:
+            ticks = stat.read().rpartition(")")[2].split()[11:13]
+        return sum(map(int, ticks)) / os.sysconf("SC_CLK_TCK")
+
+    before = seconds()
+    time.sleep(0.5)
+    assert seconds() - before < 0.1, "the server is still working"
+
+
 class Client:
     def __init__(self, planner):
         self.socket = socket.create_connection(("127.0.0.1", PORT), timeout=600)
@@ -45,6 +58,15 @@ class Client:
 
     def receive(self):
         return self.file.readline().rstrip("\n")
+
+    def hang_up(self):
+        self.file.close()
+        self.socket.close()
+
+    def begin(self, request):
+        """Sends a request whose reply will take a while, and lets it reach the server."""
+        self.ok(f"STATUS\n{request}")
+        time.sleep(0.1)
 
     def ask(self, request):
         self.send(request)

@@ -1,0 +1,148 @@
+#!/usr/bin/env python3
+"""Cancels comparisons that really take minutes, and counts a planner's cursors while they run."""
+import os
+import select
+import shutil
+import socket
+import sys
+import time
+
+HERE = os.path.dirname(os.path.realpath(__file__))
+sys.path.insert(0, os.path.join(HERE, "support"))
+from harness import Client, assert_idle, server, timed
+
+STUDY = "FROM 07:00 TO 07:20 EVERY 600 WITHIN 1800 RIDES 2"
+SHORT = f"COMPARE plan {STUDY}"
+LONG = "COMPARE ring FROM 07:00 TO 09:59 EVERY 60 WITHIN 10000 RIDES 1"
+SUMMARY = "OK cursor={} baseline=1 departures=3 neighborhoods=3 "
+ANNS = SUMMARY + "gaining=1 losing=1 residents_gaining=3000 residents_losing=2000"
+BOBS = SUMMARY + "gaining=0 losing=0 residents_gaining=0 residents_losing=0"
+FULL = "ERR full a planner may have 8 cursors, counting unfinished comparisons"
+CANCELED = "ERR canceled you canceled this comparison"
+
+
+def case(run):
+    """Runs a case on a fresh server, with bob's connection and four of ann's."""
+    shutil.rmtree("data", ignore_errors=True)
+    with server() as process, timed(run.__name__):
+        ann, bob = Client("ann"), Client("bob")
+        with open(os.path.join(HERE, "..", "sample", "reroute.txt")) as sample:
+            ann.send(sample.read().partition("\n")[2].partition("COMPARE")[0])
+        for _ in range(6):
+            assert ann.receive().startswith("OK ")
+        ann.ok("CREATE ring")
+        ann.load("ring", [f"NEIGHBORHOOD r{n} 1 1" for n in range(10_000)])
+        ann.load("ring", [f"WALK r{n} r{(n + 1) % 10_000} 1" for n in range(10_000)])
+        bob.ok("CREATE plan")
+        run(process, bob, *[Client("ann") for _ in range(4)])
+
+
+def expect(reply, expected):
+    assert reply == expected, f"got {reply!r}, and not {expected!r}"
+
+
+def open_cursors(client, count):
+    for number in range(1, count + 1):
+        expect(client.ask(SHORT), ANNS.format(number))
+
+
+def names(client, request):
+    return [row.split()[1] for row in client.rows(request)]
+
+
+def is_silent(client):
+    return not select.select([client.socket], [], [], 0.2)[0]
+
+
+def once_there_is_room(client, request):
+    deadline = time.monotonic() + 2
+    while (reply := client.ask(request)) == FULL and time.monotonic() < deadline:
+        time.sleep(0.05)
+    return reply
+
+
+@case
+def nothing_to_cancel(process, bob, a, b, c, d):
+    expect(a.ask("CANCEL"), "OK canceled=0")
+    expect(a.ask("CANCEL 1"), "ERR bad write CANCEL")
+    open_cursors(a, 1)
+    expect(a.ask("CANCEL"), "OK canceled=0")
+    expect(names(a, "NEXT 1 10"), ["south", "center", "north"])
+
+
+@case
+def the_connection_goes_on_and_the_work_stops(process, bob, a, b, c, d):
+    open_cursors(a, 1)
+    expect(names(a, "NEXT 1 1"), ["south"])
+    a.begin(LONG)
+    time.sleep(1)
+    expect(b.ask("CANCEL"), "OK canceled=1")
+    time.sleep(2)
+    assert_idle(process)
+    expect(a.receive(), CANCELED)
+    expect(names(a, "NEXT 1 1"), ["center"])
+    expect(a.ask("NEXT 2 1"), "ERR missing this connection has no cursor 2")
+    expect(a.ask(SHORT), ANNS.format(2))
+
+
+@case
+def after_hanging_up(process, bob, a, b, c, d):
+    a.begin(LONG)
+    a.hang_up()
+    time.sleep(1)
+    expect(b.ask("CANCEL"), "OK canceled=1")
+    b.socket.settimeout(5)
+    open_cursors(b, 1)
+
+
+@case
+def only_the_planners_own(process, bob, a, b, c, d):
+    a.begin(LONG)
+    b.begin(SHORT)
+    expect(bob.ask("CANCEL"), "OK canceled=0")
+    expect(bob.ask(SHORT), BOBS.format(1))
+    assert is_silent(a) and is_silent(b)
+    expect(c.ask("CANCEL"), "OK canceled=2")
+    expect([a.receive(), b.receive()], [CANCELED] * 2)
+
+
+@case
+def a_script_that_closes_its_sending_side(process, bob, a, b, c, d):
+    a.send(f"{SHORT}\nNEXT 1 10")
+    a.socket.shutdown(socket.SHUT_WR)
+    summary, header, *rows = a.file.read().splitlines()
+    expect([summary, header], [ANNS.format(1), "ROWS 3"])
+    expect([row.split()[1] for row in rows], ["south", "center", "north"])
+
+
+@case
+def eight_cursors(process, bob, a, b, c, d):
+    open_cursors(a, 4)
+    open_cursors(b, 4)
+    expect(c.ask(SHORT), FULL)
+    expect(bob.ask(SHORT), BOBS.format(1))
+    a.ok("CLOSE 2")
+    expect(c.ask(f"COMPARE nosuch {STUDY}"), "ERR missing you have no scenario nosuch")
+    open_cursors(c, 1)
+    expect(a.ask(SHORT), FULL)
+    b.hang_up()
+    expect(once_there_is_room(a, SHORT), ANNS.format(5))
+
+
+@case
+def a_comparison_counts_until_it_is_canceled(process, bob, a, b, c, d):
+    open_cursors(a, 4)
+    open_cursors(b, 3)
+    c.begin(LONG)
+    d.socket.settimeout(5)
+    expect(d.ask(SHORT), FULL)
+    expect(d.ask(f"CANCEL\n{SHORT}"), "OK canceled=1")
+    expect(d.receive(), ANNS.format(1))
+
+
+@case
+def twelve_at_once(process, bob, a, b, c, d):
+    clients = [Client("ann") for _ in range(12)]
+    for client in clients:
+        client.send(SHORT)
+    expect(sorted(client.receive() for client in clients), [FULL] * 4 + [ANNS.format(1)] * 8)
