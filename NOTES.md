@@ -63,5 +63,9 @@ There are none.
 - A planner may have 8 cursors, and a connection 4. A comparison counts as one of the 8 while it's
   running or waiting, even if its client has gone. It stops counting when it's refused or canceled,
   and a cursor does when it's closed or its connection ends.
+- If a client hangs up during a comparison, its connection's other cursors are closed within about a
+  second. But if it sent more requests first, it may still be reading, so they stay until those are
+  answered. During any other request, they stay until that's done.
+- `CANCEL` doesn't reach a `COMPARE` that's still queued behind another request on its connection.
 - A `COMPARE` that would go over either limit is refused at once, before its scenario is looked for.
   If it would go over both, the refusal names the planner's. No cursor is closed to make room.

@@ -6,6 +6,7 @@ import tasks
 import ./rejection { Rejection }
 
 const max_per_planner = 8
+const check_interval = 250ms
 const canceled = tasks.Notify.new()
 
 pub shared port Quotas = Ledger { reserve, is_comparing, finish, cancel, release }
@@ -24,10 +25,21 @@ pub fn Hold.new(planner: Str) -> Hold {
 
 type Outcome<T> = answered(T) | refused(Rejection)
 
-// Runs the comparison that this place is for, and stops it if its planner cancels.
-pub fn Hold.unless_canceled<T: Owned>(self, compare: concurrent fn() -> T fails Rejection) -> T {
+// Runs the comparison that this place is for, and stops it if its planner cancels. Until it ends,
+// `meanwhile` is called a few times a second.
+pub fn Hold.unless_canceled<T: Owned>(
+  self,
+  compare: concurrent fn() -> T fails Rejection,
+  meanwhile: fn(),
+) -> T {
   (_, outcome) = tasks.race(
-    () => canceled.wait_until(forever, () => not Quotas.is_comparing(@planner, @id)),
+    () => while not canceled.wait_until(
+      check_interval,
+      () => not Quotas.is_comparing(@planner, @id),
+    ) {
+      if tasks.is_canceled() { break }
+      meanwhile()
+    },
     () => Outcome.answered(compare() catch rejection { return Outcome<T>.refused(rejection) }),
   )
 

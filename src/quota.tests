@@ -16,11 +16,14 @@ test "a planner's places are given back when a panic ends their connection" {
 
 // Returns how a comparison ends, if its work takes this long and can't be interrupted.
 fn ending(hold: Hold, duration: Duration, is_refused: Bool) -> Text {
-  hold.unless_canceled<Text>(() => {
-    _ = tasks.uncanceled(1m, () => tasks.sleep(duration))
-    if is_refused { fail Rejection(:missing, "") }
-    "answered"
-  }) catch rejection {
+  hold.unless_canceled<Text>(
+    () => {
+      _ = tasks.uncanceled(1m, () => tasks.sleep(duration))
+      if is_refused { fail Rejection(:missing, "") }
+      "answered"
+    },
+    () => {},
+  ) catch rejection {
     rejection.code.name
   }
 }

@@ -26,8 +26,9 @@ pub type Session { planner: Text, cursors: Map<Size, OpenCursor> = Map(), last_c
 
 pub fn Session.new(planner: Str) -> Session { Session { planner } }
 
-// A write returns only once it's on disk, and a read sees only what's on disk.
-pub fn Session.run(edit self, request: Request) -> Reply {
+// A write returns only once it's on disk, and a read sees only what's on disk. `has_hung_up` says
+// whether this is the last request that the client can make.
+pub fn Session.run(edit self, request: Request, has_hung_up: fn() -> Bool) -> Reply {
   match request {
     :create(name) => {
       id = @scenario_id(name)
@@ -76,7 +77,7 @@ pub fn Session.run(edit self, request: Request) -> Reply {
       id = @scenario_id(name)
       :rows(read(state => listing(state.scenario_items(id, selection))))
     }
-    :compare(name, study) => @compare(@scenario_id(name), study)
+    :compare(name, study) => @compare(@scenario_id(name), study, has_hung_up)
     :cancel => :ok("canceled={Quotas.cancel(@planner)}")
     :next(id, count) => :rows(@cursor(id).next_page(count))
     :rewind(id, order) => {
@@ -106,15 +107,17 @@ pub fn Session.run(edit self, request: Request) -> Reply {
   }
 }
 
-fn Session.compare(edit self, id: ScenarioId, study: Study) -> Reply {
+fn Session.compare(edit self, id: ScenarioId, study: Study, has_hung_up: fn() -> Bool) -> Reply {
   hold = Hold(@planner)
   if @cursors.size >= max_cursors {
     fail Rejection(:full, "a connection may have {max_cursors} cursors, so close one")
   }
 
-  compared = hold.unless_canceled(() => {
-    in_turn(id.planner, () => Comparison(study, read(state => Networks(state, id, study))))
-  })
+  // A comparison may outlast its client by many minutes, but the client's cursors mustn't.
+  compared = hold.unless_canceled(
+    () => in_turn(id.planner, () => Comparison(study, read(state => Networks(state, id, study)))),
+    meanwhile: () => if has_hung_up() { @cursors.clear() },
+  )
 
   @last_cursor += 1
   summary = "cursor={@last_cursor} {compared.summary()}"

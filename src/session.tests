@@ -33,7 +33,7 @@ test "a cancel ends the wait for either kind of turn, and frees the turns that w
     () => tasks.map_index(planners.size, i => {
       _ = tasks.sleep(1s * i)
       ending = Hold(planners[i])
-          .unless_canceled(() => compare_slowly(planners[i], 5m)) catch rejection {
+          .unless_canceled(() => compare_slowly(planners[i], 5m), () => {}) catch rejection {
         rejection.code.name
       }
 

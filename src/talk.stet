@@ -12,6 +12,8 @@ import ./words { max_line_size }
 
 const max_login_size = 1_024
 const signed_in_idle_timeout = 30m
+const max_read_ahead = 64_000  // The listener leaves input unread beyond about this much.
+const never_woken = tasks.Notify.new()
 
 pub const options: listener.Options = listener.Options {
   idle_timeout: 30s,
@@ -32,7 +34,7 @@ pub fn handle_connection(edit connection: listener.Connection, tokens: config.To
 
   connection.send("OK planner={planner}\n")
   connection.idle_timeout = signed_in_idle_timeout
-  var session = Session(planner)
+  var session = Session(planner), input = Input.open
   loop {
     connection.mark_idle()  // A shutdown doesn't wait for a connection that is between requests.
     line = read_line(edit connection)
@@ -40,7 +42,10 @@ pub fn handle_connection(edit connection: listener.Connection, tokens: config.To
 
     connection.flush()  // This request may take a while, and earlier replies shouldn't wait for it.
 
-    reply = session.run(protocol.parse(line, () => read_line(edit connection))) catch e {
+    reply = session.run(
+      protocol.parse(line, () => read_line(edit connection)),
+      () => has_hung_up(edit connection, edit input),
+    ) catch e {
       match e {
         listener.EndReason(reason) => fail reason
         Rejection(rejection) => {
@@ -70,6 +75,29 @@ pub fn handle_connection(edit connection: listener.Connection, tokens: config.To
 
 fn read_line(edit connection: listener.Connection) -> Text {
   connection.read_line(max_line_size).utf8_lossy()
+}
+
+// What's known of the client's sending side, since the listener reports a close only once. It's
+// `closed` only if all that the client sent has been buffered.
+type Input = open | closed | reset
+
+// Returns whether the client can make no more requests, without waiting. One that has closed its
+// sending side may still be reading, so the requests that it sent first have to be answered.
+fn has_hung_up(edit connection: listener.Connection, edit input: Input) -> Bool {
+  if input is :open {
+    // The comparison may end during this check, and that mustn't be taken for a broken connection.
+    seen = tasks.uncanceled(
+      forever,
+      () => connection.wait_for(never_woken, 0s, () => false),
+    ) catch reason {
+      if reason is :aborted { input = :reset }
+      return input is :reset
+    }
+
+    if seen is :peer_closed and connection.buffered_size() < max_read_ahead { input = :closed }
+  }
+
+  input is :reset or (input is :closed and not connection.buffered().trim_start().has('\n'))
 }
 
 // Reads the first line, and returns the name of the planner whose token it holds.

@@ -4,6 +4,7 @@ import os
 import select
 import shutil
 import socket
+import struct
 import sys
 import time
 
@@ -146,3 +147,65 @@ def twelve_at_once(process, bob, a, b, c, d):
     for client in clients:
         client.send(SHORT)
     expect(sorted(client.receive() for client in clients), [FULL] * 4 + [ANNS.format(1)] * 8)
+
+
+def leave_during_a_comparison(leave, a, b, c, d):
+    """A's three cursors stop counting when its client leaves, but its comparison goes on."""
+    open_cursors(a, 3)
+    open_cursors(b, 4)
+    a.begin(LONG)
+    expect(c.ask(SHORT), FULL)
+    leave()
+    time.sleep(2)
+    waiting = [c, Client("ann"), Client("ann")]
+    for client in waiting:
+        client.begin(SHORT)
+    expect(d.ask(SHORT), FULL)
+    expect(d.ask("CANCEL"), "OK canceled=4")
+    expect([client.receive() for client in waiting], [CANCELED] * 3)
+
+
+@case
+def cursors_of_a_client_that_hangs_up_while_comparing(process, bob, a, b, c, d):
+    leave_during_a_comparison(a.hang_up, a, b, c, d)
+
+
+@case
+def cursors_of_a_client_that_is_reset_while_comparing(process, bob, a, b, c, d):
+    def reset():
+        a.send("NEXT 1 1")
+        a.socket.setsockopt(socket.SOL_SOCKET, socket.SO_LINGER, struct.pack("ii", 1, 0))
+        a.hang_up()
+
+    leave_during_a_comparison(reset, a, b, c, d)
+
+
+@case
+def a_script_keeps_its_cursors_until_its_last_request(process, bob, a, b, c, d):
+    open_cursors(a, 3)
+    open_cursors(b, 4)
+    a.begin(f"{LONG}\nNEXT 1 1\n{LONG}\n")
+    a.socket.shutdown(socket.SHUT_WR)
+    time.sleep(1)
+    expect(c.ask(SHORT), FULL)
+    expect(c.ask("CANCEL"), "OK canceled=1")
+    expect([a.receive(), a.receive(), a.receive().split()[1]], [CANCELED, "ROWS 1", "south"])
+
+    time.sleep(2)
+    c.begin(SHORT)
+    expect(d.ask("CANCEL"), "OK canceled=2")
+    expect(c.receive(), CANCELED)
+    expect(a.file.read(), f"{CANCELED}\n")
+
+
+@case
+def a_script_keeps_its_cursors_if_the_server_has_not_read_it_all(process, bob, a, b, c, d):
+    open_cursors(a, 2)
+    open_cursors(b, 2)
+    for client, filler in [(a, "\n" * 70_000), (b, "CLOSE 2".ljust(65_536))]:
+        client.begin(f"{LONG}\n{filler}\nNEXT 1 1")
+        client.socket.shutdown(socket.SHUT_WR)
+    time.sleep(2)
+    expect(c.ask("CANCEL"), "OK canceled=2")
+    for client, replies in [(a, [CANCELED, "ROWS 1"]), (b, [CANCELED, "OK closed", "ROWS 1"])]:
+        expect(client.file.read().splitlines()[:-1], replies)
