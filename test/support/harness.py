@@ -35,12 +35,14 @@ def timed(label):
 
 
 def assert_idle(process):
-    """Checks that the server uses next to no processor time for half a second."""
+    """Checks that the server computes next to nothing for half a second.
+
+    The kernel's time is left out, since freed memory goes back to it about two seconds later.
+    """
 
     def seconds():
         with open(f"/proc/{process.pid}/stat") as stat:
-            ticks = stat.read().rpartition(")")[2].split()[11:13]
-        return sum(map(int, ticks)) / os.sysconf("SC_CLK_TCK")
+            return int(stat.read().rpartition(")")[2].split()[11]) / os.sysconf("SC_CLK_TCK")
 
     before = seconds()
     time.sleep(0.5)
