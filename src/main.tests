@@ -620,6 +620,50 @@ test "of twelve comparisons that a planner asks for at once, eight get a cursor"
   })
 }
 
+// The model is just the numbers of each connection's cursors, and the last number that it used.
+test "planners who compare, close, cancel and hang up in any order are refused just at a limit" (
+  seed: u32,
+) {
+  with_plans(() => {
+    connections: List<Text> = ["a", "b", "c", "d", "bob"]
+    var rng = random.new(seed), open = List.filled(5, List<Int>()), last = List.filled(5, 0)
+    for _ in 0..80 {
+      at = rng.below(5)
+      connection = connections[at]
+      held = if connection == "bob" { open[at].size } else { open[..4].sum(it => it.size) }
+      match rng.below(12) {
+        0 => {
+          close(connection)
+          sign_in(connection, if connection == "bob" { "bob" } else { "ann" })
+          open[at].clear()
+          last[at] = 0
+        }
+        1 => { expect send(connection, "CANCEL") == "OK canceled=0" }
+        2 | 3 => {
+          number = 1 + rng.below(last[at] + 1)
+          expect (send(connection, "CLOSE {number}") == "OK closed") == open[at].has(number)
+          open[at].retain(it => it != number)
+        }
+        else => {
+          scenario = if rng.below(4) == 0 { "nosuch" } else { "plan" }
+          reply = send(connection, "COMPARE {scenario} {study}")
+          if held == 8 {
+            expect reply == too_many
+          } else if open[at].size == 4 {
+            expect reply.starts_with("ERR full a connection may have 4 ")
+          } else if scenario == "nosuch" {
+            expect reply.starts_with("ERR missing")
+          } else {
+            last[at] += 1
+            open[at].push(last[at])
+            expect reply.starts_with("OK cursor={last[at]} ")
+          }
+        }
+      }
+    }
+  })
+}
+
 // ## Canceling
 // Work takes no time here, so session.tests and test/cancel.py have the long comparisons.
 
