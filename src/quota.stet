@@ -32,14 +32,14 @@ pub fn Hold.unless_canceled<T: Owned>(
   compare: concurrent fn() -> T fails Rejection,
   meanwhile: fn(),
 ) -> T {
+  // **One ending.** There's an answer only if no CANCEL counted the comparison, and one that did
+  // count it is always reported.
+  claim Quotas.finish.calls.size == 1
+  claim if succeeds { Quotas.finish(@planner, @id) returned true }
+  claim if Quotas.finish returned false { fails Rejection { code: :canceled, .. } }
+
   (_, outcome) = tasks.race(
-    () => while not canceled.wait_until(
-      check_interval,
-      () => not Quotas.is_comparing(@planner, @id),
-    ) {
-      if tasks.is_canceled() { break }
-      meanwhile()
-    },
+    () => @wait_for_cancel(meanwhile),
     () => Outcome.answered(compare() catch rejection { return Outcome<T>.refused(rejection) }),
   )
 
@@ -52,16 +52,46 @@ pub fn Hold.unless_canceled<T: Owned>(
   }
 }
 
+// Also returns when the task is canceled, as it is once the comparison has ended.
+fn Hold.wait_for_cancel(self, meanwhile: fn()) {
+  while not canceled.wait_until(check_interval, () => not Quotas.is_comparing(@planner, @id)) {
+    if tasks.is_canceled() { return }
+    meanwhile()
+  }
+}
+
 // ## The ledger
 
 // Ids aren't used again, so releasing one twice, or after a cancel, can't free another's place.
 type Account { last_id: Size = 0, comparing: Set<Size> = Set(), finished: Set<Size> = Set() }
+  // **The limit.** It's README.md's number, so that a slip in the constant can't change this too.
+  claim @comparing.size + @finished.size <= 8
+  claim every id in @comparing { id <= @last_id and not @finished.has(id) }
+  claim every id in @finished { id <= @last_id }
 
 pub type Ledger { accounts: Map<Text, Account> = Map() }
+  claim every method {
+    every planner: Text { @of(planner).last_id >= (old self).of(planner).last_id }
+  }
 
 pub fn Ledger.new() -> Ledger { Ledger {} }
 
+spec fn Ledger.of(self, planner: Str) -> Account { @accounts.get(planner) else Account {} }
+
+// **Privacy.** Each method's answer is also claimed in terms of this one planner's account.
+spec fn Ledger.kept_others(self, before: Ledger, planner: Str) -> Bool {
+  every other: Text { other == planner or identical(@of(other), before.of(other)) }
+}
+
 fn Ledger.reserve(edit self, planner: Str) -> Size? {
+  spec was = (old self).of(planner)
+  claim @kept_others(old self, planner) and @of(planner).finished == was.finished
+  claim (result is none) == (was.comparing.size + was.finished.size == 8)
+  claim if result is some(id) { id == was.last_id + 1 }
+  claim every it: Size {
+    @of(planner).comparing.has(it) == (was.comparing.has(it) or result == it)
+  }
+
   edit account = @accounts.get_or_insert(planner, Account {})
   if account.comparing.size + account.finished.size >= max_per_planner { return none }
 
@@ -71,11 +101,20 @@ fn Ledger.reserve(edit self, planner: Str) -> Size? {
 }
 
 fn Ledger.is_comparing(self, planner: Str, id: Size) -> Bool {
+  claim result == @of(planner).comparing.has(id)
+
   @accounts.get(planner) is some(account) and account.comparing.has(id)
 }
 
 // Returns false if the comparison was canceled first.
 fn Ledger.finish(edit self, planner: Str, id: Size) -> Bool {
+  spec was = (old self).of(planner)
+  claim @kept_others(old self, planner) and result == was.comparing.has(id)
+  claim every it: Size {
+    @of(planner).comparing.has(it) == (was.comparing.has(it) and it != id)
+      and @of(planner).finished.has(it) == (was.finished.has(it) or (result and it == id))
+  }
+
   edit account = @accounts.get(planner) else return false
   if not account.comparing.has(id) { return false }
 
@@ -86,6 +125,10 @@ fn Ledger.finish(edit self, planner: Str, id: Size) -> Bool {
 
 // Stops the planner's comparisons, which stop counting at once. Returns how many there were.
 fn Ledger.cancel(edit self, planner: Str) -> Size {
+  spec was = (old self).of(planner)
+  claim @kept_others(old self, planner) and result == was.comparing.size
+  claim @of(planner).comparing.is_empty() and @of(planner).finished == was.finished
+
   edit account = @accounts.get(planner) else return 0
   count = account.comparing.size
   account.comparing.clear()
@@ -94,6 +137,13 @@ fn Ledger.cancel(edit self, planner: Str) -> Size {
 }
 
 fn Ledger.release(edit self, planner: Str, id: Size) {
+  spec was = (old self).of(planner)
+  claim @kept_others(old self, planner)
+  claim every it: Size {
+    @of(planner).comparing.has(it) == (was.comparing.has(it) and it != id)
+      and @of(planner).finished.has(it) == (was.finished.has(it) and it != id)
+  }
+
   edit account = @accounts.get(planner) else return
   account.comparing.swap_remove(id)
   account.finished.swap_remove(id)

@@ -108,6 +108,13 @@ pub fn Session.run(edit self, request: Request, has_hung_up: fn() -> Bool) -> Re
 }
 
 fn Session.compare(edit self, id: ScenarioId, study: Study, has_hung_up: fn() -> Bool) -> Reply {
+  // A COMPARE that's refused or canceled opens no cursor, and uses up no number.
+  claim @last_cursor == old @last_cursor + (if succeeds { 1 } else { 0 })
+  claim if succeeds { @cursors.has(@last_cursor) }
+  claim if fails {
+    every number: Size { not @cursors.has(number) or (old @cursors).has(number) }
+  }
+
   hold = Hold(@planner)
   if @cursors.size >= max_cursors {
     fail Rejection(:full, "a connection may have {max_cursors} cursors, so close one")
