@@ -60,12 +60,11 @@ There are none.
 - `CANCEL` stops all of a planner's comparisons that are running or waiting, and nothing else. Within
   about two seconds their turns and memory are free. Each is counted by one `CANCEL`, is answered by
   `ERR canceled` and uses up no cursor number. One that finishes first keeps its answer.
-- A planner may have 8 cursors, and a connection 4. A comparison counts as one of the 8 while it's
-  running or waiting, even if its client has gone. It stops counting when it's refused or canceled,
-  and a cursor does when it's closed or its connection ends.
+- A comparison stops counting toward its planner's 8 cursors as soon as it's refused or canceled, and
+  a cursor does when it's closed or its connection ends. If a client vanishes without closing its
+  connection, that takes the 30 minutes of silence.
 - If a client hangs up during a comparison, its connection's other cursors are closed within about a
   second. But if it sent more requests first, it may still be reading, so they stay until those are
   answered. During any other request, they stay until that's done.
-- `CANCEL` doesn't reach a `COMPARE` that's still queued behind another request on its connection.
 - A `COMPARE` that would go over either limit is refused at once, before its scenario is looked for.
   If it would go over both, the refusal names the planner's. No cursor is closed to make room.

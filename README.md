@@ -44,6 +44,7 @@ After `ERR unsure`, or no reply, a write may or may not have been saved.
 | `LIST baseline\|scenario [selection]` | Lists a network's items, as edits that can be loaded again |
 | `CHANGES scenario` | Lists what the scenario changes |
 | `COMPARE scenario FROM time TO time EVERY seconds WITHIN seconds RIDES n` | Measures access in the baseline and the scenario, and opens a cursor with the largest gain first |
+| `CANCEL` | Stops all of your comparisons that are running or waiting, and gives their number as `OK canceled=n` |
 | `NEXT cursor count` | Gives the next neighborhoods, or `ROWS 0` at the end |
 | `REWIND cursor gains\|losses` | Starts again, with the largest gain or loss first |
 | `EXAMPLES cursor neighborhood` | Shows a journey that's `GAINED`, one that's `LOST` and one that's `KEPT`, where there is one |
@@ -65,6 +66,14 @@ A selection is `PLACE [name]`, `TRIP [line [name]]` or `WALK [from [to]]`, so `R
 all of line 12. A name is up to 64 letters, digits or `_-.:/`. A time is `HH:MM` or `HH:MM:SS`, and
 goes on past midnight as far as `47:59:59`.
 
+## Calling off a comparison
+A connection answers in order, so send `CANCEL` on another one. Each `COMPARE` that it stops gets
+`ERR canceled`, and opens no cursor. That connection keeps its cursors, and goes on to its next request,
+even if that's another `COMPARE`.
+
+Hanging up doesn't cancel, since a script that closes its sending side still gets its replies. If
+you've hung up on a comparison, sign in again and send `CANCEL`.
+
 ## How access is measured
 A journey is any series of walks and rides that takes at most `WITHIN` seconds, waits included, and
 boards at most `RIDES` vehicles. The first vehicle can be boarded on the second that you reach its
@@ -78,12 +87,17 @@ averaged over the departure times.
 - A planner may have 100 scenarios, holding 1,000,000 changes and 4,000,000 calls in all.
 - A line may have 64 KiB, and a `LOAD` 50,000 lines and 16 MiB. Its edits may touch 2,000,000 items
   and write 8,000,000 calls, counting repeats. `REMOVE TRIP` touches every trip, for example.
-- A comparison may have 180 departure times and 20 rides, and run for 10 minutes. A connection may
-  have 4 cursors. If open cursors fill the server's memory, the largest connections are reset.
+- A comparison may have 180 departure times and 20 rides, and run for 10 minutes.
+- A planner may have 8 cursors, and 4 on one connection. A comparison counts as one of the 8 while it's
+  running or waiting, even if its client has gone. A `COMPARE` that would go over gets `ERR full`.
 
 On four cores, comparing 900 neighborhoods at 6 departure times, over 3,600 stops and 12,000 trips,
 takes about a second. Writes take turns, so committing the largest network holds up the others for 5 to
 10 seconds, and the largest `LOAD` for about 15. Working with that network takes about 2 GB.
+
+One planner's 8 cursors on the largest network take about 3.3 GB, and about 4.1 GB while the last is
+being made. That's with 400,000 trips of the longest names, as slow/cursors.py measures. Allow that for
+each planner, since if cursors fill the server's memory, the largest connections are reset.
 
 ## What's proved
 The proofs begin once a request has been parsed and its planner is known, and they end before the
@@ -118,6 +132,12 @@ of time, memory or a request that panics.
 - Once someone commits an item that you've changed, your commit can't alter that item until you edit
   it again, whatever is committed later. Its conflict is listed unless the baseline agrees with you.
 
+**Cursors and canceling.** The server keeps a count of each planner's cursors and unfinished comparisons.
+- That count never passes 8, and it has room for another comparison whenever it's below 8.
+- Canceling takes exactly the unfinished comparisons out of the count, and gives their number.
+- No step in one planner's count changes another's, or has an answer that depends on another's.
+- A `COMPARE` that ends in an error opens no cursor and uses up no number.
+
 **Privacy.**
 - Creating, editing or dropping a scenario leaves the baseline and every other scenario as they were.
   A commit leaves other scenarios' changes alone.
@@ -142,6 +162,10 @@ The rest is only tested:
   as early as any can is proved once the places are numbered, and tested on the named items.
 - Fixed cases cover signing in, timeouts, quotas, requests that race, which of the two networks
   `JOURNEY` uses, and a comparison's summary, means and lines.
+- Fixed cases, races and random requests cover that the count follows the cursors as they're opened and
+  closed, however a connection ends, and that just the comparisons that a `CANCEL` counted get
+  `ERR canceled`. That their work stops in two seconds and their memory is used again is tested on the
+  built program. For the largest network that's in slow/cursors.py, which has to be run by hand.
 - The work that a `LOAD` takes, and its limits, are tested on the built program.
 
 A comparison is tested to wait 10 minutes for its turn, and to be refused if it runs out of time.
