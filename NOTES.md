@@ -18,6 +18,12 @@ There are none.
    left behind.
 9. I never have more than 8 cursors, however my requests race, and I'm never refused for one that I
    no longer have.
+10. A `LINE` edit alters or removes only the trips that it picks, and never makes a trip that goes
+    back in time.
+11. A headway that divides every gap between the picked trips only adds trips, so it never reduces
+    anyone's access.
+12. My commit never mixes my `LINE` edits with a later commit on that line without my being told,
+    even across a restart.
 
 ## Other rules
 - A neighborhood's access is the mean of the jobs that it reaches at each departure time.
@@ -42,12 +48,27 @@ There are none.
   commit of that item.
 - `REMOVE` covers the items that are there at the time. A trip that someone later commits on the same
   line stays.
-- `SERVICE` replaces only the trips of the same names. To change a headway, remove the old ones first.
-  It's refused if a trip's name, with its time, or a trip's line in a listing would be too long.
+- `SERVICE` replaces only the trips of the same names. To change a headway, use `LINE … EVERY`.
+- `SERVICE` and `LINE` get `ERR bad` if a trip's name, with its time, would be too long, and
+  `ERR full` if its line in a listing would be.
+- A `LINE` edit has to fit the planner's quotas once it's whole, so the trips that it shortens or
+  removes make room for the others.
+- Toward a `LOAD`'s limits, a `LINE` touches the trips that `REMOVE TRIP line` would, which include
+  those that are removed already, and each trip of a new name. It writes as many calls as the whole
+  line has before it or after it, whichever is more.
+- A copy that `EVERY` makes may take the name of a trip that goes. Picked trips that leave together at
+  one of its times all stay, and a trip that stays isn't edited.
 - An item is in conflict if anyone has committed it since I changed it, even if later commits left it
   as it was at first, or took it out again.
 - Two planners who make the very same change aren't in conflict. A scenario that's in conflict can
   still be compared, with its own edits winning.
+- A scenario watches a line from its first `LINE` edit there, until an edit of any kind leaves it with
+  no changes on that line, even partway through a `LOAD`. So a `LINE` edit that changes nothing on an
+  unchanged line begins no watch.
+- A watched line is in conflict once a commit has any trip of it, unless my trips on it are just the
+  baseline's. As with an item, that's so even if the commit left the trip as it was, or was undone.
+- A `LINE` edit doesn't count as making an edit again, for a line or a trip. Writing a trip again
+  settles that trip, but not its line.
 - A cursor ranks by exact totals, with ties by name. The means that it shows are each rounded to two
   decimals, so `change` may be 0.01 away from `after` less `before`.
 - A neighborhood that's in only one of the two networks has no access in the other. Its residents are
