@@ -1,4 +1,5 @@
 // The edits that a planner can make to a scenario.
+import ./lines { LineEdit }
 import ./network { Call, Item, Key, Trip }
 import ./rejection { Rejection }
 import ./words { Name, Time }
@@ -16,6 +17,7 @@ pub data Service { first: Trip, headway: Int, last_start: Time } where headway >
 pub type Edit =
   | put(Item)  // Adds the item, or replaces the one that has its key.
   | put_service(Service)
+  | line(LineEdit)
   | remove(Selection)
   | revert(Selection)  // Goes back to what the baseline has.
 
@@ -23,6 +25,7 @@ pub fn parse(line: [Str]) -> Edit {
   match line {
     ["REMOVE", _, ..] => :remove(parse_selection(line[1..]))
     ["REVERT", _, ..] => :revert(parse_selection(line[1..]))
+    ["LINE", ..] => :line(lines.parse(line[1..]))
     ["SERVICE", line_name, name, "EVERY", headway, "UNTIL", last_start, ..] => {
       first = network.parse_trip(line_name, name, line[7..])
       service = Service {
@@ -98,12 +101,7 @@ pub fn Service.trip(self, number: Size) -> Trip {
 
   name = words.name("{@first.name}-{words.time_text(calls[0].departs)}")
   trip = Trip { line: @first.line, name, calls }
-
-  // Its times may gain seconds, and its line in a listing has to load again.
-  if Item.trip(trip).line().size > words.max_line_size {
-    fail Rejection(:full, "TRIP {trip.line} {trip.name} would be too long for a line")
-  }
-
+  trip.check_listing()
   trip
 }
 
@@ -123,10 +121,12 @@ pub spec fn Selection.covers(self, key: Key) -> Bool {
   }
 }
 
+// What a LINE edit does depends on the trips that it finds, so here it touches its whole line.
 pub spec fn Edit.touches(self, key: Key) -> Bool {
   match self {
     :put(item) => key == item.key()
     :put_service(service) => any number in 0..service.count() { service.is_key(number, key) }
+    :line(line_edit) => key.0 == "TRIP" and key.1 == line_edit.line
     :remove(selection) | :revert(selection) => selection.covers(key)
   }
 }
@@ -139,6 +139,7 @@ pub spec fn Edit.leaves(self, in_baseline: Item?, after: Item?) -> Bool {
       after is some(:trip(trip))
         and any number in 0..service.count() { service.is_trip(number, trip) }
     }
+    :line(_) => true
     :remove(_) => after is none
     :revert(_) => after == in_baseline
   }

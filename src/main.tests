@@ -420,6 +420,70 @@ test "planners who edit and commit in any order get the model's replies" (seed: 
   })
 }
 
+// ## Editing a line
+
+const line_town = """
+  STOP a 60
+  STOP b 60
+  STOP c 60
+  STOP d 60
+  STOP e 60
+  STOP x 60
+  NEIGHBORHOOD north 2000 0
+  NEIGHBORHOOD south 3000 0
+  NEIGHBORHOOD center 100 9000
+  WALK north b 60
+  WALK south x 60
+  WALK d center 60
+  TRIP 1 o1 a@07:00 b@07:05-07:06 c@07:10-07:11 d@07:20
+  TRIP 1 o2 a@07:30 b@07:37 c@07:45 d@07:55
+  TRIP 1 i1 d@08:00 c@08:09-08:10 b@08:15 a@08:20
+  """
+
+// Runs a scene in which that town is baseline 1, and each planner has an empty scenario p.
+fn with_line(scene: fn()) {
+  with_server(() => {
+    publish(line_town)
+    for planner in ["ann", "bob"] { expect send(planner, "CREATE p") == "OK created" }
+    scene()
+  })
+}
+
+test "SCALE retimes a trip's first stretch, and SHIFT moves the whole trip" {
+  with_line(() => {
+    expect send("ann", "EDIT p LINE 1 b d BETWEEN 07:06 07:36 SCALE 50") == "OK changes=1"
+    expect send("ann", "EDIT p LINE 1 d a SHIFT -90") == "OK changes=2"
+    expect send("ann", "LIST p TRIP 1 i1")
+      == "ROWS 1\nTRIP 1 i1 d@07:58:30 c@08:07:30-08:08:30 b@08:13:30 a@08:18:30"
+    expect send("ann", "EDIT p LINE 1 d a SHIFT 90") == "OK changes=1"
+
+    edit_all("ann", "p", [
+      "TRIP 2 r a@09:00 b@09:00:05 a@09:00:10 b@09:01 a@09:02",
+      "LINE 2 a a SCALE 50",
+    ])
+    expect send("ann", "CHANGES p") == """
+      ROWS 2
+      TRIP 1 o1 a@07:00 b@07:05-07:06 c@07:08-07:09 d@07:13:30
+      TRIP 2 r a@09:00 b@09:00:03 a@09:00:06 b@09:00:56 a@09:01:56
+      """
+  })
+}
+
+test "a LINE edit that's refused changes nothing" {
+  with_line(() => {
+    for (line, reply) in [
+      ("9 a d SHIFT 60", "missing line 9 has no such trip from a to d"),
+      ("1 a x SHIFT 60", "missing line 1 has no such trip from a to x"),
+      ("1 a a SHIFT 60", "missing line 1 has no such trip from a to a"),
+      ("1 a d BETWEEN 07:00:01 07:29:59 SHIFT 60", "missing line 1 has no such trip from a to d"),
+      ("1 a d BETWEEN 08:00 07:00 SHIFT 60", "bad BETWEEN can't end before it starts"),
+      ("1 a d SHIFT -25201", "bad a trip's times have to be from 00:00 to 47:59:59"),
+    ] {
+      expect send("ann", "EDIT p LINE {line}\nCHANGES p") == "ERR {reply}\nROWS 0"
+    }
+  })
+}
+
 // ## Comparisons
 
 // Line 1 takes north to the center. South has no service.

@@ -53,11 +53,13 @@ pub type Key = (Text, Text, Text)
 
 pub fn place_key(name: Str) -> Key { ("PLACE", name, "") }
 
+pub fn Trip.key(self) -> Key { ("TRIP", @line, @name) }
+
 pub fn Item.key(self) -> Key {
   match self {
     :place(place) => place_key(place.name)
     :walk(walk) => ("WALK", walk.from, walk.to)
-    :trip(trip) => ("TRIP", trip.line, trip.name)
+    :trip(trip) => trip.key()
   }
 }
 
@@ -208,14 +210,24 @@ pub fn Item.line(self) -> Text {
       "NEIGHBORHOOD {name} {residents} {jobs}"
     }
     :walk(walk) => "WALK {walk.from} {walk.to} {walk.seconds}"
-    :trip(trip) => {
-      var text = "TRIP {trip.line} {trip.name}"
-      for call in trip.calls {
-        text.add(" {call.stop}@{time_text(call.arrives)}")
-        if call.departs != call.arrives { text.add("-{time_text(call.departs)}") }
-      }
+    :trip(trip) => trip.listing()
+  }
+}
 
-      text
-    }
+fn Trip.listing(self) -> Text {
+  var text = "TRIP {@line} {@name}"
+  for call in @calls {
+    text.add(" {call.stop}@{time_text(call.arrives)}")
+    if call.departs != call.arrives { text.add("-{time_text(call.departs)}") }
+  }
+
+  text
+}
+
+// A trip that the server makes has to load again from a listing. Even one that's only moved may
+// not, since its times may gain seconds.
+pub fn Trip.check_listing(self) {
+  if @listing().size > words.max_line_size {
+    fail Rejection(:full, "TRIP {@line} {@name} would be too long for a line")
   }
 }

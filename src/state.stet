@@ -11,7 +11,8 @@ import sorted
 import server/saved_state
 import server/store
 import ./edits { Edit, Selection }
-import ./network { Item, Key, PlaceKind }
+import ./lines { LineEdit }
+import ./network { Item, Key, PlaceKind, Trip }
 import ./rejection { Rejection }
 import ./words { Name }
 
@@ -471,10 +472,11 @@ fn Draft.apply(edit self, state: State, next: Edit) {
         @set(state, item.key(), item)
       }
     }
+    :line(line_edit) => @rewrite_line(state, line_edit)
     :remove(selection) => {
       // This includes what's removed already, since removing it again settles a conflict.
       published = state.published_in(selection).keys()
-      added = @edited_keys(state, selection).filter(key => not state.baseline.has(key))
+      added = @added_keys(state, selection)
       if published.is_empty() and not @changes_any(state, added) {
         fail Rejection(:missing, "there's nothing like that to remove")
       }
@@ -505,10 +507,36 @@ fn Draft.apply(edit self, state: State, next: Edit) {
   }
 }
 
+fn Draft.rewrite_line(edit self, state: State, line_edit: LineEdit) {
+  selection = Selection.under("TRIP", line_edit.line)
+  keys = state.published_in(selection).keys() + @added_keys(state, selection)
+  var trips = List<Trip>()
+  for key in keys {
+    if @item(state, key) is some(:trip(trip)) { trips.push(trip) }
+  }
+
+  for key, trip in line_edit.rewrites(trips) {
+    // This builds on the scenario's own trip, so it mustn't settle a conflict with the baseline's.
+    replaces = if @change(state, key) is some(earlier) {
+      earlier.replaces
+    } else {
+      state.last_commit(key)
+    }
+
+    item = trip.map(it => Item.trip(it))
+    @calls_written += item?.call_count() else 0
+    @put(state, key, if state.is_published(key, item) { none } else { Change { item, replaces } })
+  }
+}
+
 fn Draft.change(self, state: State, key: Key) -> Change? {
   claim identical(result, @change_at(state, key))
 
   if @changes.get(key) is some(change) { change } else { state.changes.get(@id.change_key(key)) }
+}
+
+fn Draft.item(self, state: State, key: Key) -> Item? {
+  if @change(state, key) is some(change) { change.item } else { state.baseline.get(key)?.item }
 }
 
 fn Draft.changes_any(self, state: State, keys: [Key]) -> Bool {
@@ -547,19 +575,16 @@ fn Draft.edited_keys(self, state: State, selection: Selection) -> List<Key> {
   keys
 }
 
+fn Draft.added_keys(self, state: State, selection: Selection) -> List<Key> {
+  @edited_keys(state, selection).filter(key => not state.baseline.has(key))
+}
+
 fn Draft.check_places(self, state: State, item: Item) {
   item.check_places(name => @place_kind(state, name))
 }
 
 fn Draft.place_kind(self, state: State, name: Str) -> PlaceKind? {
-  key = network.place_key(name)
-  item = if @change(state, key) is some(change) {
-    change.item
-  } else {
-    state.baseline.get(key)?.item
-  }
-
-  :place(place) = try item else return none
+  :place(place) = try @item(state, network.place_key(name)) else return none
   place.kind
 }
 
@@ -570,10 +595,14 @@ fn Draft.set(edit self, state: State, key: Key, take item: Item?) {
   claim every other: Key { other == key or @keeps(old self, other) }
 
   @calls_written += item?.call_count() else 0
-
-  // `read` doesn't copy the baseline's trip, which may be long.
-  is_same = state.baseline.read(key, published => item == published.item) else (item is none)
+  is_same = state.is_published(key, item)
   @put(state, key, if is_same { none } else { Change { item, replaces: state.last_commit(key) } })
+}
+
+// Whether the baseline has an item just like this, or lacks it if it's none.
+fn State.is_published(self, key: Key, item: Item?) -> Bool {
+  // `read` doesn't copy the baseline's trip, which may be long.
+  @baseline.read(key, published => item == published.item) else (item is none)
 }
 
 fn Draft.put(edit self, state: State, key: Key, take change: Change?) {

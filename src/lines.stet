@@ -1,0 +1,146 @@
+// The LINE edit, which changes many of a line's trips at once.
+import ./network { Call, Key, max_seconds, Trip }
+import ./rejection { Rejection }
+import ./words { Name, Time }
+
+const max_percent = 1_000
+
+pub type Percent = Int where 1 <= it <= max_percent
+
+// What's done to each picked trip.
+pub type Alteration = scale(Percent) | shift(seconds: Int)
+
+// It picks the trips whose stretch departs from `earliest` to `latest`.
+pub data LineEdit {
+  line: Name,
+  from: Name,
+  to: Name,
+  earliest: Time,
+  latest: Time,
+  action: Alteration,
+}
+
+// The trips that an edit writes, under their keys. One that it removes is none.
+pub type Rewrites = Map<Key, Trip?>
+
+// `trips` is all of the line's.
+pub fn LineEdit.rewrites(self, trips: [Trip]) -> Rewrites {
+  picks = @picks(trips)
+  if picks.is_empty() {
+    fail Rejection(:missing, "line {@line} has no such trip from {@from} to {@to}")
+  }
+
+  var rewrites = Rewrites()
+  for pick in picks {
+    trip = @action.apply(trips[pick.index], pick.stretch)
+    rewrites[trip.key()] = trip
+  }
+
+  rewrites
+}
+
+// ## Picking trips
+
+// The positions of a trip's first call at `from`, and its next at `to`.
+data Stretch { first: Size, last: Size }
+
+data Pick { index: Size, stretch: Stretch, departs: Time }
+
+fn LineEdit.picks(self, trips: [Trip]) -> List<Pick> {
+  var picks = List<Pick>()
+  for index, trip in trips {
+    stretch = @stretch(trip.calls) else continue
+    departs = trip.calls[stretch.first].departs
+    if @earliest <= departs <= @latest { picks.push(Pick { index, stretch, departs }) }
+  }
+
+  picks
+}
+
+fn LineEdit.stretch(self, calls: [Call]) -> Stretch? {
+  first = try calls.find_where(call => call.stop == @from)
+  between = try calls[first + 1..].find_where(call => call.stop == @to)
+  Stretch { first, last: first + 1 + between }
+}
+
+// ## Altering a trip
+
+// A call that's timed from the one before it, so that it moves when an earlier one does.
+pub data Hop { running: Size, stop: Name, dwell: Size = 0 }
+
+fn Alteration.apply(self, trip: Trip, stretch: Stretch) -> Trip {
+  Stretch { first, last } = stretch
+  var start: Int = trip.calls[0].arrives, hops = hops_of(trip.calls)
+  match self {
+    :scale(percent) => for edit hop in hops[first + 1..last + 1] {
+      hop.running = (hop.running * percent + 50) / 100
+    }
+    :shift(seconds) => start += seconds
+  }
+
+  altered = Trip { line: trip.line, name: trip.name, calls: calls_of(start, hops) }
+  altered.check_listing()
+  altered
+}
+
+fn hops_of(calls: [Call]) -> List<Hop> {
+  List.filled_by(calls.size, at => Hop {
+    running: if at == 0 { 0 } else { calls[at].arrives - calls[at - 1].departs },
+    stop: calls[at].stop,
+    dwell: calls[at].departs - calls[at].arrives,
+  })
+}
+
+fn calls_of(start: Int, take hops: List<Hop>) -> List<Call> {
+  var calls = List<Call>(), now = start
+  for hop in take hops {
+    arrives = checked_time(now + hop.running)
+    departs = checked_time(arrives + hop.dwell)
+    calls.push(Call { stop: hop.stop, arrives, departs })
+    now = departs
+  }
+
+  calls
+}
+
+fn checked_time(at: Int) -> Time {
+  Time.of(at) else fail Rejection(:bad, "a trip's times have to be from 00:00 to 47:59:59")
+}
+
+// ## As text
+
+// Reads the words after LINE.
+pub fn parse(arguments: [Str]) -> LineEdit {
+  [line, from, to, _, ..] =
+    arguments else fail Rejection(:bad, "write LINE line from to [BETWEEN time time] action")
+  (earliest, latest, action_at) = match arguments[3..] {
+    ["BETWEEN", low, high, ..] => (words.time(low), words.time(high), 6)
+    else => (0, words.last_time, 3)
+  }
+
+  if latest < earliest { fail Rejection(:bad, "BETWEEN can't end before it starts") }
+  LineEdit {
+    line: words.name(line),
+    from: words.name(from),
+    to: words.name(to),
+    earliest,
+    latest,
+    action: parse_action(arguments[action_at..]),
+  }
+}
+
+fn parse_action(action: [Str]) -> Alteration {
+  match action {
+    ["SCALE", percent] => :scale(words.number(percent, "a percentage", 1, max_percent))
+    ["SHIFT", seconds] => :shift(words.number(seconds, "a shift", -max_seconds, max_seconds))
+    [word, ..] if usage(word) is some(form) => fail Rejection(:bad, "write {form}")
+    else => fail Rejection(:bad, "a LINE's action is SCALE or SHIFT")
+  }
+}
+
+table usage(word: Str) -> Str? {
+  "BETWEEN" => "BETWEEN time time, once"
+  "SCALE"   => "SCALE percent"
+  "SHIFT"   => "SHIFT seconds"
+  else      => none
+}

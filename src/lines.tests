@@ -1,0 +1,56 @@
+import ./network { Item }
+
+// Returns what an edit of line 1 writes. Each trip is given as its name and its calls.
+fn rewritten(arguments: Str, trips: [Str]) -> List<Text> {
+  parsed = trips.map(trip => {
+    parts = trip.words().list()
+    network.parse_trip("1", parts[0], parts[1..])
+  })
+
+  rewrites = parse("1 {arguments}".words().list()).rewrites(parsed)
+  rewrites.keys().sorted().map(key => {
+    trip = rewrites[key] else return "{key.2} goes"
+    "{Item.trip(trip).line().trim_prefix("TRIP 1 ")}"
+  })
+}
+
+test "a LINE edit of the wrong form is refused" {
+  arguments = each(
+    "",
+    "1 a b",
+    "1 a@ b SHIFT 1",
+    "1 a b TURN 1",
+    "1 a b BETWEEN 07:00",
+    "1 a b BETWEEN 07:00 08:00",
+    "1 a b BETWEEN 07:00 48:00 SHIFT 1",
+    "1 a b SHIFT",
+    "1 a b SHIFT 1 1",
+    "1 a b SHIFT 86401",
+    "1 a b SHIFT -86401",
+    "1 a b SCALE 0",
+    "1 a b SCALE 1001",
+  )
+  expect parse(arguments.words().list()) fails Rejection { code: :bad, .. }
+}
+
+test "a trip can be moved to either end of the day, and no further" {
+  early = ["t a@23:59:59-24:01 b@24:02"]
+  expect rewritten("a b SHIFT -86399", early) == ["t a@00:00-00:01:01 b@00:02:01"]
+  expect rewritten("a b SHIFT -86400", early) fails Rejection { code: :bad, .. }
+
+  late = ["t a@23:58 b@23:59-24:00"]
+  expect rewritten("a b SHIFT 86399", late) == ["t a@47:57:59 b@47:58:59-47:59:59"]
+  expect rewritten("a b SHIFT 86400", late) fails Rejection { code: :bad, .. }
+}
+
+test "each running time is scaled by itself, to the nearest second with halves up" {
+  trips = ["t a@07:00 b@07:00:49 c@07:01:39 d@07:02:29"]
+  expect rewritten("a d SCALE 1", trips) == ["t a@07:00 b@07:00 c@07:00:01 d@07:00:02"]
+  expect rewritten("b c SCALE 1000", trips) == ["t a@07:00 b@07:00:49 c@07:09:09 d@07:09:59"]
+}
+
+test "a LINE edit can't make a trip whose line is too long to load again" {
+  trip = "t{" a@08:00".repeat(8_000)}"
+  expect rewritten("a a SHIFT 60", [trip]) succeeds
+  expect rewritten("a a SHIFT 30", [trip]) fails Rejection { code: :full, .. }
+}
