@@ -7,8 +7,16 @@ const max_percent = 1_000
 
 pub type Percent = Int where 1 <= it <= max_percent
 
-// What's done to each picked trip.
-pub type Alteration = scale(Percent) | shift(seconds: Int)
+// A call that's timed from the one before it, so that it moves when an earlier one does.
+pub data Hop { running: Size, stop: Name, dwell: Size = 0 }
+
+// What's done to each picked trip. `onward` is the running time to the call after those added.
+pub type Alteration =
+  | via(added: List<Hop>, onward: Size)
+  | finish(added: List<Hop>)
+  | start(added: List<Hop>, onward: Size)
+  | scale(Percent)
+  | shift(seconds: Int)
 
 // It picks the trips whose stretch departs from `earliest` to `latest`.
 pub data LineEdit {
@@ -22,6 +30,13 @@ pub data LineEdit {
 
 // The trips that an edit writes, under their keys. One that it removes is none.
 pub type Rewrites = Map<Key, Trip?>
+
+pub fn LineEdit.added_stops(self) -> List<Name> {
+  match @action {
+    :via(added, _) | :finish(added) | :start(added, _) => added.map(hop => hop.stop)
+    :scale(_) | :shift(_) => []
+  }
+}
 
 // `trips` is all of the line's.
 pub fn LineEdit.rewrites(self, trips: [Trip]) -> Rewrites {
@@ -65,13 +80,20 @@ fn LineEdit.stretch(self, calls: [Call]) -> Stretch? {
 
 // ## Altering a trip
 
-// A call that's timed from the one before it, so that it moves when an earlier one does.
-pub data Hop { running: Size, stop: Name, dwell: Size = 0 }
-
 fn Alteration.apply(self, trip: Trip, stretch: Stretch) -> Trip {
   Stretch { first, last } = stretch
   var start: Int = trip.calls[0].arrives, hops = hops_of(trip.calls)
   match self {
+    :via(added, onward) => {
+      hops[last].running = onward
+      hops = hops[..first + 1] + added + hops[last..]
+    }
+    :finish(added) => hops = hops[..last + 1] + added
+    :start(added, onward) => {
+      start = trip.calls[first].arrives - onward - added.sum(hop => hop.running + hop.dwell)
+      hops[first].running = onward
+      hops = added + hops[first..]
+    }
     :scale(percent) => for edit hop in hops[first + 1..last + 1] {
       hop.running = (hop.running * percent + 50) / 100
     }
@@ -131,15 +153,34 @@ pub fn parse(arguments: [Str]) -> LineEdit {
 
 fn parse_action(action: [Str]) -> Alteration {
   match action {
+    ["VIA", .., onward] if action.size % 2 == 0 => {
+      :via(parse_hops(action[1..action.size - 1]), running_time(onward))
+    }
+    ["FINISH", ..] if action.size % 2 == 1 => :finish(parse_hops(action[1..]))
+    ["START"] => :start([], 0)
+    ["START", stop, .., onward] if action.size % 2 == 1 => {
+      origin = Hop { running: 0, stop: words.name(stop) }
+      :start([origin] + parse_hops(action[2..action.size - 1]), running_time(onward))
+    }
     ["SCALE", percent] => :scale(words.number(percent, "a percentage", 1, max_percent))
     ["SHIFT", seconds] => :shift(words.number(seconds, "a shift", -max_seconds, max_seconds))
     [word, ..] if usage(word) is some(form) => fail Rejection(:bad, "write {form}")
-    else => fail Rejection(:bad, "a LINE's action is SCALE or SHIFT")
+    else => fail Rejection(:bad, "a LINE's action is VIA, FINISH, START, SCALE or SHIFT")
   }
 }
 
+// Reads pairs of a running time and a stop.
+fn parse_hops(pairs: [Str]) -> List<Hop> {
+  pairs.chunks(2).map(pair => Hop { running: running_time(pair[0]), stop: words.name(pair[1]) })
+}
+
+fn running_time(word: Str) -> Size { words.number(word, "a running time", 0, max_seconds) }
+
 table usage(word: Str) -> Str? {
   "BETWEEN" => "BETWEEN time time, once"
+  "VIA"     => "VIA seconds [stop seconds]..."
+  "FINISH"  => "FINISH [seconds stop]..."
+  "START"   => "START [stop seconds]..."
   "SCALE"   => "SCALE percent"
   "SHIFT"   => "SHIFT seconds"
   else      => none

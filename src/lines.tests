@@ -29,6 +29,15 @@ test "a LINE edit of the wrong form is refused" {
     "1 a b SHIFT -86401",
     "1 a b SCALE 0",
     "1 a b SCALE 1001",
+    "1 a b VIA",
+    "1 a b VIA -1",
+    "1 a b VIA 86401",
+    "1 a b VIA x 60",
+    "1 a b FINISH 60",
+    "1 a b FINISH x 60",
+    "1 a b START x",
+    "1 a b START 60 x",
+    "1 a b START x 60 y",
   )
   expect parse(arguments.words().list()) fails Rejection { code: :bad, .. }
 }
@@ -41,6 +50,17 @@ test "a trip can be moved to either end of the day, and no further" {
   late = ["t a@23:58 b@23:59-24:00"]
   expect rewritten("a b SHIFT 86399", late) == ["t a@47:57:59 b@47:58:59-47:59:59"]
   expect rewritten("a b SHIFT 86400", late) fails Rejection { code: :bad, .. }
+}
+
+test "added calls have their own running times and no dwell, and the others keep theirs" {
+  trips = ["t a@07:00 b@07:10-07:11 c@07:20-07:22 d@07:30"]
+  expect rewritten("b c VIA 60 x 0 y 180", trips)
+    == ["t a@07:00 b@07:10-07:11 x@07:12 y@07:12 c@07:15-07:17 d@07:25"]
+  expect rewritten("b c FINISH 60 x 86400 y", trips)
+    == ["t a@07:00 b@07:10-07:11 c@07:20-07:22 x@07:23 y@31:23"]
+  expect rewritten("b c START x 60 y 120", trips)
+    == ["t x@07:07 y@07:08 b@07:10-07:11 c@07:20-07:22 d@07:30"]
+  expect rewritten("b c START x 25801", trips) fails Rejection { code: :bad, .. }
 }
 
 test "each running time is scaled by itself, to the nearest second with halves up" {

@@ -508,6 +508,12 @@ fn Draft.apply(edit self, state: State, next: Edit) {
 }
 
 fn Draft.rewrite_line(edit self, state: State, line_edit: LineEdit) {
+  for stop in line_edit.added_stops() {
+    if @place_kind(state, stop) is not some(:stop(_)) {
+      fail Rejection(:missing, "LINE {line_edit.line} needs a stop {stop}")
+    }
+  }
+
   selection = Selection.under("TRIP", line_edit.line)
   keys = state.published_in(selection).keys() + @added_keys(state, selection)
   var trips = List<Trip>()
