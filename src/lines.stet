@@ -6,6 +6,7 @@ import ./words { Name, Time }
 const max_percent = 1_000
 
 pub type Percent = Int where 1 <= it <= max_percent
+pub type Headway = Int where 1 <= it <= max_seconds
 
 // A call that's timed from the one before it, so that it moves when an earlier one does.
 pub data Hop { running: Size, stop: Name, dwell: Size = 0 }
@@ -18,21 +19,17 @@ pub type Alteration =
   | scale(Percent)
   | shift(seconds: Int)
 
+pub type Action = alter(Alteration) | set_headway(Headway)
+
 // It picks the trips whose stretch departs from `earliest` to `latest`.
-pub data LineEdit {
-  line: Name,
-  from: Name,
-  to: Name,
-  earliest: Time,
-  latest: Time,
-  action: Alteration,
-}
+pub data LineEdit { line: Name, from: Name, to: Name, earliest: Time, latest: Time, action: Action }
 
 // The trips that an edit writes, under their keys. One that it removes is none.
 pub type Rewrites = Map<Key, Trip?>
 
 pub fn LineEdit.added_stops(self) -> List<Name> {
-  match @action {
+  :alter(alteration) = @action else return []
+  match alteration {
     :via(added, _) | :finish(added) | :start(added, _) => added.map(hop => hop.stop)
     :scale(_) | :shift(_) => []
   }
@@ -45,13 +42,10 @@ pub fn LineEdit.rewrites(self, trips: [Trip]) -> Rewrites {
     fail Rejection(:missing, "line {@line} has no such trip from {@from} to {@to}")
   }
 
-  var rewrites = Rewrites()
-  for pick in picks {
-    trip = @action.apply(trips[pick.index], pick.stretch)
-    rewrites[trip.key()] = trip
+  match @action {
+    :alter(alteration) => alteration.rewrites(trips, picks)
+    :set_headway(headway) => @headway_rewrites(trips, picks, headway)
   }
-
-  rewrites
 }
 
 // ## Picking trips
@@ -80,6 +74,16 @@ fn LineEdit.stretch(self, calls: [Call]) -> Stretch? {
 
 // ## Altering a trip
 
+fn Alteration.rewrites(self, trips: [Trip], picks: [Pick]) -> Rewrites {
+  var rewrites = Rewrites()
+  for pick in picks {
+    trip = @apply(trips[pick.index], pick.stretch)
+    rewrites[trip.key()] = trip
+  }
+
+  rewrites
+}
+
 fn Alteration.apply(self, trip: Trip, stretch: Stretch) -> Trip {
   Stretch { first, last } = stretch
   var start: Int = trip.calls[0].arrives, hops = hops_of(trip.calls)
@@ -100,9 +104,58 @@ fn Alteration.apply(self, trip: Trip, stretch: Stretch) -> Trip {
     :shift(seconds) => start += seconds
   }
 
-  altered = Trip { line: trip.line, name: trip.name, calls: calls_of(start, hops) }
-  altered.check_listing()
-  altered
+  make_trip(trip.line, trip.name, start, hops)
+}
+
+// ## Setting a headway
+
+fn LineEdit.headway_rewrites(
+  self,
+  trips: [Trip],
+  take picks: List<Pick>,
+  headway: Headway,
+) -> Rewrites {
+  picks.sort_by(pick => (pick.departs, trips[pick.index].name[..]))
+  (first, last) = (picks[0].departs, picks[picks.size - 1].departs)
+
+  var rewrites = Rewrites()
+  for pick in picks {
+    stays = (pick.departs - first) % headway == 0 or pick.departs == last
+    if not stays { rewrites[trips[pick.index].key()] = none }
+  }
+
+  var staying = Set<Text>()
+  for trip in trips {
+    if not rewrites.has(trip.key()) { staying.add(trip.name) }
+  }
+
+  // Of the trips that leave together, the first by name fills the times up to the next departure.
+  picks.dedup_by(pick => pick.departs)
+  for at in 1..picks.size {
+    Pick { index, departs, .. } = picks[at - 1]
+    original = trips[index]
+    next_time = first + (departs + 1 - first).round_up(headway)
+    for time in next_time..picks[at].departs by headway {
+      name = words.name("{@from}-{@to}-{words.time_text(time)}")
+      if staying.has(name) {
+        fail Rejection(:exists, "line {@line} already has a trip {name}")
+      }
+
+      start = original.calls[0].arrives + time - departs
+      trip = make_trip(@line, name, start, hops_of(original.calls))
+      rewrites[trip.key()] = trip
+    }
+  }
+
+  rewrites
+}
+
+// ## Timing a trip
+
+fn make_trip(line: Name, name: Name, start: Int, take hops: List<Hop>) -> Trip {
+  trip = Trip { line, name, calls: calls_of(start, hops) }
+  trip.check_listing()
+  trip
 }
 
 fn hops_of(calls: [Call]) -> List<Hop> {
@@ -151,7 +204,12 @@ pub fn parse(arguments: [Str]) -> LineEdit {
   }
 }
 
-fn parse_action(action: [Str]) -> Alteration {
+fn parse_action(action: [Str]) -> Action {
+  ["EVERY", seconds] = action else return :alter(parse_alteration(action))
+  :set_headway(words.number(seconds, "a headway", 1, max_seconds))
+}
+
+fn parse_alteration(action: [Str]) -> Alteration {
   match action {
     ["VIA", .., onward] if action.size % 2 == 0 => {
       :via(parse_hops(action[1..action.size - 1]), running_time(onward))
@@ -165,7 +223,7 @@ fn parse_action(action: [Str]) -> Alteration {
     ["SCALE", percent] => :scale(words.number(percent, "a percentage", 1, max_percent))
     ["SHIFT", seconds] => :shift(words.number(seconds, "a shift", -max_seconds, max_seconds))
     [word, ..] if usage(word) is some(form) => fail Rejection(:bad, "write {form}")
-    else => fail Rejection(:bad, "a LINE's action is VIA, FINISH, START, SCALE or SHIFT")
+    else => fail Rejection(:bad, "a LINE's action is VIA, FINISH, START, SCALE, SHIFT or EVERY")
   }
 }
 
@@ -183,5 +241,6 @@ table usage(word: Str) -> Str? {
   "START"   => "START [stop seconds]..."
   "SCALE"   => "SCALE percent"
   "SHIFT"   => "SHIFT seconds"
+  "EVERY"   => "EVERY seconds"
   else      => none
 }

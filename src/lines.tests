@@ -74,3 +74,44 @@ test "a LINE edit can't make a trip whose line is too long to load again" {
   expect rewritten("a a SHIFT 60", [trip]) succeeds
   expect rewritten("a a SHIFT 30", [trip]) fails Rejection { code: :full, .. }
 }
+
+// ## Headways
+
+test "an empty time gets a copy of the latest trip before it, even one that goes" {
+  trips = [
+    "last a@07:25 b@07:26",
+    "z a@07:04 b@07:06",
+    "y x@07:01 a@07:03-07:04 b@07:07",
+    "first a@07:00 b@07:01",
+    "twin a@07:00 b@07:09",
+  ]
+  expect rewritten("a b EVERY 630", trips) == [
+    "a-b-07:10:30 x@07:07:30 a@07:09:30-07:10:30 b@07:13:30",
+    "a-b-07:21 x@07:18 a@07:20-07:21 b@07:24",
+    "y goes",
+    "z goes",
+  ]
+  expect rewritten("a b BETWEEN 07:04 07:04 EVERY 1", trips).is_empty()
+}
+
+test "a copy may take the name of a trip that goes, but not of a picked one that stays" {
+  trips = ["first a@07:00 b@07:01", "last a@07:20 b@07:21"]
+  expect rewritten("a b EVERY 600", trips + ["a-b-07:10 a@07:11 b@07:19"])
+    == ["a-b-07:10 a@07:10 b@07:11"]
+  expect rewritten("a b EVERY 600", trips + ["a-b-07:10 a@07:20 b@07:29"]) fails Rejection {
+    code: :exists,
+    ..,
+  }
+}
+
+test "a copy is refused if it would end too late, or its name would be too long" {
+  expect rewritten("a b EVERY 60", [
+    "slow a@47:00 b@47:59",
+    "fast a@47:02 b@47:03",
+  ]) fails Rejection { code: :bad, .. }
+
+  stop = "s".repeat(56)
+  trips = ["first a@07:00 {stop}@07:01", "last a@07:02 {stop}@07:03"]
+  expect rewritten("a {stop} EVERY 60", trips.map(it => it[..])) succeeds
+  expect rewritten("a {stop} EVERY 30", trips.map(it => it[..])) fails Rejection { code: :bad, .. }
+}

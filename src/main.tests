@@ -506,6 +506,22 @@ test "SCALE retimes a trip's first stretch, and SHIFT moves the whole trip" {
   })
 }
 
+const ten_past = "TRIP 1 a-d-07:10 a@07:10 b@07:15-07:16 c@07:20-07:21 d@07:30"
+const twenty_past = "TRIP 1 a-d-07:20 a@07:20 b@07:25-07:26 c@07:30-07:31 d@07:40"
+
+test "EVERY sets a headway, but keeps the latest trip and overwrites no other" {
+  with_line(() => {
+    edit_all("ann", "p", ["LINE 1 a d EVERY 600"])
+    expect send("ann", "CHANGES p") == "ROWS 2\n{ten_past}\n{twenty_past}"
+    edit_all("ann", "p", ["LINE 1 a d EVERY 1200"])
+    expect send("ann", "CHANGES p") == "ROWS 1\n{twenty_past}"
+
+    edit_all("ann", "p", ["REVERT TRIP 1", "TRIP 1 a-d-07:10 d@09:00 a@09:20"])
+    expect send("ann", "EDIT p LINE 1 a d EVERY 600")
+      == "ERR exists line 1 already has a trip a-d-07:10"
+  })
+}
+
 test "a LINE edit that's refused changes nothing" {
   with_line(() => {
     for (line, reply) in [
@@ -517,6 +533,7 @@ test "a LINE edit that's refused changes nothing" {
       ("1 a c FINISH 60 x 60 y", "missing LINE 1 needs a stop y"),
       ("1 a c START y 60 x 60", "missing LINE 1 needs a stop y"),
       ("1 a c VIA 60 x", "bad write VIA seconds [stop seconds]..."),
+      ("1 a d EVERY 0", "bad a headway must be a whole number from 1 to 86400"),
       ("1 a d BETWEEN 08:00 07:00 SHIFT 60", "bad BETWEEN can't end before it starts"),
       ("1 a d SHIFT -25201", "bad a trip's times have to be from 00:00 to 47:59:59"),
     ] {

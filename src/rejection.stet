@@ -5,7 +5,7 @@ pub type Code =
   | denied       // The connection hasn't signed in, or its token is wrong.
   | bad          // An argument is missing, malformed or out of range.
   | missing      // The request names something that isn't there.
-  | exists       // The planner already has a scenario of that name.
+  | exists       // A new scenario, or a trip that a headway adds, needs a name that's taken.
   | stale        // Someone has committed since the baseline that the request names.
   | conflict     // Someone has committed a change to an item since the scenario changed it.
   | unreachable  // No journey gets there within the limits of the study.
