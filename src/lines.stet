@@ -35,17 +35,26 @@ pub fn LineEdit.added_stops(self) -> List<Name> {
   }
 }
 
-// `trips` is all of the line's.
-pub fn LineEdit.rewrites(self, trips: [Trip]) -> Rewrites {
+// `trips` is all of the line's. Returns none as soon as it has made more than `max_calls` calls,
+// since a short edit can ask for more than fit in memory.
+pub fn LineEdit.rewrites(self, trips: [Trip], max_calls: Int) -> Rewrites? {
   picks = @picks(trips)
   if picks.is_empty() {
     fail Rejection(:missing, "line {@line} has no such trip from {@from} to {@to}")
   }
 
   match @action {
-    :alter(alteration) => alteration.rewrites(trips, picks)
-    :set_headway(headway) => @headway_rewrites(trips, picks, headway)
+    :alter(alteration) => alteration.rewrites(trips, picks, max_calls)
+    :set_headway(headway) => @headway_rewrites(trips, picks, headway, max_calls)
   }
+}
+
+// Returns how many calls a line has once it's rewritten.
+pub fn calls_after(trips: [Trip], rewrites: Rewrites) -> Size {
+  var calls = trips.sum(trip => if rewrites.has(trip.key()) { 0 } else { trip.calls.size })
+  for _, trip in rewrites { calls += trip?.calls.size else 0 }
+
+  calls
 }
 
 // ## Picking trips
@@ -74,10 +83,12 @@ fn LineEdit.stretch(self, calls: [Call]) -> Stretch? {
 
 // ## Altering a trip
 
-fn Alteration.rewrites(self, trips: [Trip], picks: [Pick]) -> Rewrites {
-  var rewrites = Rewrites()
+fn Alteration.rewrites(self, trips: [Trip], picks: [Pick], max_calls: Int) -> Rewrites? {
+  var rewrites = Rewrites(), calls = 0
   for pick in picks {
     trip = @apply(trips[pick.index], pick.stretch)
+    calls += trip.calls.size
+    if calls > max_calls { return none }
     rewrites[trip.key()] = trip
   }
 
@@ -114,7 +125,8 @@ fn LineEdit.headway_rewrites(
   trips: [Trip],
   take picks: List<Pick>,
   headway: Headway,
-) -> Rewrites {
+  max_calls: Int,
+) -> Rewrites? {
   picks.sort_by(pick => (pick.departs, trips[pick.index].name[..]))
   (first, last) = (picks[0].departs, picks[picks.size - 1].departs)
 
@@ -131,6 +143,7 @@ fn LineEdit.headway_rewrites(
 
   // Of the trips that leave together, the first by name fills the times up to the next departure.
   picks.dedup_by(pick => pick.departs)
+  var calls = 0
   for at in 1..picks.size {
     Pick { index, departs, .. } = picks[at - 1]
     original = trips[index]
@@ -143,6 +156,8 @@ fn LineEdit.headway_rewrites(
 
       start = original.calls[0].arrives + time - departs
       trip = make_trip(@line, name, start, hops_of(original.calls))
+      calls += trip.calls.size
+      if calls > max_calls { return none }
       rewrites[trip.key()] = trip
     }
   }

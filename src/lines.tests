@@ -7,7 +7,8 @@ fn rewritten(arguments: Str, trips: [Str]) -> List<Text> {
     network.parse_trip("1", parts[0], parts[1..])
   })
 
-  rewrites = parse("1 {arguments}".words().list()).rewrites(parsed)
+  rewrites = parse("1 {arguments}".words().list()).rewrites(parsed, 10_000)
+    else panic("these edits are small")
   rewrites.keys().sorted().map(key => {
     trip = rewrites[key] else return "{key.2} goes"
     "{Item.trip(trip).line().trim_prefix("TRIP 1 ")}"

@@ -521,18 +521,27 @@ fn Draft.rewrite_line(edit self, state: State, line_edit: LineEdit) {
     if @item(state, key) is some(:trip(trip)) { trips.push(trip) }
   }
 
-  for key, trip in line_edit.rewrites(trips) {
-    // This builds on the scenario's own trip, so it mustn't settle a conflict with the baseline's.
-    replaces = if @change(state, key) is some(earlier) {
-      earlier.replaces
-    } else {
-      state.last_commit(key)
-    }
+  rewrites = line_edit.rewrites(trips, max_calls_written - @calls_written) else fail too_much_work()
 
-    item = trip.map(it => Item.trip(it))
-    @calls_written += item?.call_count() else 0
-    @put(state, key, if state.is_published(key, item) { none } else { Change { item, replaces } })
+  // It has read the whole line, however few trips it picks and however short it leaves them.
+  calls = max(trips.sum(trip => trip.calls.size), lines.calls_after(trips, rewrites))
+  @count_work(Set.of(keys + rewrites.keys()).size, calls)
+
+  for key, trip in rewrites { @rewrite(state, key, trip.map(it => Item.trip(it))) }
+
+  // This comes last, since a later trip may make room for an earlier one.
+  @check_quotas()
+}
+
+// This builds on the scenario's own item, so unlike `set`, it doesn't settle a conflict.
+fn Draft.rewrite(edit self, state: State, key: Key, take item: Item?) {
+  replaces = if @change(state, key) is some(earlier) {
+    earlier.replaces
+  } else {
+    state.last_commit(key)
   }
+
+  @record(state, key, if state.is_published(key, item) { none } else { Change { item, replaces } })
 }
 
 fn Draft.change(self, state: State, key: Key) -> Change? {
@@ -619,14 +628,13 @@ fn Draft.put(edit self, state: State, key: Key, take change: Change?) {
 
   claim every other: Key { other == key or @keeps(old self, other) }
 
-  @touched += 1
-  if @touched > max_touched or @calls_written > max_calls_written {
-    fail Rejection(
-      :full,
-      "a LOAD may touch {max_touched} items and write {max_calls_written} calls",
-    )
-  }
+  @count_work(1, 0)
+  @record(state, key, change)
+  @check_quotas()
+}
 
+// The caller has to count the work and check the quotas.
+fn Draft.record(edit self, state: State, key: Key, take change: Change?) {
   if @change(state, key) is some(earlier) {
     @usage.changes -= 1
     @usage.calls -= earlier.item?.call_count() else 0
@@ -635,12 +643,25 @@ fn Draft.put(edit self, state: State, key: Key, take change: Change?) {
   if change is some(new) {
     @usage.changes += 1
     @usage.calls += new.item?.call_count() else 0
-    if @usage.changes > max_changes or @usage.calls > max_calls {
-      fail Rejection(:full, "your scenarios may hold {max_changes} changes and {max_calls} calls")
-    }
   }
 
   _ = @changes.put(key, change)
+}
+
+fn Draft.check_quotas(self) {
+  if @usage.changes > max_changes or @usage.calls > max_calls {
+    fail Rejection(:full, "your scenarios may hold {max_changes} changes and {max_calls} calls")
+  }
+}
+
+fn Draft.count_work(edit self, items: Size, calls: Size) {
+  @touched += items
+  @calls_written += calls
+  if @touched > max_touched or @calls_written > max_calls_written { fail too_much_work() }
+}
+
+fn too_much_work() -> Rejection {
+  Rejection(:full, "a LOAD may touch {max_touched} items and write {max_calls_written} calls")
 }
 
 // ## Committing

@@ -100,3 +100,35 @@ test "a trip that's replaced counts once" {
   expect state.load(ann, "{three_calls}:01\n{three_calls}:02") succeeds
   expect state.load(ann, "{three_calls} b@08:15") fails BadEdit { .. }
 }
+
+test "a LINE edit has to fit the quota once it's whole, and not after each trip" {
+  var state = with_full_quota()
+  state.scenarios.put(("ann", "large"), Scenario { calls: 4_000_000 - 6 })
+  state.load(ann, "TRIP 1 x a@08:00 b@08:05\nTRIP 1 y a@09:00 a@09:01 a@09:02 b@09:05")
+  expect state.load(ann, "LINE 1 a b VIA 60 a 60") succeeds
+  expect state.load(ann, "LINE 1 a b BETWEEN 08:00 08:00 FINISH 60 a") fails BadEdit {
+    rejection: Rejection { code: :full, .. },
+    ..,
+  }
+}
+
+test "toward a LOAD's limits, a LINE edit counts as rewriting the whole line" {
+  var state = State {}
+  state.publish("""
+    STOP a 0
+    STOP b 0
+    {three_calls}
+    TRIP 1 y a@08:30 b@08:35
+    TRIP 1 z b@09:00 a@09:05
+    TRIP 12 x a@08:00 b@08:05
+    """)
+  (action, touched, calls) = each(
+    ("BETWEEN 08:30 08:30 SHIFT 0", 3, 7),
+    ("FINISH", 3, 7),
+    ("VIA 60 a 60", 3, 9),
+    ("EVERY 600", 5, 13),
+  )
+  var draft = Draft { id: ann, usage: Usage { changes: 0, calls: 0 } }
+  draft.apply(state, edits.parse("LINE 1 a b {action}".words().list()))
+  expect (draft.touched, draft.calls_written) == (touched, calls)
+}

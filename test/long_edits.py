@@ -7,7 +7,7 @@ import os
 import sys
 
 sys.path.insert(0, os.path.join(os.path.dirname(os.path.realpath(__file__)), "support"))
-from harness import Client, clock, server
+from harness import Client, clock, server, ticks
 
 TRIPS = 250_000
 LONG_TRIPS = f"SERVICE long x EVERY 1 UNTIL {clock(499)}" + " a@00:00" * 2_900  # 500 of them
@@ -28,12 +28,6 @@ EDITS = {
     "restore": (services("00:01"), "OK changes=0"),
     "revert": (["REVERT TRIP"], "OK changes=0"),
 }
-
-
-def ticks(process):
-    """The processor time of the thread that makes the writes."""
-    with open(f"/proc/{process.pid}/task/{process.pid}/stat") as stat:
-        return int(stat.read().rpartition(")")[2].split()[11])
 
 
 with server() as process:

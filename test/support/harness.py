@@ -34,6 +34,12 @@ def timed(label):
     print(f"{time.monotonic() - start:7.2f} s  {label}", flush=True)
 
 
+def ticks(process):
+    """The processor time of the thread that makes the writes."""
+    with open(f"/proc/{process.pid}/task/{process.pid}/stat") as stat:
+        return int(stat.read().rpartition(")")[2].split()[11])
+
+
 def assert_idle(process):
     """Checks that the server computes next to nothing for half a second.
 
