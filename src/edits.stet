@@ -8,7 +8,7 @@ import ./words { Name, Time }
 pub type Selection =
   | everything
   | of_kind(kind: Text)
-  | under(kind: Text, first: Name)
+  | under(kind: Text, first: Text)
   | one(kind: Text, first: Name, second: Name)
 
 // A trip that's repeated every `headway` seconds, for as long as it starts by `last_start`.

@@ -559,6 +559,93 @@ test "only the stops that a LINE edit adds have to exist" {
   })
 }
 
+// ## Watched lines
+
+// Has bob commit these edits as baseline 2.
+fn bob_commits(lines: [Str]) {
+  edit_all("bob", "p", lines)
+  expect send("bob", "COMMIT p 1") == "OK baseline=2"
+}
+
+test "two headways on one line conflict, even after a power failure, until it's edited afresh" {
+  with_line(() => {
+    edit_all("ann", "p", ["LINE 1 a d EVERY 600"])
+    bob_commits(["LINE 1 a d EVERY 900"])
+    restart_after_power_loss()
+    expect send("ann", "CONFLICTS p") == "ROWS 1\nLINE 1"
+    expect send("ann", "COMMIT p 2") == "ERR conflict LINE 1 was committed after you changed it"
+
+    edit_all("ann", "p", ["LINE 1 d a SHIFT 60"])
+    expect send("ann", "CONFLICTS p") == "ROWS 1\nLINE 1"
+
+    expect load("ann", "p", "REVERT TRIP 1\nLINE 1 a d EVERY 600") == "OK changes=3"
+    expect send("ann", "CHANGES p") == "ROWS 3\n{ten_past}\nREMOVE TRIP 1 a-d-07:15\n{twenty_past}"
+    expect send("ann", "COMMIT p 2") == "OK baseline=3"
+  })
+}
+
+test "a LINE edit doesn't settle a trip, and writing the trip again doesn't settle its line" {
+  with_line(() => {
+    edit_all("ann", "p", ["LINE 1 d a SHIFT 60"])
+    bob_commits(["TRIP 1 i1 d@08:30 a@08:50"])
+    expect send("ann", "EDIT p LINE 1 d a SHIFT 60") == "OK changes=1"
+    trip = "TRIP 1 i1 d@08:02 c@08:11-08:12 b@08:17 a@08:22"
+    expect send("ann", "CHANGES p") == "ROWS 1\n{trip}"
+    expect send("ann", "CONFLICTS p") == "ROWS 2\nLINE 1\nTRIP 1 i1"
+    expect send("ann", "EDIT p {trip}\nCONFLICTS p") == "OK changes=1\nROWS 1\nLINE 1"
+  })
+}
+
+test "two planners who make the very same LINE edit aren't in conflict" {
+  with_line(() => {
+    edit_all("ann", "p", ["LINE 1 a c VIA 360 x 420"])
+    bob_commits(["LINE 1 a c VIA 360 x 420"])
+    expect send("ann", "CONFLICTS p\nCOMMIT p 2") == "ROWS 0\nOK baseline=3"
+  })
+}
+
+test "a watch ends just when a whole edit leaves no changes on its line, in a LOAD or not" {
+  with_line(() => {
+    (lines, conflicts) = each(
+      ("LINE 1 a d SHIFT 0", "ROWS 0"),
+      ("LINE 1 a d EVERY 1800", "ROWS 0"),
+      ("LINE 1 a d SHIFT 60\nLINE 1 a d SHIFT -60", "ROWS 0"),
+      ("LINE 1 a d SHIFT 60\nREVERT TRIP 1 o1\nREVERT TRIP 1 o2", "ROWS 0"),
+      ("LINE 1 a d EVERY 900\nREMOVE TRIP 1 a-d-07:15", "ROWS 0"),
+      ("LINE 1 d a SHIFT 60\nTRIP 1 i1 d@08:00 c@08:09-08:10 b@08:15 a@08:20", "ROWS 0"),
+      ("REMOVE TRIP 1 i1\nLINE 1 a d EVERY 1800", "ROWS 1\nLINE 1"),
+      ("LINE 1 a d BETWEEN 07:00 07:00 SHIFT 60\nLINE 1 a d SHIFT -60", "ROWS 1\nLINE 1"),
+      (
+        "LINE 1 a d SHIFT 60\nREVERT TRIP 1 o1\nREMOVE TRIP 1 i1\nREVERT TRIP 1 o2",
+        "ROWS 1\nLINE 1",
+      ),
+    )
+    all = "{lines}\nTRIP 1 ann a@10:00 b@10:05"
+    if each(true, false) {
+      expect load("ann", "p", all).starts_with("OK changes=")
+    } else {
+      edit_all("ann", "p", all.lines())
+    }
+
+    bob_commits(["TRIP 1 bob a@11:00 b@11:05"])
+    expect send("ann", "CONFLICTS p") == conflicts
+  })
+}
+
+test "when two planners commit headways at once, the loser can't just try again" {
+  with_line(() => {
+    planners = ["ann", "bob"]
+    edit_all("ann", "p", ["LINE 1 a d EVERY 600"])
+    edit_all("bob", "p", ["LINE 1 a d EVERY 900"])
+    replies =
+      simulate(only: [], () => tasks.map(planners, it => send(it, "COMMIT p 1\nCOMMIT p 2")))
+    expect replies.sorted() == [
+      "ERR stale the baseline is now 2\nERR conflict LINE 1 was committed after you changed it",
+      "OK baseline=2\nERR missing you have no scenario p",
+    ]
+  })
+}
+
 // ## Comparisons
 
 // Line 1 takes north to the center. South has no service.

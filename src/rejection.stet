@@ -7,7 +7,7 @@ pub type Code =
   | missing      // The request names something that isn't there.
   | exists       // A new scenario, or a trip that a headway adds, needs a name that's taken.
   | stale        // Someone has committed since the baseline that the request names.
-  | conflict     // Someone has committed a change to an item since the scenario changed it.
+  | conflict     // Someone has committed an item or a watched line since the scenario changed it.
   | unreachable  // No journey gets there within the limits of the study.
   | full         // The request would go over a limit.
   | canceled     // The planner called the comparison off.

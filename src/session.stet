@@ -54,7 +54,7 @@ pub fn Session.run(edit self, request: Request, has_hung_up: fn() -> Bool) -> Re
     }
     :conflicts(name) => {
       id = @scenario_id(name)
-      :rows(read(state => state.conflicts(id).map(key => network.key_text(key))))
+      :rows(read(state => conflict_rows(state, id)))
     }
     :commit(name, seen_version) => {
       id = @scenario_id(name)
@@ -157,6 +157,11 @@ fn Session.apply(self, name: Name, edit_list: [Edit]) -> Reply {
 
 // Returns the edit that would make a change again.
 fn change_line(key: Key, item: Item?) -> Text { item?.line() else "REMOVE {network.key_text(key)}" }
+
+fn conflict_rows(state: State, id: ScenarioId) -> List<Text> {
+  state.line_conflicts(id).map(line => "LINE {line}")
+    + state.conflicts(id).map(key => network.key_text(key))
+}
 
 fn listing(take items: List<Item>) -> List<Text> {
   items.sort_by(item => item.key())

@@ -5,7 +5,7 @@
 // name, so a request can only reach the scenarios of the planner who made it.
 //
 // The methods that edit are run on a draft, which is discarded if they fail.
-part proofs/privacy, proofs/state
+part watches, proofs/privacy, proofs/state
 
 import sorted
 import server/saved_state
@@ -49,6 +49,7 @@ pub type State {
   baseline: store.Table<Key, Published> = store.Table(),
   scenarios: store.Table<ScenarioKey, Scenario> = store.Table(),
   changes: store.Table<ChangeKey, Change> = store.Table(),
+  watches: store.Table<WatchKey, Watch> = store.Table(),
 
   // The commit that last removed each item. Without it, an item that was added and then removed
   // would look as if nobody had touched it.
@@ -156,6 +157,7 @@ pub fn State.drop(edit self, id: ScenarioId) {
 
   _ = @scenario(id)
   for key in @changed_keys(id, :everything) { @changes.remove(id.change_key(key)) }
+  for line in @watched_lines(id) { @watches.remove(id.watch_key(line)) }
   @scenarios.remove(id.key())
 }
 
@@ -369,7 +371,7 @@ pub fn State.apply_all(edit self, id: ScenarioId, edit_list: [Edit]) {
     calls: @scenarios.all().under(id.planner).values().sum(each => each.calls),
   }
 
-  var draft = Draft { id, usage: before }
+  var draft = Draft { id, usage: before }, watching = WatchDraft { id }
   for index, next in edit_list {
     // This is what `save` needs.
     invariant draft.id == id and draft.is_sound(self)
@@ -381,10 +383,12 @@ pub fn State.apply_all(edit self, id: ScenarioId, edit_list: [Edit]) {
       }
     }
 
-    draft.apply(self, next) catch rejection { fail BadEdit { index, rejection } }
+    keys = draft.apply(self, next) catch rejection { fail BadEdit { index, rejection } }
+    watching.follow(self, draft, next, keys)
   }
 
   @save(draft)
+  @save_watches(watching)
 
   // `save` speaks of items' keys, and `is_valid` of the table's.
   prove every key: ChangeKey {
@@ -444,7 +448,8 @@ fn State.save(edit self, draft: Draft) {
   }
 }
 
-fn Draft.apply(edit self, state: State, next: Edit) {
+// Returns the keys of the items that it has written.
+fn Draft.apply(edit self, state: State, next: Edit) -> List<Key> {
   claim if succeeds { @follows(old self, state) }
   claim if succeeds {
     every key: Key {
@@ -456,9 +461,11 @@ fn Draft.apply(edit self, state: State, next: Edit) {
     :put(item) => {
       @check_places(state, item)
       @set(state, item.key(), item)
+      [item.key()]
     }
     :put_service(service) => {
       @check_places(state, :trip(service.first))
+      var keys = List<Key>()
       for number in 0..service.trip_count() {
         invariant @follows(old self, state) and every key: Key {
           if any done in 0..number { service.is_key(done, key) } {
@@ -469,8 +476,11 @@ fn Draft.apply(edit self, state: State, next: Edit) {
         }
 
         item = Item.trip(service.trip(number))
+        keys.push(item.key())
         @set(state, item.key(), item)
       }
+
+      keys
     }
     :line(line_edit) => @rewrite_line(state, line_edit)
     :remove(selection) => {
@@ -489,6 +499,8 @@ fn Draft.apply(edit self, state: State, next: Edit) {
 
         @set(state, key, none)
       }
+
+      keys
     }
     :revert(selection) => {
       keys = @edited_keys(state, selection)
@@ -503,11 +515,13 @@ fn Draft.apply(edit self, state: State, next: Edit) {
 
         @put(state, key, none)
       }
+
+      keys
     }
   }
 }
 
-fn Draft.rewrite_line(edit self, state: State, line_edit: LineEdit) {
+fn Draft.rewrite_line(edit self, state: State, line_edit: LineEdit) -> List<Key> {
   for stop in line_edit.added_stops() {
     if @place_kind(state, stop) is not some(:stop(_)) {
       fail Rejection(:missing, "LINE {line_edit.line} needs a stop {stop}")
@@ -531,6 +545,7 @@ fn Draft.rewrite_line(edit self, state: State, line_edit: LineEdit) {
 
   // This comes last, since a later trip may make room for an earlier one.
   @check_quotas()
+  rewrites.keys()
 }
 
 // This builds on the scenario's own item, so unlike `set`, it doesn't settle a conflict.
@@ -554,8 +569,16 @@ fn Draft.item(self, state: State, key: Key) -> Item? {
   if @change(state, key) is some(change) { change.item } else { state.baseline.get(key)?.item }
 }
 
+fn Draft.is_changed(self, state: State, key: Key) -> Bool {
+  if @changes.get(key) is some(change) {
+    change is not none
+  } else {
+    state.changes.has(@id.change_key(key))
+  }
+}
+
 fn Draft.changes_any(self, state: State, keys: [Key]) -> Bool {
-  keys.any(key => @change(state, key) is not none)
+  keys.any(key => @is_changed(state, key))
 }
 
 // Returns the selected items that the scenario changed before, or that the draft has touched.
@@ -761,6 +784,10 @@ pub fn State.commit(edit self, id: ScenarioId, seen_version: Int) {
 
   _ = @scenario(id)
   if seen_version != @version { fail Rejection(:stale, "the baseline is now {@version}") }
+  if @line_conflicts(id).first() is some(line) {
+    fail Rejection(:conflict, "LINE {line} was committed after you changed it")
+  }
+
   if @conflicts(id).first() is some(key) {
     fail Rejection(:conflict, "{network.key_text(key)} was committed after you changed it")
   }
@@ -787,6 +814,7 @@ pub fn State.commit(edit self, id: ScenarioId, seen_version: Int) {
     }
   }
 
+  @overtake_watches(id)
   @drop(id)
   @record_removals(removed)
 }

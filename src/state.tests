@@ -129,6 +129,6 @@ test "toward a LOAD's limits, a LINE edit counts as rewriting the whole line" {
     ("EVERY 600", 5, 13),
   )
   var draft = Draft { id: ann, usage: Usage { changes: 0, calls: 0 } }
-  draft.apply(state, edits.parse("LINE 1 a b {action}".words().list()))
+  _ = draft.apply(state, edits.parse("LINE 1 a b {action}".words().list()))
   expect (draft.touched, draft.calls_written) == (touched, calls)
 }

@@ -61,3 +61,24 @@ with server() as process:
         ("a long trip every second", "LINE long a a EVERY 1"),
     ]:
         check(label, [edit], TOO_MUCH.format(1), MOST_WORK)
+
+    # After each of these edits, the server has to know whether the watched line still has a change.
+    def revert(number):
+        return f"REVERT TRIP 1 x-{clock(number).removesuffix(':00')}"
+
+    for label, numbers in [("first", range(49_999)), ("last", range(TRIPS - 1, TRIPS - 50_000, -1))]:
+        edits = ["LINE 1 a b SHIFT 60", *map(revert, numbers)]
+        check(f"revert one trip after another, from the {label}", edits, f"OK changes={TRIPS - 49_999}", 2)
+
+    # Both planners watch as many lines as a LOAD can name.
+    lines = sorted(f"line{n}" for n in range(25_000))
+    bob = Client("bob")
+    for planner, name in [(ann, "ann"), (bob, "bob")]:
+        planner.ok("CREATE many")
+        trips = [f"TRIP {line} {name} a@00:00 b@00:01" for line in lines]
+        planner.load("many", trips + [f"LINE {line} a b SHIFT 60" for line in lines], batch=50_000)
+    bob.ok("COMMIT many 1")
+    assert ann.rows("CONFLICTS many") == [f"LINE {line}" for line in lines]
+    ann.ok("EDIT many REVERT TRIP")
+    ann.load("many", [f"TRIP {line} ann a@00:00 b@00:01" for line in lines])
+    assert ann.rows("CONFLICTS many") == []
