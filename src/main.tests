@@ -646,6 +646,36 @@ test "when two planners commit headways at once, the loser can't just try again"
   })
 }
 
+test "planners who edit the same lines and commit in any order get the model's replies" (
+  seed: u32,
+) {
+  with_server(() => {
+    var rng = random.new(seed), model = Model()
+    expect_as_model(edit model, "ann", [
+      "CREATE p",
+      "LOAD p\nSTOP a 0\nSTOP ab 0\nSTOP b 0\n{planning.line_trips.join("\n")}\nEND",
+      "COMMIT p 0",
+    ])
+    for _ in 0..100 {
+      planner = ["ann", "bob"][rng.below(2)]
+      var requests: List<Text> = [
+        "CREATE p",
+        planning.random_line_write(edit rng, "p"),
+        "CHANGES p",
+        "CONFLICTS p",
+      ]
+      match rng.below(16) {
+        0 => requests.push("DROP p")
+        1..=4 => requests += ["COMMIT p {model.version()}", "LIST baseline"]
+        else => {}
+      }
+
+      expect_as_model(edit model, planner, requests)
+      if rng.below(30) == 0 { restart_after_power_loss() }
+    }
+  })
+}
+
 // ## Comparisons
 
 // Line 1 takes north to the center. South has no service.

@@ -2,6 +2,7 @@
 // written from README.md and NOTES.md. It works on lines of text, keeps every commit, and calls
 // nothing of the server's.
 import random
+import ./line_model { Refusal }
 
 type Key = List<Text>
 
@@ -10,12 +11,13 @@ data Change { line: Text?, made_after: Size }
 
 type Changes = Map<Key, Change>
 
-data Refusal { code: Text }
+// Each watched line has how many commits there had been when its watch began.
+data Scenario { changes: Changes = Map(), watches: Map<Text, Size> = Map() }
 
 pub type Model {
   baseline: Map<Key, Text> = Map(),
   commits: List<List<Key>> = [],  // the items that each one wrote or removed
-  scenarios: Map<(Text, Text), Changes> = Map(),
+  scenarios: Map<(Text, Text), Scenario> = Map(),
 }
 
 pub fn Model.new() -> Model { Model {} }
@@ -36,7 +38,7 @@ fn Model.run(edit self, planner: Str, request: [Text], more_lines: [Str]) -> Tex
     }
     ["SCENARIOS"] => {
       own = @scenarios.keys().filter(id => id.0 == planner).sorted()
-      return rows(own.map(id => "{id.1} changes={@scenarios[id].size}"))
+      return rows(own.map(id => "{id.1} changes={@scenarios[id].changes.size}"))
     }
     ["LIST", "baseline", ..] => return listing(@baseline, request[2..])
     else => {}
@@ -45,11 +47,12 @@ fn Model.run(edit self, planner: Str, request: [Text], more_lines: [Str]) -> Tex
   id: (Text, Text) = (planner, request[1])
   if request[0] == "CREATE" {
     if @scenarios.has(id) { fail Refusal { code: "exists" } }
-    @scenarios[id] = Map()
+    @scenarios[id] = Scenario {}
     return "OK created"
   }
 
-  var changes = copy (@scenarios.get(id) else fail Refusal { code: "missing" })
+  var scenario = copy (@scenarios.get(id) else fail Refusal { code: "missing" })
+  changes = scenario.changes
   match request[0] {
     "DROP" => {
       @scenarios.swap_remove(id)
@@ -59,10 +62,10 @@ fn Model.run(edit self, planner: Str, request: [Text], more_lines: [Str]) -> Tex
     "CHANGES" => {
       rows(changes.keys().sorted().map(key => changes[key].line else "REMOVE {key.join(" ")}"))
     }
-    "CONFLICTS" => rows(@conflicts(changes).map(key => key.join(" ")))
+    "CONFLICTS" => rows(@conflicts(scenario).map(key => key.join(" ")))
     "COMMIT" => {
       if request[2] != "{@version()}" { fail Refusal { code: "stale" } }
-      if not @conflicts(changes).is_empty() { fail Refusal { code: "conflict" } }
+      if not @conflicts(scenario).is_empty() { fail Refusal { code: "conflict" } }
       network = @network(changes)
       for _, line in network { check_places(network, words_of(line)) }
 
@@ -72,10 +75,10 @@ fn Model.run(edit self, planner: Str, request: [Text], more_lines: [Str]) -> Tex
       "OK baseline={@version()}"
     }
     else => {
-      if request[0] == "EDIT" { @apply(edit changes, request[2..]) }
-      for line in more_lines.filter(it => it != "END") { @apply(edit changes, words_of(line)) }
-      @scenarios[id] = changes
-      "OK changes={changes.size}"
+      if request[0] == "EDIT" { @make_edit(edit scenario, request[2..]) }
+      for line in more_lines.filter(it => it != "END") { @make_edit(edit scenario, words_of(line)) }
+      @scenarios[id] = scenario
+      "OK changes={scenario.changes.size}"
     }
   }
 }
@@ -89,11 +92,31 @@ fn Model.network(self, changes: Changes) -> Map<Key, Text> {
   network
 }
 
-fn Model.conflicts(self, changes: Changes) -> List<Key> {
-  changes.keys().sorted().filter(key => {
+fn Model.conflicts(self, scenario: Scenario) -> List<Key> {
+  Scenario { changes, watches } = scenario
+  var lines = List<Key>()
+  for line in watches.keys().sorted() {
+    trips: Key = ["TRIP", line]
+    was_committed = @commits[watches[line]..].any(keys => not selected(keys, trips).is_empty())
+    if was_committed and listing(@network(changes), trips) != listing(@baseline, trips) {
+      lines.push(["LINE", line])
+    }
+  }
+
+  lines + changes.keys().sorted().filter(key => {
     @commits[changes[key].made_after..].any(keys => keys.has(key))
       and changes[key].line != @baseline.get(key)
   })
+}
+
+fn Model.make_edit(self, edit scenario: Scenario, words: [Text]) {
+  @apply(edit scenario.changes, words)
+  if words[0] == "LINE" and not scenario.watches.has(words[1]) {
+    scenario.watches[words[1]] = @version()
+  }
+
+  changed = scenario.changes.keys()
+  scenario.watches.retain((line, _) => not selected(changed, ["TRIP", line]).is_empty())
 }
 
 fn Model.apply(self, edit changes: Changes, words: [Text]) {
@@ -105,6 +128,16 @@ fn Model.apply(self, edit changes: Changes, words: [Text]) {
     keys = selected(changes.keys(), words[1..])
     if keys.is_empty() { fail Refusal { code: "missing" } }
     for key in keys { changes.swap_remove(key) }
+  } else if words[0] == "LINE" {
+    network = @network(changes)
+    trips = selected(network.keys(), ["TRIP", words[1]]).map(key => words_of(network[key]))
+    stops = network.values().filter(it => it.starts_with("STOP")).map(it => copy words_of(it)[1])
+    for name, line in line_model.written(words, trips, stops) {
+      key: Key = ["TRIP", words[1], name]
+      made_after = changes.get(key)?.made_after else @version()
+      @set(edit changes, key, line)
+      if edit changes.get(key) is some(change) { change.made_after = made_after }
+    }
   } else {
     check_places(@network(changes), words)
     key: Key = if words[0] is "WALK" | "TRIP" { copy words[..3] } else { ["PLACE", words[1]] }
@@ -164,6 +197,46 @@ pub fn random_selection(edit rng: random.Rng) -> Text {
   ])
 }
 
+// Returns an edit of a line whose trips are every few minutes, so that headways make few of them.
+fn random_line_edit(edit rng: random.Rng) -> Text {
+  stretch = pick(edit rng, ["1 a b", "1 a b", "1 a ab", "1 ab b", "1 b a", "1 a a", "12 a b"])
+  hours = pick(edit rng, ["", "", "", " BETWEEN 08:00 08:05", " BETWEEN 08:01 08:20"])
+  action = pick(edit rng, [
+    "VIA 300", "VIA 60 ab 121", "FINISH", "FINISH 60 a 0 b", "START", "START b 60 ab 30",
+    "SCALE 50", "SCALE 200", "SHIFT 60", "SHIFT -60", "SHIFT 0", "EVERY 300", "EVERY 450",
+    "EVERY 3600",
+  ])
+
+  "LINE {stretch}{hours} {action}"
+}
+
+pub const line_trips: List<Text> = [
+  "TRIP 1 x a@08:00 b@08:05",
+  "TRIP 1 xy a@07:59-08:00 ab@08:02-08:03 b@08:06 a@08:09 b@08:12",
+  "TRIP 1 y a@08:15 ab@08:17 b@08:20",
+  "TRIP 1 a-b-08:10 b@08:01 a@08:07 b@08:11",
+  "TRIP 12 x a@08:00 b@08:05",
+]
+
+// Returns a request that edits those trips' lines, and nothing else.
+pub fn random_line_write(edit rng: random.Rng, scenario: Str) -> Text {
+  lines = List.filled_by([1, 1, 2, 4][rng.below(4)], _ => {
+    selection = pick(edit rng, ["TRIP", "TRIP 1", "TRIP 1 x", "TRIP 1 xy", "TRIP 1 y", "TRIP 12"])
+    match rng.below(12) {
+      0 => "REMOVE {selection}"
+      1 | 2 => "REVERT {selection}"
+      3..=5 => copy line_trips[rng.below(line_trips.size)]
+      else => random_line_edit(edit rng)
+    }
+  })
+
+  if lines is [only] {
+    "EDIT {scenario} {only}"
+  } else {
+    "LOAD {scenario}\n{lines.join("\n")}\nEND"
+  }
+}
+
 fn random_edit(edit rng: random.Rng) -> Text {
   match rng.below(8) {
     0 => "REVERT {random_selection(edit rng)}"
@@ -174,7 +247,7 @@ fn random_edit(edit rng: random.Rng) -> Text {
 
 // Returns a request that may change the scenario, but not the baseline.
 pub fn random_private_write(edit rng: random.Rng, scenario: Str) -> Text {
-  match rng.below(20) {
+  match rng.below(24) {
     0 => "DROP {scenario}"
     1..=5 => "CREATE {scenario}"
     6..=8 => "LOAD {scenario}\n{random_edit(edit rng)}\n{random_edit(edit rng)}\nEND"
@@ -182,6 +255,7 @@ pub fn random_private_write(edit rng: random.Rng, scenario: Str) -> Text {
       lines = List.filled_by(3 + rng.below(4), _ => random_edit(edit rng))
       "LOAD {scenario}\n{lines.join("\n")}\nEND"
     }
+    11..=14 => random_line_write(edit rng, scenario)
     else => "EDIT {scenario} {random_edit(edit rng)}"
   }
 }
