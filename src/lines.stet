@@ -1,5 +1,5 @@
 // The LINE edit, which changes many of a line's trips at once.
-import ./network { Call, Key, max_seconds, Trip }
+import ./network { Call, max_seconds, Trip }
 import ./rejection { Rejection }
 import ./words { Name, Time }
 
@@ -24,8 +24,8 @@ pub type Action = alter(Alteration) | set_headway(Headway)
 // It picks the trips whose stretch departs from `earliest` to `latest`.
 pub data LineEdit { line: Name, from: Name, to: Name, earliest: Time, latest: Time, action: Action }
 
-// The trips that an edit writes, under their keys. One that it removes is none.
-pub type Rewrites = Map<Key, Trip?>
+// The trips that an edit writes, by name. One that it removes is none.
+pub type Rewrites = Map<Text, Trip?>
 
 pub fn LineEdit.added_stops(self) -> List<Name> {
   :alter(alteration) = @action else return []
@@ -51,7 +51,7 @@ pub fn LineEdit.rewrites(self, trips: [Trip], max_calls: Int) -> Rewrites? {
 
 // Returns how many calls a line has once it's rewritten.
 pub fn calls_after(trips: [Trip], rewrites: Rewrites) -> Size {
-  var calls = trips.sum(trip => if rewrites.has(trip.key()) { 0 } else { trip.calls.size })
+  var calls = trips.sum(trip => if rewrites.has(trip.name) { 0 } else { trip.calls.size })
   for _, trip in rewrites { calls += trip?.calls.size else 0 }
 
   calls
@@ -89,7 +89,7 @@ fn Alteration.rewrites(self, trips: [Trip], picks: [Pick], max_calls: Int) -> Re
     trip = @apply(trips[pick.index], pick.stretch)
     calls += trip.calls.size
     if calls > max_calls { return none }
-    rewrites[trip.key()] = trip
+    rewrites[trip.name] = trip
   }
 
   rewrites
@@ -133,12 +133,12 @@ fn LineEdit.headway_rewrites(
   var rewrites = Rewrites()
   for pick in picks {
     stays = (pick.departs - first) % headway == 0 or pick.departs == last
-    if not stays { rewrites[trips[pick.index].key()] = none }
+    if not stays { rewrites[trips[pick.index].name] = none }
   }
 
   var staying = Set<Text>()
   for trip in trips {
-    if not rewrites.has(trip.key()) { staying.add(trip.name) }
+    if not rewrites.has(trip.name) { staying.add(trip.name) }
   }
 
   // Of the trips that leave together, the first by name fills the times up to the next departure.
@@ -158,7 +158,7 @@ fn LineEdit.headway_rewrites(
       trip = make_trip(@line, name, start, hops_of(original.calls))
       calls += trip.calls.size
       if calls > max_calls { return none }
-      rewrites[trip.key()] = trip
+      rewrites[trip.name] = trip
     }
   }
 

@@ -9,8 +9,8 @@ fn rewritten(arguments: Str, trips: [Str]) -> List<Text> {
 
   rewrites = parse("1 {arguments}".words().list()).rewrites(parsed, 10_000)
     else panic("these edits are small")
-  rewrites.keys().sorted().map(key => {
-    trip = rewrites[key] else return "{key.2} goes"
+  rewrites.keys().sorted().map(name => {
+    trip = rewrites[name] else return "{name} goes"
     "{Item.trip(trip).line().trim_prefix("TRIP 1 ")}"
   })
 }

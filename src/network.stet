@@ -52,14 +52,13 @@ pub type Item = place(Place) | walk(Walk) | trip(Trip)
 pub type Key = (Text, Text, Text)
 
 pub fn place_key(name: Str) -> Key { ("PLACE", name, "") }
-
-pub fn Trip.key(self) -> Key { ("TRIP", @line, @name) }
+pub fn trip_key(line: Str, name: Str) -> Key { ("TRIP", line, name) }
 
 pub fn Item.key(self) -> Key {
   match self {
     :place(place) => place_key(place.name)
     :walk(walk) => ("WALK", walk.from, walk.to)
-    :trip(trip) => trip.key()
+    :trip(trip) => trip_key(trip.line, trip.name)
   }
 }
 

@@ -486,7 +486,7 @@ fn Draft.apply(edit self, state: State, next: Edit) -> List<Key> {
     :remove(selection) => {
       // This includes what's removed already, since removing it again settles a conflict.
       published = state.published_in(selection).keys()
-      added = @added_keys(state, selection)
+      added = @edited_keys(state, selection).filter(key => not state.baseline.has(key))
       if published.is_empty() and not @changes_any(state, added) {
         fail Rejection(:missing, "there's nothing like that to remove")
       }
@@ -522,38 +522,72 @@ fn Draft.apply(edit self, state: State, next: Edit) -> List<Key> {
 }
 
 fn Draft.rewrite_line(edit self, state: State, line_edit: LineEdit) -> List<Key> {
+  line = line_edit.line
   for stop in line_edit.added_stops() {
     if @place_kind(state, stop) is not some(:stop(_)) {
-      fail Rejection(:missing, "LINE {line_edit.line} needs a stop {stop}")
+      fail Rejection(:missing, "LINE {line} needs a stop {stop}")
     }
   }
 
-  selection = Selection.under("TRIP", line_edit.line)
-  keys = state.published_in(selection).keys() + @added_keys(state, selection)
+  items = @items_on(state, line)
+  names = items.keys()
   var trips = List<Trip>()
-  for key in keys {
-    if @item(state, key) is some(:trip(trip)) { trips.push(trip) }
+  for _, item in take items {
+    if take item is some(:trip(trip)) { trips.push(trip) }
   }
 
   rewrites = line_edit.rewrites(trips, max_calls_written - @calls_written) else fail too_much_work()
 
   // It has read the whole line, however few trips it picks and however short it leaves them.
   calls = max(trips.sum(trip => trip.calls.size), lines.calls_after(trips, rewrites))
-  @count_work(Set.of(keys + rewrites.keys()).size, calls)
+  @count_work(names.count(name => not rewrites.has(name)) + rewrites.size, calls)
 
-  for key, trip in rewrites { @rewrite(state, key, trip.map(it => Item.trip(it))) }
+  var keys = List<Key>()
+  for name, trip in take rewrites {
+    key = network.trip_key(line, name)
+    @rewrite(state, key, if take trip is some(it) { :trip(it) } else { none })
+    keys.push(key)
+  }
 
   // This comes last, since a later trip may make room for an earlier one.
   @check_quotas()
-  rewrites.keys()
+  keys
+}
+
+// Returns a line's trips by name, with none for those that are removed. Reading each layer in order
+// is much faster than looking for each trip in all three.
+fn Draft.items_on(self, state: State, line: Text) -> Map<Text, Item?> {
+  selection = Selection.under("TRIP", line)
+  var items = Map<Text, Item?>()
+  for entry in @changes.iter().at_least(selection.first_key()) {
+    if not selection.has(entry.key) { break }
+    items[entry.key.2] = if entry.value is some(change) {
+      change.item
+    } else {
+      state.baseline.get(entry.key)?.item
+    }
+  }
+
+  for row in state.changes_in(@id, selection) {
+    name = row.key().4
+    if not items.has(name) { items[name] = row.value().item }
+  }
+
+  for row in state.published_in(selection) {
+    name = row.key().2
+    if not items.has(name) { items[name] = row.value().item }
+  }
+
+  items
 }
 
 // This builds on the scenario's own item, so unlike `set`, it doesn't settle a conflict.
 fn Draft.rewrite(edit self, state: State, key: Key, take item: Item?) {
-  replaces = if @change(state, key) is some(earlier) {
-    earlier.replaces
-  } else {
-    state.last_commit(key)
+  replaces = match @changes.get(key) {
+    some(some(earlier)) => earlier.replaces
+    some(none) => state.last_commit(key)
+    none =>
+      state.changes.read(@id.change_key(key), saved => saved.replaces) else state.last_commit(key)
   }
 
   @record(state, key, if state.is_published(key, item) { none } else { Change { item, replaces } })
@@ -563,10 +597,6 @@ fn Draft.change(self, state: State, key: Key) -> Change? {
   claim identical(result, @change_at(state, key))
 
   if @changes.get(key) is some(change) { change } else { state.changes.get(@id.change_key(key)) }
-}
-
-fn Draft.item(self, state: State, key: Key) -> Item? {
-  if @change(state, key) is some(change) { change.item } else { state.baseline.get(key)?.item }
 }
 
 fn Draft.is_changed(self, state: State, key: Key) -> Bool {
@@ -613,16 +643,19 @@ fn Draft.edited_keys(self, state: State, selection: Selection) -> List<Key> {
   keys
 }
 
-fn Draft.added_keys(self, state: State, selection: Selection) -> List<Key> {
-  @edited_keys(state, selection).filter(key => not state.baseline.has(key))
-}
-
 fn Draft.check_places(self, state: State, item: Item) {
   item.check_places(name => @place_kind(state, name))
 }
 
 fn Draft.place_kind(self, state: State, name: Str) -> PlaceKind? {
-  :place(place) = try @item(state, network.place_key(name)) else return none
+  key = network.place_key(name)
+  item = if @change(state, key) is some(change) {
+    change.item
+  } else {
+    state.baseline.get(key)?.item
+  }
+
+  :place(place) = try item else return none
   place.kind
 }
 
@@ -658,17 +691,16 @@ fn Draft.put(edit self, state: State, key: Key, take change: Change?) {
 
 // The caller has to count the work and check the quotas.
 fn Draft.record(edit self, state: State, key: Key, take change: Change?) {
-  if @change(state, key) is some(earlier) {
-    @usage.changes -= 1
-    @usage.calls -= earlier.item?.call_count() else 0
-  }
-
   if change is some(new) {
     @usage.changes += 1
     @usage.calls += new.item?.call_count() else 0
   }
 
-  _ = @changes.put(key, change)
+  replaced = @changes.put(key, change) else state.changes.get(@id.change_key(key))
+  if replaced is some(earlier) {
+    @usage.changes -= 1
+    @usage.calls -= earlier.item?.call_count() else 0
+  }
 }
 
 fn Draft.check_quotas(self) {

@@ -65,17 +65,24 @@ fn WatchDraft.is_watching(self, state: State, line: Text) -> Bool {
 
 // Begins and ends watches after an edit, which has written the items `keys` of the draft.
 fn WatchDraft.follow(edit self, state: State, draft: Draft, made: Edit, keys: [Key]) {
+  var edited = Set<Text>()
   for key in keys {
-    if key.0 == "TRIP" and edit @maybe_changed.get(key.1) is some(list) { list.push(key) }
+    if key.0 != "TRIP" { continue }
+
+    edited.add(key.1)
+    if edit @maybe_changed.get(key.1) is some(list) { list.push(key) }
   }
 
-  if made is :line(LineEdit { line, .. }) and not @is_watching(state, line) {
-    if @has_changes_on(state, draft, line) { @watches[line] = :current }
+  for line in edited {
+    if @is_watching(state, line) and not @has_changes_on(state, draft, line) {
+      @watches[line] = none
+    }
   }
 
-  for key in keys {
-    may_end = key.0 == "TRIP" and @is_watching(state, key.1) and not draft.is_changed(state, key)
-    if may_end and not @has_changes_on(state, draft, key.1) { @watches[key.1] = none }
+  if made is :line(LineEdit { line, .. }) {
+    if not @is_watching(state, line) and @has_changes_on(state, draft, line) {
+      @watches[line] = :current
+    }
   }
 }
 
