@@ -38,6 +38,18 @@ pub fn LineEdit.added_stops(self) -> List<Name> {
 // `trips` is all of the line's. Returns none as soon as it has made more than `max_calls` calls,
 // since a short edit can ask for more than fit in memory.
 pub fn LineEdit.rewrites(self, trips: [Trip], max_calls: Int) -> Rewrites? {
+  claim if succeeds and result is some(rewrites) { are_named(@line, rewrites) }
+
+  // It alters or removes only the trips that it picks.
+  claim if succeeds and result is some(rewrites) and trips.all_distinct(trip => trip.name) {
+    every trip in trips { not rewrites.has(trip.name) or @picked_at(trip) is not none }
+  }
+
+  // A headway that divides every gap only adds trips.
+  claim if succeeds and result is some(rewrites) and @divides_gaps(trips) {
+    every trip in trips { not rewrites.has(trip.name) }
+  }
+
   picks = @picks(trips)
   if picks.is_empty() {
     fail Rejection(:missing, "line {@line} has no such trip from {@from} to {@to}")
@@ -65,8 +77,14 @@ data Stretch { first: Size, last: Size }
 data Pick { index: Size, stretch: Stretch, departs: Time }
 
 fn LineEdit.picks(self, trips: [Trip]) -> List<Pick> {
+  claim @are_picks(trips, result)
+  claim every index, trip in trips {
+    @picked_at(trip) is none or any pick in result { pick.index == index }
+  }
+
   var picks = List<Pick>()
   for index, trip in trips {
+    if trip.line != @line { continue }
     stretch = @stretch(trip.calls) else continue
     departs = trip.calls[stretch.first].departs
     if @earliest <= departs <= @latest { picks.push(Pick { index, stretch, departs }) }
@@ -84,6 +102,15 @@ fn LineEdit.stretch(self, calls: [Call]) -> Stretch? {
 // ## Altering a trip
 
 fn Alteration.rewrites(self, trips: [Trip], picks: [Pick], max_calls: Int) -> Rewrites? {
+  proved require every pick in picks { pick.index < trips.size }
+  claim if succeeds and result is some(rewrites) {
+    every name, written in rewrites {
+      written is some(trip) and trip.name == name and any pick in picks {
+        trips[pick.index].name == name and trips[pick.index].line == trip.line
+      }
+    }
+  }
+
   var rewrites = Rewrites(), calls = 0
   for pick in picks {
     trip = @apply(trips[pick.index], pick.stretch)
@@ -96,6 +123,8 @@ fn Alteration.rewrites(self, trips: [Trip], picks: [Pick], max_calls: Int) -> Re
 }
 
 fn Alteration.apply(self, trip: Trip, stretch: Stretch) -> Trip {
+  claim if succeeds { result.line == trip.line and result.name == trip.name }
+
   Stretch { first, last } = stretch
   var start: Int = trip.calls[0].arrives, hops = hops_of(trip.calls)
   match self {
@@ -127,13 +156,22 @@ fn LineEdit.headway_rewrites(
   headway: Headway,
   max_calls: Int,
 ) -> Rewrites? {
+  proved require @are_picks(trips, picks)
+  proved require @action == :set_headway(headway)
+  claim if succeeds and result is some(rewrites) { @is_safe_headway(trips, rewrites) }
+
   picks.sort_by(pick => (pick.departs, trips[pick.index].name[..]))
   (first, last) = (picks[0].departs, picks[picks.size - 1].departs)
 
   var rewrites = Rewrites()
   for pick in picks {
+    invariant every name, written in rewrites { written is none and @may_remove(trips, name) }
+
     stays = (pick.departs - first) % headway == 0 or pick.departs == last
-    if not stays { rewrites[trips[pick.index].name] = none }
+    if not stays {
+      prove not @divides_gap(trips[picks[0].index], trips[pick.index])
+      rewrites[trips[pick.index].name] = none
+    }
   }
 
   var staying = Set<Text>()
@@ -141,14 +179,20 @@ fn LineEdit.headway_rewrites(
     if not rewrites.has(trip.name) { staying.add(trip.name) }
   }
 
+  prove every trip in trips { staying.has(trip.name) or @may_remove(trips, trip.name) }
+
   // Of the trips that leave together, the first by name fills the times up to the next departure.
   picks.dedup_by(pick => pick.departs)
   var calls = 0
   for at in 1..picks.size {
+    invariant @is_safe_headway(trips, rewrites)
+
     Pick { index, departs, .. } = picks[at - 1]
     original = trips[index]
     next_time = first + (departs + 1 - first).round_up(headway)
     for time in next_time..picks[at].departs by headway {
+      invariant @is_safe_headway(trips, rewrites)
+
       name = words.name("{@from}-{@to}-{words.time_text(time)}")
       if staying.has(name) {
         fail Rejection(:exists, "line {@line} already has a trip {name}")
@@ -168,6 +212,8 @@ fn LineEdit.headway_rewrites(
 // ## Timing a trip
 
 fn make_trip(line: Name, name: Name, start: Int, take hops: List<Hop>) -> Trip {
+  claim if succeeds { result.line == line and result.name == name }
+
   trip = Trip { line, name, calls: calls_of(start, hops) }
   trip.check_listing()
   trip
@@ -182,8 +228,13 @@ fn hops_of(calls: [Call]) -> List<Hop> {
 }
 
 fn calls_of(start: Int, take hops: List<Hop>) -> List<Call> {
+  // A trip never goes back in time.
+  claim if succeeds { goes_forward(result) }
+
   var calls = List<Call>(), now = start
   for hop in take hops {
+    invariant goes_forward(calls) and every call in calls { call.departs <= now }
+
     arrives = checked_time(now + hop.running)
     departs = checked_time(arrives + hop.dwell)
     calls.push(Call { stop: hop.stop, arrives, departs })
@@ -258,4 +309,57 @@ table usage(word: Str) -> Str? {
   "SHIFT"   => "SHIFT seconds"
   "EVERY"   => "EVERY seconds"
   else      => none
+}
+
+// ## What an edit picks
+// The code is proved against these, and never runs them.
+
+// When a trip's stretch departs, or none if the trip isn't picked.
+pub spec fn LineEdit.picked_at(self, trip: Trip) -> Int? {
+  first = try trip.calls.find_where(call => call.stop == @from)
+  goes_on = any later in first + 1..trip.calls.size { trip.calls[later].stop == @to }
+  departs = trip.calls[first].departs
+  if trip.line == @line and goes_on and @earliest <= departs <= @latest { departs } else { none }
+}
+
+// Whether this is a headway that divides the gap between two trips, if it picks them both.
+pub spec fn LineEdit.divides_gap(self, a: Trip, b: Trip) -> Bool {
+  @action is :set_headway(headway) and match (@picked_at(a), @picked_at(b)) {
+    (some(earlier), some(later)) => later <= earlier or (later - earlier) % headway == 0
+    else => true
+  }
+}
+
+pub spec fn LineEdit.divides_gaps(self, trips: [Trip]) -> Bool {
+  every a in trips {
+    every b in trips { @divides_gap(a, b) }
+  }
+}
+
+pub spec fn are_named(line: Name, rewrites: Rewrites) -> Bool {
+  every name, written in rewrites {
+    if written is some(trip) { trip.line == line and trip.name == name }
+  }
+}
+
+spec fn LineEdit.is_safe_headway(self, trips: [Trip], rewrites: Rewrites) -> Bool {
+  are_named(@line, rewrites)
+    and every trip in trips { not rewrites.has(trip.name) or @may_remove(trips, trip.name) }
+}
+
+spec fn LineEdit.may_remove(self, trips: [Trip], name: Text) -> Bool {
+  not @divides_gaps(trips)
+    and any trip in trips { trip.name == name and @picked_at(trip) is not none }
+}
+
+spec fn LineEdit.are_picks(self, trips: [Trip], picks: [Pick]) -> Bool {
+  every pick in picks {
+    pick.index < trips.size and @picked_at(trips[pick.index]) == pick.departs
+  }
+}
+
+spec fn goes_forward(calls: [Call]) -> Bool {
+  every at, call in calls {
+    call.arrives <= call.departs and (at == 0 or calls[at - 1].departs <= call.arrives)
+  }
 }

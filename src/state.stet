@@ -11,7 +11,7 @@ import sorted
 import server/saved_state
 import server/store
 import ./edits { Edit, Selection }
-import ./lines { LineEdit }
+import ./lines { LineEdit, Rewrites }
 import ./network { Item, Key, PlaceKind, Trip }
 import ./rejection { Rejection }
 import ./words { Name }
@@ -115,6 +115,9 @@ pub spec fn State.only_changed(self, before: State, id: ScenarioId) -> Bool {
     and identical(@baseline, before.baseline)
     and identical(@removals, before.removals)
     and @kept_others(before, id)
+    and every key: WatchKey {
+      is_of(id, key.0, key.1) or @watches.row(key) == before.watches.row(key)
+    }
 }
 
 pub spec fn State.kept_others(self, before: State, id: ScenarioId) -> Bool {
@@ -153,6 +156,10 @@ pub fn State.drop(edit self, id: ScenarioId) {
   claim succeeds == (old self).has_scenario(id)
   claim if succeeds {
     not @has_scenario(id) and every key: Key { not @changes_item(id, key) }
+  }
+
+  claim if succeeds {
+    every line: Text { not @is_watched(id, line) }
   }
 
   _ = @scenario(id)
@@ -359,6 +366,16 @@ pub fn State.apply_all(edit self, id: ScenarioId, edit_list: [Edit]) {
     }
   }
 
+  // **LINE edits and watches.** These depend on what each edit finds, so they're claimed of a
+  // single one. `Draft.apply` and `WatchDraft.follow` claim the same of each edit in a list.
+  claim if succeeds and (old self).is_valid() and edit_list is [:line(made)] {
+    @is_rewritten_by(old self, id, made)
+  }
+
+  claim if succeeds and edit_list is [made] {
+    every line: Text { @has_followed(old self, id, made, line) }
+  }
+
   // **Quotas.** A scenario is charged for the calls that it gains, and gets back those that it
   // loses.
   claim if succeeds {
@@ -372,6 +389,7 @@ pub fn State.apply_all(edit self, id: ScenarioId, edit_list: [Edit]) {
   }
 
   var draft = Draft { id, usage: before }, watching = WatchDraft { id }
+  spec empty = draft
   for index, next in edit_list {
     // This is what `save` needs.
     invariant draft.id == id and draft.is_sound(self)
@@ -383,8 +401,27 @@ pub fn State.apply_all(edit self, id: ScenarioId, edit_list: [Edit]) {
       }
     }
 
+    invariant watching.id == id and watching.has_lists_for(self, draft)
+    invariant if index == 0 { identical(draft, empty) and watching.watches.is_empty() }
+    invariant if index == 1 and @is_valid() and edit_list[0] is :line(made) {
+      draft.is_rewritten_by(empty, self, made)
+    }
+
+    invariant if index == 1 {
+      every line: Text {
+        is_next_watch(
+          @watch_at(id, line),
+          watching.watch_at(self, line),
+          is_line_edit(edit_list[0], line),
+          @changes_line(id, line),
+          draft.changes_line(self, line),
+        )
+      }
+    }
+
+    spec earlier = draft
     keys = draft.apply(self, next) catch rejection { fail BadEdit { index, rejection } }
-    watching.follow(self, draft, next, keys)
+    watching.follow(self, draft, next, keys, proof_only(earlier))
   }
 
   @save(draft)
@@ -418,6 +455,7 @@ type Draft {
 fn State.save(edit self, draft: Draft) {
   proved require draft.is_sound(self)
   claim @only_changed(old self, draft.id) and identical(@scenarios, old @scenarios)
+  claim identical(@watches, old @watches)
   claim every key: Key {
     identical(@change_at(draft.id, key), draft.change_at(old self, key))
   }
@@ -457,6 +495,14 @@ fn Draft.apply(edit self, state: State, next: Edit) -> List<Key> {
     }
   }
 
+  claim if succeeds {
+    every key: Key { result.has(key) or @keeps(old self, key) }
+  }
+
+  claim if succeeds and next is :line(made) and state.is_valid() and (old self).is_sound(state) {
+    @is_rewritten_by(old self, state, made)
+  }
+
   match next {
     :put(item) => {
       @check_places(state, item)
@@ -474,6 +520,8 @@ fn Draft.apply(edit self, state: State, next: Edit) -> List<Key> {
             @keeps(old self, key)
           }
         }
+
+        invariant every key: Key { keys.has(key) or @keeps(old self, key) }
 
         item = Item.trip(service.trip(number))
         keys.push(item.key())
@@ -522,6 +570,17 @@ fn Draft.apply(edit self, state: State, next: Edit) -> List<Key> {
 }
 
 fn Draft.rewrite_line(edit self, state: State, line_edit: LineEdit) -> List<Key> {
+  claim if succeeds { @follows(old self, state) }
+  claim if succeeds {
+    every key: Key {
+      (result.has(key) and is_on(line_edit.line, key)) or @keeps(old self, key)
+    }
+  }
+
+  claim if succeeds and state.is_valid() and (old self).is_sound(state) {
+    @is_rewritten_by(old self, state, line_edit)
+  }
+
   line = line_edit.line
   for stop in line_edit.added_stops() {
     if @place_kind(state, stop) is not some(:stop(_)) {
@@ -531,21 +590,27 @@ fn Draft.rewrite_line(edit self, state: State, line_edit: LineEdit) -> List<Key>
 
   items = @items_on(state, line)
   names = items.keys()
-  var trips = List<Trip>()
-  for _, item in take items {
-    if take item is some(:trip(trip)) { trips.push(trip) }
-  }
-
-  rewrites = line_edit.rewrites(trips, max_calls_written - @calls_written) else fail too_much_work()
+  spec found = items
+  trips = trips_in(items)
+  var rewrites =
+    line_edit.rewrites(trips, max_calls_written - @calls_written) else fail too_much_work()
+  proof only_picked_items_are_rewritten(self, state, line_edit, found, trips, rewrites)
 
   // It has read the whole line, however few trips it picks and however short it leaves them.
   calls = max(trips.sum(trip => trip.calls.size), lines.calls_after(trips, rewrites))
   @count_work(names.count(name => not rewrites.has(name)) + rewrites.size, calls)
 
   var keys = List<Key>()
-  for name, trip in take rewrites {
+  spec all = rewrites
+  for name, edit trip in rewrites {
+    invariant @follows(old self, state) and every it: Key {
+      @keeps_conflict(old self, state, it)
+        and (@keeps(old self, it)
+          or (keys.has(it) and is_on(line, it) and all.has(it.2) and not _rest.has(it.2)))
+    }
+
     key = network.trip_key(line, name)
-    @rewrite(state, key, if take trip is some(it) { :trip(it) } else { none })
+    @rewrite(state, key, if trip.take() is some(it) { :trip(it) } else { none })
     keys.push(key)
   }
 
@@ -557,9 +622,28 @@ fn Draft.rewrite_line(edit self, state: State, line_edit: LineEdit) -> List<Key>
 // Returns a line's trips by name, with none for those that are removed. Reading each layer in order
 // is much faster than looking for each trip in all three.
 fn Draft.items_on(self, state: State, line: Text) -> Map<Text, Item?> {
+  claim every key: Key {
+    if is_on(line, key) { @item_at(state, key) == (result.get(key.2) else none) }
+  }
+
   selection = Selection.under("TRIP", line)
   var items = Map<Text, Item?>()
-  for entry in @changes.iter().at_least(selection.first_key()) {
+  touched = @changes.iter().at_least(selection.first_key())
+  proof touched.is_ascending_when_valid()
+  prove every key: Key { not selection.covers(key) or selection.first_key() <= key }
+  for entry in touched {
+    invariant sorted.is_ascending(_rest.entries())
+    invariant every it in _rest.entries() {
+      selection.first_key() <= it.key and identical(@changes.get(it.key), some(it.value))
+    }
+
+    invariant every key: Key {
+      is_left = any it in _rest.entries() { it.key == key }
+      if is_on(line, key) {
+        @has_read(state, items, key, @changes.has(key) and not is_left)
+      }
+    }
+
     if not selection.has(entry.key) { break }
     items[entry.key.2] = if entry.value is some(change) {
       change.item
@@ -569,11 +653,22 @@ fn Draft.items_on(self, state: State, line: Text) -> Map<Text, Item?> {
   }
 
   for row in state.changes_in(@id, selection) {
+    invariant every key: Key {
+      is_done = state.changes_item(@id, key) and not _rest.rows_left().has(@id.change_key(key))
+      if is_on(line, key) { @has_read(state, items, key, @changes.has(key) or is_done) }
+    }
+
     name = row.key().4
     if not items.has(name) { items[name] = row.value().item }
   }
 
   for row in state.published_in(selection) {
+    invariant every key: Key {
+      is_edited = @changes.has(key) or state.changes_item(@id, key)
+      is_done = state.in_baseline(key) is not none and not _rest.rows_left().has(key)
+      if is_on(line, key) { @has_read(state, items, key, is_edited or is_done) }
+    }
+
     name = row.key().2
     if not items.has(name) { items[name] = row.value().item }
   }
@@ -581,8 +676,30 @@ fn Draft.items_on(self, state: State, line: Text) -> Map<Text, Item?> {
   items
 }
 
+fn trips_in(take items: Map<Text, Item?>) -> List<Trip> {
+  claim if are_under_their_names(old items) { are_trips_of(old items, result) }
+
+  var trips = List<Trip>()
+  for _, edit item in items {
+    invariant if are_under_their_names(old items) {
+      trips.all_distinct(trip => trip.name) and every trip: Trip {
+        trips.has(trip) == (has_trip(old items, trip) and not _rest.has(trip.name))
+      }
+    }
+
+    if item.take() is some(:trip(trip)) { trips.push(trip) }
+  }
+
+  trips
+}
+
 // This builds on the scenario's own item, so unlike `set`, it doesn't settle a conflict.
 fn Draft.rewrite(edit self, state: State, key: Key, take item: Item?) {
+  proved require item is not some(new) or new.key() == key
+  claim @follows(old self, state)
+  claim @item_at(state, key) == old item and @keeps_conflict(old self, state, key)
+  claim every other: Key { other == key or @keeps(old self, other) }
+
   replaces = match @changes.get(key) {
     some(some(earlier)) => earlier.replaces
     some(none) => state.last_commit(key)
@@ -677,7 +794,7 @@ fn State.is_published(self, key: Key, item: Item?) -> Bool {
 }
 
 fn Draft.put(edit self, state: State, key: Key, take change: Change?) {
-  proved require change is not some(new) or state.can_hold(key, new)
+  proved require change is not some(new) or state.can_hold(@id, key, new)
   claim if succeeds {
     @follows(old self, state) and identical(@changes.get(key), some(old change))
   }
@@ -691,6 +808,10 @@ fn Draft.put(edit self, state: State, key: Key, take change: Change?) {
 
 // The caller has to count the work and check the quotas.
 fn Draft.record(edit self, state: State, key: Key, take change: Change?) {
+  proved require if @is_sound(state) and change is some(new) { state.can_hold(@id, key, new) }
+  claim @follows(old self, state) and identical(@changes.get(key), some(old change))
+  claim every other: Key { other == key or @keeps(old self, other) }
+
   if change is some(new) {
     @usage.changes += 1
     @usage.calls += new.item?.call_count() else 0
@@ -800,6 +921,28 @@ pub fn State.commit(edit self, id: ScenarioId, seen_version: Int) {
     }
   }
 
+  // **LINE edits aren't mixed with a later commit.** A commit overtakes every watch on the lines
+  // that it has, and nothing is committed on a line whose watch is overtaken.
+  claim if succeeds {
+    every key: Key {
+      if key.0 == "TRIP" and (old self).is_line_overtaken(id, key.1) {
+        @in_baseline(key) == (old self).in_baseline(key)
+      }
+    }
+  }
+
+  claim if succeeds {
+    every other: ScenarioId {
+      every line: Text {
+        @is_watched(other, line) == (other != id and (old self).is_watched(other, line))
+          and if @is_watched(other, line) {
+            @is_line_overtaken(other, line)
+              == ((old self).is_line_overtaken(other, line) or (old self).changes_line(id, line))
+          }
+      }
+    }
+  }
+
   // It's refused just when it's missing, stale, in conflict or not a whole network, and then
   // changes nothing.
   claim if succeeds { (old self).has_scenario(id) }
@@ -808,6 +951,7 @@ pub fn State.commit(edit self, id: ScenarioId, seen_version: Int) {
       succeeds
         == (seen_version == old @version
           and network.can_be_used(items)
+          and (every line: Text { not (old self).is_line_in_conflict(id, line) })
           and every key: Key { not (old self).is_in_conflict(id, key) })
     }
   }

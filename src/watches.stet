@@ -10,17 +10,27 @@ type WatchKey = (Text, Name, Text)
 fn ScenarioId.watch_key(self, line: Text) -> WatchKey { (@planner, @name, line) }
 
 fn State.watched_lines(self, id: ScenarioId) -> List<Text> {
+  claim result.strictly_sorted((a, b) => a < b)
+  claim every line: Text { result.has(line) == @is_watched(id, line) }
+
   @watches.all().under(id.key()).keys().map(key => key.2)
 }
 
 // Returns the overtaken lines on which the scenario's trips aren't just the baseline's.
 pub fn State.line_conflicts(self, id: ScenarioId) -> List<Text> {
+  claim result.strictly_sorted((a, b) => a < b)
+  claim every line: Text { result.has(line) == @is_line_in_conflict(id, line) }
+
   @watched_lines(id).filter(line => {
     @watches.get(id.watch_key(line)) is some(:overtaken) and @differs_on(id, line)
   })
 }
 
 fn State.differs_on(self, id: ScenarioId, line: Text) -> Bool {
+  claim result == any key: Key {
+    is_on(line, key) and @in_scenario(id, key) != @in_baseline(key)
+  }
+
   for row in @changes_in(id, :under("TRIP", line)) {
     if not @is_published(item_key(row.key()), row.value().item) { return true }
   }
@@ -30,7 +40,24 @@ fn State.differs_on(self, id: ScenarioId, line: Text) -> Bool {
 
 // Tells every scenario that watches one of the lines that `id` is committing.
 fn State.overtake_watches(edit self, id: ScenarioId) {
-  for key in @watches.all().keys() {
+  claim identical(self, State { ..old self, watches: @watches })
+  claim every key: WatchKey {
+    before = (old @watches).row(key)
+    @watches.row(key)
+      == if before is not none and (old self).changes_line(id, key.2) {
+        some(Watch.overtaken)
+      } else {
+        before
+      }
+  }
+
+  keys = @watches.all().keys()
+  for done, key in keys {
+    invariant every it: WatchKey {
+      is_told = keys[..done].has(it) and (old self).changes_line(id, it.2)
+      @watches.row(it) == if is_told { some(Watch.overtaken) } else { (old @watches).row(it) }
+    }
+
     if @watches.get(key) is some(:current) and @has_changes_on(id, key.2) {
       @watches.put(key, :overtaken)
     }
@@ -38,6 +65,8 @@ fn State.overtake_watches(edit self, id: ScenarioId) {
 }
 
 fn State.has_changes_on(self, id: ScenarioId, line: Text) -> Bool {
+  claim result == @changes_line(id, line)
+
   for _ in @changes_in(id, :under("TRIP", line)) { return true }
 
   false
@@ -64,9 +93,37 @@ fn WatchDraft.is_watching(self, state: State, line: Text) -> Bool {
 }
 
 // Begins and ends watches after an edit, which has written the items `keys` of the draft.
-fn WatchDraft.follow(edit self, state: State, draft: Draft, made: Edit, keys: [Key]) {
+fn WatchDraft.follow(
+  edit self,
+  state: State,
+  draft: Draft,
+  made: Edit,
+  keys: [Key],
+  before: ProofOnly<Draft>,
+) {
+  proved require @has_lists_for(state, before) and draft.id == before.id
+  proved require every key: Key { keys.has(key) or draft.keeps(before, key) }
+  claim @id == old @id and @has_lists_for(state, draft)
+  claim every line: Text {
+    is_next_watch(
+      (old self).watch_at(state, line),
+      @watch_at(state, line),
+      is_line_edit(made, line),
+      before.changes_line(state, line),
+      draft.changes_line(state, line),
+    )
+  }
+
   var edited = Set<Text>()
-  for key in keys {
+  for done, key in keys {
+    invariant every it in keys[..done] { it.0 != "TRIP" or edited.has(it.1) }
+    invariant every line: Text {
+      if @maybe_changed.get(line) is some(list) {
+        before.is_listed(state, line, list)
+          and every it in keys[..done] { not is_on(line, it) or list.has(it) }
+      }
+    }
+
     if key.0 != "TRIP" { continue }
 
     edited.add(key.1)
@@ -74,6 +131,12 @@ fn WatchDraft.follow(edit self, state: State, draft: Draft, made: Edit, keys: [K
   }
 
   for line in edited {
+    invariant @id == old @id and @has_lists_for(state, draft)
+    invariant every it: Text {
+      has_ended = edited.has(it) and not _rest.has(it) and not draft.changes_line(state, it)
+      @watch_at(state, it) == if has_ended { none } else { (old self).watch_at(state, it) }
+    }
+
     if @is_watching(state, line) and not @has_changes_on(state, draft, line) {
       @watches[line] = none
     }
@@ -87,12 +150,18 @@ fn WatchDraft.follow(edit self, state: State, draft: Draft, made: Edit, keys: [K
 }
 
 fn WatchDraft.has_changes_on(edit self, state: State, draft: Draft, line: Text) -> Bool {
+  proved require @has_lists_for(state, draft)
+  claim result == draft.changes_line(state, line)
+  claim @id == old @id and identical(@watches, old @watches) and @has_lists_for(state, draft)
+
   if not @maybe_changed.has(line) {
     @maybe_changed[line] = draft.edited_keys(state, :under("TRIP", line))
   }
 
   edit keys = @maybe_changed[line]
   while keys.last() is some(key) {
+    invariant draft.is_listed(state, line, keys)
+
     if draft.is_changed(state, key) { return true }
     _ = keys.pop()
   }
@@ -101,7 +170,23 @@ fn WatchDraft.has_changes_on(edit self, state: State, draft: Draft, line: Text) 
 }
 
 fn State.save_watches(edit self, draft: WatchDraft) {
+  claim identical(self, State { ..old self, watches: @watches })
+  claim every key: WatchKey {
+    @watches.row(key)
+      == if is_of(draft.id, key.0, key.1) {
+        draft.watch_at(old self, key.2)
+      } else {
+        (old @watches).row(key)
+      }
+  }
+
   for line, watch in draft.watches {
+    invariant every key: WatchKey {
+      is_done = is_of(draft.id, key.0, key.1) and not _rest.has(key.2)
+      @watches.row(key)
+        == if is_done { draft.watch_at(old self, key.2) } else { (old @watches).row(key) }
+    }
+
     match watch {
       some(kept) => @watches.put(draft.id.watch_key(line), kept)
       none => @watches.remove(draft.id.watch_key(line))

@@ -1,8 +1,11 @@
 // Proves that adding trips to a scenario never reduces anyone's access. Nothing calls this code.
 part of comparison
 
-// Whether an edit puts in trips that the scenario doesn't have, and does nothing else.
+// Whether an edit puts in trips that the scenario doesn't have, and does nothing else, or sets a
+// headway that divides every gap between the trips that it picks.
 pub spec fn only_adds_trips(state: State, id: ScenarioId, next: Edit) -> Bool {
+  if next is :line(made) { return state.has_gaps_divided(id, made) }
+
   next is :put(:trip(_)) | :put_service(_) and every key: Key {
     if next.touches(key) { state.in_scenario(id, key) is none }
   }

@@ -9,6 +9,7 @@ pub spec fn look_alike(a: State, b: State, planner: Text) -> Bool {
     and (every key: ScenarioKey {
       key.0 != planner or identical(a.scenarios.row(key), b.scenarios.row(key))
     })
+    and (every key: WatchKey { key.0 != planner or a.watches.row(key) == b.watches.row(key) })
     and every key: ChangeKey {
       key.0 != planner
         or (identical(a.changes.row(key), b.changes.row(key))
@@ -71,6 +72,15 @@ pub fn conflicts_are_private(a: State, b: State, id: ScenarioId) -> Bool fails n
   }
 
   seen.0 == seen.1
+}
+
+pub fn line_conflicts_are_private(a: State, b: State, id: ScenarioId) -> Bool fails nothing {
+  proved require look_alike(a, b, id.planner)
+  claim result
+
+  (in_a, in_b) = (a.line_conflicts(id), b.line_conflicts(id))
+  proof same_members_sorted(in_a, in_b, (x, y) => x < y)
+  in_a == in_b
 }
 
 // LIST shows these items, and a comparison is worked out from them.

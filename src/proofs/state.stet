@@ -59,9 +59,9 @@ pub spec fn State.is_overtaken(self, id: ScenarioId, key: Key) -> Bool {
 }
 
 // Whether a scenario has an item as an edit leaves it. That settles any conflict, and isn't kept as
-// a change if the baseline has the same.
+// a change if the baseline has the same. A LINE edit has `is_rewritten_by` instead.
 pub spec fn State.is_left_by(self, id: ScenarioId, key: Key, last: Edit) -> Bool {
-  last.leaves(@in_baseline(key), @in_scenario(id, key)) and @is_fresh(id, key)
+  last.leaves(@in_baseline(key), @in_scenario(id, key)) and (last is :line(_) or @is_fresh(id, key))
 }
 
 spec fn State.is_fresh(self, id: ScenarioId, key: Key) -> Bool {
@@ -97,7 +97,8 @@ spec fn Draft.item_at(self, state: State, key: Key) -> Item? {
 }
 
 spec fn Draft.is_left_by(self, state: State, key: Key, last: Edit) -> Bool {
-  last.leaves(state.in_baseline(key), @item_at(state, key)) and @is_fresh(state, key)
+  last.leaves(state.in_baseline(key), @item_at(state, key))
+    and (last is :line(_) or @is_fresh(state, key))
 }
 
 spec fn Draft.is_fresh(self, state: State, key: Key) -> Bool {
@@ -109,13 +110,15 @@ spec fn Draft.keeps(self, before: Draft, key: Key) -> Bool {
   identical(@changes.get(key), before.changes.get(key))
 }
 
-spec fn State.can_hold(self, key: Key, change: Change) -> Bool {
-  (change.item is not some(item) or item.key() == key) and change.replaces == @committed_at(key)
+spec fn State.can_hold(self, id: ScenarioId, key: Key, change: Change) -> Bool {
+  (change.item is not some(item) or item.key() == key)
+    and (change.replaces == @committed_at(key)
+      or (@change_at(id, key) is some(saved) and change.replaces == saved.replaces))
 }
 
 spec fn Draft.is_sound(self, state: State) -> Bool {
   every key: Key {
-    if @changes.get(key) is some(some(change)) { state.can_hold(key, change) }
+    if @changes.get(key) is some(some(change)) { state.can_hold(@id, key, change) }
   }
 }
 
@@ -125,6 +128,221 @@ spec fn Draft.follows(self, before: Draft, state: State) -> Bool {
     and (not before.is_sound(state) or @is_sound(state))
     and @usage.calls - @calls_added(state) == before.usage.calls - before.calls_added(state)
     and @usage.changes - @changes_added(state) == before.usage.changes - before.changes_added(state)
+}
+
+// ## LINE edits
+
+// Whether a LINE edit has left alone each item that it doesn't pick, or every item if its headway
+// divides every gap, and has settled no conflict of a change that it keeps.
+pub spec fn State.is_rewritten_by(self, before: State, id: ScenarioId, made: LineEdit) -> Bool {
+  every key: Key {
+    (if before.in_scenario(id, key) is some(item) {
+      @keeps_change(before, id, key)
+        or (picks(made, item) and not before.has_gaps_divided(id, made))
+    }) and if @changes_item(id, key) { @is_overtaken(id, key) == before.is_overtaken(id, key) }
+  }
+}
+
+spec fn picks(made: LineEdit, item: Item) -> Bool {
+  item is :trip(trip) and made.picked_at(trip) is not none
+}
+
+// Whether an edit's headway divides every gap between the trips that it picks.
+pub spec fn State.has_gaps_divided(self, id: ScenarioId, made: LineEdit) -> Bool {
+  every a: Key {
+    every b: Key { divides_gap(made, @in_scenario(id, a), @in_scenario(id, b)) }
+  }
+}
+
+spec fn divides_gap(made: LineEdit, a: Item?, b: Item?) -> Bool {
+  if a is some(:trip(one)) and b is some(:trip(other)) {
+    made.divides_gap(one, other)
+  } else {
+    true
+  }
+}
+
+spec fn Draft.is_rewritten_by(self, before: Draft, state: State, made: LineEdit) -> Bool {
+  every key: Key {
+    (if before.item_at(state, key) is some(item) {
+      @keeps(before, key) or (picks(made, item) and not before.has_gaps_divided(state, made))
+    }) and @keeps_conflict(before, state, key)
+  }
+}
+
+spec fn Draft.has_gaps_divided(self, state: State, made: LineEdit) -> Bool {
+  every a: Key {
+    every b: Key { divides_gap(made, @item_at(state, a), @item_at(state, b)) }
+  }
+}
+
+spec fn Draft.keeps_conflict(self, before: Draft, state: State, key: Key) -> Bool {
+  @change_at(state, key) is not some(change)
+    or change.replaces
+      == if before.change_at(state, key) is some(earlier) {
+        earlier.replaces
+      } else {
+        state.committed_at(key)
+      }
+}
+
+// Whether a line's `items` have one as the draft does if `is_done`, and otherwise lack it.
+spec fn Draft.has_read(
+  self,
+  state: State,
+  items: Map<Text, Item?>,
+  key: Key,
+  is_done: Bool,
+) -> Bool {
+  if items.get(key.2) is some(item) {
+    is_done and item == @item_at(state, key)
+  } else {
+    not is_done
+  }
+}
+
+spec fn are_under_their_names(items: Map<Text, Item?>) -> Bool {
+  every name: Text {
+    items.get(name) is not some(some(:trip(trip))) or trip.name == name
+  }
+}
+
+spec fn has_trip(items: Map<Text, Item?>, trip: Trip) -> Bool {
+  items.get(trip.name) is some(some(:trip(it))) and it == trip
+}
+
+spec fn are_trips_of(items: Map<Text, Item?>, trips: [Trip]) -> Bool {
+  trips.all_distinct(trip => trip.name)
+    and every trip: Trip { trips.has(trip) == has_trip(items, trip) }
+}
+
+// Carries what `LineEdit.rewrites` claims of a line's trips over to the draft's items.
+proof fn only_picked_items_are_rewritten(
+  draft: Draft,
+  state: State,
+  made: LineEdit,
+  items: Map<Text, Item?>,
+  trips: [Trip],
+  rewrites: Rewrites,
+) {
+  require every key: Key {
+    if is_on(made.line, key) { draft.item_at(state, key) == (items.get(key.2) else none) }
+  }
+
+  require if are_under_their_names(items) { are_trips_of(items, trips) }
+  require if trips.all_distinct(trip => trip.name) {
+    every trip in trips {
+      not rewrites.has(trip.name)
+        or (made.picked_at(trip) is not none and not made.divides_gaps(trips))
+    }
+  }
+
+  claim if state.is_valid() and draft.is_sound(state) {
+    every key: Key {
+      if is_on(made.line, key) and rewrites.has(key.2) and draft.item_at(state, key) is some(item) {
+        picks(made, item) and not draft.has_gaps_divided(state, made)
+      }
+    }
+  }
+
+  if state.is_valid() and draft.is_sound(state) {
+    prove every name: Text {
+      draft.item_at(state, ("TRIP", made.line, name)) == (items.get(name) else none)
+    }
+
+    prove every key: Key {
+      draft.item_at(state, key) is not some(item) or item.key() == key
+    }
+
+    prove are_under_their_names(items)
+    prove every trip in trips {
+      draft.item_at(state, ("TRIP", made.line, trip.name)) is some(:trip(it)) and it == trip
+    }
+
+    prove if draft.has_gaps_divided(state, made) { made.divides_gaps(trips) }
+  }
+}
+
+// ## Watches
+
+pub spec fn is_on(line: Text, key: Key) -> Bool { key.0 == "TRIP" and key.1 == line }
+
+spec fn State.watch_at(self, id: ScenarioId, line: Text) -> Watch? {
+  @watches.row((id.planner, id.name, line))
+}
+
+pub spec fn State.is_watched(self, id: ScenarioId, line: Text) -> Bool {
+  @watch_at(id, line) is not none
+}
+
+pub spec fn State.is_line_overtaken(self, id: ScenarioId, line: Text) -> Bool {
+  @watch_at(id, line) is some(:overtaken)
+}
+
+pub spec fn State.changes_line(self, id: ScenarioId, line: Text) -> Bool {
+  any key: Key { is_on(line, key) and @changes_item(id, key) }
+}
+
+pub spec fn State.is_line_in_conflict(self, id: ScenarioId, line: Text) -> Bool {
+  @is_line_overtaken(id, line) and any key: Key {
+    is_on(line, key) and @in_scenario(id, key) != @in_baseline(key)
+  }
+}
+
+// Whether an edit has begun, kept or ended a line's watch as it should.
+pub spec fn State.has_followed(
+  self,
+  before: State,
+  id: ScenarioId,
+  made: Edit,
+  line: Text,
+) -> Bool {
+  is_next_watch(
+    before.watch_at(id, line),
+    @watch_at(id, line),
+    is_line_edit(made, line),
+    before.changes_line(id, line),
+    @changes_line(id, line),
+  )
+}
+
+spec fn is_line_edit(made: Edit, line: Text) -> Bool { made is :line(it) and it.line == line }
+
+spec fn is_next_watch(
+  before: Watch?,
+  after: Watch?,
+  begins: Bool,
+  had_changes: Bool,
+  has_changes: Bool,
+) -> Bool {
+  if not has_changes {
+    after is none or (not had_changes and after == before)
+  } else if before is none and begins {
+    after is some(:current)
+  } else {
+    after == before
+  }
+}
+
+spec fn Draft.changes_line(self, state: State, line: Text) -> Bool {
+  any key: Key { is_on(line, key) and @change_at(state, key) is not none }
+}
+
+spec fn WatchDraft.watch_at(self, state: State, line: Text) -> Watch? {
+  if @watches.get(line) is some(watch) { watch } else { state.watch_at(@id, line) }
+}
+
+// Whether each list in `maybe_changed` has all of its line's changes, and nothing of another line.
+spec fn WatchDraft.has_lists_for(self, state: State, draft: Draft) -> Bool {
+  every line: Text {
+    if @maybe_changed.get(line) is some(keys) { draft.is_listed(state, line, keys) }
+  }
+}
+
+spec fn Draft.is_listed(self, state: State, line: Text, keys: [Key]) -> Bool {
+  (every key in keys { is_on(line, key) }) and every key: Key {
+    if is_on(line, key) and @change_at(state, key) is not none { keys.has(key) }
+  }
 }
 
 // ## Commits
