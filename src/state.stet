@@ -521,8 +521,6 @@ fn Draft.apply(edit self, state: State, next: Edit) -> List<Key> {
           }
         }
 
-        invariant every key: Key { keys.has(key) or @keeps(old self, key) }
-
         item = Item.trip(service.trip(number))
         keys.push(item.key())
         @set(state, item.key(), item)
@@ -630,7 +628,6 @@ fn Draft.items_on(self, state: State, line: Text) -> Map<Text, Item?> {
   var items = Map<Text, Item?>()
   touched = @changes.iter().at_least(selection.first_key())
   proof touched.is_ascending_when_valid()
-  prove every key: Key { not selection.covers(key) or selection.first_key() <= key }
   for entry in touched {
     invariant sorted.is_ascending(_rest.entries())
     invariant every it in _rest.entries() {

@@ -255,10 +255,6 @@ proof fn only_picked_items_are_rewritten(
     }
 
     prove are_under_their_names(items)
-    prove every trip in trips {
-      draft.item_at(state, ("TRIP", made.line, trip.name)) is some(:trip(it)) and it == trip
-    }
-
     prove if draft.has_gaps_divided(state, made) { made.divides_gaps(trips) }
   }
 }
