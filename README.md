@@ -51,7 +51,7 @@ After `ERR unsure`, or no reply, a write may or may not have been saved.
 | `JOURNEY cursor baseline\|scenario from to time` | Shows the earliest way between two places, leaving from `FROM` to `TO`. Here `scenario` is the word itself |
 | `CLOSE cursor` | Frees a cursor. So does the end of its connection |
 | `COMMIT scenario version` | Makes the scenario the new baseline, and drops it. `version` has to be the current one |
-| `CONFLICTS scenario` | Lists the items that someone committed after you changed them. To settle one, `REVERT` it or make your edit again |
+| `CONFLICTS scenario` | Lists the watched lines, and then the items, that someone committed after you changed them. To settle an item, `REVERT` it or make your edit again. For a line, see "Two planners on one line" |
 
 | Edit | What it does |
 |-|-|
@@ -60,11 +60,88 @@ After `ERR unsure`, or no reply, a write may or may not have been saved.
 | `WALK from to seconds` | The same for a one-way link between two places |
 | `TRIP line name stop@time stop@arrival-departure …` | The same for one run of a vehicle |
 | `SERVICE line name EVERY seconds UNTIL time stop@time …` | Repeats a trip, and names each for its start, as in `in-07:05` |
+| `LINE line from to [BETWEEN time time] action` | Reroutes, extends or retimes a line's trips |
 | `REMOVE selection`, `REVERT selection` | Takes items out, or goes back to the baseline's |
 
 A selection is `PLACE [name]`, `TRIP [line [name]]` or `WALK [from [to]]`, so `REMOVE TRIP 12` cancels
 all of line 12. A name is up to 64 letters, digits or `_-.:/`. A time is `HH:MM` or `HH:MM:SS`, and
 goes on past midnight as far as `47:59:59`.
+
+## Editing a line
+`LINE line from to` picks the line's trips that call at `from` and later at `to`, as the scenario has
+them at that moment, so each direction takes its own edit. A trip's *stretch* runs from its first call at
+`from` to its next at `to`. `BETWEEN` picks only the trips whose stretch departs within those times,
+inclusive.
+
+| Action | What it does |
+|-|-|
+| `VIA seconds [stop seconds]…` | Replaces the calls inside the stretch |
+| `FINISH [seconds stop]…` | Replaces the calls after it |
+| `START [stop seconds]…` | Replaces the calls before it, timed back from the arrival at `from` |
+| `SCALE percent` | Scales each running time in the stretch (1 to 1,000), to the nearest second, halves up |
+| `SHIFT seconds` | Moves the whole trip (-86,400 to 86,400) |
+| `EVERY seconds` | Sets the headway (1 to 86,400) |
+
+In the first three, each number is a running time, from a departure to the next arrival (0 to 86,400).
+New calls have no dwell, and the remaining ones keep theirs. After `VIA` or `SCALE`, the rest of the trip
+moves with its arrival at `to`. Trips keep their names.
+
+`EVERY` goes by the stretch's departure. Its times are the earliest picked trip's, each headway after
+that up to the latest's, and the latest's itself. Picked trips at those times stay, and the other picked
+trips go. Each time that's left empty gets a shifted copy of the latest picked trip before it, even one
+that goes, with ties to the first by name. The copy is named `from-to-time`.
+
+The results are ordinary changes to trips. The edit is refused with:
+- `ERR missing` if it picks no trip, or adds a stop that doesn't exist. Other stops needn't exist.
+- `ERR bad` for a wrong form, a backward `BETWEEN`, a resulting time outside 00:00 to 47:59:59, or a copy
+  whose name would be too long.
+- `ERR exists` if a trip that stays on the line has a copy's name.
+- `ERR full` if it goes over a limit, or a trip would be too long for a line of a listing.
+
+sample/line.txt sends line 7 past the clinic in place of the park, and runs it twice as often:
+
+    LOGIN token-of-planner-ann
+    CREATE detour
+    LOAD detour
+    STOP mill 60
+    STOP park 60
+    STOP clinic 60
+    STOP square 60
+    SERVICE 7 in EVERY 1800 UNTIL 07:30 mill@07:00 park@07:05 square@07:12
+    END
+    EDIT detour LINE 7 mill square VIA 360 clinic 420
+    EDIT detour LINE 7 mill square EVERY 900
+    LIST detour TRIP 7
+    DROP detour
+
+With the server running as above, send it with:
+
+    exec 3<>/dev/tcp/127.0.0.1/7000; cat sample/line.txt >&3; timeout 2 cat <&3
+
+The replies are:
+
+    OK planner=ann
+    OK created
+    OK changes=6
+    OK changes=6
+    OK changes=7
+    ROWS 3
+    TRIP 7 in-07:00 mill@07:00 clinic@07:06 square@07:13
+    TRIP 7 in-07:30 mill@07:30 clinic@07:36 square@07:43
+    TRIP 7 mill-square-07:15 mill@07:15 clinic@07:21 square@07:28
+    OK dropped
+
+## Two planners on one line
+Two headways can have no changed trip in common, and the baseline mustn't end up running both. So a
+scenario *watches* a line from its first `LINE` edit there, until an edit leaves it with no changes on
+that line. Lines that aren't watched have only their trips' conflicts.
+
+If any trip of a watched line is then committed, whether added, changed or removed, the line is in
+conflict, unless the scenario's trips on it are just the baseline's. `CONFLICTS` lists `LINE name` for
+each, by name, before the items, and `COMMIT` gets `ERR conflict`.
+
+A `LINE` edit builds on your own trips, so it doesn't count as making an edit again, for a line or a
+trip. To settle a line, `REVERT TRIP line` and edit afresh. One `LOAD` can do both.
 
 ## Calling off a comparison
 A connection answers in order, so send `CANCEL` on another one. Each `COMPARE` that it stops gets
@@ -86,14 +163,17 @@ averaged over the departure times.
 - A network may have 100,000 places, 500,000 items and 2,000,000 calls at stops.
 - A planner may have 100 scenarios, holding 1,000,000 changes and 4,000,000 calls in all.
 - A line may have 64 KiB, and a `LOAD` 50,000 lines and 16 MiB. Its edits may touch 2,000,000 items
-  and write 8,000,000 calls, counting repeats. `REMOVE TRIP` touches every trip, for example.
+  and write 8,000,000 calls, counting repeats. `REMOVE TRIP` touches every trip, for example, and a
+  `LINE` counts as rewriting its whole line.
 - A comparison may have 180 departure times and 20 rides, and run for 10 minutes.
 - A planner may have 8 cursors, and 4 on one connection. A comparison counts as one of the 8 while it's
   running or waiting, even if its client has gone. A `COMPARE` that would go over gets `ERR full`.
 
 On four cores, comparing 900 neighborhoods at 6 departure times, over 3,600 stops and 12,000 trips,
 takes about a second. Writes take turns, so committing the largest network holds up the others for 5 to
-10 seconds, and the largest `LOAD` for about 15. Working with that network takes about 2 GB.
+10 seconds, and the largest `LOAD` for about 15. Working with that network takes about 2 GB. If all of
+its trips are on one line, a `LINE` edit takes 5 to 10 seconds, and the largest `LOAD` of them about 20
+and 2.5 GB, as slow/largest_line.py measures.
 
 One planner's 8 cursors on the largest network take about 3.3 GB, and about 4.1 GB while the last is
 being made. That's with 400,000 trips of the longest names, as slow/cursors.py measures. Allow that for
@@ -114,8 +194,9 @@ of time, memory or a request that panics.
   time, and `LOST` or `GAINED` only if just the one has.
 - At each departure time, a neighborhood's jobs count once if any journey reaches it, and otherwise
   not at all. Leaving out the trips that are outside a study's hours loses no journey.
-- An `EDIT` that adds new trips never reduces anyone's access. If all of a scenario's changes are
-  new trips, no row of its comparison is a loss.
+- An `EDIT` that adds new trips, or sets a headway that divides every gap between the picked trips, never
+  reduces anyone's access. If all of a scenario's changes are new trips, no row of its comparison is a
+  loss.
 - A comparison has one row for each neighborhood of either network, with its totals in both and its
   residents, as NOTES.md gives them.
 - A cursor's rows are in order of their change, the way that was asked for, and then by name. Each
@@ -126,11 +207,22 @@ of time, memory or a request that panics.
   baseline gives each selected item once, and no other.
 - If a list of edits is accepted, each item is as the last edit that names it leaves it, and no other
   item changes. The scenario's count of calls moves by just what it gained or lost. If the list is
-  refused, nothing changes.
+  refused, nothing changes. A `LINE` edit names its whole line, and for what it leaves there, see below.
 - A commit makes exactly the scenario's network the baseline. It's refused just when there's no such
-  scenario, the version is stale, an item is in conflict, or the network lacks a place or is too large.
+  scenario, the version is stale, a line or an item is in conflict, or the network lacks a place or is
+  too large.
 - Once someone commits an item that you've changed, your commit can't alter that item until you edit
   it again, whatever is committed later. Its conflict is listed unless the baseline agrees with you.
+
+**Lines.** What's said here of edits is proved of an `EDIT`. A `LOAD` takes the same proved step for each
+of its edits, but that it strings them together rightly is only tested.
+- A `LINE` edit alters or removes only the trips that it picks, and makes no trip that goes back in time.
+  A headway that divides every gap between them alters and removes none.
+- A trip that's still changed after a `LINE` edit keeps any conflict that it had.
+- A `LINE` edit that leaves changes on its line begins a watch, and no other edit does. A watch stays as
+  it is until an edit leaves no changes on its line, and then it ends.
+- Once someone commits a trip of a line that you watch, your commit can't alter that line while the watch
+  lasts. The line is in conflict just when your trips on it aren't the baseline's.
 
 **Cursors and canceling.** The server keeps a count of each planner's cursors and unfinished comparisons.
 - That count never passes 8, and it has room for another comparison whenever it's below 8.
@@ -140,7 +232,7 @@ of time, memory or a request that panics.
 
 **Privacy.**
 - Creating, editing or dropping a scenario leaves the baseline and every other scenario as they were.
-  A commit leaves other scenarios' changes alone.
+  A commit leaves other scenarios' changes alone, and only marks their watches on its lines.
 - What's read for `STATUS`, `SCENARIOS`, `LIST`, `CHANGES`, `CONFLICTS` and `COMPARE` doesn't depend on
   another planner's scenarios, and nor does its order, or the refusal of a missing scenario. That
   covers the reads that src/proofs/privacy.stet lists. It doesn't cover timing, so a planner can tell
@@ -156,6 +248,8 @@ The rest is only tested:
 - Random requests get the same replies as from a plain model, with power failures among them. That
   covers parsing, the text of listings, and that valid edits are accepted. Fixed cases cover
   `SERVICE`, and a commit that's hit by a crash or a bad disk.
+- That model and fixed cases cover which calls, times and copies a `LINE` edit makes, when it's refused,
+  and that watches survive a restart.
 - A planner's random requests get the same replies with and without another planner's scenarios. That
   covers the replies to writes, and that a connection acts as the planner who signed in.
 - Which examples are chosen is compared with a slow model on random networks. That a journey arrives

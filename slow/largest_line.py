@@ -1,5 +1,8 @@
 #!/usr/bin/env python3
-"""Times each LINE action on the largest network, with the longest names and every trip on one line."""
+"""Times each LINE action on the largest network, with the longest names and every trip on one line.
+
+Run it in an empty folder, with the built server's path in PROGRAM and a free port in PORT.
+"""
 import os
 import sys
 

@@ -559,6 +559,18 @@ test "only the stops that a LINE edit adds have to exist" {
   })
 }
 
+const readme: [u8] = embed "../README.md"
+const line_sample: [u8] = embed "../sample/line.txt"
+
+test "README.md's reroute runs as it's shown" {
+  with_server(() => {
+    requests = line_sample.trim_end().utf8_lossy()
+    for text in [requests, send("sample", requests)] {
+      expect readme.contains("\n\n    {text.replace("\n", "\n    ")}\n\n")
+    }
+  })
+}
+
 // ## Watched lines
 
 // Has bob commit these edits as baseline 2.

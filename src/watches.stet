@@ -77,7 +77,7 @@ fn State.has_changes_on(self, id: ScenarioId, line: Text) -> Bool {
 // What the edits have done to their scenario's watches so far.
 type WatchDraft {
   id: ScenarioId,
-  watches: Map<Text, Watch?> = Map(),  // none has ended
+  watches: Map<Text, Watch?> = Map(),  // A watch that has ended is none.
 
   // For some lines, a list that has each trip that's changed, and perhaps some that no longer are.
   // Without it, a LOAD that reverts a line's trips one by one would read the whole line each time.
