@@ -24,12 +24,16 @@ There are none.
     anyone's access.
 12. My commit never mixes my `LINE` edits with a later commit on that line without my being told,
     even across a restart.
+13. No journey that I'm shown walks for longer in all than I allowed.
+14. A limit on walking that's at least `WITHIN` gives the same access as no limit.
 
 ## Other rules
 - A neighborhood's access is the mean of the jobs that it reaches at each departure time.
 - The ranking isn't weighted by residents. They're shown in each row, and added up in the summary.
-- Only the time allowed for the whole journey limits walking. Links can be walked one after another,
-  even through another neighborhood.
+- Links can be walked one after another, even through another neighborhood. Only `WITHIN` and any
+  `WALKING` limit that, so a link of 0 seconds can be walked even with `WALKING 0`.
+- The journey that's shown arrives as early as any within the cursor's limits. Another that arrives
+  with it may walk less.
 - When someone else commits, my scenario's changes lie on top of the new baseline.
 - Any planner who has a token may commit. There's no approval step, and no way back to an earlier
   baseline except to commit its items again.
