@@ -39,7 +39,7 @@ pub fn Study.departure_count(self) -> Size { (@last - @first) / @step + 1 }
 pub fn Study.start(self, number: Size) -> Time { @first + number * @step }
 
 pub fn Study.query(self, origin: Size, start: Time) -> Query {
-  Query { origin, start, deadline: start + @budget, max_rides: @rides }
+  Query { origin, start, deadline: start + @budget, max_rides: @rides, max_walking: @budget }
 }
 
 // Returns a timetable of all that the study's journeys could use.

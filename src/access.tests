@@ -63,7 +63,7 @@ test "access is what the model finds" (seed: u32) {
   for name in model.neighborhoods {
     var expected = 0, start: Int = study.first
     while start <= study.last {
-      found = model.positions(items, name, start, start + study.budget, study.rides)
+      found = model.positions(items, name, start, start + study.budget, study.rides, study.budget)
       expected += model.jobs_reached(items, found)
       start += study.step
     }

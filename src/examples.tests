@@ -5,7 +5,7 @@ import ./network { Item, Place }
 fn reaches(items: [Item], study: Study, from: Str, to: Str, start: Int) -> Bool {
   if jobs_in(items, from) is none or jobs_in(items, to) is none { return false }
 
-  found = model.positions(items, from, start, start + study.budget, study.rides)
+  found = model.positions(items, from, start, start + study.budget, study.rides, study.budget)
   model.earliest(found, to) is not none
 }
 

@@ -26,6 +26,12 @@ pub spec fn Fronts.has(self, index: Int, walked: Int, value: Int) -> Bool {
       or (index < @points.size and has_point(@points[index], walked, value)))
 }
 
+pub spec fn Fronts.has_all(self, other: Fronts) -> Bool {
+  @unwalked.size == other.unwalked.size and every index: Int, walked: Int, value: Int {
+    if other.has(index, walked, value) { @has(index, walked, value) }
+  }
+}
+
 spec fn has_point(front: [Point], walked: Int, value: Int) -> Bool {
   any point in front { point.walked <= walked and point.value <= value }
 }
@@ -49,6 +55,13 @@ pub inline fn Fronts.at(self, index: Size, walked: Seconds) -> Size {
   front = @points[index]
   count = front.partition_point(point => point.walked <= walked)
   if count == 0 { @unwalked[index] } else { min(@unwalked[index], front[count - 1].value) }
+}
+
+// Whether a value has been bettered, by a lower one or by the same with less walking.
+pub inline fn Fronts.beats(self, index: Size, walked: Seconds, value: Size) -> Bool {
+  claim result == (@has(index, walked, value - 1) or @has(index, walked - 1, value))
+
+  @at(index, walked) < value or (walked > 0 and @at(index, walked - 1) <= value)
 }
 
 // Records a value that's lower than any yet for this much walking.

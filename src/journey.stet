@@ -28,6 +28,12 @@ pub spec fn end_time(start: Int, legs: [Leg]) -> Int {
 
 pub spec fn ride_count(legs: [Leg]) -> Int { legs.count(leg => leg.means is not :foot) }
 
+pub spec fn walking_time(legs: [Leg]) -> Int { legs.sum(leg => seconds_on_foot(leg)) }
+
+pub spec fn seconds_on_foot(leg: Leg) -> Int {
+  if leg.means is :foot { leg.ends - leg.starts } else { 0 }
+}
+
 // Whether someone who is at `origin` at `start` can take these legs, one after another.
 pub spec fn can_be_made(timetable: Timetable, origin: Int, start: Int, legs: [Leg]) -> Bool {
   leg = legs.last() else return true

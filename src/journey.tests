@@ -32,7 +32,7 @@ fn Journey.lines(self, timetable: Timetable) -> List<Text> {
 }
 
 test "a journey states each walk, wait, transfer and ride" {
-  query = Query { origin: 0, start: 8 * 3600, deadline: 9 * 3600, max_rides: 2 }
+  query = Query { origin: 0, start: 8 * 3600, deadline: 9 * 3600, max_rides: 2, max_walking: 330 }
   timetable = Timetable(model.items_of(town), query.start, query.deadline)
   expect search.run(timetable, query).journey_to(1)?.lines(timetable).join("\n") == commute
 }
@@ -61,7 +61,15 @@ test "every place that's reached has a journey that can be made as it's stated" 
   items = model.random_network(edit rng)
   for origin in 0..10 {
     start = rng.below(15)
-    query = Query { origin, start, deadline: start + rng.below(30), max_rides: rng.below(5) }
+    (deadline, max_rides) = (start + rng.below(30), rng.below(5))
+    query = Query {
+      origin,
+      start,
+      deadline,
+      max_rides,
+      max_walking: model.random_walking(edit rng),
+    }
+
     timetable = Timetable(items, query.start, query.deadline)
     reach = search.run(timetable, query)
     for number, place in timetable.places {
@@ -72,6 +80,7 @@ test "every place that's reached has a journey that can be made as it's stated" 
         and end.place == place.name
         and end.time == reach.arrivals[number]
         and end.rides <= query.max_rides
+        and end.walked <= query.max_walking
     }
   }
 }

@@ -45,20 +45,28 @@ pub fn random_trip(edit rng: random.Rng, name: Str) -> Item {
   :trip(Trip { line: "line", name, calls })
 }
 
-// Returns every place, time and number of rides at which a traveler can be. None is left out for
-// being later than another.
+// Returns a limit on walking that's a few links long, or no limit.
+pub fn random_walking(edit rng: random.Rng) -> network.Seconds {
+  if rng.below(3) == 0 { 86_400 } else { rng.below(20) }
+}
+
+// Returns every place, time, number of rides and total of walking at which a traveler can be. None
+// is left out for being later than another, or for walking further.
 pub fn positions(
   items: [Item],
   origin: Str,
   start: Int,
   deadline: Int,
   max_rides: Int,
+  max_walking: Int,
 ) -> List<Position> {
-  var found: List<Position> = [Position { place: origin, time: start, rides: 0 }], done = 0
+  var found: List<Position> = [Position { place: origin, time: start, rides: 0, walked: 0 }]
+  var done = 0
   var seen = Set.of(found)
   while done < found.size {
     for next in moves(items, found[done]) {
-      if next.time <= deadline and next.rides <= max_rides and seen.add(next) { found.push(next) }
+      if next.time > deadline or next.rides > max_rides or next.walked > max_walking { continue }
+      if seen.add(next) { found.push(next) }
     }
 
     done += 1
@@ -67,21 +75,26 @@ pub fn positions(
   found
 }
 
-pub data Position { place: Text, time: Int, rides: Int }
+pub data Position { place: Text, time: Int, rides: Int, walked: Int }
 
 fn moves(items: [Item], from: Position) -> List<Position> {
   var found = List<Position>()
   ready = from.time + (if from.rides > 0 { transfer_time(items, from.place) } else { 0 })
   for item in items {
     if item is :walk(walk) and walk.from == from.place {
-      found.push(Position { place: walk.to, time: from.time + walk.seconds, rides: from.rides })
+      found.push(Position {
+        place: walk.to,
+        time: from.time + walk.seconds,
+        rides: from.rides,
+        walked: from.walked + walk.seconds,
+      })
     }
 
     :trip(trip) = item else continue
     for i, on in trip.calls {
       if on.stop != from.place or on.departs < ready { continue }
       for off in trip.calls[i + 1..] {
-        found.push(Position { place: off.stop, time: off.arrives, rides: from.rides + 1 })
+        found.push(Position { ..from, place: off.stop, time: off.arrives, rides: from.rides + 1 })
       }
     }
   }
@@ -104,7 +117,7 @@ pub fn earliest(found: [Position], place: Str) -> Int? {
 // Follows a journey's lines as a traveler would. Returns where that ends, or none if a line can't
 // be done as it's stated.
 pub fn follow(items: [Item], origin: Str, start: Int, lines: [Text]) -> Position? {
-  var at = Position { place: origin, time: start, rides: 0 }, may_board = true
+  var at = Position { place: origin, time: start, rides: 0, walked: 0 }, may_board = true
   for line in lines {
     parts = line.words().list()
     starts = words.time(parts[1]) catch _ { return none }
@@ -116,6 +129,7 @@ pub fn follow(items: [Item], origin: Str, start: Int, lines: [Text]) -> Position
       ["TRANSFER", _, _, _] if ends - starts == transfer_time(items, at.place) => may_board = true
       ["WALK", _, _, from, to] if has_walk(items, from, to, ends - starts) => {
         at.place = to
+        at.walked += ends - starts
         may_board = at.rides == 0
       }
       ["RIDE", _, _, from, to, line_name, name] if may_board => {

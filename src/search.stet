@@ -5,17 +5,29 @@
 // It follows single trips and doesn't group them into routes, so an express may overtake a local.
 // It's still quick, because over all the rounds each departure is looked at once at most, and each
 // stretch of a trip is ridden once at most.
+//
+// With a limit on walking, a later arrival that has walked less may get further. So what the search
+// has done is kept in fronts, and "sooner" and "once" go for each amount of walking.
 part proofs/search
 
+import ./fronts { Fronts }
 import ./journey {
   can_be_made, can_reach, can_take, end_place, end_time, Journey, Leg, Means, ready_time,
-  ride_count, Route,
+  ride_count, Route, seconds_on_foot, walking_time,
 }
+import ./network { Seconds }
 import ./timetable { Departure, is_departure, later_halts_are_later, Timetable }
 import ./words { Time }
 
-pub data Query { origin: Size, start: Time, deadline: Time, max_rides: Size }
+pub data Query { origin: Size, start: Time, deadline: Time, max_rides: Size, max_walking: Seconds }
   where start <= deadline
+
+// Returns how much of the walking that's been done by `time` still matters. None does if there's
+// too little time left to go over the limit. So with no limit it's always 0, and the fronts stay
+// flat.
+fn Query.counted(self, walked: Seconds, time: Int) -> Seconds {
+  if @deadline - time <= @max_walking - walked { 0 } else { walked }
+}
 
 // Whether these legs are a journey to `place` that can be made, and that's within the query's
 // limits.
@@ -24,11 +36,12 @@ pub spec fn is_journey_to(timetable: Timetable, query: Query, place: Int, legs: 
     and end_place(query.origin, legs) == place
     and end_time(query.start, legs) <= query.deadline
     and ride_count(legs) <= query.max_rides
+    and walking_time(legs) <= query.max_walking
 }
 
-// An arrival at a place that was the earliest yet when it was found. A label is never changed, so a
-// later round can't alter the journey that leads to it.
-data Label { place: Size, time: Time, rides: Size, step: Step }
+// An arrival at a place that was the earliest yet for its walking, as `Query.counted` gives that. A
+// label is never changed, so a later round can't alter the journey that leads to it.
+data Label { place: Size, time: Time, walked: Seconds, rides: Size, step: Step }
 
 // How a label was reached from the label `previous`.
 type Step = start | walk(previous: Size) | ride(previous: Size, run: Size, departs: Time)
@@ -122,11 +135,12 @@ pub fn run(timetable: Timetable, query: Query) -> Reach {
     query,
     arrivals: List.filled(timetable.places.size, too_late),
     best: List.filled(timetable.places.size, 0),
-    ready_at: List.filled(timetable.places.size, too_late),
-    boarded_at: timetable.runs.map(each => each.halts.size),
+    reached_at: Fronts(List.filled(timetable.places.size, too_late)),
+    ready_at: Fronts(List.filled(timetable.places.size, too_late)),
+    boarded_at: Fronts(timetable.runs.map(each => each.halts.size)),
   }
 
-  search.arrive(Label { place: query.origin, time: query.start, rides: 0, step: :start })
+  search.arrive(Label { place: query.origin, time: query.start, walked: 0, rides: 0, step: :start })
   var frontier = search.walk_on()
   while search.round < query.max_rides {
     // Every place that's reached has been walked from, and every journey of fewer rides than this
@@ -150,42 +164,50 @@ type Search {
   timetable: read Timetable,
   query: Query,
   round: Size = 0,
-  arrivals: List<Int>,     // the earliest time yet at each place
-  best: List<Size>,        // the label for that time
-  ready_at: List<Int>,     // at each place, the departures from this time on have been boarded
-  boarded_at: List<Size>,  // the first halt of each run at which it has been boarded
+  arrivals: List<Int>,  // the earliest time yet at each place
+  best: List<Size>,     // the label for that time
+  reached_at: Fronts,   // the earliest time yet for each amount of walking
+  ready_at: Fronts,     // at each place, the departures from this time on have been boarded
+  boarded_at: Fronts,   // the first halt of each run at which it has been boarded
   labels: List<Label> = [],
-  to_walk: Heap<Waiting> = Heap(),  // the arrivals whose links haven't been walked
+  to_walk: Heap<Waiting> = Heap(),  // the labels whose links haven't been walked
 }
   claim @arrivals.size == @timetable.places.size and @round <= @query.max_rides
   claim are_linked(@timetable, @query, @labels)
   claim are_labeled(@query, @arrivals, @best, @labels)
+  claim are_earliest(@query, @arrivals, @reached_at)
   claim are_boarded(@timetable, @query, @ready_at, @boarded_at)
-  claim are_ridden(@timetable, @boarded_at, @arrivals)
+  claim are_ridden(@timetable, @boarded_at, @reached_at)
   claim every label in @labels { label.rides <= @round }
-  claim every waiting in @to_walk.items() { waiting.time <= @query.deadline }
+  claim every waiting in @to_walk.items() { waiting.id < @labels.size }
 
-data Waiting { time: Time, place: Size }
+data Waiting { time: Time, id: Size }
 
 fn is_sooner(a: Waiting, b: Waiting) -> Bool { a.time < b.time }
 
 fn Search.arrive(edit self, label: Label) {
-  proved require label.place < @arrivals.size and label.time < @arrivals[label.place]
+  proved require label.place < @arrivals.size
+    and not @reached_at.has(label.place, label.walked, label.time)
   proved require label.rides <= @round and follows(@timetable, @query, @labels, @labels.size, label)
   claim @advances(old self) and @keeps_pending(old self)
-  claim @arrivals[label.place] == label.time
+  claim @reached_at.has(label.place, label.walked, label.time)
 
-  @arrivals[label.place] = label.time
-  @best[label.place] = @labels.size
+  if label.time < @arrivals[label.place] {
+    @arrivals[label.place] = label.time
+    @best[label.place] = @labels.size
+  }
+
+  @reached_at.lower(label.place, label.walked, label.time)
+  @to_walk.push(Waiting { time: label.time, id: @labels.size }, is_sooner)
   @labels.push(label)
-  @to_walk.push(Waiting { time: label.time, place: label.place }, is_sooner)
 }
 
-// Walks from this round's arrivals, earliest first. Returns the places that the round improved.
+// Walks from this round's arrivals, earliest first. Returns the labels that are worth boarding
+// from.
 fn Search.walk_on(edit self) -> List<Size> {
   proved require @is_tidy([])
   claim @advances(old self)
-  claim every place in result { @has(place) }
+  claim every id in result { id < @labels.size }
   claim @is_walked_out(result)
 
   var frontier = List<Size>()
@@ -193,98 +215,105 @@ fn Search.walk_on(edit self) -> List<Size> {
     invariant @is_tidy(frontier)
 
     next = @to_walk.pop(is_sooner) else break
-    if next.time != @arrivals[next.place] { continue }  // It has been beaten since.
+    label = @labels[next.id]
+    if @reached_at.beats(label.place, label.walked, label.time) { continue }
 
-    frontier.push(next.place)
-    @walk_from(next.place)
+    frontier.push(next.id)
+    @walk_from(next.id)
   }
 
   frontier
 }
 
-fn Search.walk_from(edit self, place: Size) {
-  proved require @has(place)
+fn Search.walk_from(edit self, id: Size) {
+  proved require id < @labels.size
   claim @advances(old self) and @keeps_pending(old self)
-  claim @is_walked(place, old @arrivals[place])
+  claim @is_walked(@labels[id].place, @labels[id].walked, @labels[id].time)
 
-  id = @best[place]
   from = @labels[id]
   timetable = @timetable
-  for link in timetable.links[place] {
+  for link in timetable.links[from.place] {
+    if from.walked + link.seconds > @query.max_walking { continue }
+
     time = from.time + link.seconds
-    if time < @arrivals[link.to] {
-      @arrive(Label { place: link.to, time, rides: from.rides, step: :walk(id) })
+    walked = @query.counted(from.walked + link.seconds, time)
+    if time < @reached_at.at(link.to, walked) {
+      @arrive(Label { place: link.to, time, walked, rides: from.rides, step: :walk(id) })
     }
   }
 }
 
 // Begins the next round.
 fn Search.board_all(edit self, frontier: [Size]) {
-  proved require @round < @query.max_rides and every place in frontier { @has(place) }
+  proved require @round < @query.max_rides and every id in frontier { id < @labels.size }
   proved require @is_walked_out(frontier)
   claim identical(@timetable, old @timetable) and @query == old @query and @round == old @round + 1
-  claim is_lower(@arrivals, old @arrivals) and is_lower(@ready_at, old @ready_at)
+  claim @reached_at.has_all(old @reached_at) and @ready_at.has_all(old @ready_at)
   claim (old self).is_ready_in(@ready_at)
   claim @is_tidy([])
 
-  // The labels are picked first, since a ride in this round mustn't lead to another.
-  ids = frontier.map(place => @best[place])
   @round += 1
   spec at_first = self
-  for at, id in ids {
+  for at, id in frontier {
     invariant @advances(at_first) and @keeps_pending(at_first)
-    invariant every i in 0..at { (old self).is_ready(frontier[i], @ready_at) }
+    invariant every i in 0..at {
+      has_boarded(@timetable, @ready_at, at_first.labels[frontier[i]])
+    }
 
     @board(id)
   }
 }
 
-// Rides each departure that this label is in time for, and that no earlier round was.
+// Rides each departure that this label is in time for, unless one with no more walking was.
 fn Search.board(edit self, id: Size) {
   proved require id < @labels.size and @labels[id].rides < @round
   claim @advances(old self) and @keeps_pending(old self)
-  claim @ready_at[@labels[id].place]
-    <= ready_time(@timetable, @labels[id].place, @labels[id].time, @labels[id].rides)
+  claim has_boarded(@timetable, @ready_at, @labels[id])
 
   from = @labels[id]
   timetable = @timetable
   ready = from.time + (if from.rides > 0 { timetable.transfer_time(from.place) } else { 0 })
-  ready_before = @ready_at[from.place]
+  ready_before = @ready_at.at(from.place, from.walked)
   if ready >= ready_before { return }
 
   departures = timetable.departures[from.place]
   first = departures.partition_point(departure => departure.time < ready)
   for at in first..departures.size {
-    invariant every i in first..at { @boarded_at[departures[i].run] <= departures[i].halt }
+    invariant every i in first..at {
+      @boarded_at.has(departures[i].run, from.walked, departures[i].halt)
+    }
 
     departure = departures[at]
     if departure.time >= ready_before { break }
     @ride(id, departure)
   }
 
-  @ready_at[from.place] = ready
+  @ready_at.lower(from.place, from.walked, ready)
 }
 
-// Rides as far as the halt where the run was boarded before, since the rest has been ridden.
+// Rides as far as the halt where the run was boarded before with no more walking, since the rest
+// has been ridden.
 fn Search.ride(edit self, id: Size, departure: Departure) {
   proved require id < @labels.size and @labels[id].rides < @round
   proved require can_catch(@timetable, @labels[id], departure)
   claim @advances(old self) and @keeps_pending(old self)
-  claim @boarded_at[departure.run] <= departure.halt
+  claim @boarded_at.has(departure.run, @labels[id].walked, departure.halt)
 
-  boarded_before = @boarded_at[departure.run]
+  from = @labels[id]
+  boarded_before = @boarded_at.at(departure.run, from.walked)
   if departure.halt >= boarded_before { return }
 
-  rides = @labels[id].rides + 1
+  rides = from.rides + 1
   step = Step.ride(id, departure.run, departure.time)
   timetable = @timetable
   halts = timetable.runs[departure.run].halts
   for at in departure.halt + 1..min(boarded_before + 1, halts.size) {
     halt = halts[at]
-    if halt.arrives < @arrivals[halt.place] {
-      @arrive(Label { place: halt.place, time: halt.arrives, rides, step })
+    walked = @query.counted(from.walked, halt.arrives)
+    if halt.arrives < @reached_at.at(halt.place, walked) {
+      @arrive(Label { place: halt.place, time: halt.arrives, walked, rides, step })
     }
   }
 
-  @boarded_at[departure.run] = departure.halt
+  @boarded_at.lower(departure.run, from.walked, departure.halt)
 }

@@ -35,13 +35,16 @@ spec fn follows(
   count: Int,
   to: Label,
 ) -> Bool {
-  if to.rides > query.max_rides { return false }
+  if to.rides > query.max_rides or to.walked > query.max_walking { return false }
   if to.step is :start {
-    return to.place == query.origin and to.time == query.start and to.rides == 0
+    return to.place == query.origin and to.time == query.start and to.rides == 0 and to.walked == 0
   }
 
   (id, leg) = leg_to(timetable, labels, count, to) else return false
+  walked = labels[id].walked + seconds_on_foot(leg)
   can_take(timetable, labels[id].time, labels[id].rides, leg)
+    and to.walked
+      == (if walked + query.deadline - to.time <= query.max_walking { 0 } else { walked })
     and to.rides == labels[id].rides + (if leg.means is :foot { 0 } else { 1 })
 }
 
@@ -112,14 +115,6 @@ proof fn label_is_reachable(timetable: Timetable, query: Query, labels: List<Lab
 
 // ## What each step of a search keeps true
 
-spec fn Search.has(self, place: Int) -> Bool {
-  0 <= place < @arrivals.size and @arrivals[place] <= @query.deadline
-}
-
-spec fn is_lower(times: [Int], before: [Int]) -> Bool {
-  times.size == before.size and every i in 0..times.size { times[i] <= before[i] }
-}
-
 // Whether this is the same round of the same search, with nothing that it had found undone.
 spec fn Search.advances(self, before: Search) -> Bool {
   identical(@timetable, before.timetable)
@@ -127,87 +122,127 @@ spec fn Search.advances(self, before: Search) -> Bool {
     and @round == before.round
     and before.labels.size <= @labels.size
     and (every id in 0..before.labels.size { @labels[id] == before.labels[id] })
-    and is_lower(@arrivals, before.arrivals)
-    and is_lower(@ready_at, before.ready_at)
-    and @boarded_at.size == before.boarded_at.size
-    and every i in 0..@boarded_at.size { @boarded_at[i] <= before.boarded_at[i] }
+    and @reached_at.has_all(before.reached_at)
+    and @ready_at.has_all(before.ready_at)
+    and @boarded_at.has_all(before.boarded_at)
 }
 
-// Whether a place's earliest arrival is still waiting to be walked from.
-spec fn Search.is_pending(self, place: Int) -> Bool {
-  @has(place) and any waiting in @to_walk.items() {
-    waiting.place == place and waiting.time == @arrivals[place]
-  }
+// Whether this arrival has been found in time, and nothing beats it.
+spec fn Search.is_best(self, place: Int, walked: Int, time: Int) -> Bool {
+  time <= @query.deadline
+    and @reached_at.has(place, walked, time)
+    and not @reached_at.has(place, walked, time - 1)
+    and not @reached_at.has(place, walked - 1, time)
+}
+
+spec fn Search.is_label(self, id: Size, place: Int, walked: Int, time: Int) -> Bool {
+  id < @labels.size
+    and @labels[id].place == place
+    and @labels[id].walked == walked
+    and @labels[id].time == time
+}
+
+// Whether an arrival is still waiting to be walked from.
+spec fn Search.is_pending(self, place: Int, walked: Int, time: Int) -> Bool {
+  any waiting in @to_walk.items() { @is_label(waiting.id, place, walked, time) }
 }
 
 spec fn Search.keeps_pending(self, before: Search) -> Bool {
-  @arrivals.size == before.arrivals.size and every place in 0..@arrivals.size {
-    if before.is_pending(place) or @arrivals[place] < before.arrivals[place] { @is_pending(place) }
-  }
-}
-
-// Whether no link gets anywhere sooner for someone who is at `place` at `time`.
-spec fn Search.is_walked(self, place: Int, time: Int) -> Bool {
-  0 <= place < @timetable.links.size and every link in @timetable.links[place] {
-    link.to < @arrivals.size and @arrivals[link.to] <= time + link.seconds
-  }
-}
-
-// Whether `ready_at` covers all the departures that a place's arrival is in time for.
-spec fn Search.is_ready(self, place: Int, ready_at: [Int]) -> Bool {
-  0 <= place < ready_at.size
-    and place < @arrivals.size
-    and ready_at[place] <= ready_time(@timetable, place, @arrivals[place], @round)
-}
-
-spec fn Search.is_ready_in(self, ready_at: [Int]) -> Bool {
-  every place in 0..@arrivals.size {
-    if @has(place) { @is_ready(place, ready_at) }
-  }
-}
-
-// Whether a place has been walked from, and has either been boarded at or is about to be.
-spec fn Search.is_done(self, place: Int, frontier: [Size]) -> Bool {
-  @has(place)
-    and @is_walked(place, @arrivals[place])
-    and (@is_ready(place, @ready_at) or any it in frontier { it == place })
-}
-
-spec fn Search.is_tidy(self, frontier: [Size]) -> Bool {
-  every place in 0..@arrivals.size {
-    if @has(place) { @is_pending(place) or @is_done(place, frontier) }
-  }
-}
-
-spec fn Search.is_walked_out(self, frontier: [Size]) -> Bool {
-  every place in 0..@arrivals.size {
-    if @has(place) { @is_done(place, frontier) }
-  }
-}
-
-// Whether each departure from its place's `ready_at` to the deadline has been boarded, there or
-// before.
-spec fn are_boarded(
-  timetable: Timetable,
-  query: Query,
-  ready_at: [Int],
-  boarded_at: [Size],
-) -> Bool {
-  ready_at.size == timetable.departures.size and every place in 0..ready_at.size {
-    every departure in timetable.departures[place] {
-      if ready_at[place] <= departure.time <= query.deadline {
-        departure.run < boarded_at.size and boarded_at[departure.run] <= departure.halt
-      }
+  every place: Int, walked: Int, time: Int {
+    if @is_best(place, walked, time)
+        and (before.is_pending(place, walked, time) or not before.is_best(place, walked, time)) {
+      @is_pending(place, walked, time)
     }
   }
 }
 
+// Whether no link gets anywhere sooner, within the limit on walking, from this arrival.
+spec fn Search.is_walked(self, place: Int, walked: Int, time: Int) -> Bool {
+  0 <= place < @timetable.links.size and every link in @timetable.links[place] {
+    if walked + link.seconds <= @query.max_walking {
+      @reached_at.has(link.to, walked + link.seconds, time + link.seconds)
+    }
+  }
+}
+
+// Whether `ready_at` covers all the departures that a label is in time for.
+spec fn has_boarded(timetable: Timetable, ready_at: Fronts, label: Label) -> Bool {
+  ready_at.has(
+    label.place,
+    label.walked,
+    ready_time(timetable, label.place, label.time, label.rides),
+  )
+}
+
+// The same for an arrival in this round.
+spec fn Search.is_ready(self, place: Int, walked: Int, time: Int, ready_at: Fronts) -> Bool {
+  ready_at.has(place, walked, ready_time(@timetable, place, time, @round))
+}
+
+spec fn Search.is_ready_in(self, ready_at: Fronts) -> Bool {
+  every place: Int, walked: Int, time: Int {
+    if @is_best(place, walked, time) { @is_ready(place, walked, time, ready_at) }
+  }
+}
+
+// Whether an arrival has been walked from, and has either been boarded from or is about to be.
+spec fn Search.is_done(self, place: Int, walked: Int, time: Int, frontier: [Size]) -> Bool {
+  @is_walked(place, walked, time)
+    and (@is_ready(place, walked, time, @ready_at)
+      or any id in frontier { @is_label(id, place, walked, time) })
+}
+
+spec fn Search.is_tidy(self, frontier: [Size]) -> Bool {
+  every place: Int, walked: Int, time: Int {
+    if @is_best(place, walked, time) {
+      @is_pending(place, walked, time) or @is_done(place, walked, time, frontier)
+    }
+  }
+}
+
+spec fn Search.is_walked_out(self, frontier: [Size]) -> Bool {
+  every place: Int, walked: Int, time: Int {
+    if @is_best(place, walked, time) { @is_done(place, walked, time, frontier) }
+  }
+}
+
+// Whether no front has a time before its place's arrival, or has room for one after the deadline.
+spec fn are_earliest(query: Query, arrivals: [Int], reached_at: Fronts) -> Bool {
+  reached_at.unwalked.size == arrivals.size
+    and (every place in 0..arrivals.size { reached_at.has(place, 0, query.deadline + 1) })
+    and every place: Int, walked: Int, time: Int {
+      if reached_at.has(place, walked, time) { arrivals[place] <= time }
+    }
+}
+
+// Whether each departure from its place's `ready_at` to the deadline has been boarded, there or
+// before, with no more walking.
+spec fn are_boarded(
+  timetable: Timetable,
+  query: Query,
+  ready_at: Fronts,
+  boarded_at: Fronts,
+) -> Bool {
+  ready_at.unwalked.size == timetable.departures.size
+    and every place in 0..timetable.departures.size {
+      every departure in timetable.departures[place] {
+        every walked: Int {
+          if ready_at.has(place, walked, departure.time) and departure.time <= query.deadline {
+            boarded_at.has(departure.run, walked, departure.halt)
+          }
+        }
+      }
+    }
+}
+
 // Whether no run gets anywhere sooner after the halt where it was boarded.
-spec fn are_ridden(timetable: Timetable, boarded_at: [Size], arrivals: [Int]) -> Bool {
-  boarded_at.size == timetable.runs.size and every number in 0..boarded_at.size {
+spec fn are_ridden(timetable: Timetable, boarded_at: Fronts, reached_at: Fronts) -> Bool {
+  boarded_at.unwalked.size == timetable.runs.size and every number in 0..timetable.runs.size {
     every i, halt in timetable.runs[number].halts {
-      if i > boarded_at[number] {
-        halt.place < arrivals.size and arrivals[halt.place] <= halt.arrives
+      every walked: Int {
+        if boarded_at.has(number, walked, i - 1) {
+          reached_at.has(halt.place, walked, halt.arrives)
+        }
       }
     }
   }
@@ -215,21 +250,25 @@ spec fn are_ridden(timetable: Timetable, boarded_at: [Size], arrivals: [Int]) ->
 
 // ## No journey is missed
 
+// Whether a journey keeps to the limits on time and walking.
 spec fn is_in_time(timetable: Timetable, query: Query, legs: [Leg]) -> Bool {
   can_be_made(timetable, query.origin, query.start, legs)
     and end_time(query.start, legs) <= query.deadline
+    and walking_time(legs) <= query.max_walking
 }
 
-spec fn is_ready_after(timetable: Timetable, query: Query, ready_at: [Int], legs: [Leg]) -> Bool {
+spec fn is_ready_after(timetable: Timetable, query: Query, ready_at: Fronts, legs: [Leg]) -> Bool {
   place = end_place(query.origin, legs)
-  0 <= place < ready_at.size
-    and ready_at[place]
-      <= ready_time(timetable, place, end_time(query.start, legs), ride_count(legs))
+  ready_at.has(
+    place,
+    walking_time(legs),
+    ready_time(timetable, place, end_time(query.start, legs), ride_count(legs)),
+  )
 }
 
 // Whether `ready_at` covers every departure that a journey of fewer than `round` rides could go on
 // by.
-spec fn are_ready(timetable: Timetable, query: Query, ready_at: [Int], round: Int) -> Bool {
+spec fn are_ready(timetable: Timetable, query: Query, ready_at: Fronts, round: Int) -> Bool {
   every route: Route {
     legs = route.legs
     if is_in_time(timetable, query, legs) and ride_count(legs) < round {
@@ -239,21 +278,21 @@ spec fn are_ready(timetable: Timetable, query: Query, ready_at: [Int], round: In
 }
 
 spec fn Search.has_ended_round(self) -> Bool {
-  @query.origin < @arrivals.size
-    and @arrivals[@query.origin] <= @query.start
+  @reached_at.has(@query.origin, 0, @query.start)
     and are_ready(@timetable, @query, @ready_at, @round)
-    and every place in 0..@arrivals.size {
-      if @has(place) { @is_walked(place, @arrivals[place]) }
+    and every place: Int, walked: Int, time: Int {
+      if @is_best(place, walked, time) { @is_walked(place, walked, time) }
     }
 }
 
-proof fn ride_is_no_sooner(search: Search, number: Size, leg: Leg) {
+proof fn ride_is_no_sooner(search: Search, number: Size, leg: Leg, walked: Int) {
   require number < search.timetable.runs.size
     and journey.is_on_run(search.timetable.runs[number], leg)
 
-  claim leg.starts <= leg.ends and leg.to < search.arrivals.size and leg.from < search.ready_at.size
-  claim if search.ready_at[leg.from] <= leg.starts <= search.query.deadline {
-    search.arrivals[leg.to] <= leg.ends
+  claim leg.starts <= leg.ends
+  claim if search.ready_at.has(leg.from, walked, leg.starts)
+      and leg.starts <= search.query.deadline {
+    search.reached_at.has(leg.to, walked, leg.ends)
   }
 }
 
@@ -264,22 +303,21 @@ proof fn journey_is_no_sooner(search: Search, legs: [Leg]) {
   decreases legs.size
 
   spec place = end_place(search.query.origin, legs)
-  claim 0 <= place < search.arrivals.size
-    and search.arrivals[place] <= end_time(search.query.start, legs)
+  claim search.reached_at.has(place, walking_time(legs), end_time(search.query.start, legs))
 
   leg = legs.last() else return
   earlier = legs[..legs.size - 1]
   if leg.means is :foot {
     journey_is_no_sooner(search, earlier)
   } else if search.timetable.runs.find_where(each => journey.is_on_run(each, leg)) is some(number) {
-    ride_is_no_sooner(search, number, leg)
+    ride_is_no_sooner(search, number, leg, walking_time(legs))
   }
 }
 
-proof fn round_gets_ready(search: Search, ready_at: [Int]) {
+proof fn round_gets_ready(search: Search, ready_at: Fronts) {
   require search.has_ended_round()
     and search.is_ready_in(ready_at)
-    and is_lower(ready_at, search.ready_at)
+    and ready_at.has_all(search.ready_at)
 
   claim are_ready(search.timetable, search.query, ready_at, search.round + 1)
 
