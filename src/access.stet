@@ -9,15 +9,31 @@ import ./words { Name, Time }
 
 const max_departures = 180
 const max_rides = 20
+const no_walking_limit = network.max_seconds  // No journey may take longer.
+
+const study_form = "FROM time TO time EVERY seconds WITHIN seconds RIDES n [WALKING seconds]"
 
 // The journeys that count. They leave at `first`, and again every `step` seconds as far as `last`.
-// They take `budget` seconds at most, and board `rides` vehicles at most.
-pub data Study { first: Time, last: Time, step: Seconds, budget: Seconds, rides: Size }
-  where first <= last and step > 0 and last + budget <= words.last_time
+// They take `budget` seconds at most, board `rides` vehicles at most, and walk for `walking`
+// seconds at most.
+pub data Study {
+  first: Time,
+  last: Time,
+  step: Seconds,
+  budget: Seconds,
+  rides: Size,
+  walking: Seconds = no_walking_limit,
+} where first <= last and step > 0 and last + budget <= words.last_time
 
 pub fn parse_study(line: [Str]) -> Study {
-  ["FROM", from, "TO", to, "EVERY", every_word, "WITHIN", within, "RIDES", ride_word] = line
-    else fail Rejection(:bad, "a study is FROM time TO time EVERY seconds WITHIN seconds RIDES n")
+  ["FROM", from, "TO", to, "EVERY", every_word, "WITHIN", within, "RIDES", ride_word, ..] =
+    line else fail Rejection(:bad, "a study is {study_form}")
+  walking = match line[10..] {
+    [] => no_walking_limit
+    ["WALKING", seconds] => words.number(seconds, "WALKING", 0, network.max_seconds)
+    else => fail Rejection(:bad, "a study is {study_form}")
+  }
+
   first = words.time(from)
   last = words.time(to)
   step = words.number(every_word, "EVERY", 1, network.max_seconds)
@@ -26,7 +42,7 @@ pub fn parse_study(line: [Str]) -> Study {
   if last < first { fail Rejection(:bad, "TO can't be before FROM") }
   if last + budget > words.last_time { fail Rejection(:bad, "journeys have to end before 48:00") }
 
-  study = Study { first, last, step, budget, rides }
+  study = Study { first, last, step, budget, rides, walking }
   if study.departure_count() > max_departures {
     fail Rejection(:full, "a study may have {max_departures} departure times")
   }
@@ -39,7 +55,7 @@ pub fn Study.departure_count(self) -> Size { (@last - @first) / @step + 1 }
 pub fn Study.start(self, number: Size) -> Time { @first + number * @step }
 
 pub fn Study.query(self, origin: Size, start: Time) -> Query {
-  Query { origin, start, deadline: start + @budget, max_rides: @rides, max_walking: @budget }
+  Query { origin, start, deadline: start + @budget, max_rides: @rides, max_walking: @walking }
 }
 
 // Returns a timetable of all that the study's journeys could use.

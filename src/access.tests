@@ -11,7 +11,8 @@ fn total_of(items: [Item], study: Study, name: Str) -> Int {
 fn random_study(edit rng: random.Rng) -> Study {
   first = rng.below(10)
   last = first + rng.below(12)
-  Study { first, last, step: 2 + rng.below(4), budget: rng.below(30), rides: rng.below(4) }
+  (step, budget, rides) = (2 + rng.below(4), rng.below(30), rng.below(4))
+  Study { first, last, step, budget, rides, walking: model.random_walking(edit rng) }
 }
 
 test "jobs count once, however many routes reach them, and a neighborhood has its own" {
@@ -63,13 +64,26 @@ test "access is what the model finds" (seed: u32) {
   for name in model.neighborhoods {
     var expected = 0, start: Int = study.first
     while start <= study.last {
-      found = model.positions(items, name, start, start + study.budget, study.rides, study.budget)
+      found = model.positions(items, name, start, start + study.budget, study.rides, study.walking)
       expected += model.jobs_reached(items, found)
       start += study.step
     }
 
     expect total_of(items, study, name) == expected
   }
+}
+
+test "allowing more walking never reduces access, and from WITHIN on it's as with no limit" (
+  seed: u32,
+) {
+  var rng = random.new(seed)
+  items = model.random_network(edit rng)
+  study = random_study(edit rng)
+  name = model.neighborhoods[rng.below(4)]
+  totals =
+    List.filled_by(study.budget + 3, walking => total_of(items, Study { ..study, walking }, name))
+  unlimited = total_of(items, Study { ..study, walking: no_walking_limit }, name)
+  expect totals.is_sorted() and totals[study.budget..].all(jobs => jobs == unlimited)
 }
 
 test "adding trips one at a time never reduces anyone's access" (seed: u32) {

@@ -5,7 +5,7 @@ import ./network { Item, Place }
 fn reaches(items: [Item], study: Study, from: Str, to: Str, start: Int) -> Bool {
   if jobs_in(items, from) is none or jobs_in(items, to) is none { return false }
 
-  found = model.positions(items, from, start, start + study.budget, study.rides, study.budget)
+  found = model.positions(items, from, start, start + study.budget, study.rides, study.walking)
   model.earliest(found, to) is not none
 }
 
@@ -64,7 +64,14 @@ test "each example is the largest of its kind, and can be made in its own networ
   before = redevelop(edit rng, region)
   after = redevelop(edit rng, region).filter(item => item is :place(_) or rng.below(4) > 0)
     + List.filled_by(4, n => model.random_trip(edit rng, "added{n}"))
-  study = Study { first: 0, last: 10, step: 5, budget: 20, rides: 3 }
+  study = Study {
+    first: 0,
+    last: 10,
+    step: 5,
+    budget: 20,
+    rides: 3,
+    walking: model.random_walking(edit rng),
+  }
 
   // Reversing one network gives its places different numbers.
   networks = Networks {
@@ -95,6 +102,7 @@ test "each example is the largest of its kind, and can be made in its own networ
         and heading.contains(" {at.place} ")
         and at.time <= start + study.budget
         and at.rides <= study.rides
+        and at.walked <= study.walking
       lines.remove_range(0, step_count)
     }
 

@@ -76,7 +76,7 @@ table usage(command: Str) -> Str? {
   "COMMIT"    => "COMMIT scenario baseline-version"
   "STATUS"    => "STATUS"
   "LIST"      => "LIST baseline|scenario [selection]"
-  "COMPARE"   => "COMPARE scenario FROM time TO time EVERY seconds WITHIN seconds RIDES n"
+  "COMPARE"   => "COMPARE scenario FROM time TO time EVERY seconds WITHIN seconds RIDES n [WALKING seconds]"
   "CANCEL"    => "CANCEL"
   "NEXT"      => "NEXT cursor count"
   "REWIND"    => "REWIND cursor gains|losses"
