@@ -8,6 +8,7 @@ data Point { walked: Seconds, value: Size }
 // points aren't made until they're needed.
 pub type Fronts { pub readonly unwalked: List<Size>, points: List<List<Point>> = [] }
   claim every front in @points { is_front(front) }
+  claim @points.size <= @unwalked.size
 
 // Each point walks further than those before it, and gets a lower value for that.
 spec fn is_front(points: [Point]) -> Bool {
@@ -51,10 +52,27 @@ pub inline fn Fronts.at(self, index: Size, walked: Seconds) -> Size {
   claim every value: Int { @has(index, walked, value) == (result <= value) }
 
   if walked == 0 or index >= @points.size { return @unwalked[index] }
+  lowest(@points[index], walked, @unwalked[index])
+}
 
-  front = @points[index]
+fn lowest(front: [Point], walked: Seconds, unwalked: Size) -> Size {
   count = front.partition_point(point => point.walked <= walked)
-  if count == 0 { @unwalked[index] } else { min(@unwalked[index], front[count - 1].value) }
+  if count == 0 { unwalked } else { min(unwalked, front[count - 1].value) }
+}
+
+// Returns what `at` would for each index.
+pub fn Fronts.into_values(take self, walked: Seconds) -> List<Size> {
+  claim result.size == old @unwalked.size
+  claim every index in 0..result.size {
+    every value: Int {
+      (old self).has(index, walked, value) == (result[index] <= value)
+    }
+  }
+
+  Fronts { unwalked, points } = take self
+  var values = unwalked
+  for index, front in points { values[index] = lowest(front, walked, values[index]) }
+  values
 }
 
 // Whether a value has been bettered, by a lower one or by the same with less walking.

@@ -52,7 +52,7 @@ type Step = start | walk(previous: Size) | ride(previous: Size, run: Size, depar
 pub type Reach {
   pub readonly timetable: read Timetable,
   pub readonly query: Query,
-  pub readonly arrivals: List<Int>,
+  pub readonly arrivals: List<Size>,
   best: List<Size>,  // the label of each place that's reached
   labels: List<Label>,
 }
@@ -63,7 +63,7 @@ pub type Reach {
   // **Nothing is missed.** No journey within the limits arrives anywhere sooner.
   claim is_earliest(@timetable, @query, @arrivals)
 
-pub spec fn is_earliest(timetable: Timetable, query: Query, arrivals: [Int]) -> Bool {
+pub spec fn is_earliest(timetable: Timetable, query: Query, arrivals: [Size]) -> Bool {
   every place in 0..arrivals.size {
     every route: Route {
       legs = route.legs
@@ -133,7 +133,6 @@ pub fn run(timetable: Timetable, query: Query) -> Reach {
   var search = Search {
     timetable,
     query,
-    arrivals: List.filled(timetable.places.size, too_late),
     best: List.filled(timetable.places.size, 0),
     reached_at: Fronts(List.filled(timetable.places.size, too_late)),
     ready_at: Fronts(List.filled(timetable.places.size, too_late)),
@@ -154,28 +153,29 @@ pub fn run(timetable: Timetable, query: Query) -> Reach {
     proof round_gets_ready(before, search.ready_at)
   }
 
-  proof last_round_is_earliest(search)
-
-  Search { arrivals, best, labels, .. } = take search
+  spec at_last = search
+  Search { reached_at, best, labels, .. } = take search
+  arrivals = reached_at.into_values(query.max_walking)
+  proof last_round_is_earliest(at_last, arrivals)
   Reach { timetable, query, arrivals, best, labels }
 }
 
+// Nearly all of a comparison's time goes here. That's why the methods are inline, and why a walk or
+// a ride first tries `reached_at.unwalked`, which is quicker than `at` and rules most arrivals out.
 type Search {
   timetable: read Timetable,
   query: Query,
   round: Size = 0,
-  arrivals: List<Int>,  // the earliest time yet at each place
-  best: List<Size>,     // the label for that time
-  reached_at: Fronts,   // the earliest time yet for each amount of walking
-  ready_at: Fronts,     // at each place, the departures from this time on have been boarded
-  boarded_at: Fronts,   // the first halt of each run at which it has been boarded
+  reached_at: Fronts,  // the earliest time yet at each place
+  best: List<Size>,    // the label for the earliest of a place's times
+  ready_at: Fronts,    // at each place, the departures from this time on have been boarded
+  boarded_at: Fronts,  // the first halt of each run at which it has been boarded
   labels: List<Label> = [],
   to_walk: Heap<Waiting> = Heap(),  // the labels whose links haven't been walked
 }
-  claim @arrivals.size == @timetable.places.size and @round <= @query.max_rides
+  claim @reached_at.unwalked.size == @timetable.places.size and @round <= @query.max_rides
   claim are_linked(@timetable, @query, @labels)
-  claim are_labeled(@query, @arrivals, @best, @labels)
-  claim are_earliest(@query, @arrivals, @reached_at)
+  claim have_best_labels(@query, @reached_at, @best, @labels)
   claim are_boarded(@timetable, @query, @ready_at, @boarded_at)
   claim are_ridden(@timetable, @boarded_at, @reached_at)
   claim every label in @labels { label.rides <= @round }
@@ -185,15 +185,14 @@ data Waiting { time: Time, id: Size }
 
 fn is_sooner(a: Waiting, b: Waiting) -> Bool { a.time < b.time }
 
-fn Search.arrive(edit self, label: Label) {
-  proved require label.place < @arrivals.size
+inline fn Search.arrive(edit self, label: Label) {
+  proved require label.place < @best.size
     and not @reached_at.has(label.place, label.walked, label.time)
   proved require label.rides <= @round and follows(@timetable, @query, @labels, @labels.size, label)
   claim @advances(old self) and @keeps_pending(old self)
   claim @reached_at.has(label.place, label.walked, label.time)
 
-  if label.time < @arrivals[label.place] {
-    @arrivals[label.place] = label.time
+  if label.time < @reached_at.at(label.place, @query.max_walking) {
     @best[label.place] = @labels.size
   }
 
@@ -204,7 +203,7 @@ fn Search.arrive(edit self, label: Label) {
 
 // Walks from this round's arrivals, earliest first. Returns the labels that are worth boarding
 // from.
-fn Search.walk_on(edit self) -> List<Size> {
+inline fn Search.walk_on(edit self) -> List<Size> {
   proved require @is_tidy([])
   claim @advances(old self)
   claim every id in result { id < @labels.size }
@@ -225,7 +224,7 @@ fn Search.walk_on(edit self) -> List<Size> {
   frontier
 }
 
-fn Search.walk_from(edit self, id: Size) {
+inline fn Search.walk_from(edit self, id: Size) {
   proved require id < @labels.size
   claim @advances(old self) and @keeps_pending(old self)
   claim @is_walked(@labels[id].place, @labels[id].walked, @labels[id].time)
@@ -233,9 +232,11 @@ fn Search.walk_from(edit self, id: Size) {
   from = @labels[id]
   timetable = @timetable
   for link in timetable.links[from.place] {
-    if from.walked + link.seconds > @query.max_walking { continue }
-
     time = from.time + link.seconds
+    if time >= @reached_at.unwalked[link.to] or from.walked + link.seconds > @query.max_walking {
+      continue
+    }
+
     walked = @query.counted(from.walked + link.seconds, time)
     if time < @reached_at.at(link.to, walked) {
       @arrive(Label { place: link.to, time, walked, rides: from.rides, step: :walk(id) })
@@ -244,7 +245,7 @@ fn Search.walk_from(edit self, id: Size) {
 }
 
 // Begins the next round.
-fn Search.board_all(edit self, frontier: [Size]) {
+inline fn Search.board_all(edit self, frontier: [Size]) {
   proved require @round < @query.max_rides and every id in frontier { id < @labels.size }
   proved require @is_walked_out(frontier)
   claim identical(@timetable, old @timetable) and @query == old @query and @round == old @round + 1
@@ -265,7 +266,7 @@ fn Search.board_all(edit self, frontier: [Size]) {
 }
 
 // Rides each departure that this label is in time for, unless one with no more walking was.
-fn Search.board(edit self, id: Size) {
+inline fn Search.board(edit self, id: Size) {
   proved require id < @labels.size and @labels[id].rides < @round
   claim @advances(old self) and @keeps_pending(old self)
   claim has_boarded(@timetable, @ready_at, @labels[id])
@@ -293,7 +294,7 @@ fn Search.board(edit self, id: Size) {
 
 // Rides as far as the halt where the run was boarded before with no more walking, since the rest
 // has been ridden.
-fn Search.ride(edit self, id: Size, departure: Departure) {
+inline fn Search.ride(edit self, id: Size, departure: Departure) {
   proved require id < @labels.size and @labels[id].rides < @round
   proved require can_catch(@timetable, @labels[id], departure)
   claim @advances(old self) and @keeps_pending(old self)
@@ -309,6 +310,9 @@ fn Search.ride(edit self, id: Size, departure: Departure) {
   halts = timetable.runs[departure.run].halts
   for at in departure.halt + 1..min(boarded_before + 1, halts.size) {
     halt = halts[at]
+    if halt.arrives > @query.deadline { break }
+    if halt.arrives >= @reached_at.unwalked[halt.place] { continue }
+
     walked = @query.counted(from.walked, halt.arrives)
     if halt.arrives < @reached_at.at(halt.place, walked) {
       @arrive(Label { place: halt.place, time: halt.arrives, walked, rides, step })

@@ -53,7 +53,7 @@ spec fn are_linked(timetable: Timetable, query: Query, labels: [Label]) -> Bool 
 }
 
 // Whether each place is either just too late, or has a label for its arrival.
-spec fn are_labeled(query: Query, arrivals: [Int], best: [Size], labels: [Label]) -> Bool {
+spec fn are_labeled(query: Query, arrivals: [Size], best: [Size], labels: [Label]) -> Bool {
   best.size == arrivals.size and every place in 0..arrivals.size {
     if arrivals[place] <= query.deadline {
       best[place] < labels.size
@@ -206,13 +206,16 @@ spec fn Search.is_walked_out(self, frontier: [Size]) -> Bool {
   }
 }
 
-// Whether no front has a time before its place's arrival, or has room for one after the deadline.
-spec fn are_earliest(query: Query, arrivals: [Int], reached_at: Fronts) -> Bool {
-  reached_at.unwalked.size == arrivals.size
-    and (every place in 0..arrivals.size { reached_at.has(place, 0, query.deadline + 1) })
-    and every place: Int, walked: Int, time: Int {
-      if reached_at.has(place, walked, time) { arrivals[place] <= time }
-    }
+// Whether each place's earliest time is either just too late, or has its label in `best`.
+spec fn have_best_labels(query: Query, reached_at: Fronts, best: [Size], labels: [Label]) -> Bool {
+  best.size == reached_at.unwalked.size and every place in 0..best.size {
+    reached_at.has(place, 0, query.deadline + 1)
+      and (not reached_at.has(place, query.max_walking, query.deadline)
+        or (best[place] < labels.size
+          and labels[best[place]].place == place
+          and reached_at.has(place, query.max_walking, labels[best[place]].time)
+          and not reached_at.has(place, query.max_walking, labels[best[place]].time - 1)))
+  }
 }
 
 // Whether each departure from its place's `ready_at` to the deadline has been boarded, there or
@@ -331,17 +334,19 @@ proof fn round_gets_ready(search: Search, ready_at: Fronts) {
   }
 }
 
-proof fn last_round_is_earliest(search: Search) {
+proof fn last_round_is_earliest(search: Search, arrivals: [Size]) {
   require search.has_ended_round() and search.round == search.query.max_rides
+  require arrivals.size == search.best.size and every place in 0..arrivals.size {
+    not search.reached_at.has(place, search.query.max_walking, arrivals[place] - 1)
+  }
 
-  claim is_earliest(search.timetable, search.query, search.arrivals)
+  claim is_earliest(search.timetable, search.query, arrivals)
 
   prove every route: Route {
     legs = route.legs
     if is_in_time(search.timetable, search.query, legs) and ride_count(legs) <= search.round {
       place = end_place(search.query.origin, legs)
-      0 <= place < search.arrivals.size
-        and search.arrivals[place] <= end_time(search.query.start, legs)
+      0 <= place < arrivals.size and arrivals[place] <= end_time(search.query.start, legs)
     }
   } by {
     journey_is_no_sooner(search, route.legs)
