@@ -70,7 +70,7 @@ pub spec fn Study.has_timetable(self, items: [Item], timetable: Timetable) -> Bo
 }
 
 pub spec fn Study.errand(self, from: Name, to: Name, start: Int) -> Errand {
-  Errand { from, to, start, deadline: start + @budget, max_rides: @rides }
+  Errand { from, to, start, deadline: start + @budget, max_rides: @rides, max_walking: @walking }
 }
 
 pub fn jobs_at(timetable: Timetable, place: Size) -> Count {
@@ -80,8 +80,9 @@ pub fn jobs_at(timetable: Timetable, place: Size) -> Count {
 // This goes through the places and not the arrivals, so a place that many routes reach counts once.
 fn jobs_reached(reach: Reach) -> Int {
   spec query = reach.query
-  claim result
-    == jobs_within(reach.timetable, query.origin, query.start, query.deadline, query.max_rides)
+  claim result == jobs_within(
+    reach.timetable, query.origin, query.start, query.deadline, query.max_rides, query.max_walking,
+  )
 
   // Nobody reaches more jobs than the region has.
   claim 0
@@ -134,9 +135,10 @@ pub spec fn counted_jobs(
   start: Int,
   deadline: Int,
   rides: Int,
+  walking: Int,
   place: Int,
 ) -> Int {
-  if can_reach(timetable, origin, start, deadline, rides, place) {
+  if can_reach(timetable, origin, start, deadline, rides, walking, place) {
     jobs_of(timetable, place)
   } else {
     0
@@ -149,9 +151,10 @@ pub spec fn jobs_within(
   start: Int,
   deadline: Int,
   rides: Int,
+  walking: Int,
 ) -> Int {
   range_list(0, timetable.places.size)
-    .sum(place => counted_jobs(timetable, origin, start, deadline, rides, place))
+    .sum(place => counted_jobs(timetable, origin, start, deadline, rides, walking, place))
 }
 
 // Returns the total over a study's first `count` departure times.
@@ -159,7 +162,7 @@ pub spec fn exact_total(timetable: Timetable, study: Study, origin: Int, count: 
   if count <= 0 { return 0 }
   start = study.first + (count - 1) * study.step
   exact_total(timetable, study, origin, count - 1)
-    + jobs_within(timetable, origin, start, start + study.budget, study.rides)
+    + jobs_within(timetable, origin, start, start + study.budget, study.rides, study.walking)
 }
 
 // The same in terms of a network's items, with no timetable either. Each neighborhood is one term
@@ -210,11 +213,11 @@ proof fn jobs_are_the_networks(
   require study.first <= start <= study.last
 
   spec from = timetable.places[origin].name
-  claim jobs_within(timetable, origin, start, start + study.budget, study.rides)
+  claim jobs_within(timetable, origin, start, start + study.budget, study.rides, study.walking)
     == timetable.places.sum(place => jobs_counted(items, study, from, start, place))
 
   prove every place in 0..timetable.places.size {
-    counted_jobs(timetable, origin, start, start + study.budget, study.rides, place)
+    counted_jobs(timetable, origin, start, start + study.budget, study.rides, study.walking, place)
       == jobs_counted(items, study, from, start, timetable.places[place])
   } by {
     journey.reaches_the_same(
@@ -226,6 +229,7 @@ proof fn jobs_are_the_networks(
       start,
       start + study.budget,
       study.rides,
+      study.walking,
       place,
     )
   }
@@ -262,7 +266,7 @@ pub proof fn total_never_falls(
   if count <= 0 { return }
   total_never_falls(before, after, study, origin, count - 1)
   start = study.first + (count - 1) * study.step
-  jobs_never_fall(before, after, origin, start, start + study.budget, study.rides)
+  jobs_never_fall(before, after, origin, start, start + study.budget, study.rides, study.walking)
 }
 
 proof fn jobs_never_fall(
@@ -272,11 +276,12 @@ proof fn jobs_never_fall(
   start: Int,
   deadline: Int,
   rides: Int,
+  walking: Int,
 ) {
   require only_adds_runs(before, after)
 
-  claim jobs_within(before, origin, start, deadline, rides)
-    <= jobs_within(after, origin, start, deadline, rides)
+  claim jobs_within(before, origin, start, deadline, rides, walking)
+    <= jobs_within(after, origin, start, deadline, rides, walking)
 
   prove every route: Route {
     legs = route.legs

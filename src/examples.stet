@@ -77,7 +77,15 @@ spec fn connects(timetable: Timetable, study: Study, from: Name, to: Name, start
   any origin in 0..timetable.places.size {
     is_neighborhood(timetable, origin, from) and any place in 0..timetable.places.size {
       is_neighborhood(timetable, place, to)
-        and journey.can_reach(timetable, origin, start, start + study.budget, study.rides, place)
+        and journey.can_reach(
+          timetable,
+          origin,
+          start,
+          start + study.budget,
+          study.rides,
+          study.walking,
+          place,
+        )
     }
   }
 }
@@ -186,7 +194,9 @@ fn consider(
 }
 
 spec fn is_for(study: Study, reach: Reach) -> Bool {
-  reach.query.deadline == reach.query.start + study.budget and reach.query.max_rides == study.rides
+  reach.query.deadline == reach.query.start + study.budget
+    and reach.query.max_rides == study.rides
+    and reach.query.max_walking == study.walking
 }
 
 fn steps_to(study: Study, reach: Reach, place: Size) -> List<Step>? {
@@ -255,8 +265,15 @@ pub fn between(
   destination = timetable.find(to) else fail Rejection(:missing, "there's no place {to}")
   prove every items: List<Item> {
     if study.has_timetable(items, timetable) {
-      journey.can_reach(timetable, origin, start, start + study.budget, study.rides, destination)
-        == can_be_done(items, study.errand(from, to, start))
+      journey.can_reach(
+        timetable,
+        origin,
+        start,
+        start + study.budget,
+        study.rides,
+        study.walking,
+        destination,
+      ) == can_be_done(items, study.errand(from, to, start))
     }
   } by {
     journey.reaches_the_same(
@@ -268,6 +285,7 @@ pub fn between(
       start,
       start + study.budget,
       study.rides,
+      study.walking,
       destination,
     )
   }

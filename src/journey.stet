@@ -79,13 +79,15 @@ pub spec fn is_on_run(run: Run, leg: Leg) -> Bool {
   }
 }
 
-// Whether a journey gets to `place` by `deadline`, on `max_rides` vehicles at most.
+// Whether a journey gets to `place` by `deadline`, on `max_rides` vehicles at most, and with
+// `max_walking` seconds of walking at most.
 pub spec fn can_reach(
   timetable: Timetable,
   origin: Int,
   start: Int,
   deadline: Int,
   max_rides: Int,
+  max_walking: Int,
   place: Int,
 ) -> Bool {
   any route: Route {
@@ -94,7 +96,14 @@ pub spec fn can_reach(
       and end_place(origin, legs) == place
       and end_time(start, legs) <= deadline
       and ride_count(legs) <= max_rides
+      and walking_time(legs) <= max_walking
   }
+}
+
+pub proof fn leg_takes_time(timetable: Timetable, time: Int, rides: Int, leg: Leg) {
+  require can_take(timetable, time, rides, leg)
+
+  claim 0 <= seconds_on_foot(leg) <= leg.ends - time
 }
 
 // Whether `after` has the same places as `before`, and all of its links and runs, in any order.

@@ -75,8 +75,10 @@ pub spec fn is_earliest(timetable: Timetable, query: Query, arrivals: [Size]) ->
 }
 
 pub fn Reach.has(self, place: Size) -> Bool {
-  claim result
-    == can_reach(@timetable, @query.origin, @query.start, @query.deadline, @query.max_rides, place)
+  claim result == can_reach(
+    @timetable, @query.origin, @query.start, @query.deadline, @query.max_rides, @query.max_walking,
+    place,
+  )
 
   is_reached = @arrivals[place] <= @query.deadline
   if is_reached {
@@ -309,6 +311,10 @@ inline fn Search.ride(edit self, id: Size, departure: Departure) {
   timetable = @timetable
   halts = timetable.runs[departure.run].halts
   for at in departure.halt + 1..min(boarded_before + 1, halts.size) {
+    invariant every i in departure.halt + 1..at {
+      @reached_at.has(halts[i].place, from.walked, halts[i].arrives)
+    }
+
     halt = halts[at]
     if halt.arrives > @query.deadline { break }
     if halt.arrives >= @reached_at.unwalked[halt.place] { continue }
@@ -317,6 +323,10 @@ inline fn Search.ride(edit self, id: Size, departure: Departure) {
     if halt.arrives < @reached_at.at(halt.place, walked) {
       @arrive(Label { place: halt.place, time: halt.arrives, walked, rides, step })
     }
+  }
+
+  prove every i in departure.halt + 1..halts.size {
+    @reached_at.has(halts[i].place, from.walked, halts[i].arrives)
   }
 
   @boarded_at.lower(departure.run, from.walked, departure.halt)

@@ -28,13 +28,14 @@ pub fn Step.line(self) -> Text {
 // ## The rules of travel
 
 // After a ride, someone may only board again where they've made a transfer.
-pub spec data Traveler { place: Name, time: Int, rides: Int, may_board: Bool }
+pub spec data Traveler { place: Name, time: Int, rides: Int, walked: Int, may_board: Bool }
 
 // Returns where these steps leave someone, or none if one can't be done as it's stated.
 pub spec fn follow(items: [Item], origin: Name, start: Int, steps: [Step]) -> Traveler? {
   decreases steps.size
 
-  step = steps.last() else return Traveler { place: origin, time: start, rides: 0, may_board: true }
+  step = steps.last()
+    else return Traveler { place: origin, time: start, rides: 0, walked: 0, may_board: true }
   take_step(items, try follow(items, origin, start, steps[..steps.size - 1]), step)
 }
 
@@ -47,7 +48,12 @@ pub spec fn take_step(items: [Item], traveler: Traveler, step: Step) -> Traveler
     :wait => later
     :transfer if has_transfer(items, step.from, seconds) => Traveler { ..later, may_board: true }
     :walk(to) if has_walk(items, step.from, to, seconds) => {
-      Traveler { ..later, place: to, may_board: traveler.rides == 0 }
+      Traveler {
+        ..later,
+        place: to,
+        walked: traveler.walked + seconds,
+        may_board: traveler.rides == 0,
+      }
     }
     :ride(to, _, _) if traveler.may_board and has_ride(items, step) => {
       Traveler { ..later, place: to, rides: traveler.rides + 1, may_board: false }
@@ -89,13 +95,21 @@ pub spec fn is_on_trip(trip: Trip, step: Step) -> Bool {
 }
 
 // What a journey has to do: leave `from` at `start`, and get to `to` by `deadline`.
-pub spec data Errand { from: Name, to: Name, start: Int, deadline: Int, max_rides: Int }
+pub spec data Errand {
+  from: Name,
+  to: Name,
+  start: Int,
+  deadline: Int,
+  max_rides: Int,
+  max_walking: Int,
+}
 
 pub spec fn does_errand(items: [Item], errand: Errand, steps: [Step]) -> Bool {
   follow(items, errand.from, errand.start, steps) is some(end)
     and end.place == errand.to
     and end.time <= errand.deadline
     and end.rides <= errand.max_rides
+    and end.walked <= errand.max_walking
 }
 
 // Any number of steps.

@@ -71,6 +71,7 @@ pub spec fn traveler_after(timetable: Timetable, origin: Int, start: Int, legs: 
     place: name_of(timetable, end_place(origin, legs)),
     time: end_time(start, legs),
     rides: ride_count(legs),
+    walked: walking_time(legs),
     may_board: ride_count(legs) == 0,
   }
 }
@@ -91,19 +92,21 @@ proof fn leg_can_be_followed(
   steps: [Step],
   time: Time,
   rides: Int,
+  walked: Int,
   leg: Leg,
 ) {
   require timetable.is_of(items, first, last)
     and can_take(timetable, time, rides, leg)
     and rides >= 0
   require follow(items, origin, start, steps)
-    == Traveler { place: name_of(timetable, leg.from), time, rides, may_board: rides == 0 }
+    == Traveler { place: name_of(timetable, leg.from), time, rides, walked, may_board: rides == 0 }
 
   spec rides_after = rides + (if leg.means is :foot { 0 } else { 1 })
   claim follow(items, origin, start, steps + steps_for(timetable, time, rides, leg)) == Traveler {
     place: name_of(timetable, leg.to),
     time: leg.ends,
     rides: rides_after,
+    walked: walked + seconds_on_foot(leg),
     may_board: rides_after == 0,
   }
 
@@ -150,6 +153,7 @@ pub proof fn steps_can_be_followed(
     steps_of(timetable, start, earlier),
     earlier.last()?.ends else start,
     ride_count(earlier),
+    walking_time(earlier),
     leg,
   )
 }
@@ -209,6 +213,7 @@ spec fn keeps_up(
   can_be_made(timetable, origin, start, legs)
     and is_named(timetable.places, place, traveler.place)
     and ride_count(legs) == traveler.rides
+    and walking_time(legs) == traveler.walked
     and start <= time <= traveler.time
     and (not traveler.may_board
       or ready_time(timetable, place, time, traveler.rides) <= traveler.time)
@@ -310,6 +315,7 @@ pub proof fn reaches_the_same(
   start: Time,
   deadline: Int,
   max_rides: Int,
+  max_walking: Int,
   place: Size,
 ) {
   require timetable.is_of(items, first, last) and first <= start and deadline <= last
@@ -321,14 +327,15 @@ pub proof fn reaches_the_same(
     start,
     deadline,
     max_rides,
+    max_walking,
   }
 
-  claim can_reach(timetable, origin, start, deadline, max_rides, place)
+  claim can_reach(timetable, origin, start, deadline, max_rides, max_walking, place)
     == can_be_done(items, errand)
 
   prove every plan: Plan {
     if does_errand(items, errand, plan.steps) {
-      can_reach(timetable, origin, start, deadline, max_rides, place)
+      can_reach(timetable, origin, start, deadline, max_rides, max_walking, place)
     }
   } by {
     legs_keep_up(timetable, items, first, last, origin, start, plan.steps)
@@ -343,7 +350,8 @@ pub proof fn reaches_the_same(
     if can_be_made(timetable, origin, start, route.legs)
         and end_place(origin, route.legs) == place
         and end_time(start, route.legs) <= deadline
-        and ride_count(route.legs) <= max_rides {
+        and ride_count(route.legs) <= max_rides
+        and walking_time(route.legs) <= max_walking {
       can_be_done(items, errand)
     }
   } by {

@@ -89,7 +89,13 @@ proof fn path_can_be_made(timetable: Timetable, query: Query, labels: [Label], i
   claim end_time(query.start, legs) == labels[id].time
   claim ride_count(legs) == labels[id].rides
 
-  if leg_to(timetable, labels, id, labels[id]) is some((previous, _)) {
+  // Walking is only left out of a label once the rest of the time could be spent on foot.
+  claim walking_time(legs) == labels[id].walked
+    or (labels[id].walked == 0
+      and walking_time(legs) + query.deadline - labels[id].time <= query.max_walking)
+
+  if leg_to(timetable, labels, id, labels[id]) is some((previous, leg)) {
+    journey.leg_takes_time(timetable, labels[previous].time, labels[previous].rides, leg)
     path_can_be_made(timetable, query, labels, previous)
   }
 }
@@ -103,6 +109,7 @@ proof fn label_is_reachable(timetable: Timetable, query: Query, labels: List<Lab
     query.start,
     query.deadline,
     query.max_rides,
+    query.max_walking,
     labels[id].place,
   )
 
@@ -288,6 +295,22 @@ spec fn Search.has_ended_round(self) -> Bool {
     }
 }
 
+// What holds of the best arrivals carries over to those that they beat.
+proof fn some_best_is_as_good(search: Search, place: Int, walked: Int, time: Int) {
+  require search.reached_at.has(place, walked, time) and time <= search.query.deadline
+  decreases walked + time
+
+  claim any less: Int, sooner: Int {
+    less <= walked and sooner <= time and search.is_best(place, less, sooner)
+  }
+
+  if search.reached_at.has(place, walked, time - 1) {
+    some_best_is_as_good(search, place, walked, time - 1)
+  } else if search.reached_at.has(place, walked - 1, time) {
+    some_best_is_as_good(search, place, walked - 1, time)
+  }
+}
+
 proof fn ride_is_no_sooner(search: Search, number: Size, leg: Leg, walked: Int) {
   require number < search.timetable.runs.size
     and journey.is_on_run(search.timetable.runs[number], leg)
@@ -312,6 +335,7 @@ proof fn journey_is_no_sooner(search: Search, legs: [Leg]) {
   earlier = legs[..legs.size - 1]
   if leg.means is :foot {
     journey_is_no_sooner(search, earlier)
+    some_best_is_as_good(search, leg.from, walking_time(earlier), leg.starts)
   } else if search.timetable.runs.find_where(each => journey.is_on_run(each, leg)) is some(number) {
     ride_is_no_sooner(search, number, leg, walking_time(legs))
   }
@@ -331,6 +355,12 @@ proof fn round_gets_ready(search: Search, ready_at: Fronts) {
     }
   } by {
     journey_is_no_sooner(search, route.legs)
+    some_best_is_as_good(
+      search,
+      end_place(search.query.origin, route.legs),
+      walking_time(route.legs),
+      end_time(search.query.start, route.legs),
+    )
   }
 }
 
