@@ -235,6 +235,64 @@ proof fn jobs_are_the_networks(
   }
 }
 
+// **A limit on walking** that's at least the time allowed gives the same access as no limit.
+pub proof fn a_long_limit_is_no_limit(timetable: Timetable, study: Study, origin: Size) {
+  require study.walking >= study.budget
+
+  spec unlimited = Study { ..study, walking: no_walking_limit }
+  claim if total(timetable, study, origin) returns jobs {
+    if total(timetable, unlimited, origin) returns all_jobs { jobs == all_jobs }
+  }
+
+  totals_agree(timetable, study, origin, (study.last - study.first) / study.step + 1)
+}
+
+proof fn totals_agree(timetable: Timetable, study: Study, origin: Int, count: Int) {
+  require study.walking >= study.budget
+  decreases count
+
+  claim exact_total(timetable, study, origin, count)
+    == exact_total(timetable, Study { ..study, walking: no_walking_limit }, origin, count)
+
+  if count <= 0 { return }
+  totals_agree(timetable, study, origin, count - 1)
+  start = study.first + (count - 1) * study.step
+  jobs_agree(
+    timetable,
+    origin,
+    start,
+    start + study.budget,
+    study.rides,
+    study.walking,
+    no_walking_limit,
+  )
+}
+
+// The two limits may be of any size, so `no_walking_limit` does leave no journey out.
+proof fn jobs_agree(
+  timetable: Timetable,
+  origin: Int,
+  start: Int,
+  deadline: Int,
+  rides: Int,
+  one_limit: Int,
+  other_limit: Int,
+) {
+  require one_limit >= deadline - start, other_limit >= deadline - start
+
+  claim jobs_within(timetable, origin, start, deadline, rides, one_limit)
+    == jobs_within(timetable, origin, start, deadline, rides, other_limit)
+
+  prove every route: Route {
+    legs = route.legs
+    if can_be_made(timetable, origin, start, legs) {
+      journey.walking_time(legs) <= journey.end_time(start, legs) - start
+    }
+  } by {
+    journey.walking_takes_time(timetable, origin, start, route.legs)
+  }
+}
+
 // **Adding trips.** Nobody's access is reduced, whatever the study.
 pub proof fn more_trips_never_hurt(
   before: Timetable,

@@ -6,7 +6,7 @@ import ./network { Count, Item }
 import ./rejection { Rejection }
 import ./search { Reach }
 import ./timetable { is_named, Timetable }
-import ./travel { can_be_done, does_errand, Step }
+import ./travel { can_be_done, does_errand, Step, time_on_foot }
 import ./words { Name, Time, time_text }
 
 // What the scenario does to a destination, at one departure time.
@@ -90,6 +90,19 @@ spec fn connects(timetable: Timetable, study: Study, from: Name, to: Name, start
   }
 }
 
+// Whether `found` has a destination just when a journey leads there.
+spec fn is_found_rightly(
+  timetable: Timetable,
+  study: Study,
+  from: Name,
+  start: Int,
+  found: Map<Name, Size>,
+  to: Name,
+) -> Bool {
+  not timetable.places.all_distinct(place => place.name)
+    or found.has(to) == connects(timetable, study, from, to, start)
+}
+
 spec fn is_neighborhood(timetable: Timetable, place: Int, name: Name) -> Bool {
   is_named(timetable.places, place, name) and timetable.places[place].kind is :neighborhood(_, _)
 }
@@ -99,6 +112,11 @@ spec fn is_neighborhood(timetable: Timetable, place: Int, name: Name) -> Bool {
 fn pick(networks: Networks, study: Study, name: Name) -> Map<Outcome, Example> {
   claim if succeeds { are_true(networks, study, name, result) }
   claim if succeeds { are_rightly_named(networks, study, name, result) }
+
+  // **Walking.** No example walks for longer in all than the planner allowed.
+  claim if succeeds {
+    every _, example in result { time_on_foot(example.steps) <= study.walking }
+  }
 
   before_origin = networks.baseline.find_neighborhood(name)
   after_origin = networks.scenario.find_neighborhood(name)
@@ -110,12 +128,21 @@ fn pick(networks: Networks, study: Study, name: Name) -> Map<Outcome, Example> {
   for number in 0..study.departure_count() {
     invariant are_true(networks, study, name, best)
     invariant are_rightly_named(networks, study, name, best)
+    invariant every _, example in best { time_on_foot(example.steps) <= study.walking }
 
     start = study.start(number)
     before = before_origin.map(origin => search.run(networks.baseline, study.query(origin, start)))
     after = after_origin.map(origin => search.run(networks.scenario, study.query(origin, start)))
     reached_before = destinations(networks.baseline, before)
     reached_after = destinations(networks.scenario, after)
+    prove every to: Name {
+      is_found_rightly(networks.baseline, study, name, start, reached_before, to)
+    }
+
+    prove every to: Name {
+      is_found_rightly(networks.scenario, study, name, start, reached_after, to)
+    }
+
     if before is some(reach) {
       lost = reached_before.filter((to, _) => not reached_after.has(to))
       consider(edit best, :lost, study, reach, lost.values())
@@ -166,6 +193,7 @@ fn consider(
     (old best).get(key) == example
       or (key == outcome
         and example.start == reach.query.start
+        and time_on_foot(example.steps) <= study.walking
         and (any place in places { name_of(reach.timetable, place) == example.destination })
         and is_true_journey(
           reach.timetable,
@@ -204,6 +232,7 @@ fn steps_to(study: Study, reach: Reach, place: Size) -> List<Step>? {
   spec timetable = reach.timetable
   spec query = reach.query
   claim (result is not none) == reach.has(place)
+  claim if result is some(steps) { time_on_foot(steps) <= study.walking }
   claim if result is some(steps) {
     is_true_journey(
       timetable,
@@ -246,6 +275,7 @@ pub fn between(
   start: Time,
 ) -> List<Step> {
   claim if succeeds { is_true_journey(timetable, study, from, to, start, result) }
+  claim if succeeds { time_on_foot(result) <= study.walking }
 
   // Nobody is told that there's no journey when the network has one.
   claim if fails Rejection(rejection) and rejection.code is :unreachable {

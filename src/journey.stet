@@ -106,6 +106,20 @@ pub proof fn leg_takes_time(timetable: Timetable, time: Int, rides: Int, leg: Le
   claim 0 <= seconds_on_foot(leg) <= leg.ends - time
 }
 
+pub proof fn walking_takes_time(timetable: Timetable, origin: Int, start: Int, legs: [Leg]) {
+  decreases legs.size
+
+  claim if can_be_made(timetable, origin, start, legs) {
+    walking_time(legs) <= end_time(start, legs) - start
+  }
+
+  if not can_be_made(timetable, origin, start, legs) { return }
+  leg = legs.last() else return
+  earlier = legs[..legs.size - 1]
+  walking_takes_time(timetable, origin, start, earlier)
+  leg_takes_time(timetable, end_time(start, earlier), ride_count(earlier), leg)
+}
+
 // Whether `after` has the same places as `before`, and all of its links and runs, in any order.
 pub spec fn only_adds_runs(before: Timetable, after: Timetable) -> Bool {
   after.places == before.places
@@ -137,10 +151,12 @@ pub proof fn can_still_be_made(
 // Returns each walk, transfer, wait and ride. Each starts when the one before it ends.
 pub fn Journey.steps(self, timetable: Timetable) -> List<Step> {
   claim result == steps_of(timetable, @start, @legs)
+  claim travel.time_on_foot(result) == walking_time(@legs)
 
   var steps = List<Step>(), now = @start, has_ridden = false
   for done, leg in @legs {
     invariant steps == steps_of(timetable, @start, @legs[..done])
+    invariant travel.time_on_foot(steps) == walking_time(@legs[..done])
     invariant now == end_time(@start, @legs[..done])
       and has_ridden == (ride_count(@legs[..done]) > 0)
 

@@ -25,6 +25,11 @@ pub fn Step.line(self) -> Text {
   }
 }
 
+// Adds up the WALK steps, by the times that they show.
+pub spec fn time_on_foot(steps: [Step]) -> Int {
+  steps.sum(step => if step.action is :walk(_) { step.ends - step.starts } else { 0 })
+}
+
 // ## The rules of travel
 
 // After a ride, someone may only board again where they've made a transfer.
