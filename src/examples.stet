@@ -146,12 +146,14 @@ fn pick(networks: Networks, study: Study, name: Name) -> Map<Outcome, Example> {
     if before is some(reach) {
       lost = reached_before.filter((to, _) => not reached_after.has(to))
       consider(edit best, :lost, study, reach, lost.values())
+      prove are_rightly_named(networks, study, name, best)
     }
 
     if after is some(reach) {
       gained = reached_after.filter((to, _) => not reached_before.has(to))
       kept = reached_after.filter((to, _) => reached_before.has(to))
       consider(edit best, :gained, study, reach, gained.values())
+      prove are_rightly_named(networks, study, name, best)
       consider(edit best, :kept, study, reach, kept.values())
     }
   }
