@@ -4,7 +4,7 @@ import os
 import sys
 
 sys.path.insert(0, os.path.join(os.path.dirname(os.path.realpath(__file__)), "support"))
-from harness import Client, clock, fields, server, timed
+from harness import Client, clock, fields, server, timed, walking
 
 STOPS, NEIGHBORHOODS, WALKS, TRIPS, CALLS_PER_TRIP = 99_980, 20, 350_000, 50_000, 40
 STATUS = "OK baseline=1 places=100000 trips=50000 walks=350000"
@@ -61,6 +61,12 @@ with server() as process:
         assert ann.rows("EXAMPLES 1 n0")
     assert ann.rows("JOURNEY 1 baseline n0 n19 06:00")[-1].endswith(" n19")
     ann.ok("CLOSE 1")
+
+    with timed("compare with a limit on walking"):
+        ann.ok("COMPARE bare FROM 06:00 TO 06:00 EVERY 600 WITHIN 36000 RIDES 20 WALKING 3600")
+    with timed("examples within it"):
+        assert 0 < max(walking(ann.rows("EXAMPLES 2 n2"))) <= 3600
+    ann.ok("CLOSE 2")
 
     with timed("go over each of a network's limits, and keep within the other two"):
         two_calls = f"{stop(0)}@08:00 {stop(1)}@08:01"

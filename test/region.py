@@ -5,7 +5,7 @@ import signal
 import sys
 
 sys.path.insert(0, os.path.join(os.path.dirname(os.path.realpath(__file__)), "support"))
-from harness import Client, city, fields, server, timed
+from harness import Client, city, fields, server, timed, walking
 
 STUDY = "FROM 07:00 TO 07:50 EVERY 600 WITHIN 2700 RIDES 3"
 STATUS = "OK baseline=1 places=4500 trips=12244 walks=15960"
@@ -52,6 +52,16 @@ with server():
     loser = ranking(bob, 1)[-1].split()[1]
     examples = bob.rows(f"EXAMPLES 1 {loser}")
     assert examples[0].startswith("LOST") and any(" row30 " in row for row in examples)
+
+    with timed("compare with a limit on walking"):
+        bob.ok(f"COMPARE cut {STUDY} WALKING 600")
+    bob.ok(f"COMPARE cut {STUDY} WALKING 2700")
+    bob.ok("REWIND 1 gains")
+    unlimited, limited = ranking(bob, 1), ranking(bob, 2)
+    assert ranking(bob, 3) == unlimited != limited
+    for cursor, goes_over in [(1, True), (2, False)]:
+        examples = [bob.rows(f"EXAMPLES {cursor} {row.split()[1]}") for row in unlimited[-20:]]
+        assert (max(max(walking(rows)) for rows in examples) > 600) == goes_over
 
     planned = bob.rows("LIST cut")
     bob.ok("COMMIT cut 1")

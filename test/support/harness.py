@@ -103,6 +103,21 @@ def fields(line):
     return dict(word.split("=") for word in line.split() if "=" in word)
 
 
+def walking(rows):
+    """The total of each journey's WALK steps, in the rows of JOURNEY or EXAMPLES."""
+
+    def seconds(text):
+        return sum(int(part) * unit for part, unit in zip(text.split(":"), [3600, 60, 1]))
+
+    totals = [0]
+    for kind, first, second, *_ in map(str.split, rows):
+        if kind == "WALK":
+            totals[-1] += seconds(second) - seconds(first)
+        elif second.startswith("jobs="):
+            totals.append(0)
+    return totals
+
+
 def city(side, spacing, headway):
     """A square grid of stops, with a neighborhood at every `spacing`th one in each direction.
 
