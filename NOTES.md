@@ -1,7 +1,9 @@
 # Notes
 
 ## Open questions
-There are none.
+- Should a search have a limit on its memory? With `WALKING`, a network that's built for it can make one
+  fill the server's memory. The server goes on, but that connection is reset and loses its cursors, with no
+  `ERR` reply (see rule 8). `CANCEL` still stops it. No limit was asked for, so none was added.
 
 ## Rules that must always hold
 1. Every journey that I'm shown can be made with the stated waits, walks and transfers.

@@ -43,7 +43,7 @@ After `ERR unsure`, or no reply, a write may or may not have been saved.
 | `LOAD scenario`, then an edit on each line, then `END` | Makes all of the edits or none. `#` begins a comment line |
 | `LIST baseline\|scenario [selection]` | Lists a network's items, as edits that can be loaded again |
 | `CHANGES scenario` | Lists what the scenario changes |
-| `COMPARE scenario FROM time TO time EVERY seconds WITHIN seconds RIDES n` | Measures access in the baseline and the scenario, and opens a cursor with the largest gain first |
+| `COMPARE scenario FROM time TO time EVERY seconds WITHIN seconds RIDES n [WALKING seconds]` | Measures access in the baseline and the scenario, and opens a cursor with the largest gain first |
 | `CANCEL` | Stops all of your comparisons that are running or waiting, and gives their number as `OK canceled=n` |
 | `NEXT cursor count` | Gives the next neighborhoods, or `ROWS 0` at the end |
 | `REWIND cursor gains\|losses` | Starts again, with the largest gain or loss first |
@@ -159,6 +159,24 @@ stop. For each later one you have to be there by the stop's transfer time, even 
 A neighborhood's access is the jobs in all the neighborhoods that it can reach, its own included,
 averaged over the departure times.
 
+## Limiting the walking
+Access can count journeys that few people would make, such as one with half an hour on foot. To leave
+those out, end `COMPARE` with `WALKING seconds`, from 0 to 86,400. This allows 10 minutes:
+
+    COMPARE plan FROM 07:00 TO 08:00 EVERY 600 WITHIN 2700 RIDES 3 WALKING 600
+
+A journey then counts only if its `WALK` steps add up to at most that. Walks before, between and after
+rides all go toward the one total, and a journey that only walks has the same limit. Waits, transfer
+times and rides aren't walking. `WITHIN` and `RIDES` still apply, and a neighborhood's own jobs still
+count. A limit that's at least `WITHIN` is the same as none.
+
+The limit applies to both networks, and belongs to the cursor, so its summary, rows, `EXAMPLES` and
+`JOURNEY` all go by it. `JOURNEY` counts from the place where it begins, and shows the earliest journey
+within the limits, which may be later than one that walks further. If there's none, it gets
+`ERR unreachable`.
+
+A `WALKING` that has no number or a bad one, is given twice or isn't last gets `ERR bad`.
+
 ## Limits and speed
 - A network may have 100,000 places, 500,000 items and 2,000,000 calls at stops.
 - A planner may have 100 scenarios, holding 1,000,000 changes and 4,000,000 calls in all.
@@ -175,6 +193,11 @@ takes about a second. Writes take turns, so committing the largest network holds
 its trips are on one line, a `LINE` edit takes 5 to 10 seconds, and the largest `LOAD` of them about 20
 and 2.5 GB, as slow/largest_line.py measures.
 
+With `WALKING`, a search also has to keep each later arrival that has walked less, so comparing those 900
+neighborhoods takes about twice as long. On the largest network, with `WITHIN 36000` and hours of walking
+allowed, each search takes about 2 seconds, which is 20 times as long, and 120 MB. A network that's built
+to give every place thousands of such arrivals can fill the server's memory, which resets the connection.
+
 One planner's 8 cursors on the largest network take about 3.3 GB, and about 4.1 GB while the last is
 being made. That's with 400,000 trips of the longest names, as slow/cursors.py measures. Allow that for
 each planner, since if cursors fill the server's memory, the largest connections are reset.
@@ -189,6 +212,9 @@ of time, memory or a request that panics.
   is a link, each ride is part of a trip, each transfer takes its stop's time, and each step begins
   where and when the last one ended. The journey keeps to the limits on time and rides, and each
   step's line has its own times and names.
+- The `WALK` steps of such a journey add up to no more than the limit on walking. Below, a journey is one
+  that keeps to all three limits.
+- A limit on walking that's at least `WITHIN` gives the same access as no limit.
 - `JOURNEY` says `unreachable` only if the network has no such journey.
 - An example is `KEPT` only if both networks have a journey between its two neighborhoods at that
   time, and `LOST` or `GAINED` only if just the one has.
@@ -255,7 +281,8 @@ The rest is only tested:
 - Which examples are chosen is compared with a slow model on random networks. That a journey arrives
   as early as any can is proved once the places are numbered, and tested on the named items.
 - Fixed cases cover signing in, timeouts, quotas, requests that race, which of the two networks
-  `JOURNEY` uses, and a comparison's summary, means and lines.
+  `JOURNEY` uses, and a comparison's summary, means and lines. They also cover reading `WALKING`, and
+  that `EXAMPLES` and `JOURNEY` are given their own cursor's limit.
 - Fixed cases, races and random requests cover that the count follows the cursors as they're opened and
   closed, however a connection ends, and that just the comparisons that a `CANCEL` counted get
   `ERR canceled`. That their work stops in two seconds and their memory is used again is tested on the
