@@ -203,57 +203,60 @@ being made. That's with 400,000 trips of the longest names, as slow/cursors.py m
 each planner, since if cursors fill the server's memory, the largest connections are reset.
 
 ## What's proved
-The proofs begin once a request has been parsed and its planner is known, and they end before the
-reply is put together and sent. They take the store's word for how its tables work, and say nothing
-of time, memory or a request that panics.
+The proofs cover the code that searches, ranks, edits and commits. Reading a request, handing it to that
+code with the right planner, scenario or cursor, and writing the reply are only tested. The proofs trust
+the store, and say nothing of time, memory, a failing disk or a request that panics.
 
-**Journeys and access.** The rules of travel are in src/travel.stet, in terms of a network's items.
+**Journeys and access.** The rules of travel are in src/travel.stet.
 - The steps of every journey in `JOURNEY` and `EXAMPLES` can be followed as they're stated: each walk
   is a link, each ride is part of a trip, each transfer takes its stop's time, and each step begins
-  where and when the last one ended. The journey keeps to the limits on time and rides, and each
-  step's line has its own times and names.
-- The `WALK` steps of such a journey add up to no more than the limit on walking. Below, a journey is one
-  that keeps to all three limits.
+  where and when the last one ended. Each step is printed with the right times and names.
+- Such a journey keeps to `WITHIN` and `RIDES`, and its `WALK` steps add up to no more than `WALKING`.
+  Below, a journey is one that keeps to all three limits.
 - A limit on walking that's at least `WITHIN` gives the same access as no limit.
 - `JOURNEY` says `unreachable` only if the network has no such journey.
 - An example is `KEPT` only if both networks have a journey between its two neighborhoods at that
   time, and `LOST` or `GAINED` only if just the one has.
 - At each departure time, a neighborhood's jobs count once if any journey reaches it, and otherwise
-  not at all. Leaving out the trips that are outside a study's hours loses no journey.
-- An `EDIT` that adds new trips, or sets a headway that divides every gap between the picked trips, never
-  reduces anyone's access. If all of a scenario's changes are new trips, no row of its comparison is a
-  loss.
-- A comparison has one row for each neighborhood of either network, with its totals in both and its
-  residents, as NOTES.md gives them.
-- A cursor's rows are in order of their change, the way that was asked for, and then by name. Each
+  not at all.
+- An `EDIT` that adds trips and replaces none never reduces anyone's access. Nor does one that sets a
+  headway that divides every gap between the picked trips. If all of a scenario's changes are new trips,
+  no row of its comparison is a loss.
+- A comparison has one row for each neighborhood of either network, with its residents and the jobs that
+  it reaches in each, added up over the departure times. Turning those sums into the means that you see is
+  only tested.
+- A cursor's rows have the largest gain or loss first, whichever you asked for, with ties by name. Each
   page begins where the last one ended, and rewinding loses no row.
 
 **Scenarios and commits.**
 - A scenario's network is the baseline with its changes on top. Selecting from it or from the
   baseline gives each selected item once, and no other.
 - If a list of edits is accepted, each item is as the last edit that names it leaves it, and no other
-  item changes. The scenario's count of calls moves by just what it gained or lost. If the list is
-  refused, nothing changes. A `LINE` edit names its whole line, and for what it leaves there, see below.
+  item changes. If the list is refused, nothing changes. Less is proved of the trips on a line that has a
+  `LINE` edit, so see "Lines" below.
+- Edits use up or give back just as much of your quota of calls as your changes gain or lose.
 - A commit makes exactly the scenario's network the baseline. It's refused just when there's no such
   scenario, the version is stale, a line or an item is in conflict, or the network lacks a place or is
   too large.
 - Once someone commits an item that you've changed, your commit can't alter that item until you edit
   it again, whatever is committed later. Its conflict is listed unless the baseline agrees with you.
+  Editing it again settles the conflict even if you never saw it.
 
 **Lines.** What's said here of edits is proved of an `EDIT`. A `LOAD` takes the same proved step for each
 of its edits, but that it strings them together rightly is only tested.
 - A `LINE` edit alters or removes only the trips that it picks, and makes no trip that goes back in time.
   A headway that divides every gap between them alters and removes none.
-- A trip that's still changed after a `LINE` edit keeps any conflict that it had.
+- A `LINE` edit doesn't settle a trip's conflict, unless it leaves that trip just as the baseline has it.
+  That conflict is then gone, even if your next `LINE` edit changes the trip again.
 - A `LINE` edit that leaves changes on its line begins a watch, and no other edit does. A watch stays as
   it is until an edit leaves no changes on its line, and then it ends.
 - Once someone commits a trip of a line that you watch, your commit can't alter that line while the watch
-  lasts. The line is in conflict just when your trips on it aren't the baseline's.
+  lasts. Meanwhile, the line is in conflict just when your trips on it aren't the baseline's.
 
 **Cursors and canceling.** The server keeps a count of each planner's cursors and unfinished comparisons.
 - That count never passes 8, and it has room for another comparison whenever it's below 8.
 - Canceling takes exactly the unfinished comparisons out of the count, and gives their number.
-- No step in one planner's count changes another's, or has an answer that depends on another's.
+- Counting or canceling for one planner neither changes another's count nor depends on it.
 - A `COMPARE` that ends in an error opens no cursor and uses up no number.
 
 **Privacy.**
@@ -278,8 +281,8 @@ The rest is only tested:
   and that watches survive a restart.
 - A planner's random requests get the same replies with and without another planner's scenarios. That
   covers the replies to writes, and that a connection acts as the planner who signed in.
-- Which examples are chosen is compared with a slow model on random networks. That a journey arrives
-  as early as any can is proved once the places are numbered, and tested on the named items.
+- Which examples are chosen is compared with a slow model on random networks. The search is proved to
+  find the earliest arrival, but that the journey you're shown arrives then is only tested.
 - Fixed cases cover signing in, timeouts, quotas, requests that race, which of the two networks
   `JOURNEY` uses, and a comparison's summary, means and lines. They also cover reading `WALKING`, and
   that `EXAMPLES` and `JOURNEY` are given their own cursor's limit.
