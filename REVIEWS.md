@@ -43,3 +43,50 @@ README.md or NOTES.md names each of these, but they could hurt a planner.
   the `LINE` edits it took 2 to 4 s. No real network has so many lines, and 20,000 took 0.1 s.
 - With the store's log cut in half by hand, the server started at baseline 46 of 100, and logged only a
   torn last line. An empty, altered or missing log stops it with exit code 4.
+
+## 2027-01-08, second review, at a996f9b
+Two bugs were found, both in the time that comparisons take when planners run them together. No wrong
+answer or lost data was found.
+
+### Bugs
+Both were seen on the built server, with four cores. Commit the region of test/region.py, which is
+`city(side=60, spacing=2, headway=600)` and has 900 neighborhoods. Give Ann, Bob, Cy and Di each a
+connection and an empty scenario `p`.
+- SHORT is README.md's `COMPARE p FROM 07:00 TO 07:50 EVERY 600 WITHIN 2700 RIDES 3`. Alone, it takes 0.8 s.
+- PEAK(n) is `COMPARE p FROM 06:00 TO 08:59 EVERY 60 WITHIN n RIDES 3`, for each minute of the morning peak.
+
+1. **A one-second comparison takes minutes while other planners run long ones, though it has a turn.** Ann,
+   Cy and Di each send PEAK(3600). A second later, Bob sends SHORT.
+   - Right: an answer in seconds. NOTES.md gives the server four turns, so his doesn't have to wait, and a
+     quarter of the cores would do it in about 4 s. Four SHORTs at once do take 3.9 s. NOTES.md allows
+     delays, but this is minutes where seconds would do, on ordinary studies.
+   - Seen: 108 s, and 116 s in another run. Beside three of PEAK(2700) it took 56 s, and beside three of
+     PEAK(7200), 191 s and 331 s. Beside two of PEAK(7200) it took 76 s and 81 s, and beside one, 11 s
+     and 17 s.
+2. **Two comparisons that have time to finish together are both refused, in a run with a short one beside
+   them.** On a fresh server, Bob runs SHORT. Then Ann sends PEAK(7200), and a second later Bob runs SHORT
+   and closes that cursor. Once Ann has her answer, she and Cy each send PEAK(7200), and a second later Bob
+   does the same again.
+   - Right: both get a cursor, in about 7 minutes. PEAK(7200) takes 170 s alone, and on a fresh server two at
+     once were answered after 410 s and 414 s. Bob adds only a second of work.
+   - Seen: both got `ERR busy the comparison couldn't be finished within 600s`, after 600 s, in two runs out
+     of two. Bob had his answer after about 80 s, and nothing else ran after that. I didn't find which of
+     these steps are needed, and this may be the first bug in another form.
+
+### What else was tried
+- Data that was saved by the builds of e25024a, ce044ef and f351e21. Today's build gives the same listings,
+  conflicts, ranking and examples, and compares as fast. The two that lack watches refuse to start on data
+  that has one.
+- Replacing 480,000 trips with as many others, under another planner's changes to them all, and then a kill
+  and a restart. A `DROP` or `REVERT` sent during a large `LOAD` of the same scenario. None took over 5 s.
+- `JOURNEY`, `EXAMPLES` and `CANCEL` during three long comparisons, which stayed quick, and SIGTERM during six.
+- In real time: 200 s of requests split across packets, a `LOAD` that pauses on either side of its 2 minutes,
+  15 minutes of silence, and a listing that's read slowly or not at all.
+- One `LOAD` inside another, an empty one, `END` in or before a comment, a byte-order mark, odd spaces, a
+  bare CR, and signed or huge numbers.
+
+### Also seen
+- SIGTERM answers comparisons with `ERR busy`, but with the wrong reason. After 10 s, the running ones were
+  told that they "couldn't be finished within 600s", and the waiting ones "too many comparisons are waiting".
+- A client that stops reading a long listing for 60 s, as behind a pager, has its connection reset. That's
+  the server library's rule, but NOTES.md's list of what closes a connection leaves it out.
