@@ -658,6 +658,67 @@ test "when two planners commit headways at once, the loser can't just try again"
   })
 }
 
+fn service_7(headway: Int) -> Text { "SERVICE 7 in EVERY {headway} UNTIL 08:00 a@07:00 b@07:10" }
+
+// Runs a scene in which line 7 is half-hourly, and each planner has an empty scenario p.
+fn with_line_7(scene: fn()) {
+  with_server(() => {
+    publish("STOP a 60\nSTOP b 60\n{service_7(1800)}")
+    for planner in ["ann", "bob"] { expect send(planner, "CREATE p") == "OK created" }
+    scene()
+  })
+}
+
+test "a line that's retimed by REMOVE and SERVICE conflicts with a later commit until it's reverted" {
+  with_line_7(() => {
+    retime = "REMOVE TRIP 7\n{service_7(1200)}"
+    refusal = "ROWS 1\nLINE 7\nERR conflict LINE 7 was committed after you changed it"
+    expect load("ann", "p", retime) == "OK changes=3"
+    bob_commits(["LINE 7 a b EVERY 900"])
+    expect send("ann", "CONFLICTS p\nCOMMIT p 2") == refusal
+
+    restart_after_power_loss()
+    expect send("ann", "CONFLICTS p\nCOMMIT p 2") == refusal
+    expect load("ann", "p", retime) == "OK changes=5"
+    expect send("ann", "CONFLICTS p\nCOMMIT p 2") == refusal
+
+    expect load("ann", "p", "REVERT TRIP 7\n{retime}") == "OK changes=5"
+    expect send("ann", "COMMIT p 2") == "OK baseline=3"
+    expect send("bob", "LIST baseline TRIP") == """
+      ROWS 4
+      TRIP 7 in-07:00 a@07:00 b@07:10
+      TRIP 7 in-07:20 a@07:20 b@07:30
+      TRIP 7 in-07:40 a@07:40 b@07:50
+      TRIP 7 in-08:00 a@08:00 b@08:10
+      """
+  })
+}
+
+test "canceling a line or giving it a SERVICE begins a watch" {
+  with_line_7(() => {
+    edit_all("ann", "p", [each<Text>("REMOVE TRIP 7", "REMOVE TRIP", service_7(900))])
+    bob_commits(["LINE 7 a b EVERY 900"])
+    expect send("ann", "CONFLICTS p") == "ROWS 1\nLINE 7"
+  })
+}
+
+test "an edit of one trip begins no watch, and nor does a SERVICE that leaves no changes" {
+  with_line_7(() => {
+    only = each<Text>("TRIP 7 late a@09:00 b@09:10", "REMOVE TRIP 7 in-07:30", service_7(1800))
+    edit_all("ann", "p", [only])
+    bob_commits(["LINE 7 a b EVERY 900"])
+    expect send("ann", "CONFLICTS p\nCOMMIT p 2") == "ROWS 0\nOK baseline=3"
+  })
+}
+
+test "two planners who cancel the same line aren't in conflict" {
+  with_line_7(() => {
+    edit_all("ann", "p", ["REMOVE TRIP 7"])
+    bob_commits(["REMOVE TRIP 7"])
+    expect send("ann", "CONFLICTS p\nCOMMIT p 2") == "ROWS 0\nOK baseline=3"
+  })
+}
+
 test "planners who edit the same lines and commit in any order get the model's replies" (
   seed: u32,
 ) {
