@@ -131,6 +131,16 @@ pub spec fn Edit.touches(self, key: Key) -> Bool {
   }
 }
 
+// Whether the edit retimes or cancels this line as a whole, and not one trip by its name.
+pub spec fn Edit.covers_line(self, line: Text) -> Bool {
+  match self {
+    :put_service(service) => service.first.line == line
+    :line(line_edit) => line_edit.line == line
+    :put(_) | :revert(_) | :remove(:one(_, _, _)) => false
+    :remove(selection) => selection.covers(("TRIP", line, ""))
+  }
+}
+
 // Whether `after` is what the edit leaves of an item that it touches.
 pub spec fn Edit.leaves(self, in_baseline: Item?, after: Item?) -> Bool {
   match self {

@@ -1,5 +1,5 @@
-// A plain model of what a well-formed LINE edit does to a line's trips. It's written from
-// README.md, and calls nothing of the server's.
+// A plain model of what a well-formed LINE or SERVICE edit does to a line's trips. It's written
+// from README.md, and calls nothing of the server's.
 
 pub data Refusal { code: Text }
 
@@ -37,12 +37,29 @@ pub fn written(words: [Text], trips: [List<Text>], stops: [Text]) -> Map<Text, T
   results
 }
 
-fn pick(trip: [Text], from_stop: Str, to_stop: Str) -> Picked? {
-  calls = trip[3..].map(word => {
+// Returns each trip that a SERVICE writes.
+pub fn service_trips(words: [Text]) -> List<Text> {
+  calls = calls_of(words[7..])
+  var trips = List<Text>()
+  for time in calls[0].departs..seconds(words[6]) + 1 {
+    delay = time - calls[0].departs
+    if words[4].to_int() is some(headway) and delay % headway == 0 {
+      trips.push(trip_text(words[1], "{words[2]}-{clock(time)}", moved(calls, delay)))
+    }
+  }
+
+  trips
+}
+
+fn calls_of(words: [Text]) -> List<Call> {
+  words.map(word => {
     parts = word.replace("@", "-").split('-').map(part => "{part}")
     Call { stop: parts[0], arrives: seconds(parts[1]), departs: seconds(parts[parts.size - 1]) }
   })
+}
 
+fn pick(trip: [Text], from_stop: Str, to_stop: Str) -> Picked? {
+  calls = calls_of(trip[3..])
   from = try calls.find_where(call => call.stop == from_stop)
   for to in from + 1..calls.size {
     if calls[to].stop == to_stop { return Picked { name: trip[2], calls, from, to } }

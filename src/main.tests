@@ -749,6 +749,38 @@ test "planners who edit the same lines and commit in any order get the model's r
   })
 }
 
+// This knows nothing of watches, so it can't share a mistake with their rules.
+test "a line that's retimed or canceled is committed as its planner left it, or not at all" (
+  seed: u32,
+) {
+  with_server(() => {
+    var rng = random.new(seed), version = 0
+    for _ in 0..30 {
+      draft("ann", "p", "STOP a 0\nSTOP ab 0\nSTOP b 0\n{planning.line_trips.join("\n")}")
+      expect send("ann", "COMMIT p {version}\nCREATE p") == "OK baseline={version + 1}\nOK created"
+
+      (line, made) = planning.random_whole_line_edit(edit rng)
+      _ = send("ann", planning.random_line_write(edit rng, "p"))
+      is_changed = send("ann", "EDIT p {made}").starts_with("OK")
+        and send("ann", "CHANGES p").contains("TRIP {line} ")
+      planned = send("ann", "LIST p TRIP {line}")
+
+      other = planning.random_line_write(edit rng, "p")
+      expect send("bob", "CREATE p\n{other}\nCOMMIT p {version + 1}").contains("OK baseline=")
+      version += 2
+      if rng.below(10) == 0 { restart_after_power_loss() }
+
+      reply = send("ann", "COMMIT p {version}")
+      if reply.starts_with("OK") {
+        version += 1
+        if is_changed { expect send("ann", "LIST baseline TRIP {line}") == planned }
+      } else {
+        expect reply.starts_with("ERR conflict") and send("ann", "DROP p") == "OK dropped"
+      }
+    }
+  })
+}
+
 // ## Comparisons
 
 // Line 1 takes north to the center. South has no service.

@@ -111,11 +111,17 @@ fn Model.conflicts(self, scenario: Scenario) -> List<Key> {
 
 fn Model.make_edit(self, edit scenario: Scenario, words: [Text]) {
   @apply(edit scenario.changes, words)
-  if words[0] == "LINE" and not scenario.watches.has(words[1]) {
-    scenario.watches[words[1]] = @version()
+  changed = scenario.changes.keys()
+  covered: List<Text> = match words {
+    ["LINE" | "SERVICE", line, ..] | ["REMOVE", "TRIP", line] => [line]
+    ["REMOVE", "TRIP"] => selected(changed, ["TRIP"]).map(key => copy key[1])
+    else => []
   }
 
-  changed = scenario.changes.keys()
+  for line in covered {
+    if not scenario.watches.has(line) { scenario.watches[line] = @version() }
+  }
+
   scenario.watches.retain((line, _) => not selected(changed, ["TRIP", line]).is_empty())
 }
 
@@ -128,6 +134,8 @@ fn Model.apply(self, edit changes: Changes, words: [Text]) {
     keys = selected(changes.keys(), words[1..])
     if keys.is_empty() { fail Refusal { code: "missing" } }
     for key in keys { changes.swap_remove(key) }
+  } else if words[0] == "SERVICE" {
+    for trip in line_model.service_trips(words) { @apply(edit changes, words_of(trip)) }
   } else if words[0] == "LINE" {
     network = @network(changes)
     trips = selected(network.keys(), ["TRIP", words[1]]).map(key => words_of(network[key]))
@@ -210,22 +218,44 @@ fn random_line_edit(edit rng: random.Rng) -> Text {
   "LINE {stretch}{hours} {action}"
 }
 
+// Some of its trips are those of `line_trips`, or have the names that a headway gives its copies.
+fn random_service(edit rng: random.Rng) -> Text {
+  name = pick(edit rng, ["1 in", "1 in", "1 a-b", "12 in"])
+  headway = pick(edit rng, ["300", "600"])
+  "SERVICE {name} EVERY {headway} UNTIL {pick(edit rng, ["08:00", "08:10"])} a@08:00 b@08:05"
+}
+
+// Returns a line, and an edit that retimes or cancels it.
+pub fn random_whole_line_edit(edit rng: random.Rng) -> (Text, Text) {
+  line = pick(edit rng, ["1", "12"])
+  made = match rng.below(4) {
+    0 => return (line, "REMOVE TRIP")
+    1 => return (line, "REMOVE TRIP {line}")
+    2 => random_service(edit rng)
+    else => random_line_edit(edit rng)
+  }
+
+  (words_of(made)[1], made)
+}
+
 pub const line_trips: List<Text> = [
   "TRIP 1 x a@08:00 b@08:05",
   "TRIP 1 xy a@07:59-08:00 ab@08:02-08:03 b@08:06 a@08:09 b@08:12",
   "TRIP 1 y a@08:15 ab@08:17 b@08:20",
   "TRIP 1 a-b-08:10 b@08:01 a@08:07 b@08:11",
   "TRIP 12 x a@08:00 b@08:05",
+  "TRIP 12 in-08:00 a@08:00 b@08:05",
 ]
 
 // Returns a request that edits those trips' lines, and nothing else.
 pub fn random_line_write(edit rng: random.Rng, scenario: Str) -> Text {
   lines = List.filled_by([1, 1, 2, 4][rng.below(4)], _ => {
     selection = pick(edit rng, ["TRIP", "TRIP 1", "TRIP 1 x", "TRIP 1 xy", "TRIP 1 y", "TRIP 12"])
-    match rng.below(12) {
+    match rng.below(14) {
       0 => "REMOVE {selection}"
       1 | 2 => "REVERT {selection}"
       3..=5 => copy line_trips[rng.below(line_trips.size)]
+      6 | 7 => random_service(edit rng)
       else => random_line_edit(edit rng)
     }
   })

@@ -412,7 +412,7 @@ pub fn State.apply_all(edit self, id: ScenarioId, edit_list: [Edit]) {
         is_next_watch(
           @watch_at(id, line),
           watching.watch_at(self, line),
-          is_line_edit(edit_list[0], line),
+          edit_list[0].covers_line(line),
           @changes_line(id, line),
           draft.changes_line(self, line),
         )

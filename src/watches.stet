@@ -108,7 +108,7 @@ fn WatchDraft.follow(
     is_next_watch(
       (old self).watch_at(state, line),
       @watch_at(state, line),
-      is_line_edit(made, line),
+      made.covers_line(line),
       before.changes_line(state, line),
       draft.changes_line(state, line),
     )

@@ -296,13 +296,11 @@ pub spec fn State.has_followed(
   is_next_watch(
     before.watch_at(id, line),
     @watch_at(id, line),
-    is_line_edit(made, line),
+    made.covers_line(line),
     before.changes_line(id, line),
     @changes_line(id, line),
   )
 }
-
-spec fn is_line_edit(made: Edit, line: Text) -> Bool { made is :line(it) and it.line == line }
 
 spec fn is_next_watch(
   before: Watch?,
