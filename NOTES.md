@@ -1,6 +1,9 @@
 # Notes
 
 ## Open questions
+- Should a line be in conflict when a later commit has all of my changes to it, and more? Say that I cancel
+  line 7, and Bob replaces its trips with ones of other names. My trips on it are now just the baseline's,
+  so I have no conflict, and my commit leaves his timetable running. That's the rule for any watch.
 - Should a search have a limit on its memory? With `WALKING`, a network that's built for it can make one
   fill the server's memory. The server goes on, but that connection is reset and loses its cursors, with no
   `ERR` reply (see rule 8). `CANCEL` still stops it. No limit was asked for, so none was added.
@@ -24,8 +27,8 @@
     back in time.
 11. A headway that divides every gap between the picked trips only adds trips, so it never reduces
     anyone's access.
-12. My commit never mixes my `LINE` edits with a later commit on that line without my being told,
-    even across a restart.
+12. My commit never mixes a line that I retimed or canceled, by `LINE`, `SERVICE`, `REMOVE TRIP line`
+    or `REMOVE TRIP`, with a later commit on that line without my being told, even across a restart.
 13. No journey that I'm shown walks for longer in all than I allowed.
 14. A limit on walking that's at least `WITHIN` gives the same access as no limit.
 
@@ -52,8 +55,8 @@
   the scenario then can't be compared or committed until that's mended.
 - An edit that leaves an item as the baseline has it isn't kept, so the scenario follows any later
   commit of that item.
-- `REMOVE` covers the items that are there at the time. A trip that someone later commits on the same
-  line stays.
+- `REMOVE` covers the items that are there at the time. One that someone commits later stays, though a
+  new trip puts a canceled line in conflict.
 - `SERVICE` replaces only the trips of the same names. To change a headway, use `LINE … EVERY`.
 - `SERVICE` and `LINE` get `ERR bad` if a trip's name, with its time, would be too long, and
   `ERR full` if its line in a listing would be.
@@ -68,9 +71,10 @@
   as it was at first, or took it out again.
 - Two planners who make the very same change aren't in conflict. A scenario that's in conflict can
   still be compared, with its own edits winning.
-- A scenario watches a line from its first `LINE` edit there, until an edit of any kind leaves it with
-  no changes on that line, even partway through a `LOAD`. So a `LINE` edit that changes nothing on an
-  unchanged line begins no watch.
+- A watch ends when an edit of any kind leaves no changes on its line, even partway through a `LOAD`. So
+  a `LINE` or `SERVICE` that changes nothing begins a watch only if its line has other changes, and a bare
+  `REMOVE TRIP` doesn't watch a line that's first committed after it.
+- A scenario that was saved when only `LINE` began watches has just those, until it's edited again.
 - A watched line is in conflict once a commit has any trip of it, unless my trips on it are just the
   baseline's. As with an item, that's so even if the commit left the trip as it was, or was undone.
 - A `LINE` edit doesn't count as making an edit again, for a line or a trip. Writing a trip again

@@ -133,15 +133,18 @@ The replies are:
 
 ## Two planners on one line
 Two headways can have no changed trip in common, and the baseline mustn't end up running both. So a
-scenario *watches* a line from its first `LINE` edit there, until an edit leaves it with no changes on
-that line. Lines that aren't watched have only their trips' conflicts.
+`LINE`, a `SERVICE`, a `REMOVE TRIP line` or a bare `REMOVE TRIP` makes a scenario *watch* each line that
+it covers and leaves with changes, until an edit leaves no changes on that line. `TRIP`,
+`REMOVE TRIP line name` and `REVERT` begin no watch. Lines that aren't watched have only their trips'
+conflicts.
 
 If any trip of a watched line is then committed, whether added, changed or removed, the line is in
 conflict, unless the scenario's trips on it are just the baseline's. `CONFLICTS` lists `LINE name` for
 each, by name, before the items, and `COMMIT` gets `ERR conflict`.
 
 A `LINE` edit builds on your own trips, so it doesn't count as making an edit again, for a line or a
-trip. To settle a line, `REVERT TRIP line` and edit afresh. One `LOAD` can do both.
+trip. `TRIP`, `SERVICE` and `REMOVE` settle their trips' own conflicts, but not their line's. To settle a
+line, `REVERT TRIP line` and edit afresh. One `LOAD` can do both.
 
 ## Calling off a comparison
 A connection answers in order, so send `CANCEL` on another one. Each `COMPARE` that it stops gets
@@ -248,8 +251,9 @@ of its edits, but that it strings them together rightly is only tested.
   A headway that divides every gap between them alters and removes none.
 - A `LINE` edit doesn't settle a trip's conflict, unless it leaves that trip just as the baseline has it.
   That conflict is then gone, even if your next `LINE` edit changes the trip again.
-- A `LINE` edit that leaves changes on its line begins a watch, and no other edit does. A watch stays as
-  it is until an edit leaves no changes on its line, and then it ends.
+- `LINE`, `SERVICE`, `REMOVE TRIP line` and a bare `REMOVE TRIP` begin a watch on each line that they cover
+  and leave with changes, and no other edit does. A watch stays as it is until an edit leaves no changes on
+  its line, and then it ends.
 - Once someone commits a trip of a line that you watch, your commit can't alter that line while the watch
   lasts. Meanwhile, the line is in conflict just when your trips on it aren't the baseline's.
 
@@ -276,7 +280,7 @@ It's checked on every write that only a commit changes the baseline or records a
 The rest is only tested:
 - Random requests get the same replies as from a plain model, with power failures among them. That
   covers parsing, the text of listings, and that valid edits are accepted. Fixed cases cover
-  `SERVICE`, and a commit that's hit by a crash or a bad disk.
+  a `SERVICE` that's refused, and a commit that's hit by a crash or a bad disk.
 - That model and fixed cases cover which calls, times and copies a `LINE` edit makes, when it's refused,
   and that watches survive a restart.
 - A planner's random requests get the same replies with and without another planner's scenarios. That

@@ -499,6 +499,12 @@ fn Draft.apply(edit self, state: State, next: Edit) -> List<Key> {
     every key: Key { result.has(key) or @keeps(old self, key) }
   }
 
+  claim if succeeds and next is :remove(_) {
+    (every key in result { next.touches(key) }) and every key: Key {
+      if next.touches(key) { result.has(key) or @change_at(state, key) is none }
+    }
+  }
+
   claim if succeeds and next is :line(made) and state.is_valid() and (old self).is_sound(state) {
     @is_rewritten_by(old self, state, made)
   }
@@ -918,8 +924,8 @@ pub fn State.commit(edit self, id: ScenarioId, seen_version: Int) {
     }
   }
 
-  // **LINE edits aren't mixed with a later commit.** A commit overtakes every watch on the lines
-  // that it has, and nothing is committed on a line whose watch is overtaken.
+  // **A watched line isn't mixed with a later commit.** A commit overtakes every watch on the
+  // lines that it has, and nothing is committed on a line whose watch is overtaken.
   claim if succeeds {
     every key: Key {
       if key.0 == "TRIP" and (old self).is_line_overtaken(id, key.1) {

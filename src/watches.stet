@@ -1,5 +1,5 @@
-// Two planners' LINE edits can clash with no changed trip in common. So a scenario watches a line
-// from its first LINE edit there, until an edit leaves it with no changes on that line.
+// Two planners' timetables for a line can clash with no changed trip in common. So a scenario
+// watches a line from its first edit of that whole line, until an edit leaves no changes on it.
 part of state
 
 // A watch is overtaken once someone commits a trip of its line.
@@ -103,6 +103,13 @@ fn WatchDraft.follow(
 ) {
   proved require @has_lists_for(state, before) and draft.id == before.id
   proved require every key: Key { keys.has(key) or draft.keeps(before, key) }
+  proved require every key: Key {
+    if made is :remove(_) and made.touches(key) {
+      keys.has(key) or draft.change_at(state, key) is none
+    }
+  }
+
+  proved require every key in keys { made is not :remove(_) or made.touches(key) }
   claim @id == old @id and @has_lists_for(state, draft)
   claim every line: Text {
     is_next_watch(
@@ -117,6 +124,10 @@ fn WatchDraft.follow(
   var edited = Set<Text>()
   for done, key in keys {
     invariant every it in keys[..done] { it.0 != "TRIP" or edited.has(it.1) }
+    invariant every line in edited {
+      any it in keys { is_on(line, it) }
+    }
+
     invariant every line: Text {
       if @maybe_changed.get(line) is some(list) {
         before.is_listed(state, line, list)
@@ -142,7 +153,22 @@ fn WatchDraft.follow(
     }
   }
 
-  if made is :line(LineEdit { line, .. }) {
+  covered: Set<Text> = match made {
+    :line(line_edit) => Set<Text>.of([line_edit.line])
+    :put_service(service) => Set<Text>.of([service.first.line])
+    :put(_) | :revert(_) | :remove(:one(_, _, _)) => return
+    :remove(_) => edited
+  }
+
+  spec ended = self
+  for line in covered {
+    invariant @id == old @id and @has_lists_for(state, draft)
+    invariant every it: Text {
+      was = ended.watch_at(state, it)
+      begins = covered.has(it) and not _rest.has(it) and draft.changes_line(state, it)
+      @watch_at(state, it) == if begins and was is none { some(Watch.current) } else { was }
+    }
+
     if not @is_watching(state, line) and @has_changes_on(state, draft, line) {
       @watches[line] = :current
     }
