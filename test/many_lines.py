@@ -4,6 +4,7 @@
 Work is measured in the server's processor time, so that a busy machine doesn't fail the test.
 """
 import os
+import shutil
 import sys
 
 sys.path.insert(0, os.path.join(os.path.dirname(os.path.realpath(__file__)), "support"))
@@ -33,3 +34,23 @@ with server() as process:
     unwatched = commit_cost(process, ann, network(499_000))
     for edits in [[f"LINE l{n} a b SHIFT 60" for n in range(499_000)], ["REMOVE TRIP"]]:
         check(edits[-1], commit_cost(process, ann, edits), unwatched, 4)
+
+# A commit's work goes by its own size, whoever watches its lines and whichever edit began that.
+LINES = 40_000
+for form, bobs_conflicts in [
+    ("LINE l{} a b SHIFT 60", LINES),
+    ("SERVICE l{} s EVERY 60 UNTIL 08:00 a@08:00 b@08:10", LINES),
+    ("REMOVE TRIP l{}", 0),
+]:
+    shutil.rmtree("data")
+    with server() as process:
+        ann, bob = Client("ann"), Client("bob")
+        unwatched = commit_cost(process, ann, network(LINES))
+        edits = [form.format(n) for n in range(LINES)]
+        for n in range(20):
+            bob.ok(f"CREATE s{n}")
+            bob.ok(f"EDIT s{n} REMOVE TRIP")
+
+        check("one stop, beside bob's watches", commit_cost(process, ann, ["STOP c 0"]), unwatched, 1)
+        check(f"{edits[-1]}, under them", commit_cost(process, ann, edits), unwatched, 6)
+        assert sum(row.startswith("LINE ") for row in bob.rows("CONFLICTS s19")) == bobs_conflicts
