@@ -192,9 +192,9 @@ A `WALKING` that has no number or a bad one, is given twice or isn't last gets `
 
 On four cores, comparing 900 neighborhoods at 6 departure times, over 3,600 stops and 12,000 trips,
 takes about a second. Writes take turns, so committing the largest network holds up the others for 5 to
-10 seconds, and the largest `LOAD` for about 15. Working with that network takes about 2 GB. If all of
-its trips are on one line, a `LINE` edit takes 5 to 10 seconds, and the largest `LOAD` of them about 20
-and 2.5 GB, as slow/largest_line.py measures.
+10 seconds, however many lines are watched, and the largest `LOAD` for about 15. Working with that network
+takes about 2 GB. If all of its trips are on one line, a `LINE` edit takes 5 to 10 seconds, and the largest
+`LOAD` of them about 20 and 2.5 GB, as slow/largest_line.py measures.
 
 With `WALKING`, a search also has to keep each later arrival that has walked less, so comparing those 900
 neighborhoods takes about twice as long. On the largest network, with `WITHIN 36000` and hours of walking
@@ -265,7 +265,7 @@ of its edits, but that it strings them together rightly is only tested.
 
 **Privacy.**
 - Creating, editing or dropping a scenario leaves the baseline and every other scenario as they were.
-  A commit leaves other scenarios' changes alone, and only marks their watches on its lines.
+  A commit leaves other scenarios' changes alone, and neither begins nor ends their watches.
 - What's read for `STATUS`, `SCENARIOS`, `LIST`, `CHANGES`, `CONFLICTS` and `COMPARE` doesn't depend on
   another planner's scenarios, and nor does its order, or the refusal of a missing scenario. That
   covers the reads that src/proofs/privacy.stet lists. It doesn't cover timing, so a planner can tell
@@ -294,7 +294,8 @@ The rest is only tested:
   closed, however a connection ends, and that just the comparisons that a `CANCEL` counted get
   `ERR canceled`. That their work stops in two seconds and their memory is used again is tested on the
   built program. For the largest network that's in slow/cursors.py, which has to be run by hand.
-- The work that a `LOAD` takes, and its limits, are tested on the built program.
+- The work that a `LOAD` takes, its limits, and the work of committing watched lines are tested on the
+  built program.
 
 A comparison is tested to wait 10 minutes for its turn, and to be refused if it runs out of time.
 That it gets 10 minutes to run has only been tried by hand.

@@ -54,6 +54,9 @@ pub type State {
   // The commit that last removed each item. Without it, an item that was added and then removed
   // would look as if nobody had touched it.
   removals: store.Table<Key, Size> = store.Table(),
+
+  // The last commit that had any trip of each line.
+  line_commits: store.Table<Text, Size> = store.Table(),
 }
 
 pub State is store.Tables
@@ -114,6 +117,7 @@ pub spec fn State.only_changed(self, before: State, id: ScenarioId) -> Bool {
   @version == before.version
     and identical(@baseline, before.baseline)
     and identical(@removals, before.removals)
+    and identical(@line_commits, before.line_commits)
     and @kept_others(before, id)
     and every key: WatchKey {
       is_of(id, key.0, key.1) or @watches.row(key) == before.watches.row(key)
@@ -402,6 +406,11 @@ pub fn State.apply_all(edit self, id: ScenarioId, edit_list: [Edit]) {
     }
 
     invariant watching.id == id and watching.has_lists_for(self, draft)
+    invariant every line: Text {
+      watch = watching.watch_at(self, line)
+      watch is none or watch == @watch_at(id, line) or watch == some(Watch.since(@version))
+    }
+
     invariant if index == 0 { identical(draft, empty) and watching.watches.is_empty() }
     invariant if index == 1 and @is_valid() and edit_list[0] is :line(made) {
       draft.is_rewritten_by(empty, self, made)
@@ -412,6 +421,7 @@ pub fn State.apply_all(edit self, id: ScenarioId, edit_list: [Edit]) {
         is_next_watch(
           @watch_at(id, line),
           watching.watch_at(self, line),
+          @version,
           edit_list[0].covers_line(line),
           @changes_line(id, line),
           draft.changes_line(self, line),
@@ -938,7 +948,7 @@ pub fn State.commit(edit self, id: ScenarioId, seen_version: Int) {
     every other: ScenarioId {
       every line: Text {
         @is_watched(other, line) == (other != id and (old self).is_watched(other, line))
-          and if @is_watched(other, line) {
+          and if @is_watched(other, line) and (old self).is_valid() {
             @is_line_overtaken(other, line)
               == ((old self).is_line_overtaken(other, line) or (old self).changes_line(id, line))
           }
@@ -993,9 +1003,10 @@ pub fn State.commit(edit self, id: ScenarioId, seen_version: Int) {
     }
   }
 
-  @overtake_watches(id)
+  committed_lines = @changed_lines(id)
   @drop(id)
   @record_removals(removed)
+  @record_line_commits(committed_lines)
 }
 
 // A removal only matters to the scenarios that have changed its item, so the others needn't be

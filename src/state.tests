@@ -28,6 +28,42 @@ test "removals don't pile up, but those that a scenario has to be told of are ke
   expect state.removals.size() == 0
 }
 
+fn trip_on(line: Str, name: Str) -> Text { "TRIP {line} {name} a@08:00 a@08:05" }
+
+// Returns a state in which ann has canceled line 1.
+fn with_canceled_line() -> State {
+  var state = State {}
+  state.publish("STOP a 0\n{trip_on("1", "x")}")
+  state.create(ann)
+  state.load(ann, "REMOVE TRIP 1")
+  state
+}
+
+test "lines' commits don't pile up, but those that a scenario has to be told of are kept" {
+  var state = with_canceled_line()
+  for line in 1..20 {
+    state.publish(trip_on("{line}", "y"))
+    expect state.line_commits.size() <= 2
+    expect state.line_conflicts(ann) == ["1"]
+  }
+
+  state.drop(ann)
+  state.publish("STOP last 0")
+  expect state.line_commits.size() == 0
+}
+
+test "a scenario that an older build saved has just the watches that it had" {
+  var state = with_canceled_line()
+  saved = each<Watch?>(none, :current, :overtaken)
+  state.watches.remove(ann.watch_key("1"))
+  if saved is some(watch) { state.watches.put(ann.watch_key("1"), watch) }
+
+  state.publish(trip_on("2", "y"))
+  expect state.line_conflicts(ann).has("1") == (saved is some(:overtaken))
+  state.publish(trip_on("1", "y"))
+  expect state.line_conflicts(ann).has("1") == (saved is not none)
+}
+
 // ## The rules on every write
 // These break each rule on purpose, which no request does.
 

@@ -2,8 +2,9 @@
 // watches a line from its first edit of that whole line, until an edit leaves no changes on it.
 part of state
 
-// A watch is overtaken once someone commits a trip of its line.
-type Watch = current | overtaken
+// A watch has the baseline's version when it began, and is overtaken by a later commit on its line.
+// Only older builds saved the other two cases. Those watches began before all of `line_commits`.
+type Watch = current | overtaken | since(version: Size)
 
 type WatchKey = (Text, Name, Text)
 
@@ -21,9 +22,17 @@ pub fn State.line_conflicts(self, id: ScenarioId) -> List<Text> {
   claim result.strictly_sorted((a, b) => a < b)
   claim every line: Text { result.has(line) == @is_line_in_conflict(id, line) }
 
-  @watched_lines(id).filter(line => {
-    @watches.get(id.watch_key(line)) is some(:overtaken) and @differs_on(id, line)
-  })
+  @watched_lines(id).filter(line => @has_later_commit(id, line) and @differs_on(id, line))
+}
+
+fn State.has_later_commit(self, id: ScenarioId, line: Text) -> Bool {
+  claim result == @is_line_overtaken(id, line)
+
+  match @watches.get(id.watch_key(line)) else return false {
+    :since(began) => @line_commits.get(line) is some(version) and version > began
+    :current => @line_commits.has(line)
+    :overtaken => true
+  }
 }
 
 fn State.differs_on(self, id: ScenarioId, line: Text) -> Bool {
@@ -38,38 +47,67 @@ fn State.differs_on(self, id: ScenarioId, line: Text) -> Bool {
   false
 }
 
-// Tells every scenario that watches one of the lines that `id` is committing.
-fn State.overtake_watches(edit self, id: ScenarioId) {
-  claim identical(self, State { ..old self, watches: @watches })
-  claim every key: WatchKey {
-    before = (old @watches).row(key)
-    @watches.row(key)
-      == if before is not none and (old self).changes_line(id, key.2) {
-        some(Watch.overtaken)
-      } else {
-        before
-      }
-  }
+fn State.changed_lines(self, id: ScenarioId) -> Set<Text> {
+  claim every line: Text { result.has(line) == @changes_line(id, line) }
 
-  keys = @watches.all().keys()
-  for done, key in keys {
-    invariant every it: WatchKey {
-      is_told = keys[..done].has(it) and (old self).changes_line(id, it.2)
-      @watches.row(it) == if is_told { some(Watch.overtaken) } else { (old @watches).row(it) }
-    }
-
-    if @watches.get(key) is some(:current) and @has_changes_on(id, key.2) {
-      @watches.put(key, :overtaken)
-    }
-  }
+  var changed = Set<Text>()
+  for key in @changed_keys(id, :of_kind("TRIP")) { changed.add(key.1) }
+  changed
 }
 
-fn State.has_changes_on(self, id: ScenarioId, line: Text) -> Bool {
-  claim result == @changes_line(id, line)
+// Overtakes every watch on these lines. It writes one row for each line and none for a watch, since
+// there may be millions of those. Lines that nobody watches are forgotten, as in `record_removals`.
+fn State.record_line_commits(edit self, committed: Set<Text>) {
+  claim identical(self, State { ..old self, line_commits: @line_commits })
+  claim every line: Text {
+    @line_commits.row(line) is not some(version)
+      or version == @version
+      or version == (old @line_commits).row(line)
+  }
 
-  for _ in @changes_in(id, :under("TRIP", line)) { return true }
+  claim every key: WatchKey {
+    if @watches.row(key) is not none {
+      @line_commits.row(key.2)
+        == if committed.has(key.2) { some(@version) } else { (old @line_commits).row(key.2) }
+    }
+  }
 
-  false
+  if @line_commits.size() + committed.size <= 2 * @watches.size() {
+    for line in committed {
+      invariant every it: Text {
+        is_done = committed.has(it) and not _rest.has(it)
+        @line_commits.row(it) == if is_done { some(@version) } else { (old @line_commits).row(it) }
+      }
+
+      @line_commits.put(line, @version)
+    }
+
+    return
+  }
+
+  var watched = Set<Text>()
+  for row in @watches.all() {
+    invariant every key: WatchKey {
+      @watches.row(key) is none or _rest.rows_left().has(key) or watched.has(key.2)
+    }
+
+    watched.add(row.key().2)
+  }
+
+  for line in @line_commits.all().keys() {
+    invariant every it in watched { @line_commits.row(it) == (old @line_commits).row(it) }
+
+    if not watched.has(line) { @line_commits.remove(line) }
+  }
+
+  for line in committed {
+    invariant every it in watched {
+      is_done = committed.has(it) and not _rest.has(it)
+      @line_commits.row(it) == if is_done { some(@version) } else { (old @line_commits).row(it) }
+    }
+
+    if watched.has(line) { @line_commits.put(line, @version) }
+  }
 }
 
 // ## During a list of edits
@@ -115,6 +153,7 @@ fn WatchDraft.follow(
     is_next_watch(
       (old self).watch_at(state, line),
       @watch_at(state, line),
+      state.version,
       made.covers_line(line),
       before.changes_line(state, line),
       draft.changes_line(state, line),
@@ -166,11 +205,12 @@ fn WatchDraft.follow(
     invariant every it: Text {
       was = ended.watch_at(state, it)
       begins = covered.has(it) and not _rest.has(it) and draft.changes_line(state, it)
-      @watch_at(state, it) == if begins and was is none { some(Watch.current) } else { was }
+      @watch_at(state, it)
+        == if begins and was is none { some(Watch.since(state.version)) } else { was }
     }
 
     if not @is_watching(state, line) and @has_changes_on(state, draft, line) {
-      @watches[line] = :current
+      @watches[line] = :since(state.version)
     }
   }
 }

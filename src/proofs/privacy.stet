@@ -9,7 +9,12 @@ pub spec fn look_alike(a: State, b: State, planner: Text) -> Bool {
     and (every key: ScenarioKey {
       key.0 != planner or identical(a.scenarios.row(key), b.scenarios.row(key))
     })
-    and (every key: WatchKey { key.0 != planner or a.watches.row(key) == b.watches.row(key) })
+    and (every key: WatchKey {
+      key.0 != planner
+        or (a.watches.row(key) == b.watches.row(key)
+          and (a.watches.row(key) is none
+            or a.line_commits.row(key.2) == b.line_commits.row(key.2)))
+    })
     and every key: ChangeKey {
       key.0 != planner
         or (identical(a.changes.row(key), b.changes.row(key))

@@ -36,6 +36,12 @@ pub spec fn State.is_valid(self) -> Bool {
     and (every key: Key {
       if @removals.row(key) is some(version) { version <= @version }
     })
+    and (every line: Text {
+      if @line_commits.row(line) is some(version) { version <= @version }
+    })
+    and (every key: WatchKey {
+      if @watches.row(key) is some(:since(version)) { version <= @version }
+    })
     and every key: ChangeKey {
       if @changes.row(key) is some(change) {
         (change.item is not some(item) or item.key() == (key.2, key.3, key.4))
@@ -272,7 +278,10 @@ pub spec fn State.is_watched(self, id: ScenarioId, line: Text) -> Bool {
 }
 
 pub spec fn State.is_line_overtaken(self, id: ScenarioId, line: Text) -> Bool {
-  @watch_at(id, line) is some(:overtaken)
+  watch = @watch_at(id, line) else return false
+  watch is :overtaken
+    or (@line_commits.row(line) is some(version)
+      and (watch is not :since(began) or began < version))
 }
 
 pub spec fn State.changes_line(self, id: ScenarioId, line: Text) -> Bool {
@@ -296,6 +305,7 @@ pub spec fn State.has_followed(
   is_next_watch(
     before.watch_at(id, line),
     @watch_at(id, line),
+    @version,
     made.covers_line(line),
     before.changes_line(id, line),
     @changes_line(id, line),
@@ -305,6 +315,7 @@ pub spec fn State.has_followed(
 spec fn is_next_watch(
   before: Watch?,
   after: Watch?,
+  version: Size,
   begins: Bool,
   had_changes: Bool,
   has_changes: Bool,
@@ -312,7 +323,7 @@ spec fn is_next_watch(
   if not has_changes {
     after is none or (not had_changes and after == before)
   } else if before is none and begins {
-    after is some(:current)
+    after == some(Watch.since(version))
   } else {
     after == before
   }
