@@ -6,7 +6,7 @@ import subprocess
 import time
 
 PORT = int(os.environ["PORT"])
-PLANNERS = ["ann", "bob"]
+PLANNERS = ["ann", "bob", "cy", "di"]
 
 
 @contextlib.contextmanager
@@ -40,19 +40,20 @@ def ticks(process):
         return int(stat.read().rpartition(")")[2].split()[11])
 
 
-def assert_idle(process):
-    """Checks that the server computes next to nothing for half a second.
+def computed(process):
+    """The processor time of all the server's threads, in seconds.
 
     The kernel's time is left out, since freed memory goes back to it about two seconds later.
     """
+    with open(f"/proc/{process.pid}/stat") as stat:
+        return int(stat.read().rpartition(")")[2].split()[11]) / os.sysconf("SC_CLK_TCK")
 
-    def seconds():
-        with open(f"/proc/{process.pid}/stat") as stat:
-            return int(stat.read().rpartition(")")[2].split()[11]) / os.sysconf("SC_CLK_TCK")
 
-    before = seconds()
+def assert_idle(process):
+    """Checks that the server computes next to nothing for half a second."""
+    before = computed(process)
     time.sleep(0.5)
-    assert seconds() - before < 0.1, "the server is still working"
+    assert computed(process) - before < 0.1, "the server is still working"
 
 
 class Client:
