@@ -5,15 +5,18 @@ A comparison's time is all that the server computes until it's answered, so that
 doesn't fail the test.
 """
 import os
+import shutil
 import sys
 import time
 
 sys.path.insert(0, os.path.join(os.path.dirname(os.path.realpath(__file__)), "support"))
-from harness import Client, city, computed, server
+from harness import Client, city, computed, server, trade_offs
 
 SHORT = "FROM 07:00 TO 07:50 EVERY 600 WITHIN 2700 RIDES 3"
 PEAK = "FROM 06:00 TO 08:59 EVERY 60 WITHIN {} RIDES 3"
 OTHERS = ["ann", "cy", "di"]
+
+os.sched_setaffinity(0, sorted(os.sched_getaffinity(0))[:4])
 
 
 def measure(process, client, comparison):
@@ -26,7 +29,7 @@ def measure(process, client, comparison):
     return spent, (summary, rows)
 
 
-def check(process, bobs, theirs, planners):
+def check(process, bobs, theirs, planners, most=10):
     """Runs bob's comparison alone, and then while each of the planners runs theirs."""
     bob, others = Client("bob"), [Client(planner) for planner in planners]
     alone, answer = measure(process, bob, bobs)
@@ -36,7 +39,7 @@ def check(process, bobs, theirs, planners):
     shared, same_answer = measure(process, bob, bobs)
     print(f"{shared / alone:5.1f} times as long: {bobs}, beside {len(others)} of {theirs}", flush=True)
     assert same_answer == answer
-    assert shared <= 2.5 * (1 + len(others)) * alone
+    assert shared <= most * alone
 
     for planner, client in zip(planners, others):
         assert Client(planner).ask("CANCEL") == "OK canceled=1"
@@ -53,3 +56,36 @@ with server() as process:
 
     for within in [3600, 7200]:
         check(process, f"p {SHORT}", f"p {PEAK.format(within)}", OTHERS)
+
+
+def hub():
+    """A network in which one search takes seconds, since each of many arrivals tries many links."""
+    lines = ["STOP home 0", *[f"STOP s{n} 0" for n in range(600)], *trade_offs(3_000)]
+    lines += [f"WALK s{a} s{b} 0" for a in range(600) for b in range(600) if a != b]
+    for n in range(100):
+        lines += [f"NEIGHBORHOOD n{n} 1 1", f"WALK n{n} home 0"]
+    return lines
+
+
+def with_one_neighborhood(lines):
+    return [line for line in lines if " n" not in line or " n30-30 " in line]
+
+
+# Studies differ in their neighborhoods, their departure times and the length of each search.
+shutil.rmtree("data")
+with server() as process:
+    region = city(side=60, spacing=2, headway=600)
+    for planner in ["bob", *OTHERS]:
+        client = Client(planner)
+        own = ("lone", with_one_neighborhood(region)) if planner == "bob" else ("hub", hub())
+        for name, lines in [("region", region), own]:
+            client.ok(f"CREATE {name}")
+            client.load(name, lines)
+
+    slow_searches = "hub FROM 00:00 TO 00:59 EVERY 60 WITHIN 36000 RIDES 1 WALKING 4000"
+    quick_searches = f"region {PEAK.format(2700)}"
+    few_times = "region FROM 07:00 TO 07:10 EVERY 600 WITHIN 3600 RIDES 3"
+    one_core = f"lone {PEAK.format(7200)} WALKING 1200"
+    for count, theirs in enumerate([slow_searches, quick_searches, slow_searches], start=1):
+        check(process, few_times, theirs, OTHERS[:count], most=2.5 * (count + 1))
+        check(process, one_core, theirs, OTHERS[:count])

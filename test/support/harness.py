@@ -144,3 +144,11 @@ def city(side, spacing, headway):
                 calls = " ".join(f"{stop}@{clock(first + 70 * i)}" for i, stop in enumerate(path))
                 lines.append(f"SERVICE {line} {name} EVERY {headway} UNTIL 22:00 {calls}")
     return lines
+
+
+def trade_offs(count):
+    """Ways from the place `home` to the stop `s0`, each of which walks further and arrives sooner."""
+    lines = []
+    for i in range(1, count + 1):
+        lines += [f"STOP w{i} 0", f"WALK home w{i} {i}", f"TRIP l t{i} w{i}@02:00 s0@{clock(4 * 3600 - i)}"]
+    return lines
