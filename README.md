@@ -196,6 +196,9 @@ takes about a second. Writes take turns, so committing the largest network holds
 takes about 2 GB. If all of its trips are on one line, a `LINE` edit takes 5 to 10 seconds, and the largest
 `LOAD` of them about 20 and 2.5 GB, as slow/largest_line.py measures.
 
+Four comparisons run at a time, one for each planner, and they share the cores about equally, however
+large each is. So that one-second comparison takes about four beside three long ones.
+
 With `WALKING`, a search also has to keep each later arrival that has walked less, so comparing those 900
 neighborhoods takes about twice as long. On the largest network, with `WITHIN 36000` and hours of walking
 allowed, each search takes about 2 seconds, which is 20 times as long, and 120 MB. A network that's built
@@ -294,6 +297,7 @@ The rest is only tested:
   closed, however a connection ends, and that just the comparisons that a `CANCEL` counted get
   `ERR canceled`. That their work stops in two seconds and their memory is used again is tested on the
   built program. For the largest network that's in slow/cursors.py, which has to be run by hand.
+- That comparisons share the cores is tested with random jobs in simulated time, and on the built program.
 - The work that a `LOAD` takes, its limits, and the work of committing watched lines are tested on the
   built program.
 

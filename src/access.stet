@@ -103,8 +103,17 @@ pub fn total(timetable: Timetable, study: Study, origin: Size) -> Int {
   // **Jobs count once.** At each departure time, a place's jobs count if any journey reaches it.
   claim result == exact_total(timetable, study, origin, (study.last - study.first) / study.step + 1)
 
+  subtotal(timetable, study, origin, 0, study.departure_count())
+}
+
+// The same for the departure times that are numbered from `first`, and before `end`.
+pub fn subtotal(timetable: Timetable, study: Study, origin: Size, first: Size, end: Size) -> Int {
+  require first <= end
+  claim result
+    == exact_total(timetable, study, origin, end) - exact_total(timetable, study, origin, first)
+
   var jobs = 0
-  for number in 0..study.departure_count() {
+  for number in first..end {
     jobs += jobs_reached(search.run(timetable, study.query(origin, study.start(number))))
   }
 

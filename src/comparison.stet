@@ -1,7 +1,6 @@
 // Compares a scenario with the baseline, as they both were at one moment.
 part proofs/adding_trips
 
-import cores
 import tasks
 import ./access { Study }
 import ./cursor { Cursor, Order, Row }
@@ -9,11 +8,13 @@ import ./edits { Edit }
 import ./journey { only_adds_runs }
 import ./network { Count, Item, Key, Place, Trip }
 import ./rejection { Rejection }
+import ./shares { Share }
 import ./state { ScenarioId, State }
 import ./timetable { is_run_of, is_under_way, places_in, Run, Timetable }
 import ./words { Name }
 
 const time_limit = 10m
+const batch_time = 50ms
 
 pub data Networks { version: Size, baseline: Timetable, scenario: Timetable }
 
@@ -33,7 +34,7 @@ pub fn Networks.new(state: State, id: ScenarioId, study: Study) -> Networks {
 
 pub type Comparison { pub readonly study: Study, pub readonly networks: Networks, cursor: Cursor }
 
-pub fn Comparison.new(study: Study, take networks: Networks) -> Comparison {
+pub fn Comparison.new(study: Study, take networks: Networks, share: Share) -> Comparison {
   claim if succeeds {
     result.study == study and identical(result.networks, old networks)
   }
@@ -41,7 +42,7 @@ pub fn Comparison.new(study: Study, take networks: Networks) -> Comparison {
   claim if succeeds { result.has_true_rows() and result.is_rewound(:gains) }
 
   (before, after) = tasks.limit_waits(time_limit, () => {
-    (scores(networks.baseline, study), scores(networks.scenario, study))
+    (scores(networks.baseline, study, share), scores(networks.scenario, study, share))
   })
 
   Comparison { study, networks, cursor: Cursor(paired(before, after), :gains) }
@@ -121,9 +122,7 @@ spec fn is_score(timetable: Timetable, study: Study, number: Int, score: Score) 
 
 data Score { name: Name, residents: Count, jobs: Size }
 
-// Each neighborhood is searched from on a helper thread, so that other connections are still
-// served.
-fn scores(timetable: Timetable, study: Study) -> List<Score> {
+fn scores(timetable: Timetable, study: Study, share: Share) -> List<Score> {
   claim if succeeds { are_scores(timetable, study, result) }
 
   var origins = List<(Size, Count)>()
@@ -139,11 +138,35 @@ fn scores(timetable: Timetable, study: Study) -> List<Score> {
     if place.kind is :neighborhood(residents, _) { origins.push((number, residents)) }
   }
 
-  tasks.map(origins, max_tasks: cores.count(), ((origin, residents)) => {
-    jobs = cores.compute(() => access.total(timetable, study, origin))
-      else fail Rejection(:busy, "the comparison couldn't be finished within {time_limit}")
+  share.map(origins, ((origin, residents)) => {
+    jobs = total_in_batches(timetable, study, origin, share)
     Score { name: timetable.places[origin].name, residents, jobs }
   })
+}
+
+// Each batch of searches is sized by the pace of the last. It's short enough that little is lost if
+// it has to give up its core, and long enough to be worth handing to a helper thread.
+fn total_in_batches(timetable: Timetable, study: Study, origin: Size, share: Share) -> Int {
+  claim if succeeds {
+    result
+      == access.exact_total(timetable, study, origin, (study.last - study.first) / study.step + 1)
+  }
+
+  count = study.departure_count()
+  var total = 0, done: Size = 0, batch_size: Size = 1
+  while done < count {
+    invariant done <= count and total == access.exact_total(timetable, study, origin, done)
+
+    (first, end) = (done, min(done + batch_size, count))
+    began = Clock.monotonic()
+    total += share.compute(() => access.subtotal(timetable, study, origin, first, end))
+      else fail Rejection(:busy, "the comparison couldn't be finished within {time_limit}")
+    done = end
+    took = Clock.monotonic() - began
+    batch_size = 1 + (end - first) * batch_time.micros() / (1 + took.micros())
+  }
+
+  total
 }
 
 pub fn Comparison.summary(self) -> Text {

@@ -10,6 +10,7 @@ import ./network { Item, Key }
 import ./protocol { Request }
 import ./quota { Hold, Quotas }
 import ./rejection { Rejection }
+import ./shares { Share }
 import ./state { BadEdit, database, ScenarioId, State }
 import ./words { Name }
 
@@ -122,7 +123,7 @@ fn Session.compare(edit self, id: ScenarioId, study: Study, has_hung_up: fn() ->
 
   // A comparison may outlast its client by many minutes, but the client's cursors mustn't.
   compared = hold.unless_canceled(
-    () => in_turn(id.planner, () => Comparison(study, read(state => Networks(state, id, study)))),
+    () => in_turn(id.planner, share => Comparison(study, networks_of(id, study, share), share)),
     meanwhile: () => if has_hung_up() { @cursors.clear() },
   )
 
@@ -132,12 +133,22 @@ fn Session.compare(edit self, id: ScenarioId, study: Study, has_hung_up: fn() ->
   :ok(summary)
 }
 
-// A comparison uses every core and copies both networks, so many at once would all run out of time
-// or memory. They wait their turn, and each planner has one running at most.
-fn in_turn(planner: Str, compare: fn() -> Comparison fails Rejection) -> Comparison {
+fn networks_of(id: ScenarioId, study: Study, share: Share) -> Networks {
+  state = database.state()
+  share.compute(() => Networks(state.value, id, study)) else fail stopping()
+}
+
+// A comparison copies both networks, so many at once would run out of memory. They wait their turn,
+// and each planner has one running at most.
+fn in_turn(planner: Str, compare: fn(Share) -> Comparison fails Rejection) -> Comparison {
   busy = Rejection(:busy, "too many comparisons are waiting")
   slots.run_when_free("comparisons of {planner}", () => 1, max_wait, () => {
-    slots.run_when_free("comparisons", () => max_running, max_wait, compare) else fail busy
+    slots.run_when_free(
+      "comparisons",
+      () => max_running,
+      max_wait,
+      () => compare(Share(cores.count())),
+    ) else fail busy
   }) else fail busy
 }
 
@@ -176,8 +187,10 @@ fn read<T: Copy + Owned>(query: pure fn(State) -> T fails Rejection) -> T {
 
 // Runs long work while other connections are served.
 fn compute<T: Copy + Owned>(work: pure fn() -> T fails Rejection) -> T {
-  cores.compute(work) else fail Rejection(:busy, "the server is stopping")
+  cores.compute(work) else fail stopping()
 }
+
+fn stopping() -> Rejection { Rejection(:busy, "the server is stopping") }
 
 // This is the only place where a request's words become a scenario's id.
 fn Session.scenario_id(self, name: Name) -> ScenarioId { ScenarioId { planner: @planner, name } }

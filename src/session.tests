@@ -4,13 +4,10 @@ import ./quota { Ledger }
 // Waits for a turn, and then takes this long over an empty comparison.
 fn compare_slowly(planner: Str, duration: Duration) -> Text {
   study = Study { first: 0, last: 0, step: 1, budget: 0, rides: 0 }
-  _ = in_turn(planner, () => {
+  _ = in_turn(planner, share => {
     _ = tasks.sleep(duration)
-    Comparison(study, Networks {
-      version: 0,
-      baseline: study.timetable([]),
-      scenario: study.timetable([]),
-    })
+    empty = study.timetable([])
+    Comparison(study, Networks { version: 0, baseline: empty, scenario: empty }, share)
   }) catch rejection {
     return rejection.code.name
   }

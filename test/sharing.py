@@ -15,8 +15,13 @@ from harness import Client, city, computed, server, trade_offs
 SHORT = "FROM 07:00 TO 07:50 EVERY 600 WITHIN 2700 RIDES 3"
 PEAK = "FROM 06:00 TO 08:59 EVERY 60 WITHIN {} RIDES 3"
 OTHERS = ["ann", "cy", "di"]
+CPUS = sorted(os.sched_getaffinity(0))[:4]
 
-os.sched_setaffinity(0, sorted(os.sched_getaffinity(0))[:4])
+if len(CPUS) < 4:
+    with open(os.environ["SKIP_FILE"], "w") as reason:
+        reason.write("it needs four cores")
+    sys.exit()
+os.sched_setaffinity(0, CPUS)
 
 
 def measure(process, client, comparison):
@@ -89,3 +94,6 @@ with server() as process:
     for count, theirs in enumerate([slow_searches, quick_searches, slow_searches], start=1):
         check(process, few_times, theirs, OTHERS[:count], most=2.5 * (count + 1))
         check(process, one_core, theirs, OTHERS[:count])
+
+    # These searches are so short that bob is always going from one neighborhood to the next.
+    check(process, "region FROM 07:00 TO 07:00 EVERY 60 WITHIN 2400 RIDES 3", slow_searches, OTHERS)

@@ -45,8 +45,12 @@ pub fn an_edit_that_adds_trips_hurts_nobody(
 }
 
 // If all of a scenario's changes are new trips, no row of its comparison shows a loss.
-pub fn a_scenario_of_new_trips_shows_no_loss(state: State, id: ScenarioId, study: Study) -> Bool
-    fails nothing {
+pub fn a_scenario_of_new_trips_shows_no_loss(
+  state: State,
+  id: ScenarioId,
+  study: Study,
+  share: Share,
+) -> Bool fails nothing {
   proved require state.is_valid() and every key: Key {
     if state.changes_item(id, key) { key.0 == "TRIP" and state.in_baseline(key) is none }
   }
@@ -59,7 +63,7 @@ pub fn a_scenario_of_new_trips_shows_no_loss(state: State, id: ScenarioId, study
   proof same_places(items_before, items_after, (a, b) => a < b)
   proof more_items_add_runs(networks.baseline, networks.scenario, items_before, items_after, study)
 
-  compared = Comparison(study, networks) catch _ { return true }
+  compared = Comparison(study, networks, share) catch _ { return true }
   proof no_row_loses(compared)
   compared.cursor.rows.all(row => row.before <= row.after)
 }

@@ -1,0 +1,162 @@
+// Shares the cores equally among the comparisons that are running. The runtime's own queue goes by
+// jobs, so there a comparison's share would depend on how long its jobs are.
+must only panic explicitly  // A panic while the machine is being changed would end the server.
+
+import cores
+import tasks
+import ./rejection { Rejection }
+
+const check_interval = 100ms  // how often a job checks whether it has to give up its core
+const changed = tasks.Notify.new()
+
+pub shared port Shares = Machine {
+  join,
+  expect_items,
+  end_item,
+  try_start,
+  gives_way,
+  finish,
+  leave,
+}
+
+default Shares = Machine {}
+
+// A running comparison's part of the machine. Others leave its cores free for it until this is
+// dropped, so don't wait for anything else while you hold one.
+pub unique type Share { id: Size, core_count: Size } cleanup Shares.leave(id)
+
+pub fn Share.new(core_count: Size) -> Share {
+  Share { id: Shares.join(Clock.monotonic()), core_count }
+}
+
+// Calls `f` for as many items at once as there are cores. The machine is told how many are left,
+// or it would give a core away between one item and the next.
+pub inline fn Share.map<X: Any, T>(
+  self,
+  items: [X],
+  f: concurrent fn(X) -> T fails Rejection,
+) -> List<T> {
+  Shares.expect_items(@id, items.size)
+  tasks.map(items, max_tasks: @core_count, item => {
+    result = f(item)
+    Shares.end_item(@id)
+    result
+  })
+}
+
+// Runs long work on a helper thread. Returns none if the task is canceled.
+pub fn Share.compute<T: Copy + Owned>(self, work: pure fn() -> T fails Rejection) -> T? {
+  @on_a_core(() => cores.compute(work))
+}
+
+// A job can't be paused, and may take minutes. So one that has to give way is stopped, and run
+// again later. `work` returns none if it's stopped.
+fn Share.on_a_core<T: Owned>(self, work: fn() -> T? fails Rejection) -> T? {
+  while changed.wait_for_item(() => Shares.try_start(@id, @core_count, Clock.monotonic()))
+      is :ok(job) {
+    result = tasks.cancel_when(work, () => {
+      while tasks.sleep(check_interval) is :woke
+        and not Shares.gives_way(@id, job.id, @core_count) {}
+    })
+
+    if result is not none { return result }
+  }
+
+  none
+}
+
+// ## The machine
+
+// It has a core until it's dropped.
+unique type Job { share: Size, id: Size } cleanup end_job(share, id)
+
+fn end_job(share: Size, id: Size) { Shares.finish(share, id, Clock.monotonic()) }
+
+type Usage {
+  items_left: Size = 0,
+  jobs: List<Size> = [],  // in the order that they got their cores
+  lead: Duration = 0s,    // how much longer it has had cores than the comparison that has had least
+}
+
+fn Usage.wants_a_core(self) -> Bool { @jobs.is_empty() or @jobs.size < @items_left }
+
+// A core goes to the comparison that has the fewest, and then to the one that has had least time.
+fn Usage.goes_before(self, other: Usage) -> Bool {
+  @wants_a_core() and (@jobs.size, @lead) < (other.jobs.size, other.lead)
+}
+
+pub type Machine {
+  shares: Map<Size, Usage> = Map(),
+  last_id: Size = 0,
+  charged_at: MonotonicTime? = none,
+}
+
+fn Machine.join(edit self, now: MonotonicTime) -> Size {
+  @charge(now)
+  @last_id += 1
+  @shares[@last_id] = Usage {}
+  @last_id
+}
+
+fn Machine.expect_items(edit self, share: Size, count: Size) {
+  if edit @shares.get(share) is some(usage) { usage.items_left = count }
+}
+
+fn Machine.end_item(edit self, share: Size) {
+  if edit @shares.get(share) is some(usage) and usage.items_left > 0 { usage.items_left -= 1 }
+  changed.wake_all()
+}
+
+fn Machine.is_full(self, core_count: Size) -> Bool {
+  var free = core_count
+  for _, usage in @shares {
+    if usage.jobs.size >= free { return true }
+    free -= usage.jobs.size
+  }
+
+  false
+}
+
+fn Machine.try_start(edit self, share: Size, core_count: Size, now: MonotonicTime) -> Job? {
+  asking = try @shares.get(share)
+  if @is_full(core_count) or @shares.any((_, other) => other.goes_before(asking)) { return none }
+
+  @charge(now)
+  @last_id += 1
+  id = @last_id
+  if edit @shares.get(share) is some(usage) { usage.jobs.push(id) }
+  changed.wake_all()
+  Job { share, id }
+}
+
+// It's the latest job that gives way, so the least work is lost and the earliest always finishes.
+fn Machine.gives_way(self, share: Size, id: Size, core_count: Size) -> Bool {
+  usage = @shares.get(share) else return false
+  usage.jobs.last() == id
+    and @is_full(core_count)
+    and @shares.any((_, other) => other.wants_a_core() and other.jobs.size + 1 < usage.jobs.size)
+}
+
+fn Machine.finish(edit self, share: Size, id: Size, now: MonotonicTime) {
+  @charge(now)
+  if edit @shares.get(share) is some(usage) { usage.jobs.retain(it => it != id) }
+  changed.wake_all()
+}
+
+fn Machine.leave(edit self, share: Size) {
+  @shares.swap_remove(share)
+  changed.wake_all()
+}
+
+// Accounts for the time since the last change.
+fn Machine.charge(edit self, now: MonotonicTime) {
+  elapsed = now - (@charged_at else now)
+  @charged_at = now
+  var least: Duration = forever
+  for _, edit usage in @shares {
+    usage.lead += elapsed * usage.jobs.size
+    least = min(least, usage.lead)
+  }
+
+  for _, edit usage in @shares { usage.lead -= least }
+}
