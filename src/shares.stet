@@ -51,7 +51,7 @@ pub fn Share.compute<T: Copy + Owned>(self, work: pure fn() -> T fails Rejection
 
 // A job can't be paused, and may take minutes. So one that has to give way is stopped, and run
 // again later. `work` returns none if it's stopped.
-fn Share.on_a_core<T: Owned>(self, work: fn() -> T? fails Rejection) -> T? {
+pub fn Share.on_a_core<T: Owned>(self, work: fn() -> T? fails Rejection) -> T? {
   while changed.wait_for_item(() => Shares.try_start(@id, @core_count, Clock.monotonic()))
       is :ok(job) {
     result = tasks.cancel_when(work, () => {
