@@ -1,3 +1,4 @@
+import random
 import ./model
 
 const instant = Study { first: 0, last: 0, step: 1, budget: 0, rides: 0 }
@@ -45,4 +46,21 @@ test "four studies that would take 270 seconds alone have time to finish togethe
   (answered, _) =
     tasks.all(() => is_answered(270s * 4), () => tasks.each_index(3, _ => run_other(1ms, 270s * 4)))
   expect answered
+}
+
+test "while n comparisons run, a second counts as 1/n of one toward the 10 minutes" (seed: u32) {
+  var rng = random.new(seed)
+  others = List.filled_by(rng.below(4), _ => (1 + rng.below(700), 1 + rng.below(2_500)))
+  var seconds = 0, twelfths = 0
+  while twelfths < 600 * 12 {
+    twelfths += 12 / (1 + others.count(((starts, length)) => starts <= seconds < starts + length))
+    seconds += 1
+  }
+
+  (margin, is_in_time) = each((-2, true), (2, false))
+  (answered, _) = tasks.all(
+    () => is_answered(1s * (seconds + margin)),
+    () => tasks.each_index(others.size, i => run_other(1s * others[i].0, 1s * others[i].1)),
+  )
+  expect answered == is_in_time
 }
