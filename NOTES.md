@@ -31,7 +31,8 @@
     or `REMOVE TRIP`, with a later commit on that line without my being told, even across a restart.
 13. No journey that I'm shown walks for longer in all than I allowed.
 14. A limit on walking that's at least `WITHIN` gives the same access as no limit.
-15. Once my comparison has its turn, other planners' comparisons can't starve it.
+15. Once my comparison has its turn, other planners' comparisons can neither starve it nor use up its
+    10 minutes.
 
 ## Other rules
 - A neighborhood's access is the mean of the jobs that it reaches at each departure time.
@@ -90,8 +91,9 @@
 - Each planner has one comparison running at a time, and the server has four. Others wait up to 10
   minutes for each of those turns. One keeps running even if its client disconnects.
 - When a comparison has to give a core to another, the searches that it had under way there are stopped,
-  and begun again later. It never gives up its last core in that way, so with fewer than four cores, a
-  comparison may have to wait for another's search to end.
+  and begun again later. The work that's lost doesn't count toward its 10 minutes. It never gives up its
+  last core in that way, so with fewer than four cores, a comparison may have to wait for another's search
+  to end.
 - `CANCEL` stops all of a planner's comparisons that are running or waiting, and nothing else. Within
   about two seconds their turns and memory are free. Each is counted by one `CANCEL`, is answered by
   `ERR canceled` and uses up no cursor number. One that finishes first keeps its answer.

@@ -186,7 +186,8 @@ A `WALKING` that has no number or a bad one, is given twice or isn't last gets `
 - A line may have 64 KiB, and a `LOAD` 50,000 lines and 16 MiB. Its edits may touch 2,000,000 items
   and write 8,000,000 calls, counting repeats. `REMOVE TRIP` touches every trip, for example, and a
   `LINE` counts as rewriting its whole line.
-- A comparison may have 180 departure times and 20 rides, and run for 10 minutes.
+- A comparison may have 180 departure times and 20 rides, and run for 10 minutes. While n comparisons are
+  running, each second counts as 1/n of a second toward that, so four may take 40 minutes together.
 - A planner may have 8 cursors, and 4 on one connection. A comparison counts as one of the 8 while it's
   running or waiting, even if its client has gone. A `COMPARE` that would go over gets `ERR full`.
 
@@ -301,5 +302,5 @@ The rest is only tested:
 - The work that a `LOAD` takes, its limits, and the work of committing watched lines are tested on the
   built program.
 
-A comparison is tested to wait 10 minutes for its turn, and to be refused if it runs out of time.
-That it gets 10 minutes to run has only been tried by hand.
+In simulated time, a comparison is tested to wait 10 minutes for its turn, and to be refused just when its
+own 10 minutes are up, as others come and go. slow/four_studies.py runs four real ones for longer than that.

@@ -1,7 +1,6 @@
 // Compares a scenario with the baseline, as they both were at one moment.
 part proofs/adding_trips
 
-import tasks
 import ./access { Study }
 import ./cursor { Cursor, Order, Row }
 import ./edits { Edit }
@@ -41,7 +40,7 @@ pub fn Comparison.new(study: Study, take networks: Networks, share: Share) -> Co
 
   claim if succeeds { result.has_true_rows() and result.is_rewound(:gains) }
 
-  (before, after) = tasks.limit_waits(time_limit, () => {
+  (before, after) = share.limit_time(time_limit, () => {
     (scores(networks.baseline, study, share), scores(networks.scenario, study, share))
   })
 

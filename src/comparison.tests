@@ -1,4 +1,5 @@
 import random
+import tasks
 import ./model
 
 const instant = Study { first: 0, last: 0, step: 1, budget: 0, rides: 0 }
@@ -17,11 +18,12 @@ test "a comparison that runs out of time is refused, and has no partial answer" 
   }
 }
 
-// Returns whether a comparison is answered if it takes this long. Work takes no time here, so its
-// only core is kept from it meanwhile.
-fn is_answered(length: Duration) -> Bool {
+// Returns whether a comparison is answered if it takes this many seconds. Work takes no time here,
+// so its only core is kept from it meanwhile. Until then, `others` each run from a start for a
+// length.
+fn is_answered(seconds: Int, others: [(Int, Int)]) -> Bool {
   share = Share(1)
-  (answered, _) = tasks.all(
+  (answered, _, _) = tasks.all(
     () => {
       _ = Comparison(instant, two_neighborhoods(), share) catch rejection {
         expect rejection.code is :busy
@@ -30,22 +32,18 @@ fn is_answered(length: Duration) -> Bool {
 
       true
     },
-    () => share.on_a_core(() => some(tasks.sleep(length))),
+    () => share.on_a_core(() => some(tasks.sleep(1s * seconds))),
+    () => tasks.limit_waits(1s * seconds, () => tasks.each_index(others.size, i => {
+      _ = tasks.sleep(1s * others[i].0)
+      _other = Share(1)
+      _ = tasks.sleep(1s * others[i].1)
+    })),
   )
   answered
 }
 
-// Has another comparison running for a while.
-fn run_other(starts: Duration, length: Duration) {
-  _ = tasks.sleep(starts)
-  _share = Share(1)
-  _ = tasks.sleep(length)
-}
-
 test "four studies that would take 270 seconds alone have time to finish together" {
-  (answered, _) =
-    tasks.all(() => is_answered(270s * 4), () => tasks.each_index(3, _ => run_other(1ms, 270s * 4)))
-  expect answered
+  expect is_answered(270 * 4, List.filled(3, (1, 270 * 4)))
 }
 
 test "while n comparisons run, a second counts as 1/n of one toward the 10 minutes" (seed: u32) {
@@ -57,10 +55,5 @@ test "while n comparisons run, a second counts as 1/n of one toward the 10 minut
     seconds += 1
   }
 
-  (margin, is_in_time) = each((-2, true), (2, false))
-  (answered, _) = tasks.all(
-    () => is_answered(1s * (seconds + margin)),
-    () => tasks.each_index(others.size, i => run_other(1s * others[i].0, 1s * others[i].1)),
-  )
-  expect answered == is_in_time
+  expect is_answered(seconds - 2, others) and not is_answered(seconds + 2, others)
 }

@@ -17,16 +17,35 @@ pub shared port Shares = Machine {
   gives_way,
   finish,
   leave,
+  time_used,
+  refund,
 }
 
 default Shares = Machine {}
 
+pub type CoreCount = Size where it >= 1
+
 // A running comparison's part of the machine. Others leave its cores free for it until this is
 // dropped, so don't wait for anything else while you hold one.
-pub unique type Share { id: Size, core_count: Size } cleanup Shares.leave(id)
+pub unique type Share { id: Size, core_count: CoreCount } cleanup end_share(id)
 
-pub fn Share.new(core_count: Size) -> Share {
+fn end_share(id: Size) { Shares.leave(id, Clock.monotonic()) }
+
+pub fn Share.new(core_count: CoreCount) -> Share {
   Share { id: Shares.join(Clock.monotonic()), core_count }
+}
+
+// Cancels `work` once it has used this much time. While n comparisons are running, each second
+// counts as 1/n of one.
+pub inline fn Share.limit_time<T>(self, limit: Duration, work: fn() -> T fails Rejection) -> T {
+  end = @time_used() + limit
+  tasks.cancel_when(work, () => {
+    while @time_used() < end and tasks.sleep(max(end - @time_used(), check_interval)) is :woke {}
+  })
+}
+
+fn Share.time_used(self) -> Duration {
+  Shares.time_used(@id, Clock.monotonic()) else panic("a share is there until it's dropped")
 }
 
 // Calls `f` for as many items at once as there are cores. The machine is told how many are left,
@@ -54,12 +73,17 @@ pub fn Share.compute<T: Copy + Owned>(self, work: pure fn() -> T fails Rejection
 pub fn Share.on_a_core<T: Owned>(self, work: fn() -> T? fails Rejection) -> T? {
   while changed.wait_for_item(() => Shares.try_start(@id, @core_count, Clock.monotonic()))
       is :ok(job) {
+    began = Clock.monotonic()
     result = tasks.cancel_when(work, () => {
       while tasks.sleep(check_interval) is :woke
         and not Shares.gives_way(@id, job.id, @core_count) {}
     })
 
     if result is not none { return result }
+
+    // Otherwise short comparisons could use up this one's time, by stopping its jobs again and
+    // again.
+    Shares.refund(@id, (Clock.monotonic() - began) / @core_count)
   }
 
   none
@@ -76,6 +100,7 @@ type Usage {
   items_left: Size = 0,
   jobs: List<Size> = [],  // in the order that they got their cores
   lead: Duration = 0s,    // how much longer it has had cores than the comparison that has had least
+  time: Duration = 0s,    // what counts toward its limit
 }
 
 fn Usage.wants_a_core(self) -> Bool { @jobs.is_empty() or @jobs.size < @items_left }
@@ -143,18 +168,32 @@ fn Machine.finish(edit self, share: Size, id: Size, now: MonotonicTime) {
   changed.wake_all()
 }
 
-fn Machine.leave(edit self, share: Size) {
+fn Machine.leave(edit self, share: Size, now: MonotonicTime) {
+  @charge(now)
   @shares.swap_remove(share)
   changed.wake_all()
+}
+
+fn Machine.time_used(edit self, share: Size, now: MonotonicTime) -> Duration? {
+  @charge(now)
+  @shares.get(share)?.time
+}
+
+fn Machine.refund(edit self, share: Size, lost: Duration) {
+  if edit @shares.get(share) is some(usage) { usage.time -= lost }
 }
 
 // Accounts for the time since the last change.
 fn Machine.charge(edit self, now: MonotonicTime) {
   elapsed = now - (@charged_at else now)
   @charged_at = now
+  running = @shares.size
+  if running == 0 { return }
+
   var least: Duration = forever
   for _, edit usage in @shares {
     usage.lead += elapsed * usage.jobs.size
+    usage.time += elapsed / running
     least = min(least, usage.lead)
   }
 

@@ -54,3 +54,21 @@ test "a comparison that can use just one core keeps it, and leaves the rest to t
   )
   expect count >= 320 and time == 900ms * 33
 }
+
+test "work that fits its limit alone still does, however often others interrupt it" (seed: u32) {
+  var rng = random.new(seed)
+  length = [3s, 9s][rng.below(2)]
+  others = List.filled_by(1 + rng.below(3), _ => (1s * rng.below(8), 300ms * (1 + rng.below(20))))
+  done = tasks.cancel_when(
+    () => {
+      share = Share(4)
+      jobs = List.filled(4 * 54 / length.seconds(), length)
+      share.limit_time(1m, () => share.map(jobs, job => sleep_on_a_core(share, job)))
+    },
+    () => tasks.each_index(others.size, i => {
+      (pause, span) = others[i]
+      while tasks.sleep(pause) is :woke { _ = work(Share(4), 250ms, span) }
+    }),
+  )
+  expect done.all(job => job is not none)
+}
