@@ -137,14 +137,26 @@ fn scores(timetable: Timetable, study: Study, share: Share) -> List<Score> {
     if place.kind is :neighborhood(residents, _) { origins.push((number, residents)) }
   }
 
-  share.map(origins, ((origin, residents)) => {
-    jobs = total_in_batches(timetable, study, origin, share)
-    Score { name: timetable.places[origin].name, residents, jobs }
-  })
+  with Batches = Pace {} {
+    share.map(origins, ((origin, residents)) => {
+      jobs = total_in_batches(timetable, study, origin, share)
+      Score { name: timetable.places[origin].name, residents, jobs }
+    })
+  }
 }
 
 // Each batch of searches is sized by the pace of the last. It's short enough that little is lost if
 // it has to give up its core, and long enough to be worth handing to a helper thread.
+shared port Batches = Pace { next_size, record }
+
+type Pace { batch_size: Size = 1 }
+
+fn Pace.next_size(self) -> Size { @batch_size }
+
+fn Pace.record(edit self, searches: Size, took: Duration) {
+  @batch_size = 1 + searches * batch_time.micros() / (1 + took.micros())
+}
+
 fn total_in_batches(timetable: Timetable, study: Study, origin: Size, share: Share) -> Int {
   claim if succeeds {
     result
@@ -152,17 +164,16 @@ fn total_in_batches(timetable: Timetable, study: Study, origin: Size, share: Sha
   }
 
   count = study.departure_count()
-  var total = 0, done: Size = 0, batch_size: Size = 1
+  var total = 0, done: Size = 0
   while done < count {
     invariant done <= count and total == access.exact_total(timetable, study, origin, done)
 
-    (first, end) = (done, min(done + batch_size, count))
+    (first, end) = (done, min(done + Batches.next_size(), count))
     began = Clock.monotonic()
     total += share.compute(() => access.subtotal(timetable, study, origin, first, end))
       else fail Rejection(:busy, "the comparison couldn't be finished within {time_limit}")
     done = end
-    took = Clock.monotonic() - began
-    batch_size = 1 + (end - first) * batch_time.micros() / (1 + took.micros())
+    Batches.record(end - first, Clock.monotonic() - began)
   }
 
   total
