@@ -1,10 +1,11 @@
 #!/usr/bin/env python3
 """Checks that a search that needs too much memory is refused, and costs its planner no cursor."""
 import os
+import shutil
 import sys
 
 sys.path.insert(0, os.path.join(os.path.dirname(os.path.realpath(__file__)), "support"))
-from harness import Client, server, timed, trade_offs
+from harness import PLANNERS, Client, server, timed, trade_offs
 
 STUDY = "COMPARE p FROM 00:00 TO 00:00 EVERY 60 WITHIN 36000 RIDES 1"
 HOME = "1 home residents=1 before=1.00 after=1.00 change=0.00"
@@ -33,3 +34,39 @@ with server():
         expect_full(ann.ask(f"{STUDY} WALKING 4000"))
     assert ann.rows("NEXT 1 1") == [HOME]
     assert ann.ok(STUDY).startswith("OK cursor=2 ")
+
+# Many searches at once mustn't fill the server between them.
+shutil.rmtree("data")
+os.environ["STET_MEMORY"] = "1G"
+with server():
+    clients = [Client(planner) for planner in PLANNERS * 3]
+    commit_chain(clients[0], ["STOP home 0", "NEIGHBORHOOD isle 1 1"])
+    for client in clients[:4]:
+        client.ok("CREATE p")
+    for client in clients:
+        client.ok(f"{STUDY} WALKING 4000")
+    for client in clients[:4]:
+        for n in range(4):
+            client.load("p", [f"NEIGHBORHOOD n{n} 1 1", f"WALK n{n} home 0"])
+
+    for comparisons, journeys in [(1, 0), (0, 1), (4, 0), (0, 12), (1, 4), (4, 8)]:
+        requests = [f"{STUDY} WALKING 4000"] * comparisons + ["JOURNEY 1 baseline home s9 00:00"] * journeys
+        with timed(f"{comparisons} of COMPARE and {journeys} of JOURNEY"):
+            for client, request in zip(clients, requests):
+                client.send(request)
+            for client, _ in zip(clients, requests):
+                expect_full(client.receive())
+
+        for client in clients:
+            assert len(client.rows("JOURNEY 1 scenario s0 s9 00:00")) == 9
+
+    # Their memory has been given back. EXAMPLES holds a search of each network at once, and has
+    # room for that even with the largest study that can be compared.
+    ann = clients[0]
+    ann.ok("COMMIT p 1")
+    ann.ok("CREATE p")
+    walking = 150
+    while (reply := ann.ask(f"{STUDY} WALKING {walking}")).startswith("ERR full "):
+        walking -= 10
+    assert reply.startswith("OK cursor=2 ") and 40 <= walking < 150, (reply, walking)
+    assert ann.rows("EXAMPLES 2 n0") == []
