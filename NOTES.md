@@ -4,9 +4,6 @@
 - Should a line be in conflict when a later commit has all of my changes to it, and more? Say that I cancel
   line 7, and Bob replaces its trips with ones of other names. My trips on it are now just the baseline's,
   so I have no conflict, and my commit leaves his timetable running. That's the rule for any watch.
-- Should a search have a limit on its memory? With `WALKING`, a network that's built for it can make one
-  fill the server's memory. The server goes on, but that connection is reset and loses its cursors, with no
-  `ERR` reply (see rule 8). `CANCEL` still stops it. No limit was asked for, so none was added.
 
 ## Rules that must always hold
 1. Every journey that I'm shown can be made with the stated waits, walks and transfers.
@@ -33,6 +30,7 @@
 14. A limit on walking that's at least `WITHIN` gives the same access as no limit.
 15. Once my comparison has its turn, other planners' comparisons can neither starve it nor use up its
     10 minutes.
+16. A search that's too large ends in an error, and costs me no cursor.
 
 ## Other rules
 - A neighborhood's access is the mean of the jobs that it reaches at each departure time.

@@ -188,6 +188,10 @@ A `WALKING` that has no number or a bad one, is given twice or isn't last gets `
   `LINE` counts as rewriting its whole line.
 - A comparison may have 180 departure times and 20 rides, and run for 10 minutes. While n comparisons are
   running, each second counts as 1/n of a second toward that, so four may take 40 minutes together.
+- A search, which is from one place at one time, may take 1 GB, or a sixth of the server's memory if that's
+  less, such as 341 MB of 2 GB. If it needs more, its `COMPARE`, `JOURNEY` or `EXAMPLES` gets `ERR full`,
+  the memory is given back, and the connection keeps its cursors. The server's memory is `STET_MEMORY`, as
+  in `STET_MEMORY=4G`, or else the container's or the machine's.
 - A planner may have 8 cursors, and 4 on one connection. A comparison counts as one of the 8 while it's
   running or waiting, even if its client has gone. A `COMPARE` that would go over gets `ERR full`.
 
@@ -198,12 +202,14 @@ takes about 2 GB. If all of its trips are on one line, a `LINE` edit takes 5 to 
 `LOAD` of them about 20 and 2.5 GB, as slow/largest_line.py measures.
 
 Four comparisons run at a time, one for each planner, and they share the cores about equally, however
-large each is. So that one-second comparison takes about four beside three long ones.
+large each is. So that one-second comparison takes about four beside three long ones. While over half of
+the server's memory is in use, fewer searches run at once.
 
 With `WALKING`, a search also has to keep each later arrival that has walked less, so comparing those 900
 neighborhoods takes about twice as long. On the largest network, with `WITHIN 36000` and hours of walking
-allowed, each search takes about 2 seconds, which is 20 times as long, and 120 MB. A network that's built
-to give every place thousands of such arrivals can fill the server's memory, which resets the connection.
+allowed, each search takes about 2 seconds, which is 20 times as long, and from 120 MB with two hours to
+about 300 MB with eight. Setting out hours before the first trip can take more than that. So can a network
+that's built to give every place thousands of such arrivals.
 
 One planner's 8 cursors on the largest network take about 3.3 GB, and about 4.1 GB while the last is
 being made. That's with 400,000 trips of the longest names, as slow/cursors.py measures. Allow that for
@@ -299,6 +305,7 @@ The rest is only tested:
   `ERR canceled`. That their work stops in two seconds and their memory is used again is tested on the
   built program. For the largest network that's in slow/cursors.py, which has to be run by hand.
 - That comparisons share the cores is tested with random jobs in simulated time, and on the built program.
+- The limit on a search's memory is tested on the built program, with many such searches at once.
 - The work that a `LOAD` takes, its limits, and the work of committing watched lines are tested on the
   built program.
 

@@ -5,6 +5,7 @@ import ./access { Study }
 import ./cursor { Cursor, Order, Row }
 import ./edits { Edit }
 import ./journey { only_adds_runs }
+import ./memory
 import ./network { Count, Item, Key, Place, Trip }
 import ./rejection { Rejection }
 import ./shares { Share }
@@ -170,7 +171,11 @@ fn total_in_batches(timetable: Timetable, study: Study, origin: Size, share: Sha
 
     (first, end) = (done, min(done + Batches.next_size(), count))
     began = Clock.monotonic()
-    total += share.compute(() => access.subtotal(timetable, study, origin, first, end))
+    jobs = share.on_a_core(() => {
+      memory.compute(searches: 1, () => access.subtotal(timetable, study, origin, first, end))
+    })
+
+    total += jobs
       else fail Rejection(:busy, "the comparison couldn't be finished within {time_limit}")
     done = end
     Batches.record(end - first, Clock.monotonic() - began)

@@ -6,6 +6,7 @@ import ./access { Study }
 import ./comparison { Comparison, Networks }
 import ./edits { Edit }
 import ./examples
+import ./memory
 import ./network { Item, Key }
 import ./protocol { Request }
 import ./quota { Hold, Quotas }
@@ -87,7 +88,7 @@ pub fn Session.run(edit self, request: Request, has_hung_up: fn() -> Bool) -> Re
     }
     :examples(id, name) => {
       compared = @cursor(id)
-      :rows(compute(() => examples.for_neighborhood(compared.networks, compared.study, name)))
+      :rows(search(2, () => examples.for_neighborhood(compared.networks, compared.study, name)))
     }
     :journey(id, side, from, to, start) => {
       compared = @cursor(id)
@@ -97,7 +98,7 @@ pub fn Session.run(edit self, request: Request, has_hung_up: fn() -> Bool) -> Re
         compared.networks.scenario
       }
 
-      steps = compute(() => examples.between(timetable, compared.study, from, to, start))
+      steps = search(1, () => examples.between(timetable, compared.study, from, to, start))
       :rows(steps.map(step => step.line()))
     }
     :close(id) => {
@@ -135,7 +136,7 @@ fn Session.compare(edit self, id: ScenarioId, study: Study, has_hung_up: fn() ->
 
 fn networks_of(id: ScenarioId, study: Study, share: Share) -> Networks {
   state = database.state()
-  share.compute(() => Networks(state.value, id, study)) else fail stopping()
+  share.on_a_core(() => cores.compute(() => Networks(state.value, id, study))) else fail stopping()
 }
 
 // A comparison copies both networks, so many at once would run out of memory. They wait their turn,
@@ -182,12 +183,12 @@ fn listing(take items: List<Item>) -> List<Text> {
 // Runs a long read on one snapshot of the state.
 fn read<T: Copy + Owned>(query: pure fn(State) -> T fails Rejection) -> T {
   state = database.state()
-  compute(() => query(state.value))
+  cores.compute(() => query(state.value)) else fail stopping()
 }
 
-// Runs long work while other connections are served.
-fn compute<T: Copy + Owned>(work: pure fn() -> T fails Rejection) -> T {
-  cores.compute(work) else fail stopping()
+// Runs work that holds this many searches at once.
+fn search<T: Copy + Owned>(count: Size, work: pure fn() -> T fails Rejection) -> T {
+  memory.compute(count, work) else fail stopping()
 }
 
 fn stopping() -> Rejection { Rejection(:busy, "the server is stopping") }

@@ -2,7 +2,6 @@
 // jobs, so there a comparison's share would depend on how long its jobs are.
 must only panic explicitly  // A panic while the machine is being changed would end the server.
 
-import cores
 import tasks
 import ./rejection { Rejection }
 
@@ -63,13 +62,9 @@ pub inline fn Share.map<X: Any, T>(
   })
 }
 
-// Runs long work on a helper thread. Returns none if the task is canceled.
-pub fn Share.compute<T: Copy + Owned>(self, work: pure fn() -> T fails Rejection) -> T? {
-  @on_a_core(() => cores.compute(work))
-}
-
-// A job can't be paused, and may take minutes. So one that has to give way is stopped, and run
-// again later. `work` returns none if it's stopped.
+// Runs a job once there's a core for it. It may take minutes and can't be paused, so if it has to
+// give way, it's canceled and run again later. Both this and `work` return none if they're
+// canceled.
 pub fn Share.on_a_core<T: Owned>(self, work: fn() -> T? fails Rejection) -> T? {
   while changed.wait_for_item(() => Shares.try_start(@id, @core_count, Clock.monotonic()))
       is :ok(job) {

@@ -44,6 +44,12 @@ with server() as process:
     refused(ann, f"LOAD all\n{comments}\n#\nEND", "ERR full a LOAD may have")
     with timed("list the changes"):
         assert len(ann.rows("CHANGES all")) == len(lines)
+    with timed("from one neighborhood, search with hours of walking, which has to fit in memory"):
+        ann.load("all", [f"STOP n{n} 0" for n in range(1, NEIGHBORHOODS)])
+        other = Client("ann")
+        other.ok("COMPARE all FROM 06:00 TO 06:00 EVERY 600 WITHIN 36000 RIDES 20 WALKING 28800")
+        other.hang_up()
+        ann.load("all", [line for line in lines if line.startswith("NEIGHBORHOOD")])
     with timed("commit"):
         ann.ok("COMMIT all 0")
     assert ann.ask("STATUS") == STATUS
