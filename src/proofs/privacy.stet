@@ -9,11 +9,10 @@ pub spec fn look_alike(a: State, b: State, planner: Text) -> Bool {
     and (every key: ScenarioKey {
       key.0 != planner or identical(a.scenarios.row(key), b.scenarios.row(key))
     })
-    and (every key: WatchKey {
-      key.0 != planner
-        or (a.watches.row(key) == b.watches.row(key)
-          and (a.watches.row(key) is none
-            or a.line_commits.row(key.2) == b.line_commits.row(key.2)))
+    and (every id: ScenarioId, line: Text {
+      id.planner != planner
+        or (a.watch_at(id, line) == b.watch_at(id, line)
+          and a.is_line_overtaken(id, line) == b.is_line_overtaken(id, line))
     })
     and every key: ChangeKey {
       key.0 != planner
