@@ -6,6 +6,7 @@ Work is measured in the server's processor time, so that a busy machine doesn't 
 import os
 import shutil
 import sys
+import time
 
 sys.path.insert(0, os.path.join(os.path.dirname(os.path.realpath(__file__)), "support"))
 from harness import Client, fields, server, ticks
@@ -19,7 +20,12 @@ def commit_cost(process, client, edits):
     client.ok("CREATE p")
     client.load("p", edits, batch=25_000)
     version = fields(client.ok("STATUS"))["baseline"]
-    before = ticks(process)
+
+    # The store may still be rewriting its log after the edits.
+    before = None
+    while before != ticks(process):
+        before = ticks(process)
+        time.sleep(0.2)
     client.ok(f"COMMIT p {version}")
     return ticks(process) - before
 
