@@ -202,8 +202,8 @@ takes about 2 GB. If all of its trips are on one line, a `LINE` edit takes 5 to 
 `LOAD` of them about 20 and 2.5 GB, as slow/largest_line.py measures.
 
 Four comparisons run at a time, one for each planner, and they share the cores about equally, however
-large each is. So that one-second comparison takes about four beside three long ones. While over half of
-the server's memory is in use, fewer searches run at once.
+large each is. So that one-second comparison takes about four beside three long ones. If the server's
+memory has no room for a large search on every core, such searches run one at a time.
 
 With `WALKING`, a search also has to keep each later arrival that has walked less, so comparing those 900
 neighborhoods takes about twice as long. On the largest network, with `WITHIN 36000` and hours of walking

@@ -45,6 +45,11 @@ with server():
         client.ok("CREATE p")
     for client in clients:
         client.ok(f"{STUDY} WALKING 4000")
+
+    # More cursors leave less room.
+    for client in clients[4:]:
+        client.ok(STUDY)
+        client.ok(STUDY)
     for client in clients[:4]:
         for n in range(4):
             client.load("p", [f"NEIGHBORHOOD n{n} 1 1", f"WALK n{n} home 0"])
