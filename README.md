@@ -64,8 +64,12 @@ After `ERR unsure`, or no reply, a write may or may not have been saved.
 | `REMOVE selection`, `REVERT selection` | Takes items out, or goes back to the baseline's |
 
 A selection is `PLACE [name]`, `TRIP [line [name]]` or `WALK [from [to]]`, so `REMOVE TRIP 12` cancels
-all of line 12. A name is up to 64 letters, digits or `_-.:/`. A time is `HH:MM` or `HH:MM:SS`, and
-goes on past midnight as far as `47:59:59`.
+all of line 12. **That removes only the trips that the line has now.** If another planner then commits a
+timetable that replaces them all with trips of other names, you have no conflict, and that timetable keeps
+running after your commit. So check `LIST scenario TRIP 12` before you commit.
+
+A name is up to 64 letters, digits or `_-.:/`. A time is `HH:MM` or `HH:MM:SS`, and goes on past midnight as
+far as `47:59:59`.
 
 ## Editing a line
 `LINE line from to` picks the line's trips that call at `from` and later at `to`, as the scenario has
@@ -140,7 +144,8 @@ conflicts.
 
 If any trip of a watched line is then committed, whether added, changed or removed, the line is in
 conflict, unless the scenario's trips on it are just the baseline's. `CONFLICTS` lists `LINE name` for
-each, by name, before the items, and `COMMIT` gets `ERR conflict`.
+each, by name, before the items, and `COMMIT` gets `ERR conflict`. So if a later commit has all of your
+changes to a line, and more, there's no conflict, and its timetable keeps running even if you canceled the line.
 
 A `LINE` edit builds on your own trips, so it doesn't count as making an edit again, for a line or a
 trip. `TRIP`, `SERVICE` and `REMOVE` settle their trips' own conflicts, but not their line's. To settle a
