@@ -3,31 +3,12 @@ import random
 import tasks
 import server/scenarios { checkpoint, close, power_loss, send_sigterm, start, wait, write_bytes }
 import ./planning { Model }
+import ./scenes/helpers {
+  bob_commits, draft, edit_all, expect_as_model, load, publish, restart_after_power_loss, send,
+  sign_in, with_baseline, with_server,
+}
 
 with scenarios
-
-const settings: List<Text> = [
-  "--listen",
-  "127.0.0.1:8090",
-  "TOKENS=ann:token-of-planner-ann,bob:token-of-planner-bob",
-]
-
-// Starts the server, and signs in the connections "ann" and "bob".
-fn with_server(scene: fn()) {
-  scenarios.run(main, settings: settings.map(setting => setting[..]), () => {
-    for planner in ["ann", "bob"] { sign_in(planner, planner) }
-    scene()
-  })
-}
-
-fn sign_in(connection: Str, planner: Str) {
-  expect send(connection, "LOGIN token-of-planner-{planner}") == "OK planner={planner}"
-}
-
-// Sends lines on the named connection, which stays open. The reply is empty if there wasn't one.
-fn send(connection: Str, request: Str) -> Text {
-  write_bytes(connection, "{request}\n", 10s).bytes().utf8_lossy().trim_end()
-}
 
 // ## Connections
 
@@ -101,10 +82,8 @@ test "each planner has their own scenarios, which survive a power failure" {
     expect send("bob", "DROP plan") == "ERR missing you have no scenario plan"
     expect send("bob", "CREATE plan\nDROP plan") == "OK created\nOK dropped"
 
-    power_loss()
-    start([])
-    sign_in("later", "ann")
-    expect send("later", "SCENARIOS") == "ROWS 1\nplan changes=0"
+    restart_after_power_loss()
+    expect send("ann", "SCENARIOS") == "ROWS 1\nplan changes=0"
   })
 }
 
@@ -117,12 +96,6 @@ test "when two connections create the same scenario at once, one succeeds" {
 }
 
 // ## Edits
-
-fn edit_all(connection: Str, scenario: Str, lines: [Str]) {
-  for line in lines {
-    expect send(connection, "EDIT {scenario} {line}").starts_with("OK changes=")
-  }
-}
 
 test "a scenario's items are added, replaced, selected and removed" {
   with_server(() => {
@@ -168,10 +141,6 @@ test "another planner can't read or edit a scenario, even with one of the same n
 }
 
 // ## Loading
-
-fn load(connection: Str, scenario: Str, lines: Str) -> Text {
-  send(connection, "LOAD {scenario}\n{lines}\nEND")
-}
 
 test "a LOAD applies its edits in order, and a SERVICE makes a trip for each headway" {
   with_server(() => {
@@ -249,18 +218,6 @@ test "a LOAD that's cut off before END changes nothing" {
 
 // ## Commits
 
-// Makes a scenario of these edits.
-fn draft(connection: Str, scenario: Str, lines: Str) {
-  expect send(connection, "CREATE {scenario}") == "OK created"
-  expect load(connection, scenario, lines).starts_with("OK changes=")
-}
-
-// Commits these edits as baseline 1.
-fn publish(lines: Str) {
-  draft("ann", "first", lines)
-  expect send("ann", "COMMIT first 0") == "OK baseline=1"
-}
-
 test "a scenario doesn't touch the baseline until it's committed" {
   with_server(() => {
     publish("STOP a 0\nSTOP b 0\nWALK a b 5\nWALK b a 5")
@@ -320,16 +277,14 @@ test "an item that's committed and then removed stays in conflict, even after a 
 
     draft("bob", "cut", "REMOVE WALK n s")
     expect send("bob", "COMMIT cut 2") == "OK baseline=3"
-    power_loss()
-    start([])
-    sign_in("later", "ann")
-    expect send("later", "CONFLICTS plan") == "ROWS 1\nWALK n s"
-    expect send("later", "COMMIT plan 3")
+    restart_after_power_loss()
+    expect send("ann", "CONFLICTS plan") == "ROWS 1\nWALK n s"
+    expect send("ann", "COMMIT plan 3")
       == "ERR conflict WALK n s was committed after you changed it"
 
-    edit_all("later", "plan", ["WALK n s 60"])
-    expect send("later", "COMMIT plan 3") == "OK baseline=4"
-    expect send("later", "LIST baseline WALK") == "ROWS 1\nWALK n s 60"
+    edit_all("ann", "plan", ["WALK n s 60"])
+    expect send("ann", "COMMIT plan 3") == "OK baseline=4"
+    expect send("ann", "LIST baseline WALK") == "ROWS 1\nWALK n s 60"
   })
 }
 
@@ -378,24 +333,6 @@ test "whatever fails, a commit happens whole or not at all, and a confirmed one 
   })
 }
 
-fn restart_after_power_loss() {
-  power_loss()
-  start([])
-  for planner in ["ann", "bob"] {
-    close(planner)
-    sign_in(planner, planner)
-  }
-}
-
-// Sends the requests together, and expects the model's reply to each.
-fn expect_as_model(edit model: Model, planner: Str, requests: [Text]) {
-  replies = send(planner, requests.join("\n")).lines().map(line => {
-    if line.words().list() is ["ERR", code, ..] { "ERR {code}" } else { "{line}" }
-  })
-
-  expect replies.join("\n") == requests.map(request => model.answer(planner, request)).join("\n")
-}
-
 test "planners who edit and commit in any order get the model's replies" (seed: u32) {
   with_server(() => {
     var rng = random.new(seed), model = Model()
@@ -440,17 +377,8 @@ const line_town = """
   TRIP 1 i1 d@08:00 c@08:09-08:10 b@08:15 a@08:20
   """
 
-// Runs a scene in which that town is baseline 1, and each planner has an empty scenario p.
-fn with_line(scene: fn()) {
-  with_server(() => {
-    publish(line_town)
-    for planner in ["ann", "bob"] { expect send(planner, "CREATE p") == "OK created" }
-    scene()
-  })
-}
-
 test "VIA reroutes the trips that go one way along a stretch" {
-  with_line(() => {
+  with_baseline(line_town, () => {
     expect send("ann", "EDIT p LINE 1 a c VIA 360 x 420") == "OK changes=2"
     expect send("ann", "COMPARE p FROM 07:00 TO 07:00 EVERY 60 WITHIN 1800 RIDES 1")
       == "OK cursor=1 baseline=1 departures=1 neighborhoods=3 gaining=1 losing=1 "
@@ -467,7 +395,7 @@ test "VIA reroutes the trips that go one way along a stretch" {
 }
 
 test "FINISH and START extend a line, and cut it back" {
-  with_line(() => {
+  with_baseline(line_town, () => {
     edit_all("ann", "p", ["LINE 1 a d FINISH 300 e", "LINE 1 d a START e 240"])
     expect send("ann", "CHANGES p") == """
       ROWS 3
@@ -487,7 +415,7 @@ test "FINISH and START extend a line, and cut it back" {
 }
 
 test "SCALE retimes a trip's first stretch, and SHIFT moves the whole trip" {
-  with_line(() => {
+  with_baseline(line_town, () => {
     expect send("ann", "EDIT p LINE 1 b d BETWEEN 07:06 07:36 SCALE 50") == "OK changes=1"
     expect send("ann", "EDIT p LINE 1 d a SHIFT -90") == "OK changes=2"
     expect send("ann", "LIST p TRIP 1 i1")
@@ -510,7 +438,7 @@ const ten_past = "TRIP 1 a-d-07:10 a@07:10 b@07:15-07:16 c@07:20-07:21 d@07:30"
 const twenty_past = "TRIP 1 a-d-07:20 a@07:20 b@07:25-07:26 c@07:30-07:31 d@07:40"
 
 test "EVERY sets a headway, but keeps the latest trip and overwrites no other" {
-  with_line(() => {
+  with_baseline(line_town, () => {
     edit_all("ann", "p", ["LINE 1 a d EVERY 600"])
     expect send("ann", "CHANGES p") == "ROWS 2\n{ten_past}\n{twenty_past}"
     edit_all("ann", "p", ["LINE 1 a d EVERY 1200"])
@@ -523,7 +451,7 @@ test "EVERY sets a headway, but keeps the latest trip and overwrites no other" {
 }
 
 test "a LINE edit that's refused changes nothing" {
-  with_line(() => {
+  with_baseline(line_town, () => {
     for (line, reply) in [
       ("9 a d SHIFT 60", "missing line 9 has no such trip from a to d"),
       ("1 a x SHIFT 60", "missing line 1 has no such trip from a to x"),
@@ -543,7 +471,7 @@ test "a LINE edit that's refused changes nothing" {
 }
 
 test "a LINE edit in a LOAD sees the stops and trips that the earlier edits leave" {
-  with_line(() => {
+  with_baseline(line_town, () => {
     earlier = "STOP y 0\nLINE 1 a c VIA 60 y 60"
     expect load("ann", "p", "{earlier}\nLINE 1 a b SHIFT 60")
       == "ERR missing line 3: line 1 has no such trip from a to b"
@@ -553,7 +481,7 @@ test "a LINE edit in a LOAD sees the stops and trips that the earlier edits leav
 }
 
 test "only the stops that a LINE edit adds have to exist" {
-  with_line(() => {
+  with_baseline(line_town, () => {
     edit_all("ann", "p", ["REMOVE PLACE b", "LINE 1 b c VIA 60 x 60", "LINE 1 d b SHIFT 60"])
     expect send("ann", "EDIT p LINE 1 a c VIA 60 b 60") == "ERR missing LINE 1 needs a stop b"
   })
@@ -573,14 +501,8 @@ test "README.md's reroute runs as it's shown" {
 
 // ## Watched lines
 
-// Has bob commit these edits as baseline 2.
-fn bob_commits(lines: [Str]) {
-  edit_all("bob", "p", lines)
-  expect send("bob", "COMMIT p 1") == "OK baseline=2"
-}
-
 test "two headways on one line conflict, even after a power failure, until it's edited afresh" {
-  with_line(() => {
+  with_baseline(line_town, () => {
     edit_all("ann", "p", ["LINE 1 a d EVERY 600"])
     bob_commits(["LINE 1 a d EVERY 900"])
     restart_after_power_loss()
@@ -597,7 +519,7 @@ test "two headways on one line conflict, even after a power failure, until it's 
 }
 
 test "a LINE edit doesn't settle a trip, and writing the trip again doesn't settle its line" {
-  with_line(() => {
+  with_baseline(line_town, () => {
     edit_all("ann", "p", ["LINE 1 d a SHIFT 60"])
     bob_commits(["TRIP 1 i1 d@08:30 a@08:50"])
     expect send("ann", "EDIT p LINE 1 d a SHIFT 60") == "OK changes=1"
@@ -609,7 +531,7 @@ test "a LINE edit doesn't settle a trip, and writing the trip again doesn't sett
 }
 
 test "two planners who make the very same LINE edit aren't in conflict" {
-  with_line(() => {
+  with_baseline(line_town, () => {
     edit_all("ann", "p", ["LINE 1 a c VIA 360 x 420"])
     bob_commits(["LINE 1 a c VIA 360 x 420"])
     expect send("ann", "CONFLICTS p\nCOMMIT p 2") == "ROWS 0\nOK baseline=3"
@@ -617,7 +539,7 @@ test "two planners who make the very same LINE edit aren't in conflict" {
 }
 
 test "a watch ends just when a whole edit leaves no changes on its line, in a LOAD or not" {
-  with_line(() => {
+  with_baseline(line_town, () => {
     (lines, conflicts) = each(
       ("LINE 1 a d SHIFT 0", "ROWS 0"),
       ("LINE 1 a d EVERY 1800", "ROWS 0"),
@@ -645,7 +567,7 @@ test "a watch ends just when a whole edit leaves no changes on its line, in a LO
 }
 
 test "when two planners commit headways at once, the loser can't just try again" {
-  with_line(() => {
+  with_baseline(line_town, () => {
     planners = ["ann", "bob"]
     edit_all("ann", "p", ["LINE 1 a d EVERY 600"])
     edit_all("bob", "p", ["LINE 1 a d EVERY 900"])
@@ -660,17 +582,10 @@ test "when two planners commit headways at once, the loser can't just try again"
 
 fn service_7(headway: Int) -> Text { "SERVICE 7 in EVERY {headway} UNTIL 08:00 a@07:00 b@07:10" }
 
-// Runs a scene in which line 7 is half-hourly, and each planner has an empty scenario p.
-fn with_line_7(scene: fn()) {
-  with_server(() => {
-    publish("STOP a 60\nSTOP b 60\n{service_7(1800)}")
-    for planner in ["ann", "bob"] { expect send(planner, "CREATE p") == "OK created" }
-    scene()
-  })
-}
+const half_hourly = "STOP a 60\nSTOP b 60\n{service_7(1800)}"
 
 test "a line that's retimed by REMOVE and SERVICE conflicts with a later commit until it's reverted" {
-  with_line_7(() => {
+  with_baseline(half_hourly, () => {
     retime = "REMOVE TRIP 7\n{service_7(1200)}"
     refusal = "ROWS 1\nLINE 7\nERR conflict LINE 7 was committed after you changed it"
     expect load("ann", "p", retime) == "OK changes=3"
@@ -695,7 +610,7 @@ test "a line that's retimed by REMOVE and SERVICE conflicts with a later commit 
 }
 
 test "canceling a line or giving it a SERVICE begins a watch" {
-  with_line_7(() => {
+  with_baseline(half_hourly, () => {
     edit_all("ann", "p", [each<Text>("REMOVE TRIP 7", "REMOVE TRIP", service_7(900))])
     bob_commits(["LINE 7 a b EVERY 900"])
     expect send("ann", "CONFLICTS p") == "ROWS 1\nLINE 7"
@@ -703,7 +618,7 @@ test "canceling a line or giving it a SERVICE begins a watch" {
 }
 
 test "an edit of one trip begins no watch, and nor does a SERVICE that leaves no changes" {
-  with_line_7(() => {
+  with_baseline(half_hourly, () => {
     only = each<Text>("TRIP 7 late a@09:00 b@09:10", "REMOVE TRIP 7 in-07:30", service_7(1800))
     edit_all("ann", "p", [only])
     bob_commits(["LINE 7 a b EVERY 900"])
@@ -712,7 +627,7 @@ test "an edit of one trip begins no watch, and nor does a SERVICE that leaves no
 }
 
 test "two planners who cancel the same line aren't in conflict" {
-  with_line_7(() => {
+  with_baseline(half_hourly, () => {
     edit_all("ann", "p", ["REMOVE TRIP 7"])
     bob_commits(["REMOVE TRIP 7"])
     expect send("ann", "CONFLICTS p\nCOMMIT p 2") == "ROWS 0\nOK baseline=3"
@@ -809,20 +724,25 @@ const farm_row = "farm residents=5 before=1.00 after=1.00 change=0.00"
 const north_row = "north residents=2000 before=9010.00 after=10.00 change=-9000.00"
 const south_row = "south residents=3000 before=20.00 after=6020.00 change=6000.00"
 
-// Runs a scene in which ann has rerouted line 1, and has cursor 1 on the result.
+// Runs a scene in which ann has rerouted line 1 in p, and is also signed in on "a" to "d".
 fn with_reroute(scene: fn()) {
-  with_server(() => {
-    publish(town)
-    draft("ann", "plan", reroute)
-    expect send("ann", "COMPARE plan {study}")
-      == "OK cursor=1 baseline=1 departures=3 neighborhoods=4 gaining=1 losing=1 "
-        + "residents_gaining=3000 residents_losing=2000"
+  with_baseline(town, () => {
+    expect load("ann", "p", reroute).starts_with("OK changes=")
+    for connection in ["a", "b", "c", "d"] { sign_in(connection, "ann") }
     scene()
   })
 }
 
+// Opens cursor 1 on the connection "ann".
+fn compare_reroute() {
+  expect send("ann", "COMPARE p {study}")
+    == "OK cursor=1 baseline=1 departures=3 neighborhoods=4 gaining=1 losing=1 "
+      + "residents_gaining=3000 residents_losing=2000"
+}
+
 test "a cursor pages through who gains or loses most" {
   with_reroute(() => {
+    compare_reroute()
     expect send("ann", "NEXT 1 1") == "ROWS 1\n1 {south_row}"
     expect send("ann", "NEXT 1 9") == "ROWS 3\n2 {center_row}\n3 {farm_row}\n4 {north_row}"
     expect send("ann", "NEXT 1 9") == "ROWS 0"
@@ -833,14 +753,15 @@ test "a cursor pages through who gains or loses most" {
 
 test "a cursor isn't moved by edits and commits that happen while it's read" {
   with_reroute(() => {
-    draft("bob", "plan", "REMOVE TRIP\nNEIGHBORHOOD farm 5 77777")
+    compare_reroute()
+    edit_all("bob", "p", ["REMOVE TRIP", "NEIGHBORHOOD farm 5 77777"])
     sign_in("ann-2", "ann")
     (pages, _, _) = simulate(
       only: [],
       () => tasks.all(
         () => List.filled_by(2, _ => send("ann", "NEXT 1 2")),
-        () => { expect send("bob", "COMMIT plan 1") == "OK baseline=2" },
-        () => { expect send("ann-2", "DROP plan") == "OK dropped" },
+        () => { expect send("bob", "COMMIT p 1") == "OK baseline=2" },
+        () => { expect send("ann-2", "DROP p") == "OK dropped" },
       ),
     )
     expect pages == ["ROWS 2\n1 {south_row}\n2 {center_row}", "ROWS 2\n3 {farm_row}\n4 {north_row}"]
@@ -849,13 +770,11 @@ test "a cursor isn't moved by edits and commits that happen while it's read" {
 
 test "a comparison that races with a commit sees all of it or none" {
   with_reroute(() => {
-    draft("bob", "plan", "NEIGHBORHOOD center 100 0")
+    compare_reroute()
+    edit_all("bob", "p", ["NEIGHBORHOOD center 100 0"])
     (reply, _) = simulate(
       only: [],
-      () => tasks.all(
-        () => send("ann", "COMPARE plan {study}"),
-        () => send("bob", "COMMIT plan 1"),
-      ),
+      () => tasks.all(() => send("ann", "COMPARE p {study}"), () => send("bob", "COMMIT p 1")),
     )
     expect reply.contains("baseline=1 departures=3 neighborhoods=4 gaining=1 losing=1")
       or reply.contains("baseline=2 departures=3 neighborhoods=4 gaining=0 losing=0")
@@ -864,21 +783,23 @@ test "a comparison that races with a commit sees all of it or none" {
 
 test "comparisons that are asked for at once each get their own answer" {
   with_reroute(() => {
-    draft("bob", "plan", "REMOVE TRIP")
+    compare_reroute()
+    edit_all("bob", "p", ["REMOVE TRIP"])
     for i in 0..6 {
       sign_in("client-{i}", if i % 2 == 0 { "ann" } else { "bob" })
     }
 
     replies =
-      simulate(only: [], () => tasks.map_index(6, i => send("client-{i}", "COMPARE plan {study}")))
+      simulate(only: [], () => tasks.map_index(6, i => send("client-{i}", "COMPARE p {study}")))
     for i, reply in replies { expect reply.contains(" gaining={1 - i % 2} losing=1 ") }
   })
 }
 
 test "a neighborhood that's added or removed has no access where it's missing" {
   with_reroute(() => {
-    draft("bob", "plan", "REMOVE PLACE farm\nNEIGHBORHOOD isle 7 3")
-    expect send("bob", "COMPARE plan {study}").ends_with("residents_gaining=7 residents_losing=5")
+    compare_reroute()
+    edit_all("bob", "p", ["REMOVE PLACE farm", "NEIGHBORHOOD isle 7 3"])
+    expect send("bob", "COMPARE p {study}").ends_with("residents_gaining=7 residents_losing=5")
     page = send("bob", "NEXT 1 9").lines().map(line => "{line}")
     expect page[1] == "1 isle residents=7 before=0.00 after=3.00 change=3.00"
     expect page[5] == "5 farm residents=5 before=1.00 after=0.00 change=-1.00"
@@ -887,8 +808,9 @@ test "a neighborhood that's added or removed has no access where it's missing" {
 
 test "a row and the summary have the scenario's count of residents" {
   with_reroute(() => {
-    edit_all("ann", "plan", ["NEIGHBORHOOD south 4500 20", "NEIGHBORHOOD north 0 10"])
-    expect send("ann", "COMPARE plan {study}")
+    compare_reroute()
+    edit_all("ann", "p", ["NEIGHBORHOOD south 4500 20", "NEIGHBORHOOD north 0 10"])
+    expect send("ann", "COMPARE p {study}")
       .ends_with("gaining=1 losing=1 residents_gaining=4500 residents_losing=0")
     expect send("ann", "NEXT 2 1") == "ROWS 1\n1 {south_row.replace("=3000", "=4500")}"
   })
@@ -896,38 +818,28 @@ test "a row and the summary have the scenario's count of residents" {
 
 test "cursors are private and limited, and a broken network can't be compared" {
   with_reroute(() => {
+    compare_reroute()
     expect send("bob", "NEXT 1 1") == "ERR missing this connection has no cursor 1"
-    expect send("bob", "COMPARE plan {study}") == "ERR missing you have no scenario plan"
+    expect send("bob", "DROP p") == "OK dropped"
+    expect send("bob", "COMPARE p {study}") == "ERR missing you have no scenario p"
 
     for n in 2..=4 {
-      expect send("ann", "COMPARE plan {study}").starts_with("OK cursor={n} ")
+      expect send("ann", "COMPARE p {study}").starts_with("OK cursor={n} ")
     }
 
-    expect send("ann", "COMPARE plan {study}").starts_with("ERR full")
+    expect send("ann", "COMPARE p {study}").starts_with("ERR full")
     expect send("ann", "CLOSE 1\nCLOSE 1")
       == "OK closed\nERR missing this connection has no cursor 1"
 
-    edit_all("ann", "plan", ["REMOVE PLACE north"])
-    expect send("ann", "COMPARE plan {study}") == "ERR missing WALK north n needs a place north"
+    edit_all("ann", "p", ["REMOVE PLACE north"])
+    expect send("ann", "COMPARE p {study}") == "ERR missing WALK north n needs a place north"
   })
 }
 
 // ## A planner's cursors
 
-const short = "COMPARE plan {study}"
+const short = "COMPARE p {study}"
 const too_many = "ERR full a planner may have 8 cursors, counting unfinished comparisons"
-
-// Runs a scene in which ann has rerouted line 1, and is signed in on "a" to "d" with no cursors.
-// Bob's scenario is empty.
-fn with_plans(scene: fn()) {
-  with_server(() => {
-    publish(town)
-    draft("ann", "plan", reroute)
-    draft("bob", "plan", "")
-    for connection in ["a", "b", "c", "d"] { sign_in(connection, "ann") }
-    scene()
-  })
-}
 
 fn expect_cursors(connection: Str, numbers: [Int]) {
   for number in numbers {
@@ -936,7 +848,7 @@ fn expect_cursors(connection: Str, numbers: [Int]) {
 }
 
 test "a planner has 8 cursors, and gets one back by closing it or hanging up" {
-  with_plans(() => {
+  with_reroute(() => {
     for connection in ["a", "b"] { expect_cursors(connection, [1, 2, 3, 4]) }
     expect send("c", short) == too_many
     expect send("a", short) == too_many
@@ -956,14 +868,10 @@ test "a planner has 8 cursors, and gets one back by closing it or hanging up" {
 }
 
 test "cursors stop counting however the server ends their connection" {
-  with_plans(() => {
+  with_reroute(() => {
     for connection in ["a", "b"] { expect_cursors(connection, [1, 2, 3, 4]) }
-    (last_words, silence) = each<(Text, Duration)>(
-      ("HELLO\n", 0s),
-      ("a".repeat(66_000), 0s),
-      ("LOAD plan\n", 3m),
-      ("", 16m),
-    )
+    (last_words, silence) =
+      each<(Text, Duration)>(("HELLO\n", 0s), ("a".repeat(66_000), 0s), ("LOAD p\n", 3m), ("", 16m))
     wait(15m, jumps: 2)
     expect send("a", "CLOSE 9").starts_with("ERR missing")
     for connection in ["c", "d"] { expect send(connection, short) == too_many }
@@ -976,7 +884,7 @@ test "cursors stop counting however the server ends their connection" {
 }
 
 test "of twelve comparisons that a planner asks for at once, eight get a cursor" {
-  with_plans(() => {
+  with_reroute(() => {
     for i in 0..12 { sign_in("client-{i}", "ann") }
     replies = simulate(only: [], () => tasks.map_index(12, i => send("client-{i}", short)))
     expect replies.count(reply => reply.starts_with("OK cursor=1 ")) == 8
@@ -988,7 +896,7 @@ test "of twelve comparisons that a planner asks for at once, eight get a cursor"
 test "planners who compare, close, cancel and hang up in any order are refused just at a limit" (
   seed: u32,
 ) {
-  with_plans(() => {
+  with_reroute(() => {
     connections: List<Text> = ["a", "b", "c", "d", "bob"]
     var rng = random.new(seed), open = List.filled(5, List<Int>()), last = List.filled(5, 0)
     for _ in 0..80 {
@@ -1009,7 +917,7 @@ test "planners who compare, close, cancel and hang up in any order are refused j
           open[at].retain(it => it != number)
         }
         else => {
-          scenario = if rng.below(4) == 0 { "nosuch" } else { "plan" }
+          scenario = if rng.below(4) == 0 { "nosuch" } else { "p" }
           reply = send(connection, "COMPARE {scenario} {study}")
           if held == 8 {
             expect reply == too_many
@@ -1032,11 +940,11 @@ test "planners who compare, close, cancel and hang up in any order are refused j
 // Work takes no time here, so session.tests and test/cancel.py have the long comparisons.
 
 test "CANCEL takes no arguments, and stops nothing but comparisons" {
-  with_plans(() => {
+  with_reroute(() => {
     expect send("a", "CANCEL") == "OK canceled=0"
     expect send("a", "CANCEL 1") == "ERR bad write CANCEL"
     expect_cursors("a", [1])
-    expect send("b", "LOAD plan\nSTOP x 0").is_empty()
+    expect send("b", "LOAD p\nSTOP x 0").is_empty()
     expect send("a", "CANCEL") == "OK canceled=0"
     expect send("a", "NEXT 1 10")
       == "ROWS 4\n1 {south_row}\n2 {center_row}\n3 {farm_row}\n4 {north_row}"
@@ -1045,7 +953,7 @@ test "CANCEL takes no arguments, and stops nothing but comparisons" {
 }
 
 test "when comparisons race with CANCELs, each is answered or else counted once" {
-  with_plans(() => {
+  with_reroute(() => {
     requests: List<(Text, Text)> = [
       ("a", short),
       ("b", "COMPARE nosuch {study}"),
@@ -1088,8 +996,8 @@ const from_north = """
 
 test "a cursor shows a journey that's gained or lost, even after the baseline has moved on" {
   with_reroute(() => {
-    draft("bob", "plan", "REMOVE TRIP")
-    expect send("bob", "COMMIT plan 1") == "OK baseline=2"
+    compare_reroute()
+    bob_commits(["REMOVE TRIP"])
 
     expect send("ann", "EXAMPLES 1 south") == "ROWS 4\nGAINED center jobs=9000\n{from_south}"
     expect send("ann", "EXAMPLES 1 north") == "ROWS 5\nLOST center jobs=9000\n{from_north}"
@@ -1109,8 +1017,8 @@ test "a destination whose jobs go to or from zero isn't shown as lost or gained"
       WALK home site 60
       WALK home shop 60
       """)
-    draft("ann", "plan", "NEIGHBORHOOD mill 0 0\nNEIGHBORHOOD site 0 70\nREMOVE WALK home shop")
-    expect send("ann", "COMPARE plan {study}").starts_with("OK cursor=1 ")
+    draft("ann", "p", "NEIGHBORHOOD mill 0 0\nNEIGHBORHOOD site 0 70\nREMOVE WALK home shop")
+    expect send("ann", "COMPARE p {study}").starts_with("OK cursor=1 ")
     expect send("ann", "EXAMPLES 1 home") == """
       ROWS 4
       LOST shop jobs=5
@@ -1123,6 +1031,7 @@ test "a destination whose jobs go to or from zero isn't shown as lost or gained"
 
 test "a cursor finds a journey between two places in either network" {
   with_reroute(() => {
+    compare_reroute()
     expect send("ann", "JOURNEY 1 baseline north center 07:00") == "ROWS 4\n{from_north}"
     expect send("ann", "JOURNEY 1 scenario south center 07:00") == "ROWS 3\n{from_south}"
     expect send("ann", "JOURNEY 1 scenario south south 07:00") == "ROWS 0"
@@ -1157,18 +1066,8 @@ const walking_town = """
 const at_seven = "COMPARE p FROM 07:00 TO 07:00 EVERY 60"
 const for_an_hour = "{at_seven} WITHIN 3600 RIDES 2"
 
-// Runs a scene in which that town is baseline 1, and ann has a scenario p of these edits.
-fn with_walks(lines: [Str], scene: fn()) {
-  with_server(() => {
-    publish(walking_town)
-    expect send("ann", "CREATE p") == "OK created"
-    edit_all("ann", "p", lines)
-    scene()
-  })
-}
-
 test "all of a journey's walks count toward WALKING, and WITHIN and RIDES still apply" {
-  with_walks([], () => {
+  with_baseline(walking_town, () => {
     for i, (limits, jobs) in [
       ("WITHIN 3600 RIDES 2 WALKING 86400", 13_310),
       ("WITHIN 3600 RIDES 2 WALKING 660", 13_310),
@@ -1191,7 +1090,8 @@ test "all of a journey's walks count toward WALKING, and WITHIN and RIDES still 
 }
 
 test "a longer walk loses the destination that it puts over the limit" {
-  with_walks(["WALK home a 300"], () => {
+  with_baseline(walking_town, () => {
+    edit_all("ann", "p", ["WALK home a 300"])
     expect send("ann", "{for_an_hour} WALKING 660")
       == "OK cursor=1 baseline=1 departures=1 neighborhoods=4 gaining=0 losing=1 "
         + "residents_gaining=0 residents_losing=2000"
@@ -1218,7 +1118,8 @@ test "a longer walk loses the destination that it puts over the limit" {
 }
 
 test "each cursor keeps its own limit, and JOURNEY counts walking from where it begins" {
-  with_walks(["WALK home a 300"], () => {
+  with_baseline(walking_town, () => {
+    edit_all("ann", "p", ["WALK home a 300"])
     expect send("ann", "{for_an_hour} WALKING 660").starts_with("OK cursor=1 ")
     expect send("ann", for_an_hour)
       .starts_with("OK cursor=2 baseline=1 departures=1 neighborhoods=4 gaining=0 losing=0 ")
@@ -1230,7 +1131,8 @@ test "each cursor keeps its own limit, and JOURNEY counts walking from where it 
 }
 
 test "a trip that saves a walk gains a destination" {
-  with_walks(["TRIP 3 t3 a@07:10 d@07:30"], () => {
+  with_baseline(walking_town, () => {
+    edit_all("ann", "p", ["TRIP 3 t3 a@07:10 d@07:30"])
     expect send("ann", "{for_an_hour} WALKING 600").starts_with("OK cursor=1 ")
     expect send("ann", "NEXT 1 1")
       == "ROWS 1\n1 home residents=2000 before=9310.00 after=13310.00 change=4000.00"
@@ -1245,7 +1147,8 @@ test "a trip that saves a walk gains a destination" {
 }
 
 test "JOURNEY shows a later journey if the earliest walks too far" {
-  with_walks(["TRIP 3 t3 a@07:10 d@07:50"], () => {
+  with_baseline(walking_town, () => {
+    edit_all("ann", "p", ["TRIP 3 t3 a@07:10 d@07:50"])
     for i, (limit, last_step) in [
       (660, "WALK 07:35 07:40 d port"),
       (659, "WALK 07:50 07:55 d port"),
@@ -1257,7 +1160,7 @@ test "JOURNEY shows a later journey if the earliest walks too far" {
 }
 
 test "a WALKING that's malformed or out of place opens no cursor, and the connection goes on" {
-  with_walks([], () => {
+  with_baseline(walking_town, () => {
     for rest in ["", "-1", "86401", "10:00", "600 WALKING 600", "600 600"] {
       expect send("ann", "{for_an_hour} WALKING {rest}").starts_with("ERR bad ")
     }
