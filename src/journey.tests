@@ -60,23 +60,14 @@ test "every place that's reached has a journey that can be made as it's stated" 
   var rng = random.new(seed)
   items = model.random_network(edit rng)
   for origin in 0..10 {
-    start = rng.below(15)
-    (deadline, max_rides) = (start + rng.below(30), rng.below(5))
-    query = Query {
-      origin,
-      start,
-      deadline,
-      max_rides,
-      max_walking: model.random_walking(edit rng),
-    }
-
+    query = model.random_query(edit rng, origin)
     timetable = Timetable(items, query.start, query.deadline)
     reach = search.run(timetable, query)
     for number, place in timetable.places {
       found = reach.journey_to(number)
       expect (found is not none) == reach.has(number)
       lines = found?.lines(timetable) else continue
-      expect model.follow(items, timetable.places[origin].name, start, lines) is some(end)
+      expect model.follow(items, timetable.places[origin].name, query.start, lines) is some(end)
         and end.place == place.name
         and end.time == reach.arrivals[number]
         and end.rides <= query.max_rides

@@ -1,7 +1,8 @@
-// Random networks, and a slow, plain model of travel on them. The model is written from README.md's
-// rules. It reads only the items, and calls nothing of the server's but its parsers.
+// Random networks and queries, and a slow, plain model of travel on them. The model is written from
+// README.md's rules. It reads only the items, and calls nothing of the server's but its parsers.
 import random
 import ./network { Call, Item, Place, Trip, Walk }
+import ./search { Query }
 import ./words
 
 pub const stops: List<Text> = ["s0", "s1", "s2", "s3", "s4", "s5"]
@@ -48,6 +49,12 @@ pub fn random_trip(edit rng: random.Rng, name: Str) -> Item {
 // Returns a limit on walking that's a few links long, or no limit.
 pub fn random_walking(edit rng: random.Rng) -> network.Seconds {
   if rng.below(3) == 0 { 86_400 } else { rng.below(20) }
+}
+
+pub fn random_query(edit rng: random.Rng, origin: Size) -> Query {
+  start = rng.below(15)
+  (deadline, max_rides) = (start + rng.below(30), rng.below(5))
+  Query { origin, start, deadline, max_rides, max_walking: random_walking(edit rng) }
 }
 
 // Returns every place, time, number of rides and total of walking at which a traveler can be. None

@@ -56,20 +56,12 @@ test "the search finds the model's earliest arrival at every place" (seed: u32) 
   var rng = random.new(seed)
   items = model.random_network(edit rng)
   for origin in 0..10 {
-    start = rng.below(15)
-    (deadline, max_rides) = (start + rng.below(30), rng.below(5))
-    query = Query {
-      origin,
-      start,
-      deadline,
-      max_rides,
-      max_walking: model.random_walking(edit rng),
-    }
-
+    query = model.random_query(edit rng, origin)
     timetable = Timetable(items, query.start, query.deadline)
     reach = run(timetable, query)
     name = timetable.places[origin].name
-    found = model.positions(items, name, start, deadline, max_rides, query.max_walking)
+    found =
+      model.positions(items, name, query.start, query.deadline, query.max_rides, query.max_walking)
     for number, place in timetable.places {
       expect reach.arrivals[number] == (model.earliest(found, place.name) else query.deadline + 1)
     }

@@ -2,10 +2,11 @@
 import random
 import tasks
 import server/scenarios
-import /src/planning { Model }
+import /src/state_model { Model }
 import ./helpers {
   draft, edit_all, expect_as_model, publish, restart_after_power_loss, send, sign_in, with_server,
 }
+import ./random_requests
 
 with scenarios
 
@@ -134,15 +135,15 @@ test "planners who edit and commit in any order get the model's replies" (seed: 
     ])
     for _ in 0..150 {
       planner = ["ann", "bob"][rng.below(2)]
-      scenario = planning.scenario_names[rng.below(2)]
-      var requests = List.filled_by(2, _ => planning.random_private_write(edit rng, scenario))
+      scenario = random_requests.scenario_names[rng.below(2)]
+      var requests = List.filled_by(2, _ => random_requests.private_write(edit rng, scenario))
 
       // Bob commits more often, so that ann's changes wait through several of his commits.
       if rng.below(if planner == "bob" { 2 } else { 8 }) == 0 {
         requests.push("COMMIT {scenario} {model.version() + rng.below(8) / 7}")
       }
 
-      expect_as_model(edit model, planner, requests + planning.reads(edit rng, scenario))
+      expect_as_model(edit model, planner, requests + random_requests.reads(edit rng, scenario))
       if rng.below(30) == 0 { restart_after_power_loss() }
     }
   })

@@ -2,7 +2,7 @@
 // and clock, where work takes no time.
 import server/scenarios { close, power_loss, start, write_bytes }
 import /src/main as program
-import /src/planning { Model }
+import /src/state_model { Model }
 
 // ## The server
 

@@ -2,11 +2,12 @@
 import random
 import tasks
 import server/scenarios
-import /src/planning { Model }
+import /src/state_model { Model }
 import ./helpers {
   bob_commits, draft, edit_all, expect_as_model, load, restart_after_power_loss, send,
   with_baseline, with_server,
 }
+import ./random_requests
 import ./towns { line_town, ten_past, twenty_past }
 
 with scenarios
@@ -151,14 +152,14 @@ test "planners who edit the same lines and commit in any order get the model's r
     var rng = random.new(seed), model = Model()
     expect_as_model(edit model, "ann", [
       "CREATE p",
-      "LOAD p\nSTOP a 0\nSTOP ab 0\nSTOP b 0\n{planning.line_trips.join("\n")}\nEND",
+      "LOAD p\nSTOP a 0\nSTOP ab 0\nSTOP b 0\n{random_requests.line_trips.join("\n")}\nEND",
       "COMMIT p 0",
     ])
     for _ in 0..100 {
       planner = ["ann", "bob"][rng.below(2)]
       var requests: List<Text> = [
         "CREATE p",
-        planning.random_line_write(edit rng, "p"),
+        random_requests.line_write(edit rng, "p"),
         "CHANGES p",
         "CONFLICTS p",
       ]
@@ -181,16 +182,16 @@ test "a commit leaves a line that's retimed or canceled as its planner had it, o
   with_server(() => {
     var rng = random.new(seed), version = 0
     for _ in 0..30 {
-      draft("ann", "p", "STOP a 0\nSTOP ab 0\nSTOP b 0\n{planning.line_trips.join("\n")}")
+      draft("ann", "p", "STOP a 0\nSTOP ab 0\nSTOP b 0\n{random_requests.line_trips.join("\n")}")
       expect send("ann", "COMMIT p {version}\nCREATE p") == "OK baseline={version + 1}\nOK created"
 
-      (line, made) = planning.random_whole_line_edit(edit rng)
-      _ = send("ann", planning.random_line_write(edit rng, "p"))
+      (line, made) = random_requests.whole_line_edit(edit rng)
+      _ = send("ann", random_requests.line_write(edit rng, "p"))
       is_changed = send("ann", "EDIT p {made}").starts_with("OK")
         and send("ann", "CHANGES p").contains("TRIP {line} ")
       planned = send("ann", "LIST p TRIP {line}")
 
-      other = planning.random_line_write(edit rng, "p")
+      other = random_requests.line_write(edit rng, "p")
       expect send("bob", "CREATE p\n{other}\nCOMMIT p {version + 1}").contains("OK baseline=")
       version += 2
       if rng.below(10) == 0 { restart_after_power_loss() }
