@@ -164,7 +164,7 @@ test "toward a LOAD's limits, a LINE edit counts as rewriting the whole line" {
     ("VIA 60 a 60", 3, 9),
     ("EVERY 600", 5, 13),
   )
-  var draft = Draft { id: ann, usage: Usage { changes: 0, calls: 0 } }
+  var draft = Draft { id: ann, held: Holdings { changes: 0, calls: 0 } }
   _ = draft.apply(state, edits.parse("LINE 1 a b {action}".words().list()))
   expect (draft.touched, draft.calls_written) == (touched, calls)
 }

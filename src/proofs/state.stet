@@ -132,8 +132,8 @@ spec fn Draft.is_sound(self, state: State) -> Bool {
 spec fn Draft.follows(self, before: Draft, state: State) -> Bool {
   @id == before.id
     and (not before.is_sound(state) or @is_sound(state))
-    and @usage.calls - @calls_added(state) == before.usage.calls - before.calls_added(state)
-    and @usage.changes - @changes_added(state) == before.usage.changes - before.changes_added(state)
+    and @held.calls - @calls_added(state) == before.held.calls - before.calls_added(state)
+    and @held.changes - @changes_added(state) == before.held.changes - before.changes_added(state)
 }
 
 // ## LINE edits

@@ -1,29 +1,46 @@
 // A draft lies on top of a scenario's saved changes, as those lie on top of the baseline.
 part of state
 
+// What a draft has for an item that it has touched. It's none if the item follows the baseline.
+type Entry = Change?
+
 // What a list of edits has done so far. It's saved at the end, with one write for each item, since
 // the store is very slow to remove many rows that the same change has put.
 type Draft {
   id: ScenarioId,
-  usage: Usage,
-  changes: sorted.SortedMap<Key, Change?> = sorted.SortedMap.new(),  // none follows the baseline
+  held: Holdings,
+  changes: sorted.SortedMap<Key, Entry> = sorted.SortedMap.new(),
   touched: Size = 0,  // An item counts each time that an edit touches it.
   calls_written: Size = 0,
 }
   claim @changes.is_valid()
 
-fn Draft.change(self, state: State, key: Key) -> Change? {
-  claim identical(result, @change_at(state, key))
+// ## Reading
 
-  if @changes.get(key) is some(change) { change } else { state.changes.get(@id.change_key(key)) }
+// Calls `f` on the scenario's change to an item, if it has one. That doesn't copy a long trip.
+inline fn Draft.read_change<R: Owned>(self, state: State, key: Key, f: fn(Change) -> R) -> R? {
+  @read_entry_or_saved(state, key, @changes.get(key), f)
+}
+
+// The same, for a caller that has already looked for the item's entry in the draft.
+inline fn Draft.read_entry_or_saved<R: Owned>(
+  self,
+  state: State,
+  key: Key,
+  entry: read Entry?,
+  f: fn(Change) -> R,
+) -> R? {
+  match entry {
+    some(some(change)) => some(f(change))
+    some(none) => none
+    none => state.changes.read(@id.change_key(key), saved => f(saved))
+  }
 }
 
 fn Draft.is_changed(self, state: State, key: Key) -> Bool {
-  if @changes.get(key) is some(change) {
-    change is not none
-  } else {
-    state.changes.has(@id.change_key(key))
-  }
+  claim result == (@change_at(state, key) is not none)
+
+  @read_change(state, key, _ => true) else false
 }
 
 fn Draft.changes_any(self, state: State, keys: [Key]) -> Bool {
@@ -68,12 +85,7 @@ fn Draft.check_places(self, state: State, item: Item) {
 
 fn Draft.place_kind(self, state: State, name: Str) -> PlaceKind? {
   key = network.place_key(name)
-  item = if @change(state, key) is some(change) {
-    change.item
-  } else {
-    state.baseline.get(key)?.item
-  }
-
+  item = @read_change(state, key, change => change.item) else state.baseline.get(key)?.item
   :place(place) = try item else return none
   place.kind
 }
@@ -84,7 +96,12 @@ fn State.is_published(self, key: Key, item: Item?) -> Bool {
   @baseline.read(key, published => item == published.item) else (item is none)
 }
 
-fn Draft.set(edit self, state: State, key: Key, take item: Item?) {
+// ## Writing
+// A write that's "within limits" counts toward the list's work, and checks the planner's quotas.
+// One that's "unchecked" leaves both to its caller.
+
+// The planner has stated this item afresh, which settles any conflict that it had.
+fn Draft.write_within_limits_and_settle(edit self, state: State, key: Key, take item: Item?) {
   proved require item is not some(new) or new.key() == key
   claim if succeeds { @follows(old self, state) }
   claim if succeeds { @item_at(state, key) == old item and @is_fresh(state, key) }
@@ -92,10 +109,14 @@ fn Draft.set(edit self, state: State, key: Key, take item: Item?) {
 
   @calls_written += item?.call_count() else 0
   is_same = state.is_published(key, item)
-  @put(state, key, if is_same { none } else { Change { item, replaces: state.last_commit(key) } })
+  @write_within_limits(
+    state,
+    key,
+    if is_same { none } else { Change { item, replaces: state.last_commit(key) } },
+  )
 }
 
-fn Draft.put(edit self, state: State, key: Key, take change: Change?) {
+fn Draft.write_within_limits(edit self, state: State, key: Key, take change: Change?) {
   proved require change is not some(new) or state.can_hold(@id, key, new)
   claim if succeeds {
     @follows(old self, state) and identical(@changes.get(key), some(old change))
@@ -104,27 +125,41 @@ fn Draft.put(edit self, state: State, key: Key, take change: Change?) {
   claim every other: Key { other == key or @keeps(old self, other) }
 
   @count_work(1, 0)
-  @record(state, key, change)
+  @write_unchecked(state, key, change)
   @check_quotas()
 }
 
-// The caller has to count the work and check the quotas.
-fn Draft.record(edit self, state: State, key: Key, take change: Change?) {
+// This is for an item that was worked out from the scenario's own, so it settles nothing.
+fn Draft.write_unchecked_keeping_conflict(edit self, state: State, key: Key, take item: Item?) {
+  proved require item is not some(new) or new.key() == key
+  claim @follows(old self, state)
+  claim @item_at(state, key) == old item and @keeps_conflict(old self, state, key)
+  claim every other: Key { other == key or @keeps(old self, other) }
+
+  replaces = @read_change(state, key, earlier => earlier.replaces) else state.last_commit(key)
+  is_same = state.is_published(key, item)
+  @write_unchecked(state, key, if is_same { none } else { Change { item, replaces } })
+}
+
+// Every write ends here, which keeps `held` up to date.
+fn Draft.write_unchecked(edit self, state: State, key: Key, take change: Change?) {
   proved require if @is_sound(state) and change is some(new) { state.can_hold(@id, key, new) }
   claim @follows(old self, state) and identical(@changes.get(key), some(old change))
   claim every other: Key { other == key or @keeps(old self, other) }
 
   if change is some(new) {
-    @usage.changes += 1
-    @usage.calls += new.item?.call_count() else 0
+    @held.changes += 1
+    @held.calls += new.call_count()
   }
 
-  replaced = @changes.put(key, change) else state.changes.get(@id.change_key(key))
-  if replaced is some(earlier) {
-    @usage.changes -= 1
-    @usage.calls -= earlier.item?.call_count() else 0
+  replaced = @changes.put(key, change)
+  if @read_entry_or_saved(state, key, replaced, earlier => earlier.call_count()) is some(calls) {
+    @held.changes -= 1
+    @held.calls -= calls
   }
 }
+
+// ## Saving
 
 fn State.save(edit self, draft: Draft) {
   proved require draft.is_sound(self)

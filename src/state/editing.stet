@@ -37,17 +37,17 @@ pub fn State.apply_all(edit self, id: ScenarioId, edit_list: [Edit]) {
   }
 
   scenario = @scenario(id)
-  before = Usage {
+  before = Holdings {
     changes: @changes.count_under(id.planner),
     calls: @scenarios.all().under(id.planner).values().sum(each => each.calls),
   }
 
-  var draft = Draft { id, usage: before }, watching = WatchDraft { id }
+  var draft = Draft { id, held: before }, watching = WatchDraft { id }
   spec empty = draft
   for index, next in edit_list {
     // This is what `save` needs.
     invariant draft.id == id and draft.is_sound(self)
-    invariant draft.usage.calls == before.calls + draft.calls_added(self)
+    invariant draft.held.calls == before.calls + draft.calls_added(self)
     invariant every key: Key {
       match last_edit(edit_list, index, key) {
         some(last) => draft.is_left_by(self, key, last)
@@ -94,7 +94,7 @@ pub fn State.apply_all(edit self, id: ScenarioId, edit_list: [Edit]) {
     }
   }
 
-  @scenarios.put(id.key(), Scenario { calls: scenario.calls + draft.usage.calls - before.calls })
+  @scenarios.put(id.key(), Scenario { calls: scenario.calls + draft.held.calls - before.calls })
 }
 
 // Returns the keys of the items that it has written.
@@ -123,7 +123,7 @@ fn Draft.apply(edit self, state: State, next: Edit) -> List<Key> {
   match next {
     :put(item) => {
       @check_places(state, item)
-      @set(state, item.key(), item)
+      @write_within_limits_and_settle(state, item.key(), item)
       [item.key()]
     }
     :put_service(service) => {
@@ -140,7 +140,7 @@ fn Draft.apply(edit self, state: State, next: Edit) -> List<Key> {
 
         item = Item.trip(service.trip(number))
         keys.push(item.key())
-        @set(state, item.key(), item)
+        @write_within_limits_and_settle(state, item.key(), item)
       }
 
       keys
@@ -160,7 +160,7 @@ fn Draft.apply(edit self, state: State, next: Edit) -> List<Key> {
           if keys[..done].has(it) { @is_left_by(state, it, next) } else { @keeps(old self, it) }
         }
 
-        @set(state, key, none)
+        @write_within_limits_and_settle(state, key, none)
       }
 
       keys
@@ -176,7 +176,7 @@ fn Draft.apply(edit self, state: State, next: Edit) -> List<Key> {
           if keys[..done].has(it) { @change_at(state, it) is none } else { @keeps(old self, it) }
         }
 
-        @put(state, key, none)
+        @write_within_limits(state, key, none)
       }
 
       keys

@@ -43,7 +43,11 @@ fn Draft.rewrite_line(edit self, state: State, line_edit: LineEdit) -> List<Key>
     }
 
     key = network.trip_key(line, name)
-    @rewrite(state, key, if trip.take() is some(it) { :trip(it) } else { none })
+    @write_unchecked_keeping_conflict(
+      state,
+      key,
+      if trip.take() is some(it) { :trip(it) } else { none },
+    )
     keys.push(key)
   }
 
@@ -123,21 +127,4 @@ fn trips_in(take items: Map<Text, Item?>) -> List<Trip> {
   }
 
   trips
-}
-
-// This builds on the scenario's own item, so unlike `set`, it doesn't settle a conflict.
-fn Draft.rewrite(edit self, state: State, key: Key, take item: Item?) {
-  proved require item is not some(new) or new.key() == key
-  claim @follows(old self, state)
-  claim @item_at(state, key) == old item and @keeps_conflict(old self, state, key)
-  claim every other: Key { other == key or @keeps(old self, other) }
-
-  replaces = match @changes.get(key) {
-    some(some(earlier)) => earlier.replaces
-    some(none) => state.last_commit(key)
-    none =>
-      state.changes.read(@id.change_key(key), saved => saved.replaces) else state.last_commit(key)
-  }
-
-  @record(state, key, if state.is_published(key, item) { none } else { Change { item, replaces } })
 }

@@ -13,10 +13,12 @@ const max_calls_written = 8_000_000
 
 // What all of a planner's scenarios hold. It's kept up to date during a list of edits, since
 // counting the rows again for each one is slow.
-data Usage { changes: Size, calls: Size }
+data Holdings { changes: Size, calls: Size }
+
+fn Change.call_count(self) -> Size { @item?.call_count() else 0 }
 
 fn Draft.check_quotas(self) {
-  if @usage.changes > max_changes or @usage.calls > max_calls {
+  if @held.changes > max_changes or @held.calls > max_calls {
     fail Rejection(:full, "your scenarios may hold {max_changes} changes and {max_calls} calls")
   }
 }
