@@ -151,52 +151,55 @@ pub fn State.commit(edit self, id: ScenarioId, seen_version: Int) {
 
   committed_lines = @changed_lines(id)
   @drop(id)
-  @record_removals(removed)
-  @record_line_commits(committed_lines)
+  record_commit(edit @removals, removed, @version, @changes, key => item_key(key))
+
+  // This overtakes every watch on these lines without writing any, since there may be millions.
+  record_commit(edit @line_commits, committed_lines, @version, @watches, key => key.2)
 }
 
-// A removal only matters to the scenarios that have changed its item, so the others needn't be
-// kept. Waiting until they're the majority spreads the cost of reading every change over many
-// removals.
-fn State.record_removals(edit self, removed: [Key]) {
-  claim identical(self, State { ..old self, removals: @removals })
-  claim every key: Key {
-    @removals.row(key) is not some(version)
-      or version == @version
-      or version == (old @removals).row(key)
+// Records `version` as the last commit of each of these keys.
+//
+// A record only matters while a row of `dependents` refers to it, as a change does to its item and
+// a watch to its line, so the others needn't be kept. Waiting until they're the majority spreads
+// the cost of reading every dependent over many records.
+fn record_commit<K: store.SavedKey, D: store.SavedKey, V: Copy + Owned>(
+  edit records: store.Table<K, Size>,
+  keys: [K],
+  version: Size,
+  dependents: store.Table<D, V>,
+  refers_to: pure fn(D) -> K,
+) {
+  claim every key: K {
+    records.row(key) is not some(found) or found == version or found == (old records).row(key)
   }
 
-  claim every key: ChangeKey {
-    if @changes.row(key) is not none {
-      @removals.row(item_key(key))
-        == if removed.has(item_key(key)) {
-          some(@version)
-        } else {
-          (old @removals).row(item_key(key))
-        }
+  claim every dependent: D {
+    key = refers_to(dependent)
+    if dependents.row(dependent) is not none {
+      records.row(key) == if keys.has(key) { some(version) } else { (old records).row(key) }
     }
   }
 
-  if @removals.size() + removed.size <= 2 * @changes.size() {
-    for key in removed { @removals.put(key, @version) }
+  if records.size() + keys.size <= 2 * dependents.size() {
+    for key in keys { records.put(key, version) }
     return
   }
 
-  var changed = Set<Key>()
-  for row in @changes.all() {
-    invariant every key: ChangeKey {
-      @changes.row(key) is none or _rest.rows_left().has(key) or changed.has(item_key(key))
+  var needed = Set<K>()
+  for row in dependents.all() {
+    invariant every it: D {
+      dependents.row(it) is none or _rest.rows_left().has(it) or needed.has(refers_to(it))
     }
 
-    changed.add(item_key(row.key()))
+    needed.add(refers_to(row.key()))
   }
 
-  for key in @removals.all().keys() {
-    if not changed.has(key) { @removals.remove(key) }
+  for key in records.all().keys() {
+    if not needed.has(key) { records.remove(key) }
   }
 
   // These go in last, since the store is slow to remove many rows that the same change has put.
-  for key in removed {
-    if changed.has(key) { @removals.put(key, @version) }
+  for key in keys {
+    if needed.has(key) { records.put(key, version) }
   }
 }

@@ -47,67 +47,16 @@ fn State.differs_on(self, id: ScenarioId, line: Text) -> Bool {
   false
 }
 
-fn State.changed_lines(self, id: ScenarioId) -> Set<Text> {
+fn State.changed_lines(self, id: ScenarioId) -> List<Text> {
   claim every line: Text { result.has(line) == @changes_line(id, line) }
 
-  var changed = Set<Text>()
-  for key in @changed_keys(id, :of_kind("TRIP")) { changed.add(key.1) }
+  var changed = List<Text>()
+  for key in @changed_keys(id, :of_kind("TRIP")) {
+    // A line's trips are next to each other.
+    if changed.last() != key.1 { changed.push(key.1) }
+  }
+
   changed
-}
-
-// Overtakes every watch on these lines. It writes one row for each line and none for a watch, since
-// there may be millions of those. Lines that nobody watches are forgotten, as in `record_removals`.
-fn State.record_line_commits(edit self, committed: Set<Text>) {
-  claim identical(self, State { ..old self, line_commits: @line_commits })
-  claim every line: Text {
-    @line_commits.row(line) is not some(version)
-      or version == @version
-      or version == (old @line_commits).row(line)
-  }
-
-  claim every key: WatchKey {
-    if @watches.row(key) is not none {
-      @line_commits.row(key.2)
-        == if committed.has(key.2) { some(@version) } else { (old @line_commits).row(key.2) }
-    }
-  }
-
-  if @line_commits.size() + committed.size <= 2 * @watches.size() {
-    for line in committed {
-      invariant every it: Text {
-        is_done = committed.has(it) and not _rest.has(it)
-        @line_commits.row(it) == if is_done { some(@version) } else { (old @line_commits).row(it) }
-      }
-
-      @line_commits.put(line, @version)
-    }
-
-    return
-  }
-
-  var watched = Set<Text>()
-  for row in @watches.all() {
-    invariant every key: WatchKey {
-      @watches.row(key) is none or _rest.rows_left().has(key) or watched.has(key.2)
-    }
-
-    watched.add(row.key().2)
-  }
-
-  for line in @line_commits.all().keys() {
-    invariant every it in watched { @line_commits.row(it) == (old @line_commits).row(it) }
-
-    if not watched.has(line) { @line_commits.remove(line) }
-  }
-
-  for line in committed {
-    invariant every it in watched {
-      is_done = committed.has(it) and not _rest.has(it)
-      @line_commits.row(it) == if is_done { some(@version) } else { (old @line_commits).row(it) }
-    }
-
-    if watched.has(line) { @line_commits.put(line, @version) }
-  }
 }
 
 // ## During a list of edits
