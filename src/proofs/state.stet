@@ -344,6 +344,14 @@ spec fn WatchDraft.has_lists_for(self, state: State, draft: Draft) -> Bool {
   }
 }
 
+// Whether a line's list, if it has one, has gained just those of these keys that are on the line.
+spec fn WatchDraft.has_extended(self, before: WatchDraft, line: Text, keys: [Key]) -> Bool {
+  list = @maybe_changed.get(line) else return true
+  before.maybe_changed.get(line) is some(was) and every key: Key {
+    list.has(key) == (was.has(key) or (is_on(line, key) and keys.has(key)))
+  }
+}
+
 spec fn Draft.is_listed(self, state: State, line: Text, keys: [Key]) -> Bool {
   (every key in keys { is_on(line, key) }) and every key: Key {
     if is_on(line, key) and @change_at(state, key) is not none { keys.has(key) }

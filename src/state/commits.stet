@@ -149,7 +149,7 @@ pub fn State.commit(edit self, id: ScenarioId, seen_version: Int) {
     }
   }
 
-  committed_lines = @changed_lines(id)
+  committed_lines = lines_of(@changed_keys(id, :of_kind("TRIP")))
   @drop(id)
   record_commit(edit @removals, removed, @version, @changes, key => item_key(key))
 

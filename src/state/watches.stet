@@ -47,18 +47,6 @@ fn State.differs_on(self, id: ScenarioId, line: Text) -> Bool {
   false
 }
 
-fn State.changed_lines(self, id: ScenarioId) -> List<Text> {
-  claim every line: Text { result.has(line) == @changes_line(id, line) }
-
-  var changed = List<Text>()
-  for key in @changed_keys(id, :of_kind("TRIP")) {
-    // A line's trips are next to each other.
-    if changed.last() != key.1 { changed.push(key.1) }
-  }
-
-  changed
-}
-
 // ## During a list of edits
 
 // What the edits have done to their scenario's watches so far.
@@ -109,53 +97,87 @@ fn WatchDraft.follow(
     )
   }
 
-  var edited = Set<Text>()
+  edited = lines_of(keys)
+  @extend_lists(keys)
+  @end_watches(state, draft, edited)
+  match made {
+    :line(line_edit) => @begin_watches(state, draft, [line_edit.line])
+    :put_service(service) => @begin_watches(state, draft, [service.first.line])
+    :put(_) | :revert(_) | :remove(:one(_, _, _)) => {}
+    :remove(_) => @begin_watches(state, draft, edited)
+  }
+}
+
+// Returns the lines of the trips among these keys.
+fn lines_of(keys: [Key]) -> List<Text> {
+  claim every line: Text {
+    result.has(line) == any key in keys { is_on(line, key) }
+  }
+
+  var found = Set<Text>()
   for done, key in keys {
-    invariant every it in keys[..done] { it.0 != "TRIP" or edited.has(it.1) }
-    invariant every line in edited {
+    invariant every it in keys[..done] { it.0 != "TRIP" or found.has(it.1) }
+    invariant every line in found {
       any it in keys { is_on(line, it) }
     }
 
-    invariant every line: Text {
-      if @maybe_changed.get(line) is some(list) {
-        before.is_listed(state, line, list)
-          and every it in keys[..done] { not is_on(line, it) or list.has(it) }
-      }
-    }
-
-    if key.0 != "TRIP" { continue }
-
-    edited.add(key.1)
-    if edit @maybe_changed.get(key.1) is some(list) { list.push(key) }
+    if key.0 == "TRIP" { found.add(key.1) }
   }
 
-  for line in edited {
+  found.into_list()
+}
+
+// Adds the trips that an edit has written to their lines' lists.
+fn WatchDraft.extend_lists(edit self, keys: [Key]) {
+  claim @id == old @id and identical(@watches, old @watches)
+  claim every line: Text { @has_extended(old self, line, keys) }
+
+  for done, key in keys {
+    invariant every line: Text { @has_extended(old self, line, keys[..done]) }
+
+    if key.0 != "TRIP" { continue }
+    if edit @maybe_changed.get(key.1) is some(list) { list.push(key) }
+  }
+}
+
+// Ends the watch on each of these lines that has no changes left.
+fn WatchDraft.end_watches(edit self, state: State, draft: Draft, edited: [Text]) {
+  proved require @has_lists_for(state, draft)
+  claim @id == old @id and @has_lists_for(state, draft)
+  claim every line: Text {
+    ends = edited.has(line) and not draft.changes_line(state, line)
+    @watch_at(state, line) == if ends { none } else { (old self).watch_at(state, line) }
+  }
+
+  for done, line in edited {
     invariant @id == old @id and @has_lists_for(state, draft)
     invariant every it: Text {
-      has_ended = edited.has(it) and not _rest.has(it) and not draft.changes_line(state, it)
-      @watch_at(state, it) == if has_ended { none } else { (old self).watch_at(state, it) }
+      ends = edited[..done].has(it) and not draft.changes_line(state, it)
+      @watch_at(state, it) == if ends { none } else { (old self).watch_at(state, it) }
     }
 
     if @is_watching(state, line) and not @has_changes_on(state, draft, line) {
       @watches[line] = none
     }
   }
+}
 
-  covered: Set<Text> = match made {
-    :line(line_edit) => Set<Text>.of([line_edit.line])
-    :put_service(service) => Set<Text>.of([service.first.line])
-    :put(_) | :revert(_) | :remove(:one(_, _, _)) => return
-    :remove(_) => edited
+// Begins a watch on each of these lines that has changes, and isn't watched already.
+fn WatchDraft.begin_watches(edit self, state: State, draft: Draft, covered: [Text]) {
+  proved require @has_lists_for(state, draft)
+  claim @id == old @id and @has_lists_for(state, draft)
+  claim every line: Text {
+    was = (old self).watch_at(state, line)
+    begins = was is none and covered.has(line) and draft.changes_line(state, line)
+    @watch_at(state, line) == if begins { some(Watch.since(state.version)) } else { was }
   }
 
-  spec ended = self
-  for line in covered {
+  for done, line in covered {
     invariant @id == old @id and @has_lists_for(state, draft)
     invariant every it: Text {
-      was = ended.watch_at(state, it)
-      begins = covered.has(it) and not _rest.has(it) and draft.changes_line(state, it)
-      @watch_at(state, it)
-        == if begins and was is none { some(Watch.since(state.version)) } else { was }
+      was = (old self).watch_at(state, it)
+      begins = was is none and covered[..done].has(it) and draft.changes_line(state, it)
+      @watch_at(state, it) == if begins { some(Watch.since(state.version)) } else { was }
     }
 
     if not @is_watching(state, line) and @has_changes_on(state, draft, line) {
