@@ -116,8 +116,7 @@ spec fn is_score(timetable: Timetable, study: Study, number: Int, score: Score) 
     and timetable.places[number].name == score.name
     and timetable.places[number].kind is :neighborhood(residents, _)
     and score.residents == residents
-    and score.jobs
-      == access.exact_total(timetable, study, number, (study.last - study.first) / study.step + 1)
+    and score.jobs == access.exact_total(timetable, study, number, study.exact_departure_count())
 }
 
 data Score { name: Name, residents: Count, jobs: Size }
@@ -160,8 +159,7 @@ fn Pace.record(edit self, searches: Size, took: Duration) {
 
 fn total_in_batches(timetable: Timetable, study: Study, origin: Size, share: Share) -> Int {
   claim if succeeds {
-    result
-      == access.exact_total(timetable, study, origin, (study.last - study.first) / study.step + 1)
+    result == access.exact_total(timetable, study, origin, study.exact_departure_count())
   }
 
   count = study.departure_count()

@@ -12,7 +12,11 @@ pub data Leg { from: Size, to: Size, starts: Time, ends: Time, means: Means }
 
 pub data Journey { origin: Size, start: Time, legs: List<Leg> }
 
-// ## The rules of travel
+// ## Which legs can be taken on a timetable
+// src/travel.stet has the rules of travel as a planner sees them, with named places and a step for
+// each wait and transfer. These restate them for the search, whose places are a timetable's numbers
+// and whose legs are just the walks and rides. `reaches_the_same` proves that the two agree.
+//
 // The search is proved against these, and never runs them.
 
 // Any number of legs. A List has a limit, which would leave journeys out of "every" and "any".

@@ -31,6 +31,7 @@ pub spec fn time_on_foot(steps: [Step]) -> Int {
 }
 
 // ## The rules of travel
+// These are README.md's rules. src/journey.stet restates them for the search.
 
 // After a ride, someone may only board again where they've made a transfer.
 pub spec data Traveler { place: Name, time: Int, rides: Int, walked: Int, may_board: Bool }

@@ -77,7 +77,7 @@ proof fn no_row_loses(compared: Comparison) {
 
   claim every row in compared.cursor.rows { row.before <= row.after }
 
-  count = (compared.study.last - compared.study.first) / compared.study.step + 1
+  count = compared.study.exact_departure_count()
   prove every origin in 0..networks.baseline.places.size {
     access.exact_total(networks.baseline, compared.study, origin, count)
       <= access.exact_total(networks.scenario, compared.study, origin, count)

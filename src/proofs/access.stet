@@ -1,0 +1,251 @@
+// What access means, and what follows from that. Nothing here is built into the program.
+part of access
+
+// ## What a study asks for
+
+pub spec fn Study.exact_departure_count(self) -> Int { (@last - @first) / @step + 1 }
+
+pub spec fn Study.has_timetable(self, items: [Item], timetable: Timetable) -> Bool {
+  timetable.is_of(items, @first, @last + @budget)
+}
+
+pub spec fn Study.errand(self, from: Name, to: Name, start: Int) -> Errand {
+  Errand { from, to, start, deadline: start + @budget, max_rides: @rides, max_walking: @walking }
+}
+
+// ## What access means
+// These say it in terms of the rules of travel, with no search.
+
+pub spec fn jobs_of(timetable: Timetable, place: Int) -> Int {
+  if 0 <= place < timetable.places.size and timetable.places[place].kind is :neighborhood(_, jobs) {
+    jobs
+  } else {
+    0
+  }
+}
+
+pub spec fn counted_jobs(
+  timetable: Timetable,
+  origin: Int,
+  start: Int,
+  deadline: Int,
+  rides: Int,
+  walking: Int,
+  place: Int,
+) -> Int {
+  if can_reach(timetable, origin, start, deadline, rides, walking, place) {
+    jobs_of(timetable, place)
+  } else {
+    0
+  }
+}
+
+pub spec fn jobs_within(
+  timetable: Timetable,
+  origin: Int,
+  start: Int,
+  deadline: Int,
+  rides: Int,
+  walking: Int,
+) -> Int {
+  range_list(0, timetable.places.size)
+    .sum(place => counted_jobs(timetable, origin, start, deadline, rides, walking, place))
+}
+
+// Returns the total over a study's first `count` departure times.
+pub spec fn exact_total(timetable: Timetable, study: Study, origin: Int, count: Int) -> Int {
+  if count <= 0 { return 0 }
+  start = study.first + (count - 1) * study.step
+  exact_total(timetable, study, origin, count - 1)
+    + jobs_within(timetable, origin, start, start + study.budget, study.rides, study.walking)
+}
+
+// The same in terms of a network's items, with no timetable either. Each neighborhood is one term
+// of the sum, and counts if there are steps that lead to it.
+pub spec fn access_of(items: [Item], study: Study, from: Name, count: Int) -> Int {
+  if count <= 0 { return 0 }
+  start = study.first + (count - 1) * study.step
+  access_of(items, study, from, count - 1)
+    + places_in(items).sum(place => jobs_counted(items, study, from, start, place))
+}
+
+pub spec fn jobs_counted(items: [Item], study: Study, from: Name, start: Int, to: Place) -> Int {
+  if to.kind is :neighborhood(_, jobs) and can_be_done(items, study.errand(from, to.name, start)) {
+    jobs
+  } else {
+    0
+  }
+}
+
+// ## The timetable's access is the network's
+
+// **Jobs count once,** in the network that the planner wrote.
+pub proof fn total_is_the_networks(
+  timetable: Timetable,
+  items: [Item],
+  study: Study,
+  origin: Size,
+  count: Int,
+) {
+  require study.has_timetable(items, timetable) and origin < timetable.places.size
+  require count <= study.exact_departure_count()
+  decreases count
+
+  claim exact_total(timetable, study, origin, count)
+    == access_of(items, study, timetable.places[origin].name, count)
+
+  if count <= 0 { return }
+  total_is_the_networks(timetable, items, study, origin, count - 1)
+  jobs_are_the_networks(timetable, items, study, origin, study.first + (count - 1) * study.step)
+}
+
+proof fn jobs_are_the_networks(
+  timetable: Timetable,
+  items: [Item],
+  study: Study,
+  origin: Size,
+  start: Time,
+) {
+  require study.has_timetable(items, timetable) and origin < timetable.places.size
+  require study.first <= start <= study.last
+
+  spec from = timetable.places[origin].name
+  claim jobs_within(timetable, origin, start, start + study.budget, study.rides, study.walking)
+    == timetable.places.sum(place => jobs_counted(items, study, from, start, place))
+
+  prove every place in 0..timetable.places.size {
+    counted_jobs(timetable, origin, start, start + study.budget, study.rides, study.walking, place)
+      == jobs_counted(items, study, from, start, timetable.places[place])
+  } by {
+    journey.reaches_the_same(
+      timetable,
+      items,
+      study.first,
+      study.last + study.budget,
+      origin,
+      start,
+      start + study.budget,
+      study.rides,
+      study.walking,
+      place,
+    )
+  }
+}
+
+// ## A long limit on walking
+
+// **A limit on walking** that's at least the time allowed gives the same access as no limit.
+pub proof fn a_long_limit_is_no_limit(timetable: Timetable, study: Study, origin: Size) {
+  require study.walking >= study.budget
+
+  spec unlimited = Study { ..study, walking: no_walking_limit }
+  claim if total(timetable, study, origin) returns jobs {
+    if total(timetable, unlimited, origin) returns all_jobs { jobs == all_jobs }
+  }
+
+  totals_agree(timetable, study, origin, study.exact_departure_count())
+}
+
+proof fn totals_agree(timetable: Timetable, study: Study, origin: Int, count: Int) {
+  require study.walking >= study.budget
+  decreases count
+
+  claim exact_total(timetable, study, origin, count)
+    == exact_total(timetable, Study { ..study, walking: no_walking_limit }, origin, count)
+
+  if count <= 0 { return }
+  totals_agree(timetable, study, origin, count - 1)
+  start = study.first + (count - 1) * study.step
+  jobs_agree(
+    timetable,
+    origin,
+    start,
+    start + study.budget,
+    study.rides,
+    study.walking,
+    no_walking_limit,
+  )
+}
+
+// The two limits may be of any size, so `no_walking_limit` does leave no journey out.
+proof fn jobs_agree(
+  timetable: Timetable,
+  origin: Int,
+  start: Int,
+  deadline: Int,
+  rides: Int,
+  one_limit: Int,
+  other_limit: Int,
+) {
+  require one_limit >= deadline - start, other_limit >= deadline - start
+
+  claim jobs_within(timetable, origin, start, deadline, rides, one_limit)
+    == jobs_within(timetable, origin, start, deadline, rides, other_limit)
+
+  prove every route: Route {
+    legs = route.legs
+    if can_be_made(timetable, origin, start, legs) {
+      journey.walking_time(legs) <= journey.end_time(start, legs) - start
+    }
+  } by {
+    journey.walking_takes_time(timetable, origin, start, route.legs)
+  }
+}
+
+// ## Adding trips
+
+// **Adding trips.** Nobody's access is reduced, whatever the study.
+pub proof fn more_trips_never_hurt(
+  before: Timetable,
+  after: Timetable,
+  study: Study,
+  origin: Size,
+) {
+  require only_adds_runs(before, after), origin < before.places.size
+
+  claim if total(before, study, origin) returns jobs_before {
+    if total(after, study, origin) returns jobs_after { jobs_before <= jobs_after }
+  }
+
+  total_never_falls(before, after, study, origin, study.exact_departure_count())
+}
+
+pub proof fn total_never_falls(
+  before: Timetable,
+  after: Timetable,
+  study: Study,
+  origin: Int,
+  count: Int,
+) {
+  require only_adds_runs(before, after)
+  decreases count
+
+  claim exact_total(before, study, origin, count) <= exact_total(after, study, origin, count)
+
+  if count <= 0 { return }
+  total_never_falls(before, after, study, origin, count - 1)
+  start = study.first + (count - 1) * study.step
+  jobs_never_fall(before, after, origin, start, start + study.budget, study.rides, study.walking)
+}
+
+proof fn jobs_never_fall(
+  before: Timetable,
+  after: Timetable,
+  origin: Int,
+  start: Int,
+  deadline: Int,
+  rides: Int,
+  walking: Int,
+) {
+  require only_adds_runs(before, after)
+
+  claim jobs_within(before, origin, start, deadline, rides, walking)
+    <= jobs_within(after, origin, start, deadline, rides, walking)
+
+  prove every route: Route {
+    legs = route.legs
+    if can_be_made(before, origin, start, legs) { can_be_made(after, origin, start, legs) }
+  } by {
+    journey.can_still_be_made(before, after, origin, start, route.legs)
+  }
+}
