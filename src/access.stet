@@ -1,7 +1,7 @@
 // Measures access, which is how many jobs a neighborhood's residents can reach.
 part proofs/access
 
-import ./journey { can_be_made, can_reach, only_adds_runs, Route }
+import ./journey { can_be_made, can_reach, only_adds_runs, Outing, Route }
 import ./network { Count, Item, Place, Seconds }
 import ./rejection { Rejection }
 import ./search { Query, Reach }
@@ -77,10 +77,7 @@ pub fn jobs_at(timetable: Timetable, place: Size) -> Count {
 
 // This goes through the places and not the arrivals, so a place that many routes reach counts once.
 fn jobs_reached(reach: Reach) -> Int {
-  spec query = reach.query
-  claim result == jobs_within(
-    reach.timetable, query.origin, query.start, query.deadline, query.max_rides, query.max_walking,
-  )
+  claim result == jobs_within(reach.timetable, reach.query.outing())
 
   // Nobody reaches more jobs than the region has.
   claim 0

@@ -77,15 +77,7 @@ spec fn connects(timetable: Timetable, study: Study, from: Name, to: Name, start
   any origin in 0..timetable.places.size {
     is_neighborhood(timetable, origin, from) and any place in 0..timetable.places.size {
       is_neighborhood(timetable, place, to)
-        and journey.can_reach(
-          timetable,
-          origin,
-          start,
-          start + study.budget,
-          study.rides,
-          study.walking,
-          place,
-        )
+        and journey.can_reach(timetable, study.outing(origin, start), place)
     }
   }
 }
@@ -297,15 +289,8 @@ pub fn between(
   destination = timetable.find(to) else fail Rejection(:missing, "there's no place {to}")
   prove every items: List<Item> {
     if study.has_timetable(items, timetable) {
-      journey.can_reach(
-        timetable,
-        origin,
-        start,
-        start + study.budget,
-        study.rides,
-        study.walking,
-        destination,
-      ) == can_be_done(items, study.errand(from, to, start))
+      journey.can_reach(timetable, study.outing(origin, start), destination)
+        == can_be_done(items, study.errand(from, to, start))
     }
   } by {
     journey.reaches_the_same(
@@ -313,11 +298,7 @@ pub fn between(
       items,
       study.first,
       study.last + study.budget,
-      origin,
-      start,
-      start + study.budget,
-      study.rides,
-      study.walking,
+      study.outing(origin, start),
       destination,
     )
   }

@@ -83,24 +83,19 @@ pub spec fn is_on_run(run: Run, leg: Leg) -> Bool {
   }
 }
 
-// Whether a journey gets to `place` by `deadline`, on `max_rides` vehicles at most, and with
-// `max_walking` seconds of walking at most.
-pub spec fn can_reach(
-  timetable: Timetable,
-  origin: Int,
-  start: Int,
-  deadline: Int,
-  max_rides: Int,
-  max_walking: Int,
-  place: Int,
-) -> Bool {
+// Where and when someone sets out, and the limits on their journey. It's what a `search.Query`
+// means, with numbers of any size.
+pub spec data Outing { origin: Int, start: Int, deadline: Int, max_rides: Int, max_walking: Int }
+
+// Whether a journey gets to `place` within the outing's limits.
+pub spec fn can_reach(timetable: Timetable, outing: Outing, place: Int) -> Bool {
   any route: Route {
     legs = route.legs
-    can_be_made(timetable, origin, start, legs)
-      and end_place(origin, legs) == place
-      and end_time(start, legs) <= deadline
-      and ride_count(legs) <= max_rides
-      and walking_time(legs) <= max_walking
+    can_be_made(timetable, outing.origin, outing.start, legs)
+      and end_place(outing.origin, legs) == place
+      and end_time(outing.start, legs) <= outing.deadline
+      and ride_count(legs) <= outing.max_rides
+      and walking_time(legs) <= outing.max_walking
   }
 }
 

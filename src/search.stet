@@ -12,7 +12,7 @@ part proofs/search
 
 import ./fronts { Fronts }
 import ./journey {
-  can_be_made, can_reach, can_take, end_place, end_time, Journey, Leg, Means, ready_time,
+  can_be_made, can_reach, can_take, end_place, end_time, Journey, Leg, Means, Outing, ready_time,
   ride_count, Route, seconds_on_foot, walking_time,
 }
 import ./network { Seconds }
@@ -21,6 +21,16 @@ import ./words { Time }
 
 pub data Query { origin: Size, start: Time, deadline: Time, max_rides: Size, max_walking: Seconds }
   where start <= deadline
+
+pub spec fn Query.outing(self) -> Outing {
+  Outing {
+    origin: @origin,
+    start: @start,
+    deadline: @deadline,
+    max_rides: @max_rides,
+    max_walking: @max_walking,
+  }
+}
 
 // Returns how much of the walking that's been done by `time` still matters. None does if there's
 // too little time left to go over the limit. So with no limit it's always 0, and the fronts stay
@@ -75,10 +85,7 @@ pub spec fn is_earliest(timetable: Timetable, query: Query, arrivals: [Size]) ->
 }
 
 pub fn Reach.has(self, place: Size) -> Bool {
-  claim result == can_reach(
-    @timetable, @query.origin, @query.start, @query.deadline, @query.max_rides, @query.max_walking,
-    place,
-  )
+  claim result == can_reach(@timetable, @query.outing(), place)
 
   is_reached = @arrivals[place] <= @query.deadline
   if is_reached {

@@ -9,6 +9,10 @@ pub spec fn Study.has_timetable(self, items: [Item], timetable: Timetable) -> Bo
   timetable.is_of(items, @first, @last + @budget)
 }
 
+pub spec fn Study.outing(self, origin: Int, start: Int) -> Outing {
+  Outing { origin, start, deadline: start + @budget, max_rides: @rides, max_walking: @walking }
+}
+
 pub spec fn Study.errand(self, from: Name, to: Name, start: Int) -> Errand {
   Errand { from, to, start, deadline: start + @budget, max_rides: @rides, max_walking: @walking }
 }
@@ -24,32 +28,12 @@ pub spec fn jobs_of(timetable: Timetable, place: Int) -> Int {
   }
 }
 
-pub spec fn counted_jobs(
-  timetable: Timetable,
-  origin: Int,
-  start: Int,
-  deadline: Int,
-  rides: Int,
-  walking: Int,
-  place: Int,
-) -> Int {
-  if can_reach(timetable, origin, start, deadline, rides, walking, place) {
-    jobs_of(timetable, place)
-  } else {
-    0
-  }
+pub spec fn counted_jobs(timetable: Timetable, outing: Outing, place: Int) -> Int {
+  if can_reach(timetable, outing, place) { jobs_of(timetable, place) } else { 0 }
 }
 
-pub spec fn jobs_within(
-  timetable: Timetable,
-  origin: Int,
-  start: Int,
-  deadline: Int,
-  rides: Int,
-  walking: Int,
-) -> Int {
-  range_list(0, timetable.places.size)
-    .sum(place => counted_jobs(timetable, origin, start, deadline, rides, walking, place))
+pub spec fn jobs_within(timetable: Timetable, outing: Outing) -> Int {
+  range_list(0, timetable.places.size).sum(place => counted_jobs(timetable, outing, place))
 }
 
 // Returns the total over a study's first `count` departure times.
@@ -57,7 +41,7 @@ pub spec fn exact_total(timetable: Timetable, study: Study, origin: Int, count: 
   if count <= 0 { return 0 }
   start = study.first + (count - 1) * study.step
   exact_total(timetable, study, origin, count - 1)
-    + jobs_within(timetable, origin, start, start + study.budget, study.rides, study.walking)
+    + jobs_within(timetable, study.outing(origin, start))
 }
 
 // The same in terms of a network's items, with no timetable either. Each neighborhood is one term
@@ -110,11 +94,11 @@ proof fn jobs_are_the_networks(
   require study.first <= start <= study.last
 
   spec from = timetable.places[origin].name
-  claim jobs_within(timetable, origin, start, start + study.budget, study.rides, study.walking)
+  claim jobs_within(timetable, study.outing(origin, start))
     == timetable.places.sum(place => jobs_counted(items, study, from, start, place))
 
   prove every place in 0..timetable.places.size {
-    counted_jobs(timetable, origin, start, start + study.budget, study.rides, study.walking, place)
+    counted_jobs(timetable, study.outing(origin, start), place)
       == jobs_counted(items, study, from, start, timetable.places[place])
   } by {
     journey.reaches_the_same(
@@ -122,11 +106,7 @@ proof fn jobs_are_the_networks(
       items,
       study.first,
       study.last + study.budget,
-      origin,
-      start,
-      start + study.budget,
-      study.rides,
-      study.walking,
+      study.outing(origin, start),
       place,
     )
   }
@@ -156,32 +136,17 @@ proof fn totals_agree(timetable: Timetable, study: Study, origin: Int, count: In
   if count <= 0 { return }
   totals_agree(timetable, study, origin, count - 1)
   start = study.first + (count - 1) * study.step
-  jobs_agree(
-    timetable,
-    origin,
-    start,
-    start + study.budget,
-    study.rides,
-    study.walking,
-    no_walking_limit,
-  )
+  jobs_agree(timetable, study.outing(origin, start), no_walking_limit)
 }
 
 // The two limits may be of any size, so `no_walking_limit` does leave no journey out.
-proof fn jobs_agree(
-  timetable: Timetable,
-  origin: Int,
-  start: Int,
-  deadline: Int,
-  rides: Int,
-  one_limit: Int,
-  other_limit: Int,
-) {
-  require one_limit >= deadline - start, other_limit >= deadline - start
+proof fn jobs_agree(timetable: Timetable, outing: Outing, other_limit: Int) {
+  require min(outing.max_walking, other_limit) >= outing.deadline - outing.start
 
-  claim jobs_within(timetable, origin, start, deadline, rides, one_limit)
-    == jobs_within(timetable, origin, start, deadline, rides, other_limit)
+  claim jobs_within(timetable, outing)
+    == jobs_within(timetable, Outing { ..outing, max_walking: other_limit })
 
+  Outing { origin, start, .. } = outing
   prove every route: Route {
     legs = route.legs
     if can_be_made(timetable, origin, start, legs) {
@@ -225,23 +190,15 @@ pub proof fn total_never_falls(
   if count <= 0 { return }
   total_never_falls(before, after, study, origin, count - 1)
   start = study.first + (count - 1) * study.step
-  jobs_never_fall(before, after, origin, start, start + study.budget, study.rides, study.walking)
+  jobs_never_fall(before, after, study.outing(origin, start))
 }
 
-proof fn jobs_never_fall(
-  before: Timetable,
-  after: Timetable,
-  origin: Int,
-  start: Int,
-  deadline: Int,
-  rides: Int,
-  walking: Int,
-) {
+proof fn jobs_never_fall(before: Timetable, after: Timetable, outing: Outing) {
   require only_adds_runs(before, after)
 
-  claim jobs_within(before, origin, start, deadline, rides, walking)
-    <= jobs_within(after, origin, start, deadline, rides, walking)
+  claim jobs_within(before, outing) <= jobs_within(after, outing)
 
+  Outing { origin, start, .. } = outing
   prove every route: Route {
     legs = route.legs
     if can_be_made(before, origin, start, legs) { can_be_made(after, origin, start, legs) }

@@ -311,32 +311,27 @@ pub proof fn reaches_the_same(
   items: [Item],
   first: Int,
   last: Int,
-  origin: Size,
-  start: Time,
-  deadline: Int,
-  max_rides: Int,
-  max_walking: Int,
+  outing: Outing,
   place: Size,
 ) {
-  require timetable.is_of(items, first, last) and first <= start and deadline <= last
-  require origin < timetable.places.size and place < timetable.places.size
+  require timetable.is_of(items, first, last) and first <= outing.start and outing.deadline <= last
+  require 0 <= outing.start <= words.last_time
+  require 0 <= outing.origin < timetable.places.size and place < timetable.places.size
 
   spec errand = Errand {
-    from: name_of(timetable, origin),
+    from: name_of(timetable, outing.origin),
     to: name_of(timetable, place),
-    start,
-    deadline,
-    max_rides,
-    max_walking,
+    start: outing.start,
+    deadline: outing.deadline,
+    max_rides: outing.max_rides,
+    max_walking: outing.max_walking,
   }
 
-  claim can_reach(timetable, origin, start, deadline, max_rides, max_walking, place)
-    == can_be_done(items, errand)
+  claim can_reach(timetable, outing, place) == can_be_done(items, errand)
 
+  Outing { origin, start, deadline, max_rides, max_walking } = outing
   prove every plan: Plan {
-    if does_errand(items, errand, plan.steps) {
-      can_reach(timetable, origin, start, deadline, max_rides, max_walking, place)
-    }
+    if does_errand(items, errand, plan.steps) { can_reach(timetable, outing, place) }
   } by {
     legs_keep_up(timetable, items, first, last, origin, start, plan.steps)
 

@@ -103,15 +103,7 @@ proof fn path_can_be_made(timetable: Timetable, query: Query, labels: [Label], i
 proof fn label_is_reachable(timetable: Timetable, query: Query, labels: List<Label>, id: Size) {
   require are_linked(timetable, query, labels), id < labels.size, labels[id].time <= query.deadline
 
-  claim can_reach(
-    timetable,
-    query.origin,
-    query.start,
-    query.deadline,
-    query.max_rides,
-    query.max_walking,
-    labels[id].place,
-  )
+  claim can_reach(timetable, query.outing(), labels[id].place)
 
   path_can_be_made(timetable, query, labels, id)
 
