@@ -92,18 +92,13 @@ fn jobs_reached(reach: Reach) -> Int {
   jobs
 }
 
-// Adds up the jobs that are reached at each departure time. Planners are shown the mean, but the
-// total is exact, so it's what is compared.
-pub fn total(timetable: Timetable, study: Study, origin: Size) -> Int {
-  // **Jobs count once.** At each departure time, a place's jobs count if any journey reaches it.
-  claim result == exact_total(timetable, study, origin, study.exact_departure_count())
-
-  subtotal(timetable, study, origin, 0, study.departure_count())
-}
-
-// The same for the departure times that are numbered from `first`, and before `end`.
+// Adds up the jobs that are reached at the departure times numbered from `first`, and before `end`.
+// A comparison adds these up over the whole study. Planners are shown the mean, but the total is
+// exact, so it's what is compared.
 pub fn subtotal(timetable: Timetable, study: Study, origin: Size, first: Size, end: Size) -> Int {
   require first <= end
+
+  // **Jobs count once.** At each departure time, a place's jobs count if any journey reaches it.
   claim result
     == exact_total(timetable, study, origin, end) - exact_total(timetable, study, origin, first)
 

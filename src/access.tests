@@ -5,7 +5,8 @@ fn study_of(text: Str) -> Study { parse_study(text.words().list()) }
 
 fn total_of(items: [Item], study: Study, name: Str) -> Int {
   timetable = study.timetable(items)
-  total(timetable, study, timetable.find(name) else panic("there's no {name}"))
+  origin = timetable.find(name) else panic("there's no {name}")
+  subtotal(timetable, study, origin, 0, study.departure_count())
 }
 
 fn random_study(edit rng: random.Rng) -> Study {

@@ -114,16 +114,24 @@ proof fn jobs_are_the_networks(
 
 // ## A long limit on walking
 
-// **A limit on walking** that's at least the time allowed gives the same access as no limit.
-pub proof fn a_long_limit_is_no_limit(timetable: Timetable, study: Study, origin: Size) {
-  require study.walking >= study.budget
+// **A limit on walking** that's at least the time allowed gives the same access as no limit, over
+// the whole study or any part of it.
+pub proof fn a_long_limit_is_no_limit(
+  timetable: Timetable,
+  study: Study,
+  origin: Size,
+  first: Size,
+  end: Size,
+) {
+  require study.walking >= study.budget, first <= end
 
   spec unlimited = Study { ..study, walking: no_walking_limit }
-  claim if total(timetable, study, origin) returns jobs {
-    if total(timetable, unlimited, origin) returns all_jobs { jobs == all_jobs }
+  claim if subtotal(timetable, study, origin, first, end) returns jobs {
+    if subtotal(timetable, unlimited, origin, first, end) returns all_jobs { jobs == all_jobs }
   }
 
-  totals_agree(timetable, study, origin, study.exact_departure_count())
+  totals_agree(timetable, study, origin, first)
+  totals_agree(timetable, study, origin, end)
 }
 
 proof fn totals_agree(timetable: Timetable, study: Study, origin: Int, count: Int) {
@@ -159,20 +167,22 @@ proof fn jobs_agree(timetable: Timetable, outing: Outing, other_limit: Int) {
 
 // ## Adding trips
 
-// **Adding trips.** Nobody's access is reduced, whatever the study.
+// **Adding trips.** Nobody's access is reduced, over any study or any part of one.
 pub proof fn more_trips_never_hurt(
   before: Timetable,
   after: Timetable,
   study: Study,
   origin: Size,
+  first: Size,
+  end: Size,
 ) {
-  require only_adds_runs(before, after), origin < before.places.size
+  require only_adds_runs(before, after), origin < before.places.size, first <= end
 
-  claim if total(before, study, origin) returns jobs_before {
-    if total(after, study, origin) returns jobs_after { jobs_before <= jobs_after }
+  claim if subtotal(before, study, origin, first, end) returns jobs_before {
+    if subtotal(after, study, origin, first, end) returns jobs_after { jobs_before <= jobs_after }
   }
 
-  total_never_falls(before, after, study, origin, study.exact_departure_count())
+  total_never_falls(before, after, study, origin, first, end)
 }
 
 pub proof fn total_never_falls(
@@ -180,17 +190,18 @@ pub proof fn total_never_falls(
   after: Timetable,
   study: Study,
   origin: Int,
-  count: Int,
+  first: Int,
+  end: Int,
 ) {
-  require only_adds_runs(before, after)
-  decreases count
+  require only_adds_runs(before, after), first <= end
+  decreases end - first
 
-  claim exact_total(before, study, origin, count) <= exact_total(after, study, origin, count)
+  claim exact_total(before, study, origin, end) - exact_total(before, study, origin, first)
+    <= exact_total(after, study, origin, end) - exact_total(after, study, origin, first)
 
-  if count <= 0 { return }
-  total_never_falls(before, after, study, origin, count - 1)
-  start = study.first + (count - 1) * study.step
-  jobs_never_fall(before, after, study.outing(origin, start))
+  if end == first { return }
+  total_never_falls(before, after, study, origin, first, end - 1)
+  jobs_never_fall(before, after, study.outing(origin, study.first + (end - 1) * study.step))
 }
 
 proof fn jobs_never_fall(before: Timetable, after: Timetable, outing: Outing) {

@@ -11,37 +11,41 @@ pub spec fn only_adds_trips(state: State, id: ScenarioId, next: Edit) -> Bool {
   }
 }
 
-// After such an EDIT, every place keeps its number, and has at least as much access as before.
+// After such an EDIT, every place keeps its number, and has at least as much access as before, over
+// any range of departure times.
 pub fn an_edit_that_adds_trips_hurts_nobody(
   edit state: State,
   id: ScenarioId,
   next: Edit,
   study: Study,
   origin: Size,
+  first: Size,
+  end: Size,
 ) -> Bool fails nothing {
-  proved require state.is_valid() and only_adds_trips(state, id, next)
+  proved require state.is_valid() and only_adds_trips(state, id, next) and first <= end
   claim result
 
-  first = copy state
+  unedited = copy state
   items_before = state.scenario_items(id, :everything) catch _ { return true }
   state.apply_all(id, [next]) catch _ { return true }
   items_after = state.scenario_items(id, :everything) catch _ { return true }
   before = study.timetable(items_before) catch _ { return true }
   after = study.timetable(items_after) catch _ { return true }
 
-  prove every key: Key { next.touches(key) or state.keeps_change(first, id, key) }
+  prove every key: Key { next.touches(key) or state.keeps_change(unedited, id, key) }
   prove every key: Key { key.0 == "TRIP" or not next.touches(key) }
   proof same_places(
     items_before,
     items_after,
-    (a, b) => first.lists_before(id, ("PLACE", a, ""), ("PLACE", b, "")),
+    (a, b) => unedited.lists_before(id, ("PLACE", a, ""), ("PLACE", b, "")),
   )
   proof more_items_add_runs(before, after, items_before, items_after, study)
   if origin >= before.places.size { return true }
 
-  proof access.more_trips_never_hurt(before, after, study, origin)
+  proof access.more_trips_never_hurt(before, after, study, origin, first, end)
   after.places == before.places
-    and access.total(before, study, origin) <= access.total(after, study, origin)
+    and access.subtotal(before, study, origin, first, end)
+      <= access.subtotal(after, study, origin, first, end)
 }
 
 // If all of a scenario's changes are new trips, no row of its comparison shows a loss.
@@ -82,7 +86,7 @@ proof fn no_row_loses(compared: Comparison) {
     access.exact_total(networks.baseline, compared.study, origin, count)
       <= access.exact_total(networks.scenario, compared.study, origin, count)
   } by {
-    access.total_never_falls(networks.baseline, networks.scenario, compared.study, origin, count)
+    access.total_never_falls(networks.baseline, networks.scenario, compared.study, origin, 0, count)
   }
 }
 
