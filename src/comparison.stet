@@ -1,20 +1,17 @@
-// Compares a scenario with the baseline, as they both were at one moment.
+// Compares a scenario with the baseline, as they both were at one moment, and pairs
+// their scores into the rows that a planner reads.
 part proofs/adding_trips
 
 import ./access { Study }
 import ./cursor { Cursor, Order, Row }
 import ./edits { Edit }
 import ./journey { only_adds_runs }
-import ./memory
-import ./network { Count, Item, Key, Place, Trip }
-import ./rejection { Rejection }
+import ./network { Item, Key, Place, Trip }
+import ./scores { are_scores, Score }
 import ./shares { Share }
 import ./state { ScenarioId, State }
 import ./timetable { is_run_of, is_under_way, places_in, Run, Timetable }
 import ./words { Name }
-
-const time_limit = 10m
-const batch_time = 50ms
 
 pub data Networks { version: Size, baseline: Timetable, scenario: Timetable }
 
@@ -41,9 +38,7 @@ pub fn Comparison.new(study: Study, take networks: Networks, share: Share) -> Co
 
   claim if succeeds { result.has_true_rows() and result.is_rewound(:gains) }
 
-  (before, after) = share.limit_time(time_limit, () => {
-    (scores(networks.baseline, study, share), scores(networks.scenario, study, share))
-  })
+  (before, after) = scores.of_both(networks.baseline, networks.scenario, study, share)
 
   Comparison { study, networks, cursor: Cursor(paired(before, after), :gains) }
 }
@@ -100,86 +95,6 @@ spec fn are_paired(before: [Score], after: [Score], rows: [Row]) -> Bool {
         and row.before == (was?.jobs else 0)
         and row.after == (now?.jobs else 0)
     }
-}
-
-spec fn are_scores(timetable: Timetable, study: Study, found: [Score]) -> Bool {
-  (every score in found {
-    any number in 0..timetable.places.size { is_score(timetable, study, number, score) }
-  })
-    and every place in timetable.places {
-      place.kind is :stop(_) or any score in found { score.name == place.name }
-    }
-}
-
-spec fn is_score(timetable: Timetable, study: Study, number: Int, score: Score) -> Bool {
-  0 <= number < timetable.places.size
-    and timetable.places[number].name == score.name
-    and timetable.places[number].kind is :neighborhood(residents, _)
-    and score.residents == residents
-    and score.jobs == access.exact_total(timetable, study, number, study.exact_departure_count())
-}
-
-data Score { name: Name, residents: Count, jobs: Size }
-
-fn scores(timetable: Timetable, study: Study, share: Share) -> List<Score> {
-  claim if succeeds { are_scores(timetable, study, result) }
-
-  var origins = List<(Size, Count)>()
-  for number, place in timetable.places {
-    invariant every (origin, count) in origins {
-      origin < number and timetable.places[origin].kind is :neighborhood(it, _) and it == count
-    }
-
-    invariant every i in 0..number {
-      timetable.places[i].kind is :stop(_) or any it in origins { it.0 == i }
-    }
-
-    if place.kind is :neighborhood(residents, _) { origins.push((number, residents)) }
-  }
-
-  with Batches = Pace {} {
-    share.map(origins, ((origin, residents)) => {
-      jobs = total_in_batches(timetable, study, origin, share)
-      Score { name: timetable.places[origin].name, residents, jobs }
-    })
-  }
-}
-
-// Each batch of searches is sized by the pace of the last. It's short enough that little is lost if
-// it has to give up its core, and long enough to be worth handing to a helper thread.
-shared port Batches = Pace { next_size, record }
-
-type Pace { batch_size: Size = 1 }
-
-fn Pace.next_size(self) -> Size { @batch_size }
-
-fn Pace.record(edit self, searches: Size, took: Duration) {
-  @batch_size = 1 + searches * batch_time.micros() / (1 + took.micros())
-}
-
-fn total_in_batches(timetable: Timetable, study: Study, origin: Size, share: Share) -> Int {
-  claim if succeeds {
-    result == access.exact_total(timetable, study, origin, study.exact_departure_count())
-  }
-
-  count = study.departure_count()
-  var total = 0, done: Size = 0
-  while done < count {
-    invariant done <= count and total == access.exact_total(timetable, study, origin, done)
-
-    (first, end) = (done, min(done + Batches.next_size(), count))
-    began = Clock.monotonic()
-    jobs = share.on_a_core(() => {
-      memory.compute(searches: 1, () => access.subtotal(timetable, study, origin, first, end))
-    })
-
-    total += jobs
-      else fail Rejection(:busy, "the comparison couldn't be finished within {time_limit}")
-    done = end
-    Batches.record(end - first, Clock.monotonic() - began)
-  }
-
-  total
 }
 
 pub fn Comparison.summary(self) -> Text {

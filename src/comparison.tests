@@ -1,6 +1,7 @@
 import random
 import tasks
 import ./model
+import ./rejection { Rejection }
 
 const instant = Study { first: 0, last: 0, step: 1, budget: 0, rides: 0 }
 
