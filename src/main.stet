@@ -10,7 +10,7 @@ import tasks
 import server/config
 import server/listener
 import server/saved_state
-import ./quota { Ledger, Quotas }
+import ./cursor_ledger { Ledger, CursorLedger }
 import ./state { database }
 import ./talk
 
@@ -27,7 +27,7 @@ fn main() {
   system.private_file_modes()  // so that this machine's other users can't read the scenarios
   Options { listen: address } = cli.read<Options>("transit")
   tokens = config.tokens_from_env("TOKENS")
-  with saved_state.Store = database.open(store_options), Quotas = Ledger() {
+  with saved_state.Store = database.open(store_options), CursorLedger = Ledger() {
     database.upkeep().run(() => serve(address, tokens))
   }
 }

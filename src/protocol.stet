@@ -10,7 +10,7 @@ const max_load_lines = 50_000
 const max_load_bytes = 16 << 20
 
 // A LOAD's edits, and the line after LOAD that each was on.
-pub data Batch { edits: List<Edit> = [], line_numbers: List<Size> = [] }
+pub data ParsedLoad { edits: List<Edit> = [], line_numbers: List<Size> = [] }
 
 pub type Source = baseline | scenario(Name)
 
@@ -21,7 +21,7 @@ pub type Request =
   | drop(scenario: Name)
   | scenarios
   | edit_one(scenario: Name, Edit)
-  | load(scenario: Name, Batch)
+  | load(scenario: Name, ParsedLoad)
   | changes(scenario: Name)
   | conflicts(scenario: Name)
   | commit(scenario: Name, seen_version: Int)
@@ -117,14 +117,14 @@ fn read_body<E>(next_line: fn() -> Text fails E) -> List<Text> {
 fn parse_load(first_line: [Str], body: [Text]) -> Request {
   [_, word] = first_line else fail Rejection(:bad, "write LOAD scenario, then edits, then END")
   name = scenario(word)
-  var batch = Batch {}
+  var parsed = ParsedLoad {}
   for index, text in body {
     line = text.words().list()
     if line.is_empty() or line[0].starts_with("#") { continue }
 
-    batch.edits.push(edits.parse(line) catch rejection { fail rejection.at_line(index + 1) })
-    batch.line_numbers.push(index + 1)
+    parsed.edits.push(edits.parse(line) catch rejection { fail rejection.at_line(index + 1) })
+    parsed.line_numbers.push(index + 1)
   }
 
-  :load(name, batch)
+  :load(name, parsed)
 }

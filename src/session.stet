@@ -4,12 +4,12 @@ import server/rules
 import server/slots
 import ./access { Study }
 import ./comparison { Comparison, Networks }
+import ./cursor_ledger { Hold, CursorLedger }
 import ./edits { Edit }
 import ./examples
 import ./memory
 import ./network { Item, Key }
 import ./protocol { Request }
-import ./quota { Hold, Quotas }
 import ./rejection { Rejection }
 import ./shares { Share }
 import ./state { BadEdit, database, ScenarioId, State }
@@ -47,8 +47,8 @@ pub fn Session.run(edit self, request: Request, has_hung_up: fn() -> Bool) -> Re
       :rows(state.scenarios_of(@planner).map(id => "{id.name} changes={state.change_count(id)}"))
     }
     :edit_one(name, next) => @apply(name, [next]) catch BadEdit(bad) { fail bad.rejection }
-    :load(name, batch) => @apply(name, batch.edits) catch BadEdit(bad) {
-      fail bad.rejection.at_line(batch.line_numbers[bad.index])
+    :load(name, parsed) => @apply(name, parsed.edits) catch BadEdit(bad) {
+      fail bad.rejection.at_line(parsed.line_numbers[bad.index])
     }
     :changes(name) => {
       id = @scenario_id(name)
@@ -80,7 +80,7 @@ pub fn Session.run(edit self, request: Request, has_hung_up: fn() -> Bool) -> Re
       :rows(read(state => listing(state.scenario_items(id, selection))))
     }
     :compare(name, study) => @compare(@scenario_id(name), study, has_hung_up)
-    :cancel => :ok("canceled={Quotas.cancel(@planner)}")
+    :cancel => :ok("canceled={CursorLedger.cancel(@planner)}")
     :next(id, count) => :rows(@cursor(id).next_page(count))
     :rewind(id, order) => {
       @cursor(id).rewind(order)

@@ -1,5 +1,5 @@
 import tasks
-import ./quota { Ledger }
+import ./cursor_ledger { Ledger }
 
 // Waits for a turn, and then takes this long over an empty comparison.
 fn compare_slowly(planner: Str, duration: Duration) -> Text {
@@ -23,7 +23,7 @@ test "a comparison waits 10 minutes for its planner's turn, or for one of the se
 }
 
 test "a cancel ends the wait for either kind of turn, and frees the turns that were held"
-    with Quotas = Ledger() {
+    with CursorLedger = Ledger() {
   planners: List<Text> = ["ann", "ann", "bob", "cy", "di", "ed", "ed", "flo"]
   began = Clock.monotonic()
   (endings, _) = tasks.all(
@@ -38,7 +38,7 @@ test "a cancel ends the wait for either kind of turn, and frees the turns that w
     }),
     () => for planner in ["ed", "ann"] {
       _ = tasks.sleep(1m)
-      expect Quotas.cancel(planner) == 2
+      expect CursorLedger.cancel(planner) == 2
     },
   )
 

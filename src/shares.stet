@@ -91,22 +91,23 @@ unique type Job { share: Size, id: Size } cleanup end_job(share, id)
 
 fn end_job(share: Size, id: Size) { Shares.finish(share, id, Clock.monotonic()) }
 
-type Usage {
+// What one running comparison has, and still wants.
+type Standing {
   items_left: Size = 0,
   jobs: List<Size> = [],  // in the order that they got their cores
   lead: Duration = 0s,    // how much longer it has had cores than the comparison that has had least
   time: Duration = 0s,    // what counts toward its limit
 }
 
-fn Usage.wants_a_core(self) -> Bool { @jobs.is_empty() or @jobs.size < @items_left }
+fn Standing.wants_a_core(self) -> Bool { @jobs.is_empty() or @jobs.size < @items_left }
 
 // A core goes to the comparison that has the fewest, and then to the one that has had least time.
-fn Usage.goes_before(self, other: Usage) -> Bool {
+fn Standing.goes_before(self, other: Standing) -> Bool {
   @wants_a_core() and (@jobs.size, @lead) < (other.jobs.size, other.lead)
 }
 
 pub type Machine {
-  shares: Map<Size, Usage> = Map(),
+  shares: Map<Size, Standing> = Map(),
   last_id: Size = 0,
   charged_at: MonotonicTime? = none,
 }
@@ -114,24 +115,27 @@ pub type Machine {
 fn Machine.join(edit self, now: MonotonicTime) -> Size {
   @charge(now)
   @last_id += 1
-  @shares[@last_id] = Usage {}
+  @shares[@last_id] = Standing {}
   @last_id
 }
 
 fn Machine.expect_items(edit self, share: Size, count: Size) {
-  if edit @shares.get(share) is some(usage) { usage.items_left = count }
+  if edit @shares.get(share) is some(standing) { standing.items_left = count }
 }
 
 fn Machine.end_item(edit self, share: Size) {
-  if edit @shares.get(share) is some(usage) and usage.items_left > 0 { usage.items_left -= 1 }
+  if edit @shares.get(share) is some(standing) and standing.items_left > 0 {
+    standing.items_left -= 1
+  }
+
   changed.wake_all()
 }
 
 fn Machine.is_full(self, core_count: Size) -> Bool {
   var free = core_count
-  for _, usage in @shares {
-    if usage.jobs.size >= free { return true }
-    free -= usage.jobs.size
+  for _, standing in @shares {
+    if standing.jobs.size >= free { return true }
+    free -= standing.jobs.size
   }
 
   false
@@ -144,22 +148,22 @@ fn Machine.try_start(edit self, share: Size, core_count: Size, now: MonotonicTim
   @charge(now)
   @last_id += 1
   id = @last_id
-  if edit @shares.get(share) is some(usage) { usage.jobs.push(id) }
+  if edit @shares.get(share) is some(standing) { standing.jobs.push(id) }
   changed.wake_all()
   Job { share, id }
 }
 
 // It's the latest job that gives way, so the least work is lost and the earliest always finishes.
 fn Machine.gives_way(self, share: Size, id: Size, core_count: Size) -> Bool {
-  usage = @shares.get(share) else return false
-  usage.jobs.last() == id
+  standing = @shares.get(share) else return false
+  standing.jobs.last() == id
     and @is_full(core_count)
-    and @shares.any((_, other) => other.wants_a_core() and other.jobs.size + 1 < usage.jobs.size)
+    and @shares.any((_, other) => other.wants_a_core() and other.jobs.size + 1 < standing.jobs.size)
 }
 
 fn Machine.finish(edit self, share: Size, id: Size, now: MonotonicTime) {
   @charge(now)
-  if edit @shares.get(share) is some(usage) { usage.jobs.retain(it => it != id) }
+  if edit @shares.get(share) is some(standing) { standing.jobs.retain(it => it != id) }
   changed.wake_all()
 }
 
@@ -175,7 +179,7 @@ fn Machine.time_used(edit self, share: Size, now: MonotonicTime) -> Duration? {
 }
 
 fn Machine.refund(edit self, share: Size, lost: Duration) {
-  if edit @shares.get(share) is some(usage) { usage.time -= lost }
+  if edit @shares.get(share) is some(standing) { standing.time -= lost }
 }
 
 // Accounts for the time since the last change.
@@ -186,11 +190,11 @@ fn Machine.charge(edit self, now: MonotonicTime) {
   if running == 0 { return }
 
   var least: Duration = forever
-  for _, edit usage in @shares {
-    usage.lead += elapsed * usage.jobs.size
-    usage.time += elapsed / running
-    least = min(least, usage.lead)
+  for _, edit standing in @shares {
+    standing.lead += elapsed * standing.jobs.size
+    standing.time += elapsed / running
+    least = min(least, standing.lead)
   }
 
-  for _, edit usage in @shares { usage.lead -= least }
+  for _, edit standing in @shares { standing.lead -= least }
 }

@@ -22,9 +22,9 @@ pub spec fn look_alike(a: State, b: State, planner: Text) -> Bool {
     }
 }
 
-type Outcome<T> = replied(T) | refused(Rejection)
+type Response<T> = replied(T) | refused(Rejection)
 
-fn outcome<T>(read: fn() -> T fails Rejection) -> Outcome<T> {
+fn response<T>(read: fn() -> T fails Rejection) -> Response<T> {
   :replied(read() catch rejection { return :refused(rejection) })
 }
 
@@ -58,7 +58,7 @@ pub fn changes_are_private(a: State, b: State, id: ScenarioId) -> Bool fails not
   proved require look_alike(a, b, id.planner)
   claim result
 
-  seen = (outcome(() => a.changed_items(id)), outcome(() => b.changed_items(id)))
+  seen = (response(() => a.changed_items(id)), response(() => b.changed_items(id)))
   if seen is (:replied(in_a), :replied(in_b)) {
     proof same_members_sorted(in_a, in_b, (x, y) => x.0 < y.0)
   }
@@ -70,7 +70,7 @@ pub fn conflicts_are_private(a: State, b: State, id: ScenarioId) -> Bool fails n
   proved require look_alike(a, b, id.planner)
   claim result
 
-  seen = (outcome(() => a.conflicts(id)), outcome(() => b.conflicts(id)))
+  seen = (response(() => a.conflicts(id)), response(() => b.conflicts(id)))
   if seen is (:replied(in_a), :replied(in_b)) {
     proof same_members_sorted(in_a, in_b, (x, y) => x < y)
   }
@@ -93,8 +93,10 @@ pub fn network_is_private(a: State, b: State, id: ScenarioId, selection: Selecti
   proved require look_alike(a, b, id.planner) and a.is_valid() and b.is_valid()
   claim result
 
-  seen =
-    (outcome(() => a.scenario_items(id, selection)), outcome(() => b.scenario_items(id, selection)))
+  seen = (
+    response(() => a.scenario_items(id, selection)),
+    response(() => b.scenario_items(id, selection)),
+  )
   if seen is (:replied(in_a), :replied(in_b)) {
     proof same_members_sorted(in_a, in_b, (x, y) => a.lists_before(id, x.key(), y.key()))
   }

@@ -1,7 +1,7 @@
 import sim
 import tasks
 
-with Quotas = Ledger()
+with CursorLedger = Ledger()
 
 test "a planner's places are given back when a panic ends their connection" {
   sim.allow_panics(1)
@@ -38,7 +38,7 @@ test "a comparison says that it was canceled just if a CANCEL counted it, howeve
       () => ending(hold, duration, is_refused),
       () => tasks.map_index(2, _ => {
         _ = tasks.sleep(1s)
-        Quotas.cancel("ann")
+        CursorLedger.cancel("ann")
       }),
     ),
   )
@@ -50,7 +50,7 @@ test "a comparison says that it was canceled just if a CANCEL counted it, howeve
 
 test "a canceled comparison gives up its place at once, and can't free another as it ends" {
   stopped = List.filled_by(8, _ => Hold("ann"))
-  expect Quotas.cancel("ann") == 8
+  expect CursorLedger.cancel("ann") == 8
 
   later = List.filled_by(8, _ => Hold("ann"))
   for hold in take stopped { expect ending(hold, 0s, false) == "canceled" }

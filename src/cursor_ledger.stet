@@ -9,13 +9,13 @@ const max_per_planner = 8
 const check_interval = 250ms
 const canceled = tasks.Notify.new()
 
-pub shared port Quotas = Ledger { reserve, is_comparing, finish, cancel, release }
+pub shared port CursorLedger = Ledger { reserve, is_comparing, finish, cancel, release }
 
 // One of a planner's places, which is given back when this is dropped, even by a panic or a limit.
-pub unique type Hold { planner: Text, id: Size } cleanup Quotas.release(planner, id)
+pub unique type Hold { planner: Text, id: Size } cleanup CursorLedger.release(planner, id)
 
 pub fn Hold.new(planner: Str) -> Hold {
-  id = Quotas.reserve(planner) else {
+  id = CursorLedger.reserve(planner) else {
     limit = "a planner may have {max_per_planner} cursors, counting unfinished comparisons"
     fail Rejection(:full, limit)
   }
@@ -23,7 +23,7 @@ pub fn Hold.new(planner: Str) -> Hold {
   Hold { planner, id }
 }
 
-type Outcome<T> = answered(T) | refused(Rejection)
+type Ending<T> = answered(T) | refused(Rejection)
 
 // Runs the comparison that this place is for, and stops it if its planner cancels. Until it ends,
 // `meanwhile` is called a few times a second.
@@ -34,19 +34,21 @@ pub fn Hold.unless_canceled<T: Owned>(
 ) -> T {
   // **One ending.** There's an answer only if no CANCEL counted the comparison, and one that did
   // count it is always reported.
-  claim Quotas.finish.calls.size == 1
-  claim if succeeds { Quotas.finish(@planner, @id) returned true }
-  claim if Quotas.finish returned false { fails Rejection { code: :canceled, .. } }
+  claim CursorLedger.finish.calls.size == 1
+  claim if succeeds { CursorLedger.finish(@planner, @id) returned true }
+  claim if CursorLedger.finish returned false { fails Rejection { code: :canceled, .. } }
 
-  (_, outcome) = tasks.race(
+  (_, ending) = tasks.race(
     () => @wait_for_cancel(meanwhile),
-    () => Outcome.answered(compare() catch rejection { return Outcome<T>.refused(rejection) }),
+    () => Ending.answered(compare() catch rejection { return Ending<T>.refused(rejection) }),
   )
 
   // The ledger decides who won. A CANCEL may have counted this after its work had already ended.
-  if not Quotas.finish(@planner, @id) { fail Rejection(:canceled, "you canceled this comparison") }
+  if not CursorLedger.finish(@planner, @id) {
+    fail Rejection(:canceled, "you canceled this comparison")
+  }
 
-  match take outcome {
+  match take ending {
     :answered(answer) => answer
     :refused(rejection) => fail rejection
   }
@@ -54,7 +56,10 @@ pub fn Hold.unless_canceled<T: Owned>(
 
 // Also returns when the task is canceled, as it is once the comparison has ended.
 fn Hold.wait_for_cancel(self, meanwhile: fn()) {
-  while not canceled.wait_until(check_interval, () => not Quotas.is_comparing(@planner, @id)) {
+  while not canceled.wait_until(
+    check_interval,
+    () => not CursorLedger.is_comparing(@planner, @id),
+  ) {
     if tasks.is_canceled() { return }
     meanwhile()
   }
