@@ -7,9 +7,9 @@ import os
 import sys
 import time
 
-HERE = os.path.dirname(os.path.realpath(__file__))
-sys.path.insert(0, os.path.join(HERE, "..", "test", "support"))
-from harness import Client, assert_idle, clock, server, timed
+sys.path.insert(0, os.path.join(os.path.dirname(os.path.realpath(__file__)), "..", "test"))
+from support.harness import Client, assert_idle, expect, expect_start, server, timed
+from support.networks import clock
 
 # Many short trips with the longest names take more memory than a few long ones, or than walks.
 STOPS, NEIGHBORHOODS, TRIPS, CALLS_PER_TRIP = 99_980, 20, 399_980, 5
@@ -36,20 +36,18 @@ def megabytes(process, field="VmRSS"):
 
 def cancel_promptly(comparing, other):
     start = time.monotonic()
-    assert other.ask("CANCEL") == "OK canceled=1"
-    assert comparing.receive().startswith("ERR canceled ")
+    expect(other.ask("CANCEL"), "OK canceled=1")
+    expect_start(comparing.receive(), "ERR canceled ")
     assert time.monotonic() - start < 2
 
 
 with server():
     ann, bob = Client("ann"), Client("bob")
-    ann.ok("CREATE all")
-    ann.load("all", network())
-    ann.ok("COMMIT all 0")
+    ann.publish(network())
     ann.ok("CREATE plan")
     bob.ok("CREATE plan")
 
-with server() as process:
+with server(keep_data=True) as process:
     a, b, c, bob = Client("ann"), Client("ann"), Client("ann"), Client("bob")
     time.sleep(3)
     idle = megabytes(process)
@@ -69,7 +67,7 @@ with server() as process:
     with timed("open 8 cursors"):
         for client in [a, b] * 4:
             client.ok(SHORT)
-    assert c.ask(SHORT).startswith("ERR full a planner may have 8")
+    expect_start(c.ask(SHORT), "ERR full a planner may have 8")
     time.sleep(3)
     held, peak = megabytes(process) - idle, megabytes(process, "VmHWM") - idle
     print(f"8 cursors take {held} MB, and {peak} MB at their peak, beside {idle} MB of data")

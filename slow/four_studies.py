@@ -6,14 +6,13 @@ Run it in an empty folder, with the built server's path in PROGRAM and a free po
 import os
 import sys
 
-sys.path.insert(0, os.path.join(os.path.dirname(os.path.realpath(__file__)), "..", "test", "support"))
-from harness import PLANNERS, Client, city, server, timed
+sys.path.insert(0, os.path.join(os.path.dirname(os.path.realpath(__file__)), "..", "test"))
+from support.harness import Client, PLANNERS, server, timed
+from support.networks import region
 
 with server():
     clients = [Client(planner) for planner in PLANNERS]
-    clients[0].ok("CREATE first")
-    clients[0].load("first", city(side=60, spacing=2, headway=600))
-    clients[0].ok("COMMIT first 0")
+    clients[0].publish(region())
     with timed("four studies"):
         for client in clients:
             client.ok("CREATE p")

@@ -1,16 +1,25 @@
 #!/usr/bin/env python3
 """Cancels comparisons that really take minutes, and counts a planner's cursors while they run."""
-import os
 import select
-import shutil
 import socket
 import struct
-import sys
 import time
 
-HERE = os.path.dirname(os.path.realpath(__file__))
-sys.path.insert(0, os.path.join(HERE, "support"))
-from harness import Client, assert_idle, server, timed
+from support.harness import Client, assert_idle, expect, server, timed
+
+TOWN = [
+    "NEIGHBORHOOD center 100 9000",
+    "NEIGHBORHOOD north 2000 10",
+    "NEIGHBORHOOD south 3000 20",
+    "STOP n 60",
+    "STOP s 60",
+    "STOP c 60",
+    "WALK north n 120",
+    "WALK south s 300",
+    "WALK c center 60",
+    "SERVICE 1 in EVERY 600 UNTIL 09:00 n@07:05 c@07:25",
+]
+REROUTE = ["REMOVE TRIP 1", "SERVICE 1 in EVERY 1200 UNTIL 09:00 s@07:05 c@07:25"]
 
 STUDY = "FROM 07:00 TO 07:20 EVERY 600 WITHIN 1800 RIDES 2"
 SHORT = f"COMPARE plan {STUDY}"
@@ -24,22 +33,16 @@ CANCELED = "ERR canceled you canceled this comparison"
 
 def case(run):
     """Runs a case on a fresh server, with bob's connection and four of ann's."""
-    shutil.rmtree("data", ignore_errors=True)
     with server() as process, timed(run.__name__):
         ann, bob = Client("ann"), Client("bob")
-        with open(os.path.join(HERE, "..", "sample", "reroute.txt")) as sample:
-            ann.send(sample.read().partition("\n")[2].partition("COMPARE")[0])
-        for _ in range(6):
-            assert ann.receive().startswith("OK ")
+        ann.publish(TOWN)
+        ann.ok("CREATE plan")
+        ann.load("plan", REROUTE)
         ann.ok("CREATE ring")
         ann.load("ring", [f"NEIGHBORHOOD r{n} 1 1" for n in range(10_000)])
         ann.load("ring", [f"WALK r{n} r{(n + 1) % 10_000} 1" for n in range(10_000)])
         bob.ok("CREATE plan")
         run(process, bob, *[Client("ann") for _ in range(4)])
-
-
-def expect(reply, expected):
-    assert reply == expected, f"got {reply!r}, and not {expected!r}"
 
 
 def open_cursors(client, count):

@@ -1,10 +1,7 @@
 #!/usr/bin/env python3
 """Takes the largest network that the limits allow through each command, and then goes over them."""
-import os
-import sys
-
-sys.path.insert(0, os.path.join(os.path.dirname(os.path.realpath(__file__)), "support"))
-from harness import Client, clock, fields, server, timed, walking
+from support.harness import Client, expect, expect_start, fields, server, timed, walking
+from support.networks import clock
 
 STOPS, NEIGHBORHOODS, WALKS, TRIPS, CALLS_PER_TRIP = 99_980, 20, 350_000, 50_000, 40
 STATUS = "OK baseline=1 places=100000 trips=50000 walks=350000"
@@ -28,11 +25,6 @@ def network():
     return lines
 
 
-def refused(client, request, start):
-    reply = client.ask(request)
-    assert reply.startswith(start), f"{request[:80]!r} gave {reply!r}"
-
-
 with server() as process:
     ann = Client("ann")
     lines = network()
@@ -41,7 +33,7 @@ with server() as process:
         ann.load("all", lines, batch=5_000)
     comments = "\n".join(["#" * 65_536] * 256)
     ann.ok(f"LOAD all\n{comments}\nEND")
-    refused(ann, f"LOAD all\n{comments}\n#\nEND", "ERR full a LOAD may have")
+    expect_start(ann.ask(f"LOAD all\n{comments}\n#\nEND"), "ERR full a LOAD may have")
     with timed("list the changes"):
         assert len(ann.rows("CHANGES all")) == len(lines)
     with timed("from one neighborhood, search with hours of walking, which has to fit in memory"):
@@ -52,13 +44,13 @@ with server() as process:
         ann.load("all", [line for line in lines if line.startswith("NEIGHBORHOOD")])
     with timed("commit"):
         ann.ok("COMMIT all 0")
-    assert ann.ask("STATUS") == STATUS
+    expect(ann.ask("STATUS"), STATUS)
     with timed("list"):
         assert len(ann.rows("LIST baseline")) == len(lines)
 
     ann.ok("CREATE bare")
     with timed("remove every trip"):
-        assert ann.ok("EDIT bare REMOVE TRIP") == f"OK changes={TRIPS}"
+        expect(ann.ask("EDIT bare REMOVE TRIP"), f"OK changes={TRIPS}")
     with timed("compare, with each search covering the whole network"):
         summary = fields(ann.ok("COMPARE bare FROM 06:00 TO 06:20 EVERY 600 WITHIN 36000 RIDES 20"))
     assert summary["gaining"] == "0" and summary["neighborhoods"] == "20", summary
@@ -83,19 +75,19 @@ with server() as process:
         ]:
             ann.ok("CREATE over")
             ann.load("over", edits)
-            refused(ann, "COMMIT over 1", "ERR full a network may have")
+            expect_start(ann.ask("COMMIT over 1"), "ERR full a network may have")
             ann.ok("DROP over")
 
     with timed("go over a planner's quota of calls"):
         calls = " ".join(f"{stop(i)}@00:00" for i in range(500))
         flood = f"EDIT bare SERVICE flood x EVERY 1 UNTIL 47:00 {calls}"
-        refused(ann, flood, "ERR full your scenarios may hold")
+        expect_start(ann.ask(flood), "ERR full your scenarios may hold")
 
     with timed("fill a planner's quota of changes"):
         ann.load("bare", ["REMOVE WALK", "REMOVE PLACE"])
         ann.ok("CREATE empty")
-        assert ann.ok("LOAD empty\nREMOVE TRIP\nREMOVE WALK\nREMOVE PLACE\nEND") == "OK changes=500000"
-        refused(ann, "EDIT empty STOP extra 0", "ERR full your scenarios may hold")
+        expect(ann.ask("LOAD empty\nREMOVE TRIP\nREMOVE WALK\nREMOVE PLACE\nEND"), "OK changes=500000")
+        expect_start(ann.ask("EDIT empty STOP extra 0"), "ERR full your scenarios may hold")
 
     # A quota that planners shared would tell each how much the others have.
     bob = Client("bob")
@@ -111,15 +103,15 @@ with server() as process:
     with timed("fill a planner's quota of scenarios"):
         for n in range(99):
             ann.ok(f"CREATE s{n}")
-        refused(ann, "CREATE another", "ERR full a planner may have")
+        expect_start(ann.ask("CREATE another"), "ERR full a planner may have")
     bob.ok("CREATE another")
 
     with open(f"/proc/{process.pid}/status") as status:
         print(*[line for line in status if line.startswith("VmHWM")], end="")
 
-with server():
-    assert Client("bob").ask("STATUS") == STATUS
+with server(keep_data=True):
+    expect(Client("bob").ask("STATUS"), STATUS)
     ann = Client("ann")
     with timed("commit the removal of every item"):
         ann.ok("COMMIT bare 1")
-    assert ann.ask("STATUS") == "OK baseline=2 places=1 trips=0 walks=0"
+    expect(ann.ask("STATUS"), "OK baseline=2 places=1 trips=0 walks=0")

@@ -3,11 +3,8 @@
 
 Work is measured in the server's processor time, so that a busy machine doesn't fail the test.
 """
-import os
-import sys
-
-sys.path.insert(0, os.path.join(os.path.dirname(os.path.realpath(__file__)), "support"))
-from harness import Client, clock, server, ticks
+from support.harness import Client, server, ticks
+from support.networks import clock
 
 TRIPS = 250_000
 LONG_TRIPS = f"SERVICE long x EVERY 1 UNTIL {clock(499)}" + " a@00:00" * 2_900  # 500 of them
@@ -44,9 +41,7 @@ with server() as process:
         print(f"{spent / once:5.1f} times the work of one change: {label}", flush=True)
         assert spent <= 2 * expected * once, label
 
-    ann.ok("CREATE first")
-    ann.load("first", ["STOP a 0", "STOP b 0", *services("00:01")])
-    ann.ok("COMMIT first 0")
+    ann.publish(["STOP a 0", "STOP b 0", *services("00:01")])
     ann.ok("CREATE plan")
     once = cost(*EDITS["change"])
 

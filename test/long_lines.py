@@ -3,11 +3,8 @@
 
 Work is measured in the server's processor time, so that a busy machine doesn't fail the test.
 """
-import os
-import sys
-
-sys.path.insert(0, os.path.join(os.path.dirname(os.path.realpath(__file__)), "support"))
-from harness import Client, clock, server, ticks
+from support.harness import Client, server, ticks
+from support.networks import clock
 
 TRIPS = 125_000
 TOO_MUCH = "ERR full line {}: a LOAD may touch 2000000 items and write 8000000 calls"
@@ -36,10 +33,8 @@ with server() as process:
         print(f"{spent / once:5.1f} times the work of one shift: {label}", flush=True)
         assert spent <= 2 * expected * once, label
 
-    ann.ok("CREATE first")
     long_trips = f"SERVICE long x EVERY 600 UNTIL {clock(249 * 600)}" + " a@00:00" * 4_000
-    ann.load("first", ["STOP a 0", "STOP b 0", service("00:01"), long_trips])
-    ann.ok("COMMIT first 0")
+    ann.publish(["STOP a 0", "STOP b 0", service("00:01"), long_trips])
 
     by_hand = cost([service("00:02")], f"OK changes={TRIPS}")
     once = cost(["LINE 1 a b SHIFT 60"], f"OK changes={TRIPS}")

@@ -3,13 +3,9 @@
 
 Work is measured in the server's processor time, so that a busy machine doesn't fail the test.
 """
-import os
-import shutil
-import sys
 import time
 
-sys.path.insert(0, os.path.join(os.path.dirname(os.path.realpath(__file__)), "support"))
-from harness import Client, fields, server, ticks
+from support.harness import Client, fields, server, ticks
 
 
 def network(lines):
@@ -48,7 +44,6 @@ for form, bobs_conflicts in [
     ("SERVICE l{} s EVERY 60 UNTIL 08:00 a@08:00 b@08:10", LINES),
     ("REMOVE TRIP l{}", 0),
 ]:
-    shutil.rmtree("data")
     with server() as process:
         ann, bob = Client("ann"), Client("bob")
         unwatched = commit_cost(process, ann, network(LINES))

@@ -1,11 +1,9 @@
 #!/usr/bin/env python3
 """Loads a region of a realistic size, changes its service, and checks the built server's answers."""
-import os
 import signal
-import sys
 
-sys.path.insert(0, os.path.join(os.path.dirname(os.path.realpath(__file__)), "support"))
-from harness import Client, city, fields, server, timed, walking
+from support.harness import Client, expect, expect_start, fields, server, timed, walking
+from support.networks import region
 
 STUDY = "FROM 07:00 TO 07:50 EVERY 600 WITHIN 2700 RIDES 3"
 STATUS = "OK baseline=1 places=4500 trips=12244 walks=15960"
@@ -26,10 +24,10 @@ with server():
     ann, bob = Client("ann"), Client("bob")
     ann.ok("CREATE first")
     with timed("load"):
-        ann.load("first", city(side=60, spacing=2, headway=600))
+        ann.load("first", region())
     with timed("commit"):
         ann.ok("COMMIT first 0")
-    assert bob.ask("STATUS") == STATUS, bob.ask("STATUS")
+    expect(bob.ask("STATUS"), STATUS)
 
     ann.ok("CREATE express")
     ann.ok("EDIT express TRIP x one s10-10@07:15 s30-30@07:20 s50-50@07:25")
@@ -40,7 +38,7 @@ with server():
         ann.send(f"COMPARE express {STUDY}")
         bob.send(f"COMPARE cut {STUDY}")
         with timed("another client's request meanwhile"):
-            assert Client("bob").ask("STATUS") == STATUS
+            expect(Client("bob").ask("STATUS"), STATUS)
         express, cut = fields(ann.receive()), fields(bob.receive())
 
     assert int(express["gaining"]) > 0 and express["losing"] == "0", express
@@ -67,14 +65,14 @@ with server():
     bob.ok("COMMIT cut 1")
 
 # The server was killed, and has to come back with the commit and the other planner's scenario.
-with server() as process:
+with server(keep_data=True) as process:
     ann = Client("ann")
     assert ann.rows("LIST baseline") == planned
     assert ann.rows("SCENARIOS") == ["express changes=1"]
 
     # A comparison that would take minutes doesn't keep the server from stopping.
     ann.send("COMPARE express FROM 06:00 TO 08:59 EVERY 60 WITHIN 36000 RIDES 20")
-    assert Client("bob").ask("STATUS").startswith("OK baseline=2")
+    expect_start(Client("bob").ask("STATUS"), "OK baseline=2")
     process.send_signal(signal.SIGTERM)
     with timed("stop"):
         assert process.wait(timeout=30) == 0

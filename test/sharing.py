@@ -5,12 +5,11 @@ A comparison's time is all that the server computes until it's answered, so that
 doesn't fail the test.
 """
 import os
-import shutil
 import sys
 import time
 
-sys.path.insert(0, os.path.join(os.path.dirname(os.path.realpath(__file__)), "support"))
-from harness import Client, city, computed, server, trade_offs
+from support.harness import Client, computed, expect, expect_start, server
+from support.networks import region, trade_offs
 
 SHORT = "FROM 07:00 TO 07:50 EVERY 600 WITHIN 2700 RIDES 3"
 PEAK = "FROM 06:00 TO 08:59 EVERY 60 WITHIN {} RIDES 3"
@@ -22,6 +21,15 @@ if len(CPUS) < 4:
         reason.write("it needs four cores")
     sys.exit()
 os.sched_setaffinity(0, CPUS)
+
+
+def hub():
+    """A network in which one search takes seconds, since each of many arrivals tries many links."""
+    lines = ["STOP home 0", *[f"STOP s{n} 0" for n in range(600)], *trade_offs(3_000)]
+    lines += [f"WALK s{a} s{b} 0" for a in range(600) for b in range(600) if a != b]
+    for n in range(100):
+        lines += [f"NEIGHBORHOOD n{n} 1 1", f"WALK n{n} home 0"]
+    return lines
 
 
 def measure(process, client, comparison):
@@ -52,15 +60,13 @@ def check(process, bobs, theirs, planners, most=10):
     assert shared <= most * alone
 
     for planner, client in zip(planners, others):
-        assert Client(planner).ask("CANCEL") == "OK canceled=1"
-        assert client.receive().startswith("ERR canceled ")
+        expect(Client(planner).ask("CANCEL"), "OK canceled=1")
+        expect_start(client.receive(), "ERR canceled ")
 
 
 with server() as process:
     ann = Client("ann")
-    ann.ok("CREATE first")
-    ann.load("first", city(side=60, spacing=2, headway=600))
-    ann.ok("COMMIT first 0")
+    ann.publish(region())
     for planner in ["bob", *OTHERS]:
         Client(planner).ok("CREATE p")
 
@@ -68,27 +74,12 @@ with server() as process:
         check(process, f"p {SHORT}", f"p {PEAK.format(within)}", OTHERS)
 
 
-def hub():
-    """A network in which one search takes seconds, since each of many arrivals tries many links."""
-    lines = ["STOP home 0", *[f"STOP s{n} 0" for n in range(600)], *trade_offs(3_000)]
-    lines += [f"WALK s{a} s{b} 0" for a in range(600) for b in range(600) if a != b]
-    for n in range(100):
-        lines += [f"NEIGHBORHOOD n{n} 1 1", f"WALK n{n} home 0"]
-    return lines
-
-
-def with_one_neighborhood(lines):
-    return [line for line in lines if " n" not in line or " n30-30 " in line]
-
-
 # Studies differ in their neighborhoods, their departure times and the length of each search.
-shutil.rmtree("data")
 with server() as process:
-    region = city(side=60, spacing=2, headway=600)
     for planner in ["bob", *OTHERS]:
         client = Client(planner)
-        own = ("lone", with_one_neighborhood(region)) if planner == "bob" else ("hub", hub())
-        for name, lines in [("region", region), own]:
+        own = ("lone", region(only_neighborhood=(30, 30))) if planner == "bob" else ("hub", hub())
+        for name, lines in [("region", region()), own]:
             client.ok(f"CREATE {name}")
             client.load(name, lines)
 

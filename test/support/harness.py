@@ -1,6 +1,7 @@
-"""Starts the built server, talks to it, and makes up networks of any size."""
+"""Starts the built server, talks to it, and checks its replies."""
 import contextlib
 import os
+import shutil
 import socket
 import subprocess
 import time
@@ -10,12 +11,14 @@ PLANNERS = ["ann", "bob", "cy", "di"]
 
 
 @contextlib.contextmanager
-def server():
-    """Runs the server on ./data, and kills it at the end if it's still running."""
+def server(keep_data=False):
+    """Runs the server on ./test-data, which is emptied first unless it's to be kept, and kills it at the end."""
+    if not keep_data:
+        shutil.rmtree("test-data", ignore_errors=True)
     tokens = ",".join(f"{name}:token-of-planner-{name}" for name in PLANNERS)
     process = subprocess.Popen(
         [os.environ["PROGRAM"], "--listen", f"127.0.0.1:{PORT}"],
-        env={**os.environ, "TOKENS": tokens, "DATA": "data"},
+        env={**os.environ, "TOKENS": tokens, "DATA": "test-data"},
         stdout=subprocess.PIPE,
     )
     try:
@@ -56,6 +59,18 @@ def assert_idle(process):
     assert computed(process) - before < 0.1, "the server is still working"
 
 
+def expect(reply, expected):
+    assert reply == expected, f"got {reply!r}, and not {expected!r}"
+
+
+def expect_start(reply, start):
+    assert reply.startswith(start), f"got {reply!r}, which doesn't start with {start!r}"
+
+
+def load_request(scenario, lines):
+    return "\n".join([f"LOAD {scenario}", *lines, "END"])
+
+
 class Client:
     def __init__(self, planner):
         self.socket = socket.create_connection(("127.0.0.1", PORT), timeout=600)
@@ -93,11 +108,13 @@ class Client:
 
     def load(self, scenario, lines, batch=10_000):
         for at in range(0, len(lines), batch):
-            self.ok("\n".join([f"LOAD {scenario}", *lines[at : at + batch], "END"]))
+            self.ok(load_request(scenario, lines[at : at + batch]))
 
-
-def clock(seconds):
-    return f"{seconds // 3600:02}:{seconds // 60 % 60:02}:{seconds % 60:02}"
+    def publish(self, lines):
+        """Commits these edits as baseline 1."""
+        self.ok("CREATE first")
+        self.load("first", lines)
+        expect(self.ask("COMMIT first 0"), "OK baseline=1")
 
 
 def fields(line):
@@ -117,38 +134,3 @@ def walking(rows):
         elif second.startswith("jobs="):
             totals.append(0)
     return totals
-
-
-def city(side, spacing, headway):
-    """A square grid of stops, with a neighborhood at every `spacing`th one in each direction.
-
-    Every second row and column has a line, which runs both ways from 05:00 to 22:00.
-    """
-    cells = [(x, y) for x in range(side) for y in range(side)]
-    lines = [f"STOP s{x}-{y} 60" for x, y in cells]
-    for x, y in cells:
-        for to_x, to_y in [(x + 1, y), (x - 1, y), (x, y + 1), (x, y - 1)]:
-            if 0 <= to_x < side and 0 <= to_y < side:
-                lines.append(f"WALK s{x}-{y} s{to_x}-{to_y} {240 + (x * 7 + y * 13) % 120}")
-        if x % spacing == 0 and y % spacing == 0:
-            lines.append(f"NEIGHBORHOOD n{x}-{y} {500 + x * y} {100 + (x * 31 + y * 17) % 900}")
-            lines += [f"WALK n{x}-{y} s{x}-{y} 120", f"WALK s{x}-{y} n{x}-{y} 120"]
-
-    for at in range(0, side, 2):
-        for line, stops in [
-            (f"row{at}", [f"s{i}-{at}" for i in range(side)]),
-            (f"column{at}", [f"s{at}-{i}" for i in range(side)]),
-        ]:
-            first = 5 * 3600 + at * 37 % headway
-            for name, path in [("out", stops), ("back", stops[::-1])]:
-                calls = " ".join(f"{stop}@{clock(first + 70 * i)}" for i, stop in enumerate(path))
-                lines.append(f"SERVICE {line} {name} EVERY {headway} UNTIL 22:00 {calls}")
-    return lines
-
-
-def trade_offs(count):
-    """Ways from the place `home` to the stop `s0`, each of which walks further and arrives sooner."""
-    lines = []
-    for i in range(1, count + 1):
-        lines += [f"STOP w{i} 0", f"WALK home w{i} {i}", f"TRIP l t{i} w{i}@02:00 s0@{clock(4 * 3600 - i)}"]
-    return lines
