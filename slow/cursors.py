@@ -8,7 +8,8 @@ import sys
 import time
 
 sys.path.insert(0, os.path.join(os.path.dirname(os.path.realpath(__file__)), "..", "test"))
-from support.harness import Client, assert_idle, expect, expect_start, server, timed
+from support.harness import Client, expect, expect_start, server, timed
+from support.measure import assert_idle, megabytes
 from support.networks import clock
 
 # Many short trips with the longest names take more memory than a few long ones, or than walks.
@@ -27,11 +28,6 @@ def network():
         calls = " ".join(f"{stop:064}@{clock(start + 90 * i)}" for i, stop in enumerate(stops))
         lines.append(f"TRIP {n % 500:064} {n:064} {calls}")
     return lines
-
-
-def megabytes(process, field="VmRSS"):
-    with open(f"/proc/{process.pid}/status") as status:
-        return next(int(line.split()[1]) // 1024 for line in status if line.startswith(field))
 
 
 def cancel_promptly(comparing, other):

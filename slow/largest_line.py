@@ -8,6 +8,7 @@ import sys
 
 sys.path.insert(0, os.path.join(os.path.dirname(os.path.realpath(__file__)), "..", "test"))
 from support.harness import Client, expect, server, timed
+from support.measure import megabytes
 from support.networks import clock
 
 TRIPS = 499_996
@@ -35,5 +36,4 @@ with server() as process:
         conflicts = ann.rows("CONFLICTS plan")
     assert conflicts[0] == f"LINE {LINE}" and len(conflicts) == 1 + 249_996
 
-    with open(f"/proc/{process.pid}/status") as status:
-        print(*[line for line in status if line.startswith("VmHWM")], end="")
+    print(f"{megabytes(process, peak=True)} MB at the peak")

@@ -5,7 +5,8 @@ import socket
 import struct
 import time
 
-from support.harness import Client, assert_idle, expect, server, timed
+from support.harness import Client, expect, server, timed
+from support.measure import assert_idle
 
 TOWN = [
     "NEIGHBORHOOD center 100 9000",

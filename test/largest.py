@@ -1,6 +1,7 @@
 #!/usr/bin/env python3
 """Takes the largest network that the limits allow through each command, and then goes over them."""
 from support.harness import Client, expect, expect_start, fields, server, timed, walking
+from support.measure import megabytes
 from support.networks import clock
 
 STOPS, NEIGHBORHOODS, WALKS, TRIPS, CALLS_PER_TRIP = 99_980, 20, 350_000, 50_000, 40
@@ -106,8 +107,7 @@ with server() as process:
         expect_start(ann.ask("CREATE another"), "ERR full a planner may have")
     bob.ok("CREATE another")
 
-    with open(f"/proc/{process.pid}/status") as status:
-        print(*[line for line in status if line.startswith("VmHWM")], end="")
+    print(f"{megabytes(process, peak=True)} MB at the peak")
 
 with server(keep_data=True):
     expect(Client("bob").ask("STATUS"), STATUS)

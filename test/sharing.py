@@ -8,7 +8,8 @@ import os
 import sys
 import time
 
-from support.harness import Client, computed, expect, expect_start, server
+from support.harness import Client, expect, expect_start, server
+from support.measure import computed
 from support.networks import region, trade_offs
 
 SHORT = "FROM 07:00 TO 07:50 EVERY 600 WITHIN 2700 RIDES 3"

@@ -37,28 +37,6 @@ def timed(label):
     print(f"{time.monotonic() - start:7.2f} s  {label}", flush=True)
 
 
-def ticks(process):
-    """The processor time of the thread that makes the writes."""
-    with open(f"/proc/{process.pid}/task/{process.pid}/stat") as stat:
-        return int(stat.read().rpartition(")")[2].split()[11])
-
-
-def computed(process):
-    """The processor time of all the server's threads, in seconds.
-
-    The kernel's time is left out, since freed memory goes back to it about two seconds later.
-    """
-    with open(f"/proc/{process.pid}/stat") as stat:
-        return int(stat.read().rpartition(")")[2].split()[11]) / os.sysconf("SC_CLK_TCK")
-
-
-def assert_idle(process):
-    """Checks that the server computes next to nothing for half a second."""
-    before = computed(process)
-    time.sleep(0.5)
-    assert computed(process) - before < 0.1, "the server is still working"
-
-
 def expect(reply, expected):
     assert reply == expected, f"got {reply!r}, and not {expected!r}"
 

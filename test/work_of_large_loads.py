@@ -1,14 +1,13 @@
 #!/usr/bin/env python3
-"""Checks that edits of very many items don't hold up the other planners' writes for long.
-
-Work is measured in the server's processor time, so that a busy machine doesn't fail the test.
-"""
-from support.harness import Client, server, ticks
+"""Checks that edits of very many items don't hold up the other planners' writes for long."""
+from support.harness import Client, load_request, server
+from support.measure import Yardstick, work_of
 from support.networks import clock
 
 TRIPS = 250_000
 LONG_TRIPS = f"SERVICE long x EVERY 1 UNTIL {clock(499)}" + " a@00:00" * 2_900  # 500 of them
 TOO_MUCH = "ERR full line {}: a LOAD may touch 2000000 items and write 8000000 calls"
+MOST_WORK = 2 * 2_000_000 / TRIPS  # twice what the limits allow, in edits of every trip
 
 
 def services(arrival):
@@ -30,25 +29,17 @@ EDITS = {
 with server() as process:
     ann = Client("ann")
 
-    def cost(edits, expected):
-        before = ticks(process)
-        reply = ann.ask("\n".join(["LOAD plan", *edits, "END"]))
-        assert reply == expected, reply
-        return ticks(process) - before
-
-    def check(label, spent, expected):
-        """Allows twice the work that's expected, in units of changing every trip once."""
-        print(f"{spent / once:5.1f} times the work of one change: {label}", flush=True)
-        assert spent <= 2 * expected * once, label
+    def cost(edits, reply):
+        return work_of(process, ann, load_request("plan", edits), reply)
 
     ann.publish(["STOP a 0", "STOP b 0", *services("00:01")])
     ann.ok("CREATE plan")
-    once = cost(*EDITS["change"])
+    once = Yardstick("changing every trip once", cost(*EDITS["change"]))
 
     # Each LOAD begins with what the last one left, so some find saved changes and some find none.
     for second, (edits, reply) in EDITS.items():
         for first in ["change", "remove"]:
-            check(f"{first} and then {second}", cost(EDITS[first][0] + edits, reply), 2)
+            once.check(f"{first} and then {second}", cost(EDITS[first][0] + edits, reply), at_most=4)
 
     # However an edit is repeated, it's refused once it has done the work that the limits allow.
     ann.socket.settimeout(120)
@@ -58,10 +49,10 @@ with server() as process:
         ("revert", ["REMOVE TRIP", *["TRIP 1 y a@00:00 b@00:01", "REVERT TRIP"] * 24_999], 15),
         ("write long trips", [LONG_TRIPS] * 600, 6),
     ]:
-        check(f"{label} again and again", cost(edits, TOO_MUCH.format(last_line)), 2_000_000 / TRIPS)
+        once.check(f"{label} again and again", cost(edits, TOO_MUCH.format(last_line)), at_most=MOST_WORK)
 
     ann.load("plan", [LONG_TRIPS])
     ann.ok("COMMIT plan 1")
     ann.ok("CREATE plan")
     spent = cost(["REMOVE TRIP long"] * 50_000, TOO_MUCH.format(4_001))
-    check("remove long trips again and again", spent, 2_000_000 / TRIPS)
+    once.check("remove long trips again and again", spent, at_most=MOST_WORK)
