@@ -1,22 +1,67 @@
 # Transit Access Scenario Server
-A timetable server where planners privately change bus and rail service, and then page through which
-neighborhoods gain or lose access to jobs. It speaks lines of text over TCP.
+This server shows regional planners who gains and who loses when bus or rail service changes. Everyone shares
+one network of stops, neighborhoods, walking links and trips, which is called the *baseline*. You try out
+changes in a *scenario*, which lies on top of the latest baseline and which nobody else can see. The server
+compares the two by *access*, which is how many jobs each neighborhood can reach. If you like the result, you
+*commit* the scenario, and it becomes the new baseline.
 
-## Running it
+## Rerouting a line, from start to finish
+Build the server, and start it with no data:
 
     stet build
-    TOKENS=ann:token-of-planner-ann DATA=data tmp/main --listen 127.0.0.1:7000
+    TOKENS=ann:token-of-planner-ann DATA=$(mktemp -d) tmp/main --listen 127.0.0.1:7000
 
-`TOKENS` lists the planners as `name:token,name:token`. Use long random tokens. There's no TLS, so
-put a tunnel in front if planners connect from other machines.
-
-sample/reroute.txt loads a small town, moves its bus line from the north to the south, and commits
-that. To send it from bash, and print the replies for two seconds:
+It speaks lines of text over TCP. The requests below are in sample/reroute.txt. From bash in another
+terminal, this sends them all, and prints the replies for two seconds:
 
     exec 3<>/dev/tcp/127.0.0.1/7000; cat sample/reroute.txt >&3; timeout 2 cat <&3
 
-The replies to its `COMPARE`, `NEXT` and `EXAMPLES` are:
+### Loading a network
+Ann signs in, loads a small town into a scenario, and commits it in place of the empty baseline, version 0.
 
+    LOGIN token-of-planner-ann
+    CREATE town
+    LOAD town
+    # Line 1 takes north to the center. South has no service.
+    NEIGHBORHOOD center 100 9000
+    NEIGHBORHOOD north 2000 10
+    NEIGHBORHOOD south 3000 20
+    STOP n 60
+    STOP s 60
+    STOP c 60
+    WALK north n 120
+    WALK south s 300
+    WALK c center 60
+    SERVICE 1 in EVERY 600 UNTIL 09:00 n@07:05 c@07:25
+    END
+    COMMIT town 0
+
+A `NEIGHBORHOOD` has its residents and then its jobs. A `STOP` has the seconds that it takes to change vehicles
+there, and a `WALK` has the seconds that it takes to go one way. The `SERVICE` runs a bus every 10 minutes
+from 07:05. The replies are:
+
+    OK planner=ann
+    OK created
+    OK changes=21
+    OK baseline=1
+
+### Reading who gains
+Now she moves line 1 from the north to the south, where it runs every 20 minutes. She compares that with the
+baseline, for journeys that leave at 07:00, 07:10 and 07:20, take up to half an hour and have up to two rides.
+
+    CREATE plan
+    EDIT plan REMOVE TRIP 1
+    EDIT plan SERVICE 1 in EVERY 1200 UNTIL 09:00 s@07:05 c@07:25
+    COMPARE plan FROM 07:00 TO 07:20 EVERY 600 WITHIN 1800 RIDES 2
+    NEXT 1 10
+    EXAMPLES 1 north
+    COMMIT plan 1
+
+The replies are:
+
+    OK created
+    OK changes=12
+    OK changes=12
     OK cursor=1 baseline=1 departures=3 neighborhoods=3 gaining=1 losing=1 residents_gaining=3000 residents_losing=2000
     ROWS 3
     1 south residents=3000 before=20.00 after=6020.00 change=6000.00
@@ -28,11 +73,30 @@ The replies to its `COMPARE`, `NEXT` and `EXAMPLES` are:
     WAIT 07:02 07:05 n
     RIDE 07:05 07:25 n c 1 in-07:05
     WALK 07:25 07:26 c center
+    OK baseline=2
+
+- `COMPARE` says that 3,000 residents gain and 2,000 lose. It opens *cursor* 1, which holds the neighborhoods
+  in order, with the largest gain first.
+- `NEXT` reads up to ten of them. South now reaches the center's 9,000 jobs at two of the three departure
+  times, so it gains 6,000 on average. North is left with just its own 10.
+- `EXAMPLES` shows why: this is a journey that north could make before, and can't now.
+- `COMMIT` makes the reroute baseline 2. Until then, no other planner could see it.
+
+## Running it for real
+`TOKENS` lists the planners as `name:token,name:token`. Use long random tokens. There's no TLS, so
+put a tunnel in front if planners connect from other machines.
+
+`DATA` names the folder where the baseline and the scenarios are saved, as in `DATA=data`. Don't edit its files.
+If the saved log is cut short by hand, the server may open at an earlier baseline.
+
+Stop the server with SIGTERM. Unfinished comparisons then get `ERR busy`. The explanation may blame the time
+limit or the queue, but whatever it says, send them again once the server is back.
 
 ## The protocol
 A request is a line of words. Its reply is `OK …`, or `ROWS n` followed by n lines, or
 `ERR code explanation`. A refused request changes nothing, and src/rejection.stet lists the codes.
-After `ERR unsure`, or no reply, a write may or may not have been saved.
+After `ERR unsure`, or no reply, a write may or may not have been saved. If a client stops reading a long
+reply for 60 seconds, its connection is reset, so save a large listing to a file before you page through it.
 
 | Request | What it does |
 |-|-|
@@ -52,6 +116,8 @@ After `ERR unsure`, or no reply, a write may or may not have been saved.
 | `CLOSE cursor` | Frees a cursor. So does the end of its connection |
 | `COMMIT scenario version` | Makes the scenario the new baseline, and drops it. `version` has to be the current one |
 | `CONFLICTS scenario` | Lists the watched lines, and then the items, that someone committed after you changed them. To settle an item, `REVERT` it or make your edit again. For a line, see "Two planners on one line" |
+
+A network's *items* are its places, walking links and trips, and these edits change them.
 
 | Edit | What it does |
 |-|-|
@@ -200,18 +266,22 @@ A `WALKING` that has no number or a bad one, is given twice or isn't last gets `
 - A planner may have 8 cursors, and 4 on one connection. A comparison counts as one of the 8 while it's
   running or waiting, even if its client has gone. A `COMPARE` that would go over gets `ERR full`.
 
+The times below are rough, and can double on a slower machine.
+
 On four cores, comparing 900 neighborhoods at 6 departure times, over 3,600 stops and 12,000 trips,
 takes about a second. Writes take turns, so committing the largest network holds up the others for 5 to
-10 seconds, however many lines are watched, and the largest `LOAD` for about 15. Working with that network
-takes about 2 GB. If all of its trips are on one line, a `LINE` edit takes 5 to 10 seconds, and the largest
-`LOAD` of them about 20 and 2.5 GB, as slow/largest_line.py measures.
+10 seconds, however many lines are watched, and the largest `LOAD` does for about 15. Working with that network
+takes about 2 GB. If all of its trips are on one line, a `LINE` edit of them all has taken from 5 to 19
+seconds, depending on the machine. The largest `LOAD` of those edits takes about 20 seconds and 2.5 GB.
+slow/largest_line.py measures both.
 
 Four comparisons run at a time, one for each planner, and they share the cores about equally, however
 large each is. So that one-second comparison takes about four beside three long ones. If the server's
 memory has no room for a large search on every core, such searches run one at a time.
 
-With `WALKING`, a search also has to keep each later arrival that has walked less, so comparing those 900
-neighborhoods takes about twice as long. On the largest network, with `WITHIN 36000` and hours of walking
+With `WALKING`, a search also has to keep each later arrival that has walked less, so it costs more as its
+limit grows. Comparing those 900 neighborhoods takes about 1.7 times as long with `WALKING 600`, and 3.2 times
+with `WALKING 1200`. On the largest network, with `WITHIN 36000` and hours of walking
 allowed, each search takes about 2 seconds, which is 20 times as long, and from 120 MB with two hours to
 about 300 MB with eight. Setting out hours before the first trip can take more than that. So can a network
 that's built to give every place thousands of such arrivals.
@@ -221,6 +291,9 @@ being made. That's with 400,000 trips of the longest names, as slow/cursors.py m
 each planner, since if cursors fill the server's memory, the largest connections are reset.
 
 ## What's proved
+A rule that's proved holds for every input, where a test tries only some. `stet prove --thorough` checks the
+proofs, and `stet test --thorough --scripts` runs the tests.
+
 The proofs cover the code that searches, ranks, edits and commits. Reading a request, handing it to that
 code with the right planner, scenario or cursor, and writing the reply are only tested. The proofs trust
 the store, and say nothing of time, memory, a failing disk or a request that panics.
@@ -309,6 +382,7 @@ The rest is only tested:
   closed, however a connection ends, and that just the comparisons that a `CANCEL` counted get
   `ERR canceled`. That their work stops in two seconds and their memory is used again is tested on the
   built program. For the largest network that's in slow/cursors.py, which has to be run by hand.
+- Both of this page's samples are run, and their requests and replies have to be as they're shown.
 - That comparisons share the cores is tested with random jobs in simulated time, and on the built program.
 - The limit on a search's memory is tested on the built program, with many such searches at once.
 - The work that a `LOAD` takes, its limits, and the work of committing watched lines are tested on the
