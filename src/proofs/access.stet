@@ -130,6 +130,7 @@ pub proof fn a_long_limit_is_no_limit(
     if subtotal(timetable, unlimited, origin, first, end) returns all_jobs { jobs == all_jobs }
   }
 
+  // A subtotal is the difference between these two totals.
   totals_agree(timetable, study, origin, first)
   totals_agree(timetable, study, origin, end)
 }

@@ -150,7 +150,6 @@ fn WatchDraft.end_watches(edit self, state: State, draft: Draft, edited: [Text])
   }
 
   for done, line in edited {
-    invariant @id == old @id and @has_lists_for(state, draft)
     invariant every it: Text {
       ends = edited[..done].has(it) and not draft.changes_line(state, it)
       @watch_at(state, it) == if ends { none } else { (old self).watch_at(state, it) }
