@@ -268,23 +268,23 @@ A `WALKING` that has no number or a bad one, is given twice or isn't last gets `
 
 The times below are rough, and can double on a slower machine.
 
-On four cores, comparing 900 neighborhoods at 6 departure times, over 3,600 stops and 12,000 trips,
-takes about a second. Writes take turns, so committing the largest network holds up the others for 5 to
-10 seconds, however many lines are watched, and the largest `LOAD` does for about 15. Working with that network
-takes about 2 GB. If all of its trips are on one line, a `LINE` edit of them all has taken from 5 to 19
-seconds, depending on the machine. The largest `LOAD` of those edits takes about 20 seconds and 2.5 GB.
-slow/largest_line.py measures both.
+On four cores, comparing 900 neighborhoods at 6 departure times, over 3,600 stops and 12,000 trips, takes
+about a second. Writes take turns, so committing the largest network holds up the others for 5 to 10
+seconds, however many lines are watched, and the largest `LOAD` does for about 15. Working with that
+network takes about 2 GB. If all of its trips are on one line, a `LINE` edit of them all has taken from 5
+to 19 seconds, depending on the machine. The largest `LOAD` of those edits has taken from 20 to 35
+seconds, and about 2.5 GB. slow/largest_line.py measures both.
 
 Four comparisons run at a time, one for each planner, and they share the cores about equally, however
 large each is. So that one-second comparison takes about four beside three long ones. If the server's
 memory has no room for a large search on every core, such searches run one at a time.
 
 With `WALKING`, a search also has to keep each later arrival that has walked less, so it costs more as its
-limit grows. Comparing those 900 neighborhoods takes about 1.7 times as long with `WALKING 600`, and 3.2 times
-with `WALKING 1200`. On the largest network, with `WITHIN 36000` and hours of walking
-allowed, each search takes about 2 seconds, which is 20 times as long, and from 120 MB with two hours to
-about 300 MB with eight. Setting out hours before the first trip can take more than that. So can a network
-that's built to give every place thousands of such arrivals.
+limit grows. One study of 900 neighborhoods took 1.7 times as long with `WALKING 600` as with no limit,
+and 3.2 times as long with `WALKING 1200`. On the largest network, with `WITHIN 36000` and hours of
+walking allowed, each search takes about 2 seconds, which is 20 times as long, and from 120 MB with two
+hours to about 300 MB with eight. Setting out hours before the first trip can take more than that. So can
+a network that's built to give every place thousands of such arrivals.
 
 One planner's 8 cursors on the largest network take about 3.3 GB, and about 4.1 GB while the last is
 being made. That's with 400,000 trips of the longest names, as slow/cursors.py measures. Allow that for
